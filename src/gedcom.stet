@@ -1,0 +1,171 @@
+// Reads GEDCOM into records. It works on bytes, so text in ANSEL, a code page or UTF-8 is never
+// decoded, and can be written back exactly as it came.
+import ./tags { Kind, Tag }
+
+// A record's position in `Document.records`.
+pub type RecordId = Size
+
+// What a line's value is. A pointer is broken if the file has no record that it could mean.
+pub type Payload = text | pointer(RecordId) | broken
+
+pub data Line {
+  number: Size,  // in the file, from 1
+  level: Size,
+  parent: Size,  // the position in the record of the line that this one is under
+  tag: Tag,
+  raw: [u8],    // the whole line, without its indentation and its ending
+  value: [u8],  // the end of `raw`
+  payload: Payload = :text,
+}
+
+// `lines` begins with the record's own level 0 line. `id` has no @ signs.
+pub data Record { id: [u8]?, kind: Kind, lines: List<Line> }
+
+// The first record is the header. The trailer is left out.
+pub data Document { records: List<Record>, by_id: Map<List<u8>, RecordId>, line_ending: Str }
+
+pub table Problem | message: Literal {
+  no_header       | "a GEDCOM file has to begin with 0 HEAD"
+  no_level        | "expected a level number at the start of the line"
+  skipped_level   | "the level is more than one deeper than the line above"
+  bad_id          | "expected an id between two @ signs"
+  bad_tag         | "expected a tag"
+  repeated_id     | "an earlier record has the same id"
+  no_trailer      | "the file ends without 0 TRLR, so it may have been cut short"
+  after_trailer   | "there's more after 0 TRLR"
+}
+
+pub data Invalid { line_number: Size, problem: Problem }
+
+const line_breaks = ascii_set("\r\n")
+const blanks = ascii_set(" \t")
+const spaces = ascii_set(" ")
+const digits = ascii_set_where(c => c.is_digit())
+const tag_bytes = ascii_set_where(c => c.is_letter() or c.is_digit() or c is '_' | '-' | '.')
+const dos_end_of_file: u8 = 0x1a
+
+// A damaged file is refused, since a line that can't be placed could be anyone's.
+pub fn parse(input: [u8]) -> Document {
+  var records = List<Record>(), by_id = Map<List<u8>, RecordId>()
+  var open_lines = List<Size>()  // the position of the latest line at each level
+  var at = 0, number = 0, has_ended = false
+  while at < input.size {
+    end = at + input[at..].find_in_or_end(line_breaks)
+    raw = input[input.skip(at, blanks)..end]
+    at = end + line_ending_at(input, end).size
+    number += 1
+    if raw.all(byte => byte == dos_end_of_file) { continue }
+    if has_ended {
+      fail Invalid { line_number: number, problem: :after_trailer }
+    }
+
+    (id, line) = parse_line(raw, number) catch problem {
+      fail Invalid {
+        line_number: number,
+        problem: if records.is_empty() { :no_header } else { problem },
+      }
+    }
+
+    if records.is_empty() and not (line.level == 0 and line.tag == :head) {
+      fail Invalid { line_number: number, problem: :no_header }
+    }
+
+    if line.level > open_lines.size {
+      fail Invalid { line_number: number, problem: :skipped_level }
+    }
+
+    if line.level > 0 {
+      open_lines.truncate(line.level)
+      edit lines = records[records.size - 1].lines
+      lines.push(Line { ..line, parent: open_lines[line.level - 1] })
+      open_lines.push(lines.size - 1)
+    } else if line.tag == :trlr {
+      has_ended = true
+    } else {
+      if id is some(name) {
+        if by_id.has(name) { fail Invalid { line_number: number, problem: :repeated_id } }
+        by_id[copy name] = records.size
+      }
+
+      records.push(Record { id, kind: line.tag.record_kind(), lines: [line] })
+      open_lines = [0]
+    }
+  }
+
+  if records.is_empty() { fail Invalid { line_number: 1, problem: :no_header } }
+  if not has_ended { fail Invalid { line_number: number, problem: :no_trailer } }
+
+  resolve_pointers(edit records, by_id)
+  Document { records, by_id, line_ending: line_ending_at(input, input.find_in_or_end(line_breaks)) }
+}
+
+// GEDCOM allows all four endings. The result is empty at the end of the input.
+fn line_ending_at(input: [u8], at: Size) -> Str {
+  for ending in ["\r\n", "\n\r", "\n", "\r"] {
+    if input[at..].starts_with(ending) { return ending }
+  }
+
+  ""
+}
+
+// Reads `LEVEL [@ID@] TAG [VALUE]`. Only one space follows the tag. Any others are in the value.
+fn parse_line(raw: [u8], number: Size) -> ([u8]?, Line) {
+  level_end = raw.skip(0, digits)
+  level = raw[..level_end].parse_size_clamped() else fail Problem.no_level
+  var at = raw.skip(level_end, spaces), id: [u8]? = none
+  if at == level_end and at < raw.size { fail Problem.no_level }
+
+  if raw.get(at) == '@' {
+    (name, some(rest)) = raw[at + 1..].cut('@') else fail Problem.bad_id
+    if name.is_empty() { fail Problem.bad_id }
+    id = name
+    at = raw.skip(raw.size - rest.size, spaces)
+  }
+
+  (tag, rest) = raw[at..].cut(' ')
+  if tag.is_empty() or tag.skip(0, tag_bytes) < tag.size { fail Problem.bad_tag }
+  (
+    id,
+    Line { number, level, parent: 0, tag: Tag.parse(tag), raw, value: rest else raw[raw.size..] },
+  )
+}
+
+// Returns the id in a value such as @I1@. A value that begins with @# is a calendar's name.
+fn pointer_id(value: [u8]) -> [u8]? {
+  id = try (try value.trim().strip_prefix("@")).strip_suffix("@")
+  if id.is_empty() or id.has('@') or id.starts_with("#") { none } else { id }
+}
+
+fn resolve_pointers(edit records: List<Record>, by_id: Map<List<u8>, RecordId>) {
+  kinds = records.map(record => record.kind)
+  for edit record in records {
+    for edit line in record.lines { line.payload = payload_of(line, by_id, kinds) }
+  }
+}
+
+fn payload_of(line: Line, by_id: Map<List<u8>, RecordId>, kinds: [Kind]) -> Payload {
+  if line.level == 0 or line.tag.is_continuation() { return :text }
+  expected = line.tag.points_to()
+  id = pointer_id(line.value) else {
+    return if expected is none or line.value.trim().is_empty() { :text } else { :broken }
+  }
+
+  target = by_id.get(id) else return :broken
+  if expected is none or expected == kinds[target] { :pointer(target) } else { :broken }
+}
+
+// Returns the lines that are directly under the one at this position.
+pub fn Record.lines_under(self, at: Size) -> List<Line> {
+  var found = List<Line>()
+  for line in @lines[at + 1..] {
+    if line.level <= @lines[at].level { break }
+    if line.parent == at { found.push(line) }
+  }
+
+  found
+}
+
+// Returns the value of the first level 1 line that has this tag.
+pub fn Record.value_of(self, tag: Tag) -> [u8]? {
+  (try @lines.first_where(line => line.level == 1 and line.tag == tag)).value
+}

@@ -1,0 +1,7 @@
+// Helpers for writing small trees in tests.
+
+// Turns "0 @I1@ INDI|1 NAME Ann" into lines.
+pub fn lines_of(compact: Str) -> Text { compact.replace("|", "\n") + "\n" }
+
+// Puts a header and a trailer around records that are written as for `lines_of`.
+pub fn file_of(compact: Str) -> Text { lines_of("0 HEAD|{compact}|0 TRLR") }
