@@ -1,0 +1,132 @@
+// Reads the value of a DATE line as the span of time in which the event could have happened.
+
+// A day in the Gregorian calendar, which is only used for comparing.
+pub data Day { year: Int, month: Int = 12, day: Int = 31 }
+
+pub Day is Ordered
+
+// `slack` is how many years a date that's given this way may be out by.
+pub table Accuracy | slack: Int {
+  exact            | 0
+  approximate      | 10
+  estimated        | 20
+}
+
+// An end that's none is open.
+pub data Span { first_year: Int? = none, last_day: Day? = none, accuracy: Accuracy = :exact }
+
+// Only this end is widened, since it's the one that can count against someone's being alive.
+pub fn Span.latest_year(self) -> Int? { (try @last_day).year + @accuracy.slack }
+
+type Calendar = gregorian | julian | french | hebrew
+
+const month_names: [Str; 12] = [
+  "JANUARY", "FEBRUARY", "MARCH", "APRIL", "MAY", "JUNE",
+  "JULY", "AUGUST", "SEPTEMBER", "OCTOBER", "NOVEMBER", "DECEMBER",
+]
+
+// A date that can't be read has no last day, so it can never show that someone is dead. A year in
+// it still counts as its start, so it can raise doubt.
+pub fn parse(value: [u8]) -> Span {
+  text = value.upper_ascii().utf8_lossy().replace("@#DFRENCH R@", "FRENCH_R")
+  words = text.words().map(word => word.trim_suffix("."))
+  parse_phrase(words) else Span { first_year: latest_year_in(text) }
+}
+
+fn latest_year_in(text: Str) -> Int? {
+  numbers = text.bytes.split_where(byte => not byte.is_digit())
+  numbers.filter_map(digits => parse_full_year(digits)).max()
+}
+
+fn parse_phrase(words: [Str]) -> Span? {
+  rest = words[min(1, words.size)..]
+  match try words.first() {
+    "ABT" | "ABOUT" | "CIRCA" | "CAL" => Span { ..try parse_date(rest), accuracy: :approximate }
+    "EST" => Span { ..try parse_date(rest), accuracy: :estimated }
+    "INT" => {
+      phrase_at = rest.find_where(word => word.starts_with("(")) else rest.size
+      Span { ..try parse_date(rest[..phrase_at]), accuracy: :approximate }
+    }
+    "BEF" | "BEFORE" => Span { last_day: (try parse_date(rest)).last_day }
+    // A period is read as its end, when the person was still alive.
+    "TO" => parse_date(rest)
+    "FROM" if rest.find("TO") is some(at) => parse_date(rest[at + 1..])
+    "AFT" | "AFTER" | "FROM" => Span { first_year: (try parse_date(rest)).first_year }
+    "BET" | "BETWEEN" => parse_range(rest)
+    else => parse_date(words)
+  }
+}
+
+// A range that runs backward has a mistake in it, so it counts as unreadable.
+fn parse_range(words: [Str]) -> Span? {
+  at = try words.find("AND")
+  first_year = try (try parse_date(words[..at])).first_year
+  last_day = try (try parse_date(words[at + 1..])).last_day
+  if first_year > last_day.year { none } else { Span { first_year, last_day } }
+}
+
+table calendar_named(word: Str) -> Calendar? {
+  "@#DGREGORIAN@" or "GREGORIAN" => :gregorian
+  "@#DJULIAN@" or "JULIAN"       => :julian
+  "FRENCH_R"                     => :french
+  "@#DHEBREW@" or "HEBREW"       => :hebrew
+  else                           => none
+}
+
+// Reads `[CALENDAR] [[DAY] MONTH] YEAR`. A year of another calendar overlaps two Gregorian ones.
+fn parse_date(words: [Str]) -> Span? {
+  calendar = calendar_named(try words.first()) else return parse_gregorian(words)
+  rest = words[1..]
+  match calendar {
+    :gregorian => parse_gregorian(rest)
+    :julian => two_years_from(try (try parse_gregorian(rest)).first_year)
+    :french => two_years_from(try final_year(rest) + 1791)
+    :hebrew => two_years_from(try final_year(rest) - 3761)
+  }
+}
+
+fn two_years_from(year: Int) -> Span { Span { first_year: year, last_day: Day { year: year + 1 } } }
+
+fn final_year(words: [Str]) -> Int? {
+  year = try (try words.last()).parse_digits_max(10, 9999)
+  if words.size > 3 { none } else { year }
+}
+
+fn parse_gregorian(words: [Str]) -> Span? {
+  last_word = try words.last()
+  if last_word is "B.C" | "BC" | "BCE" {
+    return two_years_from(-try final_year(words[..words.size - 1]))
+  }
+
+  (digits, dual) = last_word.cut('/')
+  first_year = try parse_full_year(digits)
+  year = if dual is some(ending) { try dual_year(first_year, ending) } else { first_year }
+  last_day = match words {
+    [_] => Day { year }
+    [month, _] => Day { year, month: try parse_month(month) }
+    [day, month, _] => Day {
+      year,
+      month: try parse_month(month),
+      day: try day.parse_digits_max(10, 31),
+    }
+    else => return none
+  }
+
+  Span { first_year, last_day }
+}
+
+// A shorter year is more often 1985 written as 85, or a slip, than a date in antiquity.
+fn parse_full_year(digits: [u8]) -> Int? {
+  year = try digits.parse_digits_max(10, 9999)
+  if year < 1000 { none } else { year }
+}
+
+// Returns the later year of a date such as 1749/50.
+fn dual_year(year: Int, ending: Str) -> Int? {
+  if not ending.is_empty() and "{year + 1}".ends_with(ending) { year + 1 } else { none }
+}
+
+fn parse_month(word: Str) -> Int? {
+  if word.size < 3 { return none }
+  (try month_names.find_where(name => name.starts_with(word))) + 1
+}
