@@ -154,6 +154,9 @@ fn payload_of(line: Line, by_id: Map<List<u8>, RecordId>, kinds: [Kind]) -> Payl
   if expected is none or expected == kinds[target] { :pointer(target) } else { :broken }
 }
 
+// Returns true if the line's value is this word, in any case.
+pub fn Line.says(self, word: Str) -> Bool { @value.trim().equals_no_case_ascii(word) }
+
 // Returns the lines that are directly under the one at this position.
 pub fn Record.lines_under(self, at: Size) -> List<Line> {
   var found = List<Line>()

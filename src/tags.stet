@@ -17,6 +17,9 @@ pub type Tag =
   | wife
   | chil
   | asso
+  | pedi
+  | frel
+  | mrel
   // Text
   | name
   | cont
@@ -26,9 +29,14 @@ pub type Tag =
 // An attachment is a note, a picture or a record of some program's own kind.
 pub type Kind = person | family | source | repository | attachment | about_the_file
 
-// Ignores case, so that a person's record can't pass for some other kind.
+// Ignores case, so that a person's record can't pass for some other kind. _FREL and _MREL aren't
+// in the standard, but are how several programs mark a step child.
 pub fn Tag.parse(spelling: [u8]) -> Tag {
-  Tag.from_name(spelling.lower_ascii().utf8_lossy()) else :other
+  match spelling.lower_ascii().utf8_lossy()[..] {
+    "_frel" => :frel
+    "_mrel" => :mrel
+    name => Tag.from_name(name) else :other
+  }
 }
 
 pub table Tag.record_kind(self) -> Kind {

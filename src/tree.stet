@@ -1,0 +1,54 @@
+// Who belongs to which family. GEDCOM states each link twice, in the person and in the family, and
+// a link counts here if either side has it.
+import ./gedcom { Record, RecordId }
+
+// `is_by_birth` is false for an adopted, foster or step child.
+pub data Child { person: RecordId, is_by_birth: Bool }
+
+// The first two lists are for a person, and the last two are for a family.
+pub data Links {
+  as_child: List<RecordId> = [],
+  as_partner: List<RecordId> = [],
+  partners: List<RecordId> = [],
+  children: List<Child> = [],
+}
+
+// `links` has an item for each record.
+pub data Tree { records: List<Record>, links: List<Links> }
+
+pub fn Tree.new(take records: List<Record>) -> Tree {
+  // The keys are (family, person). A child's value is `is_by_birth`.
+  var partners = Set<(RecordId, RecordId)>(), children = Map<(RecordId, RecordId), Bool>()
+  for id, record in records {
+    for at, line in record.lines {
+      :pointer(target) = line.payload else continue
+      if line.level != 1 { continue }
+      match (record.kind, line.tag) {
+        (:person, :fams) => _ = partners.add((target, id))
+        (:family, :husb | :wife) => _ = partners.add((id, target))
+        (:person, :famc) => children.get_or_insert((target, id), true) &= is_by_birth(record, at)
+        (:family, :chil) => children.get_or_insert((id, target), true) &= is_by_birth(record, at)
+        else => {}
+      }
+    }
+  }
+
+  var links = List.filled(records.size, Links {})
+  for (family, person) in partners {
+    links[family].partners.push(person)
+    links[person].as_partner.push(family)
+  }
+
+  for (family, person), by_birth in children {
+    links[family].children.push(Child { person, is_by_birth: by_birth })
+    links[person].as_child.push(family)
+  }
+
+  Tree { records, links }
+}
+
+fn is_by_birth(record: Record, link_at: Size) -> Bool {
+  record.lines_under(link_at).all(
+    line => line.tag is not :pedi | :frel | :mrel or line.says("birth") or line.says("natural")
+  )
+}
