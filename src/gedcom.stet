@@ -157,6 +157,16 @@ fn payload_of(line: Line, by_id: Map<List<u8>, RecordId>, kinds: [Kind]) -> Payl
 // Returns true if the line's value is this word, in any case.
 pub fn Line.says(self, word: Str) -> Bool { @value.trim().equals_no_case_ascii(word) }
 
+// Returns true if the line marks what it's under as not to be shared.
+pub fn Line.is_restriction(self) -> Bool {
+  @tag == :resn
+    and @value.lower_ascii().split(',').any(word => word.trim() is "confidential" | "privacy")
+}
+
+pub fn Record.is_restricted(self) -> Bool {
+  @lines.any(line => line.level == 1 and line.is_restriction())
+}
+
 // Returns the lines that are directly under the one at this position.
 pub fn Record.lines_under(self, at: Size) -> List<Line> {
   var found = List<Line>()

@@ -1,19 +1,36 @@
 // Lists the people in a tree, so that the user can find the id to start a branch from.
 import printf
-import ./gedcom { Document, Record }
+import ./gedcom { Record }
+import ./living { Verdict }
+import ./tree { Tree }
 
 // Returns a line for each person, with tabs between its columns.
-pub fn list_people(document: Document) -> Text {
+pub fn list_people(tree: Tree, verdicts: [Verdict]) -> Text {
   var listing = ""
-  for record in document.records {
+  for id, record in tree.records {
     if record.kind != :person { continue }
-    listing.add("{printable(record.id else [])}\t{name_of(record)}\n")
+    columns =
+      [record.id, record.value_of(:name), birth_date(record)].map(text => printable(text else []))
+    listing.add("{columns.join("\t")}\t{describe(verdicts[id])}\n")
   }
 
   listing
 }
 
-fn name_of(person: Record) -> Text { printable(person.value_of(:name) else []) }
+fn describe(verdict: Verdict) -> Text {
+  match verdict {
+    :died => "shown: has died"
+    :too_old(year) => "shown: born by {year}"
+    :may_be_living => "withheld: may be living"
+    :restricted => "withheld: marked as private"
+  }
+}
+
+fn birth_date(person: Record) -> [u8]? {
+  (try person.lines.first_where(
+    line => line.tag == :date and person.lines[line.parent].tag == :birt
+  )).value
+}
 
 // Makes text from the file safe to show in a column on a terminal.
 pub fn printable(text: [u8]) -> Text {

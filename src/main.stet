@@ -2,12 +2,17 @@
 import cli
 import io
 import system
+import time
+import ./dates { Day }
 import ./gedcom { Document }
 import ./listing
+import ./living
+import ./tree { Tree }
 
 // Cuts one branch from a GEDCOM family tree, and withholds people who may be living.
 type Command =
-  | list(file: cli.FileOrDash)  // print each person's id and name
+  // print each person's id, name and birth, and if they're withheld
+  | list(file: cli.FileOrDash)
 
 Command is cli.Cli
 
@@ -30,11 +35,17 @@ fn write_output(output: [u8]) {
   }
 }
 
+fn today() -> Day {
+  date = time.date(Clock.now())
+  Day { year: date.year, month: date.month, day: date.day }
+}
+
 fn run(command: Command) {
   match command {
     :list(file) => {
       input = read_input(file)
-      write_output(listing.list_people(parse(input)))
+      tree = Tree.new(parse(input).records)
+      write_output(listing.list_people(tree, living.judge_all(tree, today())))
     }
   }
 }

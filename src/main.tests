@@ -8,8 +8,11 @@ fn with_tree(records: Str, scene: fn()) {
 }
 
 test "list prints each person, from a file or standard input" with scenarios {
-  records = "0 @I1@ INDI|1 NAME Ann\t/Lee/|0 @F1@ FAM|0 @I2@ INDI"
-  expected = CommandResult { stdout: "I1\tAnn /Lee/\nI2\t\n" }
+  records = "0 @I1@ INDI|1 NAME Ann\t/Lee/|1 BIRT|2 DATE 1950|1 DEAT Y|0 @F1@ FAM|0 @I2@ INDI"
+  expected = CommandResult {
+    stdout: "I1\tAnn /Lee/\t1950\tshown: has died\nI2\t\t\twithheld: may be living\n",
+  }
+
   with_tree(records, () => {
     expect run_command("list tree.ged") == expected
     expect run_command("list -", input: file_of(records)) == expected

@@ -20,6 +20,43 @@ pub type Tag =
   | pedi
   | frel
   | mrel
+  // Events
+  | birt
+  | chr
+  | bapm
+  | bles
+  | adop
+  | barm
+  | basm
+  | chra
+  | conf
+  | fcom
+  | ordn
+  | grad
+  | educ
+  | occu
+  | resi
+  | cens
+  | emig
+  | immi
+  | natu
+  | reti
+  | enga
+  | marb
+  | marc
+  | marl
+  | mars
+  | marr
+  | div
+  | divf
+  | anul
+  | deat
+  | buri
+  | crem
+  | prob
+  // Details
+  | date
+  | resn
   // Text
   | name
   | cont
@@ -28,6 +65,8 @@ pub type Tag =
 
 // An attachment is a note, a picture or a record of some program's own kind.
 pub type Kind = person | family | source | repository | attachment | about_the_file
+
+pub type Event = birth | in_life | marriage | death
 
 // Ignores case, so that a person's record can't pass for some other kind. _FREL and _MREL aren't
 // in the standard, but are how several programs mark a step child.
@@ -56,3 +95,14 @@ pub table Tag.points_to(self) -> Kind? {
 }
 
 pub fn Tag.is_continuation(self) -> Bool { self is :cont | :conc }
+
+// Leaves out what may be dated before a birth or after a death, such as a will, a church ordinance,
+// a general event or the record's last change.
+pub table Tag.event(self) -> Event? {
+  :birt                            => :birth
+  :chr or :bapm or :bles or :adop or :barm or :basm or :chra or :conf or :fcom => :in_life
+  :ordn or :grad or :educ or :occu or :resi or :cens or :emig or :immi or :natu or :reti => :in_life
+  :enga or :marb or :marc or :marl or :mars or :marr or :div or :divf or :anul => :marriage
+  :deat or :buri or :crem or :prob => :death
+  else                             => none
+}

@@ -19,7 +19,7 @@ expect_text() {
 }
 
 printf '0 HEAD\n0 @I1@ INDI\n1 NAME Ann\n0 TRLR\n' > in
-printf 'I1\tAnn\n' > expected
+printf 'I1\tAnn\t\twithheld: may be living\n' > expected
 expect_exit 0 "$PROGRAM" list in
 diff expected out
 

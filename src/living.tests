@@ -1,0 +1,75 @@
+import ./gedcom
+import ./samples { file_of, test_day }
+
+// Judges @P@, whose record has these lines. More records may follow them.
+fn verdict(lines: Str) -> Verdict {
+  input = file_of("0 @P@ INDI|{lines}")
+  judge_all(Tree.new(gedcom.parse(input).records), test_day)[1]
+}
+
+test "with no dates, a person may be living" {
+  expect verdict(each("1 NAME Ann", "1 BIRT|2 DATE 12 MAR 85", "1 BIRT|2 DATE AFT 1700"))
+    == :may_be_living
+}
+
+test "someone is too old once they would surely be over 120" {
+  expect verdict("1 BIRT|2 DATE 1906") == :too_old(1906)
+  expect verdict("1 BIRT|2 DATE 1 JAN 1907") == :may_be_living
+  expect verdict("1 BIRT|2 DATE ABT 1900") == :may_be_living
+  expect verdict("1 BIRT|2 DATE BET 1850 AND 1950") == :may_be_living
+}
+
+test "other events in a life limit the year of birth" {
+  expect verdict(each("1 CHR|2 DATE 1900", "1 CENS|2 DATE 1900")) == :too_old(1900)
+  expect verdict("0 @F@ FAM|1 WIFE @P@|1 MARR|2 DATE 1915") == :too_old(1903)
+  expect verdict("1 DEAT|2 DATE EST 1880") == :too_old(1900)
+}
+
+test "a date that isn't about the person's life is ignored" {
+  expect verdict(each("1 EVEN|2 DATE 1800", "1 BIRT|2 SOUR Book|3 DATA|4 DATE 1800"))
+    == :may_be_living
+  expect verdict("1 BIRT|2 DATE 1800|1 CHAN|2 DATE 2020|1 BAPL|2 DATE 1990") == :too_old(1800)
+}
+
+test "a death counts if it's stated, or has a date that's past" {
+  death = each(
+    "1 DEAT Y",
+    "1 DEAT|2 DATE 6 JAN 2027",
+    "1 DEAT|2 DATE ABT 2025",
+    "1 BURI|2 DATE BEF 2001",
+    "1 CREM|2 DATE 1980",
+  )
+  expect verdict("1 BIRT|2 DATE 1980|{death}") == :died
+}
+
+test "a doubtful death doesn't count" {
+  death = each(
+    "1 DEAT",
+    "1 BURI|2 PLAC A plot bought in advance",
+    "1 DEAT N|2 DATE 2000",
+    "1 DEAT|2 DATE 7 JAN 2027",
+    "1 DEAT Y|2 DATE 2080",
+    "1 DEAT|2 DATE AFT 2000",
+    "1 DEAT|2 DATE EST 2000",
+    "1 DEAT|2 DATE BET 1980 AND 2090",
+    "1 DEAT Y|2 DATE 1890",
+    "1 DEAT|2 DATE 2000|1 RESI|2 DATE FROM 1990 TO 2020",
+    "1 DEAT|2 DATE 2000|0 @F@ FAM|1 HUSB @P@|1 MARR|2 DATE 2010",
+  )
+  expect verdict("1 BIRT|2 DATE 1980|{death}") == :may_be_living
+}
+
+test "a mistyped birth is outweighed by a later event" {
+  later = each(
+    "1 BIRT|2 DATE 1985",
+    "1 BIRT|2 DATE 1985-03-12",
+    "1 GRAD|2 DATE 2003",
+    "0 @F@ FAM|1 HUSB @P@|1 MARR|2 DATE 2010",
+  )
+  expect verdict("1 BIRT|2 DATE 1885|{later}").is_withheld()
+}
+
+test "a record that's marked as private is withheld, even after a death" {
+  expect verdict("1 DEAT Y|1 RESN {each("privacy", "LOCKED, CONFIDENTIAL")}") == :restricted
+  expect verdict("1 DEAT Y|1 RESN locked") == :died
+}
