@@ -35,7 +35,18 @@ fn marriages(family: Record) -> List<Dated> {
   dated_events(family).filter(dated => dated.event == :marriage)
 }
 
-pub fn about_person(tree: Tree, person: RecordId, today: Day) -> Evidence {
+// A family's marriage says when its partners were born.
+pub fn about(tree: Tree, id: RecordId, today: Day) -> Evidence {
+  match tree.records[id].kind {
+    :person => about_person(tree, id, today)
+    :family => Evidence {
+      born: settle(marriages(tree.records[id]).map(dated => dated.birth_clue())),
+    }
+    else => Evidence {}
+  }
+}
+
+fn about_person(tree: Tree, person: RecordId, today: Day) -> Evidence {
   record = tree.records[person]
   events = dated_events(record)
     + tree.links[person].as_partner.flat_map(family => marriages(tree.records[family]))

@@ -73,3 +73,70 @@ test "a record that's marked as private is withheld, even after a death" {
   expect verdict("1 DEAT Y|1 RESN {each("privacy", "LOCKED, CONFIDENTIAL")}") == :restricted
   expect verdict("1 DEAT Y|1 RESN locked") == :died
 }
+
+// Each of these is a record for @R@, and the families that make them @P@'s relative.
+const father = "0 @F@ FAM|1 HUSB @R@|1 CHIL @P@|0 @R@ INDI"
+const daughter = "0 @F@ FAM|1 HUSB @P@|1 CHIL @R@|0 @R@ INDI"
+const wife = "0 @F@ FAM|1 HUSB @P@|1 WIFE @R@|0 @R@ INDI"
+const sister = "0 @F@ FAM|1 CHIL @P@|1 CHIL @R@|0 @R@ INDI"
+
+const grandfather =
+  "0 @F@ FAM|1 HUSB @M@|1 CHIL @P@|0 @M@ INDI|0 @G@ FAM|1 HUSB @R@|1 CHIL @M@|0 @R@ INDI"
+
+test "a close relative's birth can settle it, but only by a wide margin" {
+  (relative, year) =
+    each((father, 1826), (daughter, 1918), (wife, 1826), (sister, 1846), (grandfather, 1746))
+  expect verdict("{relative}|1 BIRT|2 DATE {year}") == :too_old(1906)
+  expect verdict("{relative}|1 BIRT|2 DATE {year + 1}") == :may_be_living
+}
+
+test "nobody is born more than a year after a parent's death" {
+  expect verdict("{father}|1 DEAT|2 DATE 1905") == :too_old(1906)
+  expect verdict("{father}|1 DEAT|2 DATE 1906") == :may_be_living
+}
+
+test "a relative's death doesn't make anyone else dead" {
+  expect verdict("{each(father, daughter, wife, sister)}|1 DEAT Y") == :may_be_living
+}
+
+test "a parent who isn't one by birth may be any age" {
+  expect verdict("{daughter}|1 FAMC @F@|2 PEDI foster|1 BIRT|2 DATE 1900") == :may_be_living
+}
+
+test "an old relative doesn't outweigh a person's own recent birth" {
+  expect verdict("1 BIRT|2 DATE 1950|{each(father, daughter, wife, sister)}|1 BIRT|2 DATE 1750")
+    == :may_be_living
+}
+
+test "a young relative casts doubt on a mistyped birth" {
+  relative = each(father, daughter, wife, sister)
+  expect verdict("1 BIRT|2 DATE 1885|{relative}|1 BIRT|2 DATE 1960") == :may_be_living
+}
+
+test "a mistake that's been found doesn't show the mistyped person's parent" {
+  grandchild = "0 @G@ FAM|1 WIFE @R@|1 CHIL @C@|0 @C@ INDI|1 BIRT|2 DATE 1985"
+  expect verdict("{daughter}|1 BIRT|2 DATE 1860|{grandchild}") == :may_be_living
+}
+
+test "a conflict among long-dead people doesn't revive them" {
+  expect verdict("1 BIRT|2 DATE 1650|{daughter}|1 BIRT|2 DATE 1780") == :too_old(1768)
+}
+
+// @P@ is this many generations above someone who was born in 1990, and nobody between has a date.
+fn verdict_on_ancestor(generations: Int) -> Verdict {
+  var lines = "1 FAMS @F{generations}@|0 @I0@ INDI|1 BIRT|2 DATE 1990"
+  for n in 1..=generations {
+    lines.add("|0 @F{n}@ FAM|1 CHIL @I{n - 1}@|0 @I{n}@ INDI|1 FAMS @F{n}@")
+  }
+
+  verdict(lines)
+}
+
+test "a distant enough ancestor needs no dates" {
+  expect verdict_on_ancestor(6) == :may_be_living
+  expect verdict_on_ancestor(7) == :too_old(1906)
+}
+
+test "someone who's their own ancestor doesn't grow older and older" {
+  expect verdict("1 BIRT|2 DATE BEF 1990|0 @F@ FAM|1 HUSB @P@|1 CHIL @P@") == :may_be_living
+}

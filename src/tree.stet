@@ -13,6 +13,10 @@ pub data Links {
   children: List<Child> = [],
 }
 
+pub fn Links.children_by_birth(self) -> List<RecordId> {
+  @children.filter(child => child.is_by_birth).map(child => child.person)
+}
+
 // `links` has an item for each record.
 pub data Tree { records: List<Record>, links: List<Links> }
 

@@ -1,0 +1,96 @@
+// Estimates births from the dates of close relatives.
+import ./evidence { Evidence }
+import ./gedcom { RecordId }
+import ./tree { Links }
+import ./years { Years, settle }
+
+const youngest_parent = 12
+
+// How many years after someone their relative was born. `most` can show that the relative is too
+// old to be alive, so it's about the widest gap on record. `least` can only raise doubt about the
+// relative's other dates, so it leaves out the gaps that are more likely to be mistakes.
+table Relative | least: Int      | most: Int {
+  parent       | -70             | -youngest_parent
+  child        | youngest_parent | 80
+  partner      | -50             | 80
+  sibling      | -35             | 60
+}
+
+fn births_of(relative: Relative, people: [RecordId], known: [Years]) -> List<Years> {
+  people.map(person => known[person].shifted(relative.least, relative.most))
+}
+
+// Returns when each person was born. For a family, it's when any partner was, even one with no
+// record. `links` and `own` have an item for each record.
+pub fn estimate_births(links: [Links], own: [Evidence]) -> List<Years> {
+  one_step = ask_relatives(links, own, own.map(evidence => evidence.born))
+  two_steps = ask_relatives(links, own, one_step)
+  limit_by_descendants(links, two_steps)
+}
+
+// Combines each person's own dates with what's `known` of their parents, siblings, partners and
+// children. It starts again from their own dates, so that a clue from a relative whose mistake has
+// since been found doesn't linger.
+fn ask_relatives(links: [Links], own: [Evidence], known: [Years]) -> List<Years> {
+  var clues = own.map(evidence => List.filled(1, evidence.born))
+  for id, family in links {
+    partner = birth_of_partner(family, known)
+    clues[id].push(partner)
+    for person in family.partners { clues[person].push(partner) }
+
+    child = birth_of_child(family, own, known)
+    for person in family.children_by_birth() { clues[person].push(child) }
+  }
+
+  clues.map(found => settle(found))
+}
+
+fn birth_of_partner(family: Links, known: [Years]) -> Years {
+  by_partners = births_of(:partner, family.partners, known)
+  by_children = births_of(:parent, family.children_by_birth(), known)
+  settle(by_partners + by_children)
+}
+
+fn birth_of_child(family: Links, own: [Evidence], known: [Years]) -> Years {
+  by_parents = births_of(:child, family.partners, known)
+  by_siblings = births_of(:sibling, family.children_by_birth(), known)
+  by_deaths =
+    family.partners.map(person => Years { latest: own[person].died_by.map(year => year + 1) })
+  settle(by_parents + by_siblings + by_deaths)
+}
+
+// Every ancestor is older than their descendants, however distant. This works up from the youngest,
+// and takes each person once their children are done. So it never goes around a loop, as there is
+// when a mistake makes someone their own ancestor.
+fn limit_by_descendants(links: [Links], take births: List<Years>) -> List<Years> {
+  steps = steps_up(links)
+  var waiting_for = List.filled(links.size, 0)
+  for step in steps.flat_map(from_one => from_one) { waiting_for[step.to] += 1 }
+
+  var ready = List.filled_by(links.size, id => id).filter(id => waiting_for[id] == 0)
+  while ready.pop() is some(id) {
+    for step in steps[id] {
+      limit = Years { latest: births[id].latest.map(year => year - step.years) }
+      births[step.to] = settle([births[step.to], limit])
+      waiting_for[step.to] -= 1
+      if waiting_for[step.to] == 0 { ready.push(step.to) }
+    }
+  }
+
+  births
+}
+
+// A step goes from a child to their family, or from a family to a partner in it. `to` was born at
+// least this many years earlier.
+data Step { to: RecordId, years: Int }
+
+fn steps_up(links: [Links]) -> List<List<Step>> {
+  var steps = links.map(family => family.partners.map(to => Step { to, years: 0 }))
+  for to, family in links {
+    for child in family.children_by_birth() {
+      steps[child].push(Step { to, years: youngest_parent })
+    }
+  }
+
+  steps
+}
