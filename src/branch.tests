@@ -1,0 +1,48 @@
+import ./gedcom
+import ./samples { file_of }
+import ./tree { Tree }
+
+// Returns the ids in the branch, in the file's order.
+fn ids_in(records: Str, start: Str, direction: Direction, generations: Size? = none) -> Text {
+  input = file_of(records)
+  document = gedcom.parse(input)
+  first = document.by_id.get(start.bytes) else panic("the test names a record that it has")
+  members = follow(Tree.new(document.records).links, first, direction, generations)
+  members.keys().sorted().map(id => (document.records[id].id else []).utf8_lossy()).join(" ")
+}
+
+const family = """
+  0 @gran@ INDI|0 @dad@ INDI|0 @aunt@ INDI|0 @mum@ INDI|0 @ex@ INDI|0 @me@ INDI|0 @half@ INDI
+  0 @F1@ FAM|1 WIFE @gran@|1 CHIL @dad@|1 CHIL @aunt@
+  0 @F2@ FAM|1 HUSB @dad@|1 WIFE @mum@|1 CHIL @me@
+  0 @F3@ FAM|1 HUSB @ex@|1 WIFE @mum@|1 CHIL @half@
+  """
+
+test "ancestors come without their other children or partners" {
+  expect ids_in(family, "me", :ancestors) == "gran dad mum me F1 F2"
+}
+
+test "descendants come with their partners, but not those partners' other families" {
+  expect ids_in(family, "gran", :descendants) == "gran dad aunt mum me F1 F2"
+}
+
+test "a branch can stop after some generations" {
+  expect ids_in(family, "me", :ancestors, 0) == "me"
+  expect ids_in(family, "me", :ancestors, 1) == "dad mum me F2"
+  expect ids_in(family, "gran", :descendants, 1) == "gran dad aunt F1"
+}
+
+test "someone who's first met as a partner is still followed as a descendant" {
+  records = """
+    0 @a@ INDI|0 @b@ INDI|0 @c@ INDI|0 @d@ INDI|0 @e@ INDI
+    0 @F1@ FAM|1 HUSB @a@|1 CHIL @b@|1 CHIL @c@
+    0 @F2@ FAM|1 HUSB @b@|1 WIFE @d@
+    0 @F3@ FAM|1 HUSB @c@|1 CHIL @d@
+    0 @F4@ FAM|1 WIFE @d@|1 CHIL @e@
+    """
+  expect ids_in(records, "a", :descendants) == "a b c d e F1 F2 F3 F4"
+}
+
+test "a loop in the tree ends" {
+  expect ids_in("0 @a@ INDI|1 FAMC @F@|1 FAMS @F@|0 @F@ FAM", "a", each(Direction.all)) == "a F"
+}
