@@ -157,6 +157,11 @@ fn payload_of(line: Line, by_id: Map<List<u8>, RecordId>, kinds: [Kind]) -> Payl
 // Returns true if the line's value is this word, in any case.
 pub fn Line.says(self, word: Str) -> Bool { @value.trim().equals_no_case_ascii(word) }
 
+// Returns true if the line joins a person and a family.
+pub fn Line.is_family_link(self) -> Bool {
+  @level == 1 and @tag is :famc | :fams | :husb | :wife | :chil and @payload is :pointer(_)
+}
+
 // Returns true if the line marks what it's under as not to be shared.
 pub fn Line.is_restriction(self) -> Bool {
   @tag == :resn

@@ -1,0 +1,64 @@
+import ./branch
+import ./gedcom
+import ./samples { file_of, test_day }
+
+// Cuts @P@'s descendants, and returns the lines that are taken from the input. A placeholder's
+// first line isn't one of them, and is shown as its id in brackets.
+fn sent(records: Str) -> Text {
+  input = file_of("0 @P@ INDI|{records}")
+  tree = Tree.new(gedcom.parse(input).records)
+  cut = Cut.new(tree, branch.follow(tree.links, 1, :descendants, none), test_day)
+  var lines = List<Text>()
+  for id, record in tree.records {
+    is_sent = cut.extract.get(id) else continue
+    if not is_sent[0] { lines.push("[{(record.id else []).utf8_lossy()}]") }
+    for at, line in record.lines {
+      if is_sent[at] { lines.push(line.raw.utf8_lossy()) }
+    }
+  }
+
+  lines.join("|").trim_prefix("0 @P@ INDI|")
+}
+
+test "someone who may be living keeps only family links" {
+  expect sent("1 NAME Ann|1 SEX F|1 FAMS @F@|2 NOTE Eloped|1 SOUR @S@|0 @F@ FAM|0 @S@ SOUR")
+    == "[P]|1 FAMS @F@|[F]"
+}
+
+test "a dead person's record is kept whole, with what it needs in turn" {
+  needed = "1 DEAT Y|2 SOUR @S@|3 PAGE 4|1 _OWN x|0 @S@ SOUR|1 REPO @R@|0 @R@ REPO|1 NOTE @N@"
+    + "|0 @N@ NOTE a|1 CONC b|1 SOUR @S@"
+  expect sent("{needed}|0 @unused@ SOUR") == needed
+}
+
+test "a pointer that can't be followed goes, with the lines under it" {
+  pointer = each("1 FAMC @F@", "1 ASSO @O@", "1 SOUR @gone@", "1 SOUR @VOID@", "1 SUBM @U@")
+  expect sent("{pointer}|2 NOTE a|3 CONT b|1 DEAT Y|0 @F@ FAM|0 @O@ INDI|1 DEAT Y|0 @U@ SUBM")
+    == "1 DEAT Y"
+}
+
+test "a marriage is kept only if both partners are dead" {
+  family = "0 @F@ FAM|1 HUSB @P@|1 WIFE @W@|1 MARR|2 DATE 1990"
+  both_dead = "1 DEAT Y|1 FAMS @F@|2 NOTE Eloped|{family}|0 @W@ INDI|1 DEAT Y"
+  expect sent(both_dead) == both_dead
+  expect sent(both_dead.trim_suffix("|1 DEAT Y"))
+    == "1 DEAT Y|1 FAMS @F@|[F]|1 HUSB @P@|1 WIFE @W@|[W]"
+}
+
+test "a partner who has no record may be living too" {
+  family = "1 DEAT Y|0 @F@ FAM|1 HUSB @P@|1 MARR|2 DATE"
+  expect sent("{family} 1990") == "1 DEAT Y|[F]|1 HUSB @P@"
+  expect sent("{family} 1890") == "{family} 1890"
+}
+
+test "the dead say nothing about the living, apart from family links" {
+  expect sent(
+    "1 BIRT|2 DATE 1900|1 ASSO @C@|2 RELA Godson|0 @F@ FAM|1 WIFE @P@|1 MARR|2 DATE 1918"
+      + "|1 CHIL @C@|2 _MREL Adopted|0 @C@ INDI|1 NAME Tom"
+  ) == "1 BIRT|2 DATE 1900|0 @F@ FAM|1 WIFE @P@|1 MARR|2 DATE 1918|1 CHIL @C@|[C]"
+}
+
+test "an event or a picture that's marked as private is left out" {
+  expect sent("1 DEAT Y|1 EVEN Prison|2 RESN confidential|1 OBJE @O@|0 @O@ OBJE|1 RESN privacy")
+    == "1 DEAT Y"
+}
