@@ -10,7 +10,7 @@ pub fn follow(
   links: [Links],
   start: RecordId,
   direction: Direction,
-  generations: Size?,
+  generations: Int?,
 ) -> Set<RecordId> {
   var members = Set.of([start]), followed = Set.of([start])
   var generation: List<RecordId> = [start], depth = 0

@@ -30,8 +30,10 @@ fn lines_to_send(record: Record, treatment: Treatment, treatments: [Treatment]) 
   var sent: List<Bool> = [true]
   for at in 1..record.lines.size {
     line = record.lines[at]
+
     // What's under a link to a placeholder, such as an adoption, is about the placeholder too.
-    is_in_view = sent[line.parent] and not leads_to_placeholder(record.lines[line.parent], treatments)
+    is_in_view =
+      sent[line.parent] and not leads_to_placeholder(record.lines[line.parent], treatments)
     is_allowed = line.tag.is_continuation() or not restricted.has(at)
     sent.push(is_in_view and is_allowed and can_follow(line, treatments))
   }

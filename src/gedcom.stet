@@ -154,6 +154,11 @@ fn payload_of(line: Line, by_id: Map<List<u8>, RecordId>, kinds: [Kind]) -> Payl
   if expected is none or expected == kinds[target] { :pointer(target) } else { :broken }
 }
 
+pub fn Document.person_with_id(self, id: [u8]) -> RecordId? {
+  found = try @by_id.get(id)
+  if @records[found].kind == :person { found } else { none }
+}
+
 // Returns true if the line's value is this word, in any case.
 pub fn Line.says(self, word: Str) -> Bool { @value.trim().equals_no_case_ascii(word) }
 

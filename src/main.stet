@@ -3,18 +3,37 @@ import cli
 import io
 import system
 import time
+import ./branch
+import ./cut { Cut }
 import ./dates { Day }
-import ./gedcom { Document }
+import ./gedcom { Document, RecordId }
 import ./listing
 import ./living
+import ./output
 import ./tree { Tree }
 
 // Cuts one branch from a GEDCOM family tree, and withholds people who may be living.
 type Command =
-  // print each person's id, name and birth, and if they're withheld
-  | list(file: cli.FileOrDash)
+  | list(file: cli.FileOrDash)  // print each person's id, name and birth, and if they're withheld
+  | cut(file: cli.FileOrDash, CutOptions)  // write a branch as a GEDCOM file of its own
+
+data CutOptions {
+  ancestors: List<Text>,      // take this person and their ancestors
+  descendants: List<Text>,    // take this person, their descendants and their partners
+  generations: Generations?,  // go no more than N generations from each of them
+  out: cli.File?,             // write to FILE instead of standard output
+} where ancestors.size > 0 or descendants.size > 0, "give --ancestors or --descendants"
+
+type Generations = Int where it >= 0, "can't be negative"
 
 Command is cli.Cli
+
+CutOptions is cli.Cli {
+  ancestors as "-a --ancestors ID",
+  descendants as "-d --descendants ID",
+  generations as "-g --generations N",
+  out as "-o --out FILE"
+}
 
 // The ways that a run can fail. Each one holds the message for the user.
 type Failure = bad_tree(Text) | cannot_start(Text) | write_failed(Text)
@@ -29,8 +48,8 @@ fn parse(input: [u8]) -> Document {
   }
 }
 
-fn write_output(output: [u8]) {
-  io.with_stdout(add => add(output)) catch e {
+fn write_output(out: Path?, bytes: [u8]) {
+  io.save_or_print(out, add => add(bytes)) catch e {
     fail Failure.write_failed("can't write the output: {e}")
   }
 }
@@ -40,13 +59,52 @@ fn today() -> Day {
   Day { year: date.year, month: date.month, day: date.day }
 }
 
+fn list_people(file: cli.FileOrDash) {
+  input = read_input(file)
+  tree = Tree.new(parse(input).records)
+  write_output(none, listing.list_people(tree, living.judge_all(tree, today())))
+}
+
+fn find_person(document: Document, id: Str) -> RecordId {
+  document.person_with_id(id.trim_chars("@"))
+    else fail Failure.bad_tree("no person has the id {id}. `branch list FILE` shows the ids")
+}
+
+fn check_output_is_not_input(file: cli.FileOrDash, out: Path?) {
+  if file.path() is some(input) and out is some(output_path) {
+    is_same = io.is_same_file(input, output_path) catch e { fail Failure.cannot_start("{e}") }
+    if is_same {
+      fail Failure.cannot_start("--out is the tree itself, which would be lost")
+    }
+  }
+}
+
+fn cut_branch(file: cli.FileOrDash, options: CutOptions) {
+  check_output_is_not_input(file, options.out?.path())
+  input = read_input(file)
+  document = parse(input)
+  tree = Tree.new(document.records)
+  var members = Set<RecordId>()
+  for id in options.ancestors {
+    members.add_all(
+      branch.follow(tree.links, find_person(document, id), :ancestors, options.generations)
+    )
+  }
+
+  for id in options.descendants {
+    members.add_all(
+      branch.follow(tree.links, find_person(document, id), :descendants, options.generations)
+    )
+  }
+
+  cut = Cut.new(tree, members, today())
+  write_output(options.out?.path(), output.write(document, cut))
+}
+
 fn run(command: Command) {
   match command {
-    :list(file) => {
-      input = read_input(file)
-      tree = Tree.new(parse(input).records)
-      write_output(listing.list_people(tree, living.judge_all(tree, today())))
-    }
+    :list(file) => list_people(file)
+    :cut(file, options) => cut_branch(file, options)
   }
 }
 

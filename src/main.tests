@@ -1,6 +1,6 @@
 // These tests run the real main on a simulated machine.
-import server/scenarios { CommandResult, run_command }
-import ./samples { file_of }
+import server/scenarios { CommandResult, check_all_or_nothing, read_file, run_command }
+import ./samples { file_of, lines_of }
 
 // Runs a test's commands on a machine that has these records in tree.ged.
 fn with_tree(records: Str, scene: fn()) {
@@ -29,4 +29,61 @@ test "a damaged or missing file is reported" with scenarios {
     expect run_command("list x")
       == CommandResult { exit_code: 2, stderr: "branch: \"x\": no such file or folder\n" }
   })
+}
+
+const three_generations = """
+  0 @I1@ INDI|1 NAME Ada|1 DEAT Y|1 FAMS @F1@
+  0 @I2@ INDI|1 NAME Bob|1 FAMC @F1@|1 FAMS @F2@
+  0 @I3@ INDI|1 NAME Cy|1 FAMC @F2@
+  0 @F1@ FAM|1 WIFE @I1@|1 CHIL @I2@
+  0 @F2@ FAM|1 HUSB @I2@|1 CHIL @I3@
+  """
+
+// Puts the header that the program writes, and a trailer, around these records.
+fn output_of(records: Str) -> Text { file_of("1 SUBM @X1@|0 @X1@ SUBM|1 NAME Withheld|{records}") }
+
+test "cut writes the chosen branches" with scenarios {
+  first_two = output_of(
+    "0 @I1@ INDI|1 NAME Ada|1 DEAT Y|1 FAMS @F1@|0 @I2@ INDI|1 FAMC @F1@"
+      + "|0 @F1@ FAM|1 WIFE @I1@|1 CHIL @I2@"
+  )
+  with_tree(three_generations, () => {
+    expect run_command("cut tree.ged --ancestors I2").stdout == first_two
+    expect run_command("cut tree.ged --descendants @I1@ --generations 1").stdout == first_two
+    expect run_command("cut tree.ged -a I2 -d I2").stdout
+      == run_command("cut tree.ged -d I1").stdout
+    expect run_command("cut tree.ged -a I2 --out side.ged").stdout == ""
+    expect read_file("side.ged") == first_two
+  })
+}
+
+test "a mistake in the command writes nothing" with scenarios {
+  with_tree(three_generations, () => {
+    for id in ["I9", "F1"] {
+      expect run_command("cut tree.ged -a I1 -d {id} -o side.ged") == CommandResult {
+        exit_code: 1,
+        stderr: "branch: no person has the id {id}. `branch list FILE` shows the ids\n",
+      }
+    }
+
+    expect run_command("cut tree.ged -o side.ged").exit_code == 2
+    expect run_command("cut tree.ged -a I1 -g -1 -o side.ged").exit_code == 2
+    expect read_file("side.ged") is none
+    expect run_command("cut tree.ged -a I1 -o nowhere/side.ged").exit_code == 3
+  })
+}
+
+test "the tree itself is never overwritten" with scenarios {
+  with_tree(three_generations, () => {
+    expect run_command("cut tree.ged -a I1 -o ./tree.ged") == CommandResult {
+      exit_code: 2,
+      stderr: "branch: --out is the tree itself, which would be lost\n",
+    }
+
+    expect read_file("tree.ged") == file_of(three_generations)
+  })
+}
+
+test "whatever fails, the output is whole or isn't there" with scenarios {
+  with_tree(three_generations, () => check_all_or_nothing("cut tree.ged -d I1 -o side.ged"))
 }

@@ -14,7 +14,11 @@ pub fn treatments(tree: Tree, members: Set<RecordId>, verdicts: [Verdict]) -> Li
   List.filled_by(tree.records.size, id => match tree.records[id].kind {
     :person | :family if not members.has(id) => :left_out
     :person | :family => if is_withheld(tree, id, verdicts) { :placeholder } else { :whole }
-    :source | :repository | :attachment => if verdicts[id] == :restricted { :left_out } else { :whole }
+    :source | :repository | :attachment => if verdicts[id] == :restricted {
+      :left_out
+    } else {
+      :whole
+    }
     :about_the_file => :left_out
   })
 }
@@ -22,7 +26,8 @@ pub fn treatments(tree: Tree, members: Set<RecordId>, verdicts: [Verdict]) -> Li
 fn is_withheld(tree: Tree, id: RecordId, verdicts: [Verdict]) -> Bool {
   match tree.records[id].kind {
     :person => verdicts[id].is_withheld()
-    :family => verdicts[id] == :restricted or has_withheld_partner(tree.links[id], verdicts[id], verdicts)
+    :family =>
+      verdicts[id] == :restricted or has_withheld_partner(tree.links[id], verdicts[id], verdicts)
     else => false
   }
 }

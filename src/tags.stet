@@ -10,6 +10,16 @@ pub type Tag =
   | repo
   | subm
   | subn
+  // The header
+  | gedc
+  | char
+  | lang
+  | dest
+  | plac
+  | schma
+  | vers
+  | form
+  | tag
   // Links
   | famc
   | fams
@@ -93,6 +103,8 @@ pub table Tag.points_to(self) -> Kind? {
   :husb or :wife or :chil or :asso => :person
   else                             => none
 }
+
+pub fn Tag.spelling(self) -> Text { @name.upper_ascii() }
 
 pub fn Tag.is_continuation(self) -> Bool { self is :cont | :conc }
 
