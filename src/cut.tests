@@ -62,3 +62,29 @@ test "an event or a picture that's marked as private is left out" {
   expect sent("1 DEAT Y|1 EVEN Prison|2 RESN confidential|1 OBJE @O@|0 @O@ OBJE|1 RESN privacy")
     == "1 DEAT Y"
 }
+
+test "a note or a picture that's shared with a living person is left out" {
+  shared = each(
+    "0 @N@ NOTE|0 @L@ INDI|1 BIRT|2 NOTE @N@",
+    "0 @N@ OBJE|0 @L@ INDI|0 @F@ FAM|1 WIFE @L@|1 OBJE @N@",
+    "0 @N@ NOTE|0 @L@ INDI|1 OBJE @O@|0 @O@ OBJE|1 NOTE @N@",
+    "0 @N@ OBJE|1 _FACE @L@|0 @L@ INDI",
+  )
+  expect sent("1 DEAT Y|1 _SEE @N@|{shared}") == "1 DEAT Y"
+}
+
+test "a note that's shared only with the dead is kept" {
+  needed = "1 DEAT Y|1 NOTE @N@|0 @N@ NOTE Twins"
+  expect sent("{needed}|0 @T@ INDI|1 DEAT Y|1 NOTE @N@") == needed
+}
+
+test "a source that's shared with a living person is named, but not quoted" {
+  named =
+    "1 DEAT Y|1 SOUR @S@|2 PAGE 3|0 @R@ REPO|0 @S@ SOUR|1 TITL Family|2 CONC  Bible|1 REPO @R@"
+  expect sent("{named}|1 TEXT Tom, born|2 CONT 1990|1 NOTE Tom's|0 @L@ INDI|1 SOUR @S@") == named
+}
+
+test "a dead person's own copy of their marriage to a living one is left out" {
+  expect sent("1 DEAT Y|1 MARR|2 DATE 1990|0 @F@ FAM|1 HUSB @P@|1 WIFE @W@|0 @W@ INDI")
+    == "1 DEAT Y|[F]|1 HUSB @P@|1 WIFE @W@|[W]"
+}

@@ -34,7 +34,8 @@ fn lines_to_send(record: Record, treatment: Treatment, treatments: [Treatment]) 
     // What's under a link to a placeholder, such as an adoption, is about the placeholder too.
     is_in_view =
       sent[line.parent] and not leads_to_placeholder(record.lines[line.parent], treatments)
-    is_allowed = line.tag.is_continuation() or not restricted.has(at)
+    is_allowed = line.tag.is_continuation()
+      or (not restricted.has(at) and (line.level > 1 or treatment.allows(line.tag)))
     sent.push(is_in_view and is_allowed and can_follow(line, treatments))
   }
 

@@ -164,7 +164,7 @@ pub fn Line.says(self, word: Str) -> Bool { @value.trim().equals_no_case_ascii(w
 
 // Returns true if the line joins a person and a family.
 pub fn Line.is_family_link(self) -> Bool {
-  @level == 1 and @tag is :famc | :fams | :husb | :wife | :chil and @payload is :pointer(_)
+  @level == 1 and @tag.joins_family() and @payload is :pointer(_)
 }
 
 // Returns true if the line marks what it's under as not to be shared.
@@ -175,6 +175,11 @@ pub fn Line.is_restriction(self) -> Bool {
 
 pub fn Record.is_restricted(self) -> Bool {
   @lines.any(line => line.level == 1 and line.is_restriction())
+}
+
+// Returns the records that this one points to.
+pub fn Record.targets(self) -> List<RecordId> {
+  @lines.filter_map(line => if line.payload is :pointer(target) { target } else { none })
 }
 
 // Returns the lines that are directly under the one at this position.

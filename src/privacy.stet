@@ -1,39 +1,71 @@
 // Decides how much of each record may be sent.
-import ./gedcom { RecordId }
+import ./gedcom { Record, RecordId }
 import ./living { Verdict }
-import ./tree { Links, Tree }
+import ./tags { Tag }
+import ./tree { Tree }
 
 pub type Treatment =
   | whole
-  | placeholder  // only its family links
+  | without_marriages  // a dead person whose partner may be living
+  | outline            // only what identifies a source
+  | placeholder        // only its family links
   | left_out
+
+// Returns true if a record that's treated this way may have a level 1 line with this tag.
+pub fn Treatment.allows(self, tag: Tag) -> Bool {
+  match self {
+    :whole => true
+    :without_marriages => tag.event() != :marriage
+    :outline => tag is :titl | :auth | :publ | :abbr | :repo
+    :placeholder => tag.joins_family()
+    :left_out => false
+  }
+}
 
 // Returns a treatment for each record. `members` is the branch's people and families. A source or
 // an attachment that may be sent still isn't, unless something that's sent points to it.
 pub fn treatments(tree: Tree, members: Set<RecordId>, verdicts: [Verdict]) -> List<Treatment> {
+  withheld = List.filled_by(tree.records.size, id => is_withheld(tree, id, verdicts))
+  shared = shared_with(withheld, tree.records)
   List.filled_by(tree.records.size, id => match tree.records[id].kind {
     :person | :family if not members.has(id) => :left_out
-    :person | :family => if is_withheld(tree, id, verdicts) { :placeholder } else { :whole }
-    :source | :repository | :attachment => if verdicts[id] == :restricted {
-      :left_out
-    } else {
-      :whole
-    }
+    :person | :family if withheld[id] => :placeholder
+    :person if tree.links[id].as_partner.any(family => withheld[family]) => :without_marriages
+    :person | :family => :whole
+    :source | :repository | :attachment if withheld[id] => :left_out
+    :source if shared.has(id) => :outline
+    :attachment if shared.has(id) => :left_out
+    :source | :repository | :attachment => :whole
     :about_the_file => :left_out
   })
 }
 
 fn is_withheld(tree: Tree, id: RecordId, verdicts: [Verdict]) -> Bool {
+  if verdicts[id] == :restricted { return true }
+  partners = tree.links[id].partners
   match tree.records[id].kind {
     :person => verdicts[id].is_withheld()
-    :family =>
-      verdicts[id] == :restricted or has_withheld_partner(tree.links[id], verdicts[id], verdicts)
+    // A wedding or a divorce is a detail of both partners, even of one who has no record.
+    :family => partners.any(person => verdicts[person].is_withheld())
+      or (partners.size < 2 and verdicts[id].is_withheld())
     else => false
   }
 }
 
-// A wedding or a divorce is a detail of both partners, even of one who has no record.
-fn has_withheld_partner(family: Links, unrecorded: Verdict, verdicts: [Verdict]) -> Bool {
-  family.partners.any(person => verdicts[person].is_withheld())
-    or (family.partners.size < 2 and unrecorded.is_withheld())
+// Returns the sources and attachments that may describe someone who's withheld, in the branch or
+// not. They're those that point to a withheld record, or that one leads to.
+fn shared_with(withheld: [Bool], records: [Record]) -> Set<RecordId> {
+  var shared = Set<RecordId>(), pending = List<RecordId>()
+  for id, record in records {
+    if withheld[id] { pending.extend(record.targets()) }
+    if record.targets().any(target => withheld[target]) { pending.push(id) }
+  }
+
+  while pending.pop() is some(id) {
+    if records[id].kind is :source | :attachment and shared.add(id) {
+      pending.extend(records[id].targets())
+    }
+  }
+
+  shared
 }

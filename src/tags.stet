@@ -67,6 +67,11 @@ pub type Tag =
   // Details
   | date
   | resn
+  // What identifies a source
+  | titl
+  | auth
+  | publ
+  | abbr
   // Text
   | name
   | cont
@@ -105,6 +110,8 @@ pub table Tag.points_to(self) -> Kind? {
 }
 
 pub fn Tag.spelling(self) -> Text { @name.upper_ascii() }
+
+pub fn Tag.joins_family(self) -> Bool { self is :famc | :fams | :husb | :wife | :chil }
 
 pub fn Tag.is_continuation(self) -> Bool { self is :cont | :conc }
 
