@@ -6,6 +6,7 @@ import time
 import ./branch
 import ./cut { Cut }
 import ./dates { Day }
+import ./encoding { Encoding }
 import ./gedcom { Document, RecordId }
 import ./listing
 import ./living
@@ -38,8 +39,11 @@ CutOptions is cli.Cli {
 // The ways that a run can fail. Each one holds the message for the user.
 type Failure = bad_tree(Text) | cannot_start(Text) | write_failed(Text)
 
-fn read_input(file: cli.FileOrDash) -> List<u8> {
-  io.reader_or_stdin(file.path()).read_all() catch e { fail Failure.cannot_start("{e}") }
+fn read_input(file: cli.FileOrDash) -> (Encoding, List<u8>) {
+  bytes = io.reader_or_stdin(file.path()).read_all() catch e { fail Failure.cannot_start("{e}") }
+  encoding.decode(bytes) catch _ {
+    fail Failure.bad_tree("the file ends inside a UTF-16 character")
+  }
 }
 
 fn parse(input: [u8]) -> Document {
@@ -60,7 +64,7 @@ fn today() -> Day {
 }
 
 fn list_people(file: cli.FileOrDash) {
-  input = read_input(file)
+  (_, input) = read_input(file)
   tree = Tree.new(parse(input).records)
   write_output(none, listing.list_people(tree, living.judge_all(tree, today())))
 }
@@ -81,7 +85,7 @@ fn check_output_is_not_input(file: cli.FileOrDash, out: Path?) {
 
 fn cut_branch(file: cli.FileOrDash, options: CutOptions) {
   check_output_is_not_input(file, options.out?.path())
-  input = read_input(file)
+  (input_encoding, input) = read_input(file)
   document = parse(input)
   tree = Tree.new(document.records)
   var members = Set<RecordId>()
@@ -98,7 +102,7 @@ fn cut_branch(file: cli.FileOrDash, options: CutOptions) {
   }
 
   cut = Cut.new(tree, members, today())
-  write_output(options.out?.path(), output.write(document, cut))
+  write_output(options.out?.path(), input_encoding.encode(output.write(document, cut)))
 }
 
 fn run(command: Command) {

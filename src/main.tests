@@ -1,5 +1,7 @@
 // These tests run the real main on a simulated machine.
-import server/scenarios { CommandResult, check_all_or_nothing, read_file, run_command }
+import server/scenarios {
+  CommandResult, check_all_or_nothing, read_file, read_file_bytes, run_command,
+}
 import ./samples { file_of, lines_of }
 
 // Runs a test's commands on a machine that has these records in tree.ged.
@@ -86,4 +88,22 @@ test "the tree itself is never overwritten" with scenarios {
 
 test "whatever fails, the output is whole or isn't there" with scenarios {
   with_tree(three_generations, () => check_all_or_nothing("cut tree.ged -d I1 -o side.ged"))
+}
+
+// Each ~ becomes the next half of a character that takes two units.
+fn utf16_of(text: Str) -> List<u8> {
+  var file: List<u8> = [0xff, 0xfe], halves: List<u16> = [0xdf33, 0xd83c]
+  for byte in text.bytes {
+    file.put_le16(if byte == '~' { halves.pop() else panic("there are two") } else { u16(byte) })
+  }
+
+  file
+}
+
+test "a file in UTF-16 is written in UTF-16" with scenarios {
+  records = "0 @I1@ INDI|1 DEAT Y|1 NOTE ~|2 CONC ~"
+  with_tree("", () => {
+    expect run_command("cut - -a I1 -o side.ged", input: utf16_of(file_of(records))).exit_code == 0
+    expect read_file_bytes("side.ged") == utf16_of(output_of(records))
+  })
 }
