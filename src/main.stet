@@ -11,6 +11,7 @@ import ./gedcom { Document, RecordId }
 import ./listing
 import ./living
 import ./output
+import ./report
 import ./tree { Tree }
 
 // Cuts one branch from a GEDCOM family tree, and withholds people who may be living.
@@ -103,6 +104,7 @@ fn cut_branch(file: cli.FileOrDash, options: CutOptions) {
 
   cut = Cut.new(tree, members, today())
   write_output(options.out?.path(), input_encoding.encode(output.write(document, cut)))
+  for message in report.describe(tree.records, cut) { io.print_error("branch: {message}") }
 }
 
 fn run(command: Command) {

@@ -54,7 +54,8 @@ test "cut writes the chosen branches" with scenarios {
     expect run_command("cut tree.ged --descendants @I1@ --generations 1").stdout == first_two
     expect run_command("cut tree.ged -a I2 -d I2").stdout
       == run_command("cut tree.ged -d I1").stdout
-    expect run_command("cut tree.ged -a I2 --out side.ged").stdout == ""
+    expect run_command("cut tree.ged -a I2 --out side.ged")
+      == CommandResult { stderr: "branch: wrote 2 people (1 withheld), 1 family and 0 sources\n" }
     expect read_file("side.ged") == first_two
   })
 }

@@ -1,0 +1,47 @@
+// What the user is told about a cut, so that they can check it before they send it.
+import ./cut { Cut }
+import ./gedcom { Record }
+import ./listing { printable }
+import ./mentions { Names }
+import ./tags { Kind }
+
+// Returns any warnings, and then a summary.
+pub fn describe(records: [Record], cut: Cut) -> List<Text> {
+  var withheld = Names.new()
+  for id, record in records {
+    if record.kind == :person and cut.verdicts[id].is_withheld() { withheld.add(id, record) }
+  }
+
+  var messages = List<Text>()
+  for id in cut.extract.keys().sorted() {
+    messages.append(broken_pointers(records[id]))
+    for mention in withheld.find_in(records[id], cut.extract[id]) {
+      name = printable(records[mention.person].value_of(:name) else [])
+      messages.push(
+        "line {mention.line_number}: this text was kept, but seems to name {name}, who is withheld"
+      )
+    }
+  }
+
+  messages + [summary(records, cut)]
+}
+
+// GEDCOM 7 writes @VOID@ for a pointer that's meant to lead nowhere.
+fn broken_pointers(record: Record) -> List<Text> {
+  record.lines
+    .filter(line => line.payload == :broken and not line.says("@VOID@"))
+    .map(line => "line {line.number}: left out a broken pointer, {printable(line.raw)}")
+}
+
+fn summary(records: [Record], cut: Cut) -> Text {
+  people = count_sent(records, cut, :person).with_noun("person", "people")
+  blank =
+    cut.extract.count((id, _) => records[id].kind == :person and cut.treatments[id] == :placeholder)
+  families = count_sent(records, cut, :family).with_noun("family", "families")
+  sources = count_sent(records, cut, :source).with_noun("source", "sources")
+  "wrote {people} ({blank.with_commas()} withheld), {families} and {sources}"
+}
+
+fn count_sent(records: [Record], cut: Cut, kind: Kind) -> Int {
+  cut.extract.count((id, _) => records[id].kind == kind)
+}

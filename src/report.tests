@@ -1,0 +1,37 @@
+import ./branch
+import ./gedcom
+import ./samples { file_of, test_day }
+import ./tree { Tree }
+
+// The branch is one dead person, whose record has these lines from line 4 on. Ann is outside it.
+fn warnings(lines: Str) -> List<Text> {
+  input = file_of("0 @P@ INDI|1 DEAT Y|{lines}|0 @A@ INDI|1 NAME Ann Marie /Lee/|1 NAME Ann Roy")
+  tree = Tree.new(gedcom.parse(input).records)
+  cut = Cut.new(tree, branch.follow(tree.links, 1, :descendants, none), test_day)
+  describe(tree.records, cut).filter(message => message.starts_with("line"))
+}
+
+test "kept text that names a withheld person is pointed out" {
+  text = each(
+    "1 NOTE Survived by ANN LEE (Ann Lee).",
+    "1 NOTE From A|2 CONC nn M.|2 CONT Lee’s album",
+    "1 EVEN Met Ann Roy",
+  )
+  expect warnings(text)
+    == ["line 4: this text was kept, but seems to name Ann Marie /Lee/, who is withheld"]
+}
+
+test "other text isn't" {
+  text = each(
+    "1 NOTE Ann went to sea with Mr Lee",
+    "1 NOTE Joann Leeson",
+    "1 NAME Ann /Lee/|1 NOTE Ann Lee was a miller",
+    "1 ASSO @A@|2 NOTE Ann Lee",
+  )
+  expect warnings(text).is_empty()
+}
+
+test "a broken pointer in the branch is pointed out" {
+  expect warnings("1 SOUR @S9@|1 SOUR @VOID@|0 @O@ INDI|1 FAMC @F9@")
+    == ["line 4: left out a broken pointer, 1 SOUR @S9@"]
+}
