@@ -3,7 +3,7 @@ import cli
 import io
 import system
 import time
-import ./branch
+import ./branch { Direction }
 import ./cut { Cut }
 import ./dates { Day }
 import ./encoding { Encoding }
@@ -40,8 +40,21 @@ CutOptions is cli.Cli {
 // The ways that a run can fail. Each one holds the message for the user.
 type Failure = bad_tree(Text) | cannot_start(Text) | write_failed(Text)
 
-fn read_input(file: cli.FileOrDash) -> (Encoding, List<u8>) {
-  bytes = io.reader_or_stdin(file.path()).read_all() catch e { fail Failure.cannot_start("{e}") }
+// Refuses a tree that's also the output, even if it was opened by the shell.
+fn read_tree(path: Path?, out: Path?) -> List<u8> {
+  redirected = if path is none { io.open_stdin() } else { none }
+  if out is some(out_path) and io.stat(out_path) is some(existing) {
+    input = if path is some(named) { io.stat(named) } else { redirected.map(file => file.stat()) }
+    if input is some(tree) and tree.is_same_file(existing) {
+      fail Failure.cannot_start("--out is the tree itself, which would be lost")
+    }
+  }
+
+  if redirected is some(file) { file.read_all() } else { io.reader_or_stdin(path).read_all() }
+}
+
+fn read_input(file: cli.FileOrDash, out: Path? = none) -> (Encoding, List<u8>) {
+  bytes = read_tree(file.path(), out) catch io.Error(e) { fail Failure.cannot_start("{e}") }
   encoding.decode(bytes) catch _ {
     fail Failure.bad_tree("the file ends inside a UTF-16 character")
   }
@@ -75,34 +88,22 @@ fn find_person(document: Document, id: Str) -> RecordId {
     else fail Failure.bad_tree("no person has the id {id}. `branch list FILE` shows the ids")
 }
 
-fn check_output_is_not_input(file: cli.FileOrDash, out: Path?) {
-  if file.path() is some(input) and out is some(output_path) {
-    is_same = io.is_same_file(input, output_path) catch e { fail Failure.cannot_start("{e}") }
-    if is_same {
-      fail Failure.cannot_start("--out is the tree itself, which would be lost")
-    }
+fn chosen_members(document: Document, tree: Tree, options: CutOptions) -> Set<RecordId> {
+  starts = options.ancestors.map(id => (find_person(document, id), Direction.ancestors))
+    + options.descendants.map(id => (find_person(document, id), Direction.descendants))
+  var members = Set<RecordId>()
+  for (start, direction) in starts {
+    members.add_all(branch.follow(tree.links, start, direction, options.generations))
   }
+
+  members
 }
 
 fn cut_branch(file: cli.FileOrDash, options: CutOptions) {
-  check_output_is_not_input(file, options.out?.path())
-  (input_encoding, input) = read_input(file)
+  (input_encoding, input) = read_input(file, options.out?.path())
   document = parse(input)
   tree = Tree.new(document.records)
-  var members = Set<RecordId>()
-  for id in options.ancestors {
-    members.add_all(
-      branch.follow(tree.links, find_person(document, id), :ancestors, options.generations)
-    )
-  }
-
-  for id in options.descendants {
-    members.add_all(
-      branch.follow(tree.links, find_person(document, id), :descendants, options.generations)
-    )
-  }
-
-  cut = Cut.new(tree, members, today())
+  cut = Cut.new(tree, chosen_members(document, tree, options), today())
   write_output(options.out?.path(), input_encoding.encode(output.write(document, cut)))
   for message in report.describe(tree.records, cut) { io.print_error("branch: {message}") }
 }

@@ -23,6 +23,17 @@ printf 'I1\tAnn\t\twithheld: may be living\n' > expected
 expect_exit 0 "$PROGRAM" list in
 diff expected out
 
+cp in original
+expect_exit 2 "$PROGRAM" cut - -a I1 -o in < in
+expect_text err 'is the tree itself'
+ln -s in link
+expect_exit 2 "$PROGRAM" cut in -a I1 -o link
+cmp in original
+
+expect_exit 0 "$PROGRAM" cut - -a I1 -o side < in
+cat in | expect_exit 0 "$PROGRAM" cut - -a I1
+cmp side out
+
 expect_exit 2 "$PROGRAM" list missing
 expect_text err 'no such file or folder'
 
