@@ -47,3 +47,122 @@ test "a note keeps its spaces, its @ signs and a character that's split between 
   expect written(concat(["0 HEAD|", records]).replace("|", ending))
     == concat(["0 HEAD|{submitter}|", records]).replace("|", ending)
 }
+
+// The tests below generate small trees, with loops and one-sided links, and check the output's text
+// against the spec without using the program's reader.
+
+type Person = u8 where it < 6
+type Family = u8 where it < 4
+
+table Life | lines: Str                              | is_dead: Bool {
+  died     | "1 BIRT|2 DATE 1950|1 DEAT|2 DATE 2000" | true
+  young    | "1 BIRT|2 DATE 1950"                    | false
+  mistyped | "1 BIRT|2 DATE 1850|1 RESI|2 DATE 2020" | false
+}
+
+data Link { person: Person, family: Family, is_child: Bool, is_in_person: Bool, is_in_family: Bool }
+
+data Sample { lives: [Life; 6], links: List<Link>, witnesses: List<(Person, Person)> }
+
+fn Sample.text(self) -> Text {
+  var lines = List<Text>()
+  for n, life in @lives {
+    lines.push(
+      "0 @I{n}@ INDI|1 NAME about{n}|{life.lines}|1 NOTE @N{n}@|1 SOUR @S{n}@|1 OBJE @gone@"
+    )
+    for link in @links.filter(
+      link => link.person == n and (link.is_in_person or not link.is_in_family)
+    ) {
+      lines.push("1 {if link.is_child { "FAMC" } else { "FAMS" }} @F{link.family}@|2 NOTE about{n}")
+    }
+
+    for (_, witness) in @witnesses.filter(pair => pair.0 == n) {
+      lines.push("1 ASSO @I{witness}@|2 NOTE about{witness}")
+    }
+
+    lines.push("0 @N{n}@ NOTE about{n} |1 CONC  x|1 CONT|0 @S{n}@ SOUR|1 TITL about{n}")
+  }
+
+  for n in 0..4 {
+    lines.push("0 @F{n}@ FAM")
+    for link in @links.filter(link => link.family == n) {
+      if not link.is_child { lines.push("1 MARR|2 NOTE about{link.person}") }
+      if link.is_in_family {
+        lines.push(
+          "1 {if link.is_child { "CHIL" } else { "WIFE" }} @I{link.person}@|2 NOTE about{link.person}"
+        )
+      }
+    }
+  }
+
+  file_of(lines.join("|"))
+}
+
+// Person 0, their descendants, and everyone's partners.
+fn Sample.expected_people(self) -> Set<Int> {
+  var descendants = Set<Int>.of([0]), people = Set<Int>.of([0])
+  for _ in 0..6 {
+    for partner in @links {
+      if partner.is_child or not descendants.has(partner.person) { continue }
+      for link in @links.filter(link => link.family == partner.family) {
+        people.add(link.person)
+        if link.is_child { descendants.add(link.person) }
+      }
+    }
+  }
+
+  people
+}
+
+fn expect_whole_pointers(output: Str) {
+  for line in output.lines() {
+    if line.words().list() is [level, _, pointer] and level != "0" and pointer.starts_with("@") {
+      expect output.count("\n0 {pointer} ") == 1
+    }
+  }
+}
+
+test "the output has the branch, whole pointers, exact notes and nothing on the living" (
+  sample: Sample,
+) {
+  output = written(sample.text()).utf8_lossy()
+  expect_whole_pointers(output)
+  people = sample.expected_people()
+  for n, life in sample.lives {
+    record = output.cut_text("0 @I{n}@ INDI\n").1
+    expect (record is not none) == people.has(n)
+    if people.has(n) and life.is_dead {
+      expect output.contains(
+        lines_of("0 @I{n}@ INDI|1 NAME about{n}|{life.lines}|1 NOTE @N{n}@|1 SOUR @S{n}@")
+      )
+      expect output.contains(
+        lines_of("0 @N{n}@ NOTE about{n} |1 CONC  x|1 CONT|0 @S{n}@ SOUR|1 TITL about{n}")
+      )
+    } else {
+      expect not output.contains("about{n}")
+      for line in (record else "").lines() {
+        if line.starts_with("0 ") { break }
+        expect line.starts_with("1 FAMC @") or line.starts_with("1 FAMS @")
+      }
+    }
+  }
+}
+
+test "a damaged file is refused, or gives a file that can be read" (
+  sample: Sample,
+  position: u16,
+  new_byte: u8?,
+) {
+  var input = sample.text().into_bytes()
+  at = Int(position) % input.size
+  if new_byte is some(byte) { input[at] = byte } else { _ = input.remove(at) }
+  document = gedcom.parse(input) catch _ { return }
+  tree = Tree.new(document.records)
+  everyone = List
+    .filled_by(tree.records.size, id => Size(id))
+    .filter(id => tree.records[id].kind is :person | :family)
+  output = write(document, Cut.new(tree, Set.of(everyone), test_day))
+  for record in gedcom.parse(output).records {
+    expect record.lines.all(line => line.payload != :broken)
+  }
+}
