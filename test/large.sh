@@ -1,0 +1,55 @@
+#!/bin/sh
+# Cuts large trees of three shapes with the built program, $PROGRAM. It runs in an empty folder.
+set -eu
+size=${SIZE:-100000}
+
+# Cuts standard input with the options after the first argument, which is the summary to expect.
+check_cut() {
+  expected=$1
+  shift
+  "$PROGRAM" cut - --out out "$@" 2> err
+  if [ "$(tr -d , < err)" != "branch: wrote $expected" ]; then
+    echo "expected $expected, but got: $(head -5 err)"
+    exit 1
+  fi
+  if grep -q Secret out; then
+    echo "a living person's details were written"
+    exit 1
+  fi
+  awk '$1 == 0 { defined[$2] = 1 } $1 > 0 && $3 ~ /^@/ { used[$3] = 1 }
+    END { for (id in used) if (!(id in defined)) { print id " leads nowhere"; exit 1 } }' out
+}
+
+# One long line of descent, in which every other person may be living.
+awk -v size="$size" 'BEGIN {
+  print "0 HEAD"
+  for (i = 1; i <= size; i++) {
+    print "0 @I" i "@ INDI\n1 FAMS @F" i "@"
+    if (i > 1) print "1 FAMC @F" i - 1 "@"
+    print "1 BIRT\n2 DATE 3 MAY 1990\n2 SOUR @S" i "@"
+    if (i % 2) print "1 NAME Ann /Lee/\n1 DEAT Y\n1 NOTE She kept bees and so\n2 CONC ld the honey."
+    else print "1 NAME Secret /Lee/"
+    print "0 @F" i "@ FAM\n1 WIFE @I" i "@"
+    if (i < size) print "1 CHIL @I" i + 1 "@"
+    print "0 @S" i "@ SOUR\n1 TITL " (i % 2 ? "Register" : "Secret")
+  }
+  print "0 TRLR"
+}' | check_cut "$size people ($((size / 2)) withheld) $size families and $((size / 2)) sources" -d I1
+
+# One family that has everyone as a child.
+awk -v size="$size" 'BEGIN {
+  print "0 HEAD\n0 @I1@ INDI\n1 DEAT Y\n1 FAMS @F1@\n0 @F1@ FAM"
+  for (i = 2; i <= size; i++) print "0 @I" i "@ INDI\n1 NAME Secret\n1 FAMC @F1@"
+  print "0 TRLR"
+}' | check_cut "$size people ($((size - 1)) withheld) 1 family and 0 sources" -d I1
+
+# One person, with a very long note and very deep levels.
+awk -v size="$size" 'BEGIN {
+  print "0 HEAD\n0 @I1@ INDI\n1 DEAT Y\n1 NOTE A long note"
+  for (i = 1; i <= size; i++) print "2 CONC  that goes on "
+  for (i = 1; i <= size; i++) print i " _DEEP"
+  print "0 TRLR"
+}' > in
+check_cut "1 person (0 withheld) 0 families and 0 sources" -a I1 < in
+tail -n +2 in > expected
+tail -n +5 out | cmp - expected
