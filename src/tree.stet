@@ -18,9 +18,9 @@ pub fn Links.children_by_birth(self) -> List<RecordId> {
 }
 
 // `links` has an item for each record.
-pub data Tree { records: List<Record>, links: List<Links> }
+pub data Tree { records: [Record], links: List<Links> }
 
-pub fn Tree.new(take records: List<Record>) -> Tree {
+pub fn Tree.new(records: [Record]) -> Tree {
   // The keys are (family, person). A child's value is `is_by_birth`.
   var partners = Set<(RecordId, RecordId)>(), children = Map<(RecordId, RecordId), Bool>()
   for id, record in records {
