@@ -5,41 +5,143 @@ import ./privacy { Treatment }
 // For each record that's sent, this says whether each of its lines is.
 pub type Extract = Map<RecordId, List<Bool>>
 
+// Every pointer that's sent leads to a record that's sent.
+pub spec fn has_whole_pointers(records: [Record], extract: Extract) -> Bool {
+  every id, sent in extract {
+    id < records.size
+      and sent.size == records[id].lines.size
+      and every at, line in records[id].lines {
+        if sent[at] {
+          line.payload != :broken and if line.payload is :pointer(target) { extract.has(target) }
+        }
+      }
+  }
+}
+
+pub spec fn sends_only_family_links(lines: [Line], sent: [Bool]) -> Bool {
+  sent.size == lines.size and every at, line in lines {
+    if sent[at] {
+      line.level == 1
+        and line.tag is :famc | :fams | :husb | :wife | :chil
+        and line.payload is :pointer(_)
+    }
+  }
+}
+
+// Text that goes on over CONC and CONT lines is sent with all of them or with none.
+pub spec fn keeps_text_whole(lines: [Line], sent: [Bool]) -> Bool {
+  sent.size == lines.size and every at, line in lines {
+    if line.tag is :conc | :cont
+        and line.payload == :text
+        and line.parent < at
+        and lines[line.parent].payload == :text {
+      sent[at] == sent[line.parent]
+    }
+  }
+}
+
 // Takes the branch's people and families, and then whatever their remaining lines point to.
 pub fn gather(records: [Record], treatments: [Treatment], members: [RecordId]) -> Extract {
+  claim has_whole_pointers(records, result)
+  claim every id in members { result.has(id) }
+  claim every id, _ in result { members.has(id) or treatments[id] != :left_out }
+  claim every id, sent in result { keeps_text_whole(records[id].lines, sent) }
+  claim every id, sent in result {
+    if treatments[id] == :placeholder { sends_only_family_links(records[id].lines, sent) }
+  }
+
   var extract = Extract(), pending = copy members
   while pending.pop() is some(id) {
-    if extract.has(id) { continue }
-    sent = lines_to_send(records[id], treatments[id], treatments)
-    for at, line in records[id].lines {
-      if sent[at] and line.payload is :pointer(target) { pending.push(target) }
+    invariant every member in members { extract.has(member) or pending.has(member) }
+    invariant every next in pending {
+      members.has(next) or (next < treatments.size and treatments[next] != :left_out)
     }
 
+    invariant every done, sent in extract {
+      done < records.size
+        and done < treatments.size
+        and sent.size == records[done].lines.size
+        and (members.has(done) or treatments[done] != :left_out)
+        and keeps_text_whole(records[done].lines, sent)
+        and if treatments[done] == :placeholder {
+          sends_only_family_links(records[done].lines, sent)
+        }
+    }
+
+    invariant every done, sent in extract {
+      every at, line in records[done].lines {
+        if sent[at] {
+          line.payload != :broken
+            and if line.payload is :pointer(target) { extract.has(target) or pending.has(target) }
+        }
+      }
+    }
+
+    if extract.has(id) { continue }
+    sent = lines_to_send(records[id], treatments[id], treatments)
+    pending.append(targets_of(records[id].lines, sent))
     extract[id] = sent
   }
 
   extract
 }
 
+fn targets_of(lines: [Line], sent: [Bool]) -> List<RecordId> {
+  claim every at, line in lines {
+    if sent[at] and line.payload is :pointer(target) { result.has(target) }
+  }
+
+  claim every target in result {
+    any at, line in lines { sent[at] and line.payload == :pointer(target) }
+  }
+
+  var targets = List<RecordId>()
+  for at, line in lines {
+    if sent[at] and line.payload is :pointer(target) { targets.push(target) }
+  }
+
+  targets
+}
+
 fn lines_to_send(record: Record, treatment: Treatment, treatments: [Treatment]) -> List<Bool> {
+  claim result.size == record.lines.size
+  claim every at, line in record.lines {
+    if result[at] { leads_somewhere(line, treatments) }
+  }
+
+  claim keeps_text_whole(record.lines, result)
+  claim if treatment == :placeholder { sends_only_family_links(record.lines, result) }
+
   if treatment == :placeholder {
     return record.lines.map(line => line.is_family_link() and can_follow(line, treatments))
   }
 
   restricted = Set.of(record.lines.filter(line => line.is_restriction()).map(line => line.parent))
-  var sent: List<Bool> = [true]
-  for at in 1..record.lines.size {
-    line = record.lines[at]
+  var sent = List<Bool>()
+  for at, line in record.lines {
+    invariant sent.size == at
+    invariant every done in 0..at {
+      if sent[done] { leads_somewhere(record.lines[done], treatments) }
+    }
+
+    invariant keeps_text_whole(record.lines[..at], sent)
 
     // What's under a link to a placeholder, such as an adoption, is about the placeholder too.
-    is_in_view =
-      sent[line.parent] and not leads_to_placeholder(record.lines[line.parent], treatments)
+    is_in_view = at == 0
+      or (sent[line.parent] and not leads_to_placeholder(record.lines[line.parent], treatments))
     is_allowed = line.tag.is_continuation()
-      or (not restricted.has(at) and (line.level > 1 or treatment.allows(line.tag)))
+      or (not restricted.has(at) and (line.level != 1 or treatment.allows(line.tag)))
     sent.push(is_in_view and is_allowed and can_follow(line, treatments))
   }
 
   sent
+}
+
+spec fn leads_somewhere(line: Line, treatments: [Treatment]) -> Bool {
+  line.payload != :broken
+    and if line.payload is :pointer(target) {
+      target < treatments.size and treatments[target] != :left_out
+    }
 }
 
 // Only a family link may lead to a placeholder. Any other pointer would say something about them,

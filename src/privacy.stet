@@ -25,6 +25,26 @@ pub fn Treatment.allows(self, tag: Tag) -> Bool {
 // Returns a treatment for each record. `members` is the branch's people and families. A source or
 // an attachment that may be sent still isn't, unless something that's sent points to it.
 pub fn treatments(tree: Tree, members: Set<RecordId>, verdicts: [Verdict]) -> List<Treatment> {
+  require verdicts.size == tree.records.size
+  claim result.size == tree.records.size
+  claim every id, record in tree.records {
+    if record.kind is :person | :family { (result[id] == :left_out) == not members.has(id) }
+  }
+
+  claim every id, record in tree.records {
+    if record.kind == :person and members.has(id) {
+      (result[id] == :placeholder) == (verdicts[id] is :may_be_living | :restricted)
+    }
+  }
+
+  claim every id, record in tree.records {
+    if record.kind == :family
+        and members.has(id)
+        and tree.links[id].partners.any(person => verdicts.get(person) == :may_be_living) {
+      result[id] == :placeholder
+    }
+  }
+
   withheld = List.filled_by(tree.records.size, id => is_withheld(tree, id, verdicts))
   shared = shared_with(withheld, tree.records)
   List.filled_by(tree.records.size, id => match tree.records[id].kind {

@@ -17,8 +17,8 @@ pub fn Links.children_by_birth(self) -> List<RecordId> {
   @children.filter(child => child.is_by_birth).map(child => child.person)
 }
 
-// `links` has an item for each record.
-pub data Tree { records: [Record], links: List<Links> }
+pub type Tree { pub readonly records: [Record], pub readonly links: List<Links> }
+  claim @links.size == @records.size
 
 pub fn Tree.new(records: [Record]) -> Tree {
   // The keys are (family, person). A child's value is `is_by_birth`.
