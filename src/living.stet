@@ -1,8 +1,8 @@
 // Decides who may still be alive.
 import ./dates { Day }
-import ./evidence
+import ./evidence { Evidence }
 import ./relatives
-import ./tree { Tree }
+import ./tree { Links, Tree }
 import ./years { Years }
 
 const longest_life = 120
@@ -18,12 +18,33 @@ fn judge(has_died: Bool, born: Years, this_year: Int) -> Verdict {
   :may_be_living
 }
 
+fn judge_by_dates(links: [Links], own: [Evidence], this_year: Int) -> List<Verdict> {
+  claim result.size == own.size
+  claim every id, person in own { (result[id] == :died) == person.has_died }
+
+  // Nobody is taken for dead by their age unless they'd be over 120.
+  claim every verdict in result {
+    if verdict is :too_old(year) { this_year - year > 120 }
+  }
+
+  // No relative's date, however wrong, can show someone whose own dates make them young enough.
+  claim every id, person in own {
+    if not person.has_died and person.born.earliest is some(year) and this_year - year <= 120 {
+      result[id] == :may_be_living
+    }
+  }
+
+  births = relatives.estimate_births(links, own)
+  List.filled_by(own.size, id => judge(own[id].has_died, births[id], this_year))
+}
+
 // Returns a verdict for each record. A family's is for a partner in it who has no record.
 pub fn judge_all(tree: Tree, today: Day) -> List<Verdict> {
   own = List.filled_by(tree.records.size, id => evidence.about(tree, id, today))
-  births = relatives.estimate_births(tree.links, own)
-  List.filled_by(tree.records.size, id => {
-    if tree.records[id].is_restricted() { return :restricted }
-    judge(own[id].has_died, births[id], today.year)
-  })
+  var verdicts = judge_by_dates(tree.links, own, today.year)
+  for id, record in tree.records {
+    if record.is_restricted() { verdicts[id] = :restricted }
+  }
+
+  verdicts
 }

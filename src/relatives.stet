@@ -20,9 +20,21 @@ fn births_of(relative: Relative, people: [RecordId], known: [Years]) -> List<Yea
   people.map(person => known[person].shifted(relative.least, relative.most))
 }
 
+// The estimate neither begins nor ends before the person's own dates begin.
+pub spec fn respects(estimate: Years, own: Years) -> Bool {
+  if own.earliest is some(year) {
+    estimate.earliest is some(first)
+      and year <= first
+      and if estimate.latest is some(last) { first <= last }
+  }
+}
+
 // Returns when each person was born. For a family, it's when any partner was, even one with no
 // record. `links` and `own` have an item for each record.
 pub fn estimate_births(links: [Links], own: [Evidence]) -> List<Years> {
+  claim result.size == own.size
+  claim every id, evidence in own { respects(result[id], evidence.born) }
+
   one_step = ask_relatives(links, own, own.map(evidence => evidence.born))
   two_steps = ask_relatives(links, own, one_step)
   limit_by_descendants(links, two_steps)
@@ -32,7 +44,15 @@ pub fn estimate_births(links: [Links], own: [Evidence]) -> List<Years> {
 // children. It starts again from their own dates, so that a clue from a relative whose mistake has
 // since been found doesn't linger.
 fn ask_relatives(links: [Links], own: [Evidence], known: [Years]) -> List<Years> {
-  var clues = own.map(evidence => List.filled(1, evidence.born))
+  claim result.size == own.size
+  claim every id, evidence in own { respects(result[id], evidence.born) }
+
+  clues = clues_from_relatives(links, own, known)
+  List.filled_by(own.size, id => settle([own[id].born] + clues[id]))
+}
+
+fn clues_from_relatives(links: [Links], own: [Evidence], known: [Years]) -> List<List<Years>> {
+  var clues = List.filled(links.size, List<Years>())
   for id, family in links {
     partner = birth_of_partner(family, known)
     clues[id].push(partner)
@@ -42,7 +62,7 @@ fn ask_relatives(links: [Links], own: [Evidence], known: [Years]) -> List<Years>
     for person in family.children_by_birth() { clues[person].push(child) }
   }
 
-  clues.map(found => settle(found))
+  clues
 }
 
 fn birth_of_partner(family: Links, known: [Years]) -> Years {
@@ -63,13 +83,26 @@ fn birth_of_child(family: Links, own: [Evidence], known: [Years]) -> Years {
 // and takes each person once their children are done. So it never goes around a loop, as there is
 // when a mistake makes someone their own ancestor.
 fn limit_by_descendants(links: [Links], take births: List<Years>) -> List<Years> {
+  claim result.size == (old births).size
+  claim every id, before in old births { result[id] == before or respects(result[id], before) }
+
   steps = steps_up(links)
   var waiting_for = List.filled(links.size, 0)
   for step in steps.flat_map(from_one => from_one) { waiting_for[step.to] += 1 }
 
   var ready = List.filled_by(links.size, id => id).filter(id => waiting_for[id] == 0)
   while ready.pop() is some(id) {
+    invariant births.size == (old births).size
+    invariant every at, before in old births {
+      births[at] == before or respects(births[at], before)
+    }
+
     for step in steps[id] {
+      invariant births.size == (old births).size
+      invariant every at, before in old births {
+        births[at] == before or respects(births[at], before)
+      }
+
       limit = Years { latest: births[id].latest.map(year => year - step.years) }
       births[step.to] = settle([births[step.to], limit])
       waiting_for[step.to] -= 1
