@@ -53,7 +53,8 @@ fn about_person(tree: Tree, person: RecordId, today: Day) -> Evidence {
   life = events.filter(dated => dated.event != :death)
   deaths = events.filter(dated => dated.event == :death).map(dated => dated.span)
 
-  last_seen = life.filter_map(dated => dated.span.first_year).max()
+  years_alive = life.filter_map(dated => dated.span.first_year) + years_of_conception(tree, person)
+  last_seen = years_alive.max()
   if death_says(record, "N") or deaths.any(span => is_impossible_death(span, last_seen, today)) {
     return Evidence { born: settle(life.map(dated => dated.birth_clue())) }
   }
@@ -63,6 +64,15 @@ fn about_person(tree: Tree, person: RecordId, today: Day) -> Evidence {
     has_died: death_says(record, "Y") or deaths.any(span => is_surely_past(span, today)),
     died_by: deaths.filter_map(span => span.latest_year()).max(),
   }
+}
+
+// A parent was alive in the year before each child's birth.
+fn years_of_conception(tree: Tree, parent: RecordId) -> List<Int> {
+  tree.links[parent].as_partner
+    .flat_map(family => tree.links[family].children_by_birth())
+    .flat_map(child => dated_events(tree.records[child]))
+    .filter(dated => dated.event == :birth)
+    .filter_map(dated => dated.span.first_year.map(year => year - 1))
 }
 
 // A DEAT line with nothing in it isn't evidence, since some programs write one for everybody.

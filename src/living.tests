@@ -95,6 +95,11 @@ test "nobody is born more than a year after a parent's death" {
   expect verdict("{father}|1 DEAT|2 DATE 1906") == :may_be_living
 }
 
+test "a child who was born long after a death casts doubt on it" {
+  expect verdict("1 DEAT|2 DATE 1990|{daughter}|1 BIRT|2 DATE 1991") == :died
+  expect verdict("1 DEAT|2 DATE 1990|{daughter}|1 BIRT|2 DATE 1992") == :may_be_living
+}
+
 test "a relative's death doesn't make anyone else dead" {
   expect verdict("{each(father, daughter, wife, sister)}|1 DEAT Y") == :may_be_living
 }
