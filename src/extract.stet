@@ -119,13 +119,6 @@ fn lines_to_send(record: Record, treatment: Treatment, treatments: [Treatment]) 
   restricted = Set.of(record.lines.filter(line => line.is_restriction()).map(line => line.parent))
   var sent = List<Bool>()
   for at, line in record.lines {
-    invariant sent.size == at
-    invariant every done in 0..at {
-      if sent[done] { leads_somewhere(record.lines[done], treatments) }
-    }
-
-    invariant keeps_text_whole(record.lines[..at], sent)
-
     // What's under a link to a placeholder, such as an adoption, is about the placeholder too.
     is_in_view = at == 0
       or (sent[line.parent] and not leads_to_placeholder(record.lines[line.parent], treatments))

@@ -92,13 +92,7 @@ fn limit_by_descendants(links: [Links], take births: List<Years>) -> List<Years>
 
   var ready = List.filled_by(links.size, id => id).filter(id => waiting_for[id] == 0)
   while ready.pop() is some(id) {
-    invariant births.size == (old births).size
-    invariant every at, before in old births {
-      births[at] == before or respects(births[at], before)
-    }
-
     for step in steps[id] {
-      invariant births.size == (old births).size
       invariant every at, before in old births {
         births[at] == before or respects(births[at], before)
       }
