@@ -2,9 +2,13 @@
 
 ## Open questions
 - **Does a dead person's note count as a detail of a living person whom it mentions?** The spec keeps
-  a note's text exact, so nothing is blacked out inside one.
+  a note's text exact, so nothing is blacked out. The note is kept, with a warning if a name is found.
+- **What about a record that the dead and the living share?** Privacy wins. A shared note or picture
+  is left out, and a shared source keeps only its title, author, publication, short title and
+  repository. That holds even if the living person is outside the branch.
 - **Should a placeholder have a name, such as "Living"?** The spec says "blank" and "only family
-  links", so it has no name and no sex.
+  links", so it has no name and no sex. It doesn't say if the person was adopted, either.
+- **Is 120 the right age?** The spec gives none. Many programs use 100 or 110, but people outlive those.
 
 ## What must always hold
 1. Every pointer in the file that I send leads to a record in that file.
@@ -13,3 +17,42 @@
 4. A note that's kept has exactly the text that I wrote, however it was split across lines.
 5. The file has the whole branch that I chose, with its sources, and nobody from outside it.
 6. My own tree is never changed, and a failed run leaves no half-written file.
+
+## Other rules
+**Deaths**
+- A death is recorded by `DEAT Y`, or by a death, burial, cremation or probate whose date is wholly
+  past (in UTC). An empty DEAT, a place alone, and an AFT or EST date aren't enough.
+- `DEAT N` cancels that. So does a death in a future year, or in a year before another of the
+  person's events, or more than a year before their child's birth.
+
+**Ages**
+- ABT, CAL and INT dates may be 10 years later than they say, and EST dates 20. A FROM–TO period
+  counts as its end. Julian, French and Hebrew dates count by their year.
+- A date that can't be read never shows that someone is dead, but a year in it can raise doubt. A
+  Gregorian or Julian year below 1000 can't be read unless it's B.C.
+- People marry and have children at 12 or older. A child is born within 80 years of a parent's
+  birth and a year of their death, a partner within 80 years, and a sibling within 60.
+- Relatives up to two steps away count, such as grandparents, and so does any descendant. They needn't
+  be in the branch. Adopted, foster and step links are followed, but say nothing about age.
+- When dates conflict, the one that makes the person younger is believed. It's a conflict to be over
+  100 at an event, over 85 at a wedding or a divorce, over 70 at a child's birth, or more than 50 years
+  older than a partner or 35 than a sibling.
+
+**What's left out**
+- A family keeps only its links if a partner is withheld, or has no record and may be living. A dead
+  partner's own record then loses its marriage events too.
+- A pointer that leads outside the branch or to nothing goes, with the lines under it. So does any
+  pointer to a placeholder but a family link, and that loses the lines under it.
+- Whatever has `RESN confidential` or `RESN privacy` goes, or if it's a person or a family, becomes a
+  placeholder.
+- The header keeps only what describes the format and the program that wrote it. The submitter is
+  replaced by one named "Withheld".
+- Ids are kept, apart from a placeholder's that's more than one character followed by digits. It could
+  be a name, so it becomes X2, X3 and so on.
+
+**Input**
+- A family link counts if either side states it. The missing side isn't added.
+- A file is refused if it has a line that isn't GEDCOM, a skipped level or a repeated id, or doesn't
+  run from HEAD to TRLR. Indentation and blank lines are dropped.
+- `list` and the warnings assume UTF-8 or UTF-16, so an accent in ANSEL shows as �. A cut's bytes
+  are unaffected.
