@@ -23,8 +23,8 @@ fn judge_by_dates(links: [Links], own: [Evidence], this_year: Int) -> List<Verdi
   claim every id, person in own { (result[id] == :died) == person.has_died }
 
   // Nobody is taken for dead by their age unless they'd be over 120.
-  claim every verdict in result {
-    if verdict is :too_old(year) { this_year - year > 120 }
+  claim every id, born in relatives.estimate_births(links, own) {
+    if result[id] is :too_old(_) { born.latest is some(year) and this_year - year > 120 }
   }
 
   // No relative's date, however wrong, can show someone whose own dates make them young enough.
