@@ -5,7 +5,8 @@
   a note's text exact, so nothing is blacked out. The note is kept, with a warning if a name is found.
 - **What about a record that the dead and the living share?** Privacy wins. A shared note or picture
   is left out, and a shared source keeps only its title, author, publication, short title and
-  repository. That holds even if the living person is outside the branch.
+  repository, with its call number. Notes under those go, and so does text on the source's own first
+  line, even if it has no other title. That holds even if the living person is outside the branch.
 - **Should a placeholder have a name, such as "Living"?** The spec says "blank" and "only family
   links", so it has no name and no sex. It doesn't say if the person was adopted, either.
 - **Is 120 the right age?** The spec gives none. Many programs use 100 or 110, but people outlive those.

@@ -2,8 +2,8 @@ import ./branch
 import ./gedcom
 import ./samples { file_of, test_day }
 
-// Cuts @P@'s descendants, and returns the lines that are taken from the input. A placeholder's
-// first line isn't one of them, and is shown as its id in brackets.
+// Cuts @P@'s descendants, and returns the lines that are taken from the input. If a record's first
+// line isn't one of them, it's shown as its id in brackets.
 fn sent(records: Str) -> Text {
   input = file_of("0 @P@ INDI|{records}")
   tree = Tree.new(gedcom.parse(input).records)
@@ -81,7 +81,14 @@ test "a note that's shared only with the dead is kept" {
 test "a source that's shared with a living person is named, but not quoted" {
   named =
     "1 DEAT Y|1 SOUR @S@|2 PAGE 3|0 @R@ REPO|0 @S@ SOUR|1 TITL Family|2 CONC  Bible|1 REPO @R@"
-  expect sent("{named}|1 TEXT Tom, born|2 CONT 1990|1 NOTE Tom's|0 @L@ INDI|1 SOUR @S@") == named
+  expect sent("{named}|1 TEXT Tom, born|2 CONT 1990|1 NOTE Tom's|0 @L@ INDI|1 SOUR @S@")
+    == named.replace("0 @S@ SOUR", "[S]")
+}
+
+test "a shared source loses what's under its title and its repository, but for a call number" {
+  source = "0 @S@ SOUR|1 TITL Bible|2 NOTE Tim|1 REPO @R@|2 NOTE Tim|3 CONT 1990|2 CALN 7|3 _X Tim"
+  expect sent("1 DEAT Y|1 SOUR @S@|{source}|0 @R@ REPO|0 @L@ INDI|1 SOUR @S@")
+    == "1 DEAT Y|1 SOUR @S@|[S]|1 TITL Bible|1 REPO @R@|2 CALN 7|0 @R@ REPO"
 }
 
 test "a dead person's own copy of their marriage to a living one is left out" {

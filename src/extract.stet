@@ -113,7 +113,7 @@ fn lines_to_send(record: Record, treatment: Treatment, treatments: [Treatment]) 
   claim if treatment == :placeholder { sends_only_family_links(record.lines, result) }
 
   if treatment == :placeholder {
-    return record.lines.map(line => line.is_family_link() and can_follow(line, treatments))
+    return record.lines.map(line => treatment.allows(line) and can_follow(line, treatments))
   }
 
   restricted = Set.of(record.lines.filter(line => line.is_restriction()).map(line => line.parent))
@@ -121,9 +121,9 @@ fn lines_to_send(record: Record, treatment: Treatment, treatments: [Treatment]) 
   for at, line in record.lines {
     // What's under a link to a placeholder, such as an adoption, is about the placeholder too.
     is_in_view = at == 0
+      or (line.level == 1 and not line.tag.is_continuation())
       or (sent[line.parent] and not leads_to_placeholder(record.lines[line.parent], treatments))
-    is_allowed = line.tag.is_continuation()
-      or (not restricted.has(at) and (line.level != 1 or treatment.allows(line.tag)))
+    is_allowed = line.tag.is_continuation() or (not restricted.has(at) and treatment.allows(line))
     sent.push(is_in_view and is_allowed and can_follow(line, treatments))
   }
 

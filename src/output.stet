@@ -1,4 +1,5 @@
-// Writes a cut as GEDCOM. Lines are copied byte for byte, apart from family links.
+// Writes a cut as GEDCOM. Lines are copied byte for byte, apart from family links. A record whose
+// first line isn't sent gets a bare one.
 import ./cut { Cut }
 import ./gedcom { Document, Line, Record, RecordId }
 import ./tags { Tag }
@@ -36,7 +37,7 @@ pub fn write(document: Document, cut: Cut) -> List<u8> {
 
   for id in in_order {
     record = document.records[id]
-    if cut.treatments[id] == :placeholder {
+    if not cut.extract[id][0] {
       writer.add_line(concat(["0 @", ids[id], "@ {record.lines[0].tag.spelling()}"]))
     }
 

@@ -35,6 +35,14 @@ test "a placeholder's id is replaced if it could be a name" {
   )
 }
 
+test "text on a source's first line is left out only if a living person cites it too" {
+  ada = "0 @I1@ INDI|1 DEAT Y|1 SOUR @S1@"
+  source = "0 @S1@ SOUR Tim born 1990|1 CONT at Leeds|1 TITL Bible|1 CONC , Yorkshire"
+  expect written(file_of("{ada}|{source}")).utf8_lossy() == file_of("{submitter}|{ada}|{source}")
+  expect written(file_of("{ada}|{source}|0 @I2@ INDI|1 NAME Tim|1 SOUR @S1@")).utf8_lossy()
+    == file_of("{submitter}|{ada}|0 @S1@ SOUR|1 TITL Bible")
+}
+
 test "a note keeps its spaces, its @ signs and a character that's split between lines" {
   ending = each("\n", "\r\n", "\r")
   records = concat([

@@ -1,7 +1,6 @@
 // Decides how much of each record may be sent.
-import ./gedcom { Record, RecordId }
+import ./gedcom { Line, Record, RecordId }
 import ./living { Verdict }
-import ./tags { Tag }
 import ./tree { Tree }
 
 pub type Treatment =
@@ -11,13 +10,14 @@ pub type Treatment =
   | placeholder        // only its family links
   | left_out
 
-// Returns true if a record that's treated this way may have a level 1 line with this tag.
-pub fn Treatment.allows(self, tag: Tag) -> Bool {
+// Returns true if a record that's treated this way may keep this line. An outline doesn't keep its
+// first line, since a source's text can begin there.
+pub fn Treatment.allows(self, line: Line) -> Bool {
   match self {
     :whole => true
-    :without_marriages => tag.event() != :marriage
-    :outline => tag is :titl | :auth | :publ | :abbr | :repo
-    :placeholder => tag.joins_family()
+    :without_marriages => line.level != 1 or line.tag.event() != :marriage
+    :outline => (line.level, line.tag) is (1, :titl | :auth | :publ | :abbr | :repo) | (2, :caln)
+    :placeholder => line.is_family_link()
     :left_out => false
   }
 }

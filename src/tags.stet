@@ -72,6 +72,7 @@ pub type Tag =
   | auth
   | publ
   | abbr
+  | caln
   // Text
   | name
   | cont
