@@ -45,7 +45,7 @@
 - A pointer that leads outside the branch or to nothing goes, with the lines under it. So does any
   pointer to a placeholder but a family link, and that loses the lines under it.
 - Whatever has `RESN confidential` or `RESN privacy` goes, or if it's a person or a family, becomes a
-  placeholder.
+  placeholder. On a family link it removes just that line, and not the other side's.
 - The header keeps only what describes the format and the program that wrote it. The submitter is
   replaced by one named "Withheld".
 - Ids are kept, apart from a placeholder's that's more than one character followed by digits. It could

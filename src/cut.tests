@@ -63,6 +63,18 @@ test "an event or a picture that's marked as private is left out" {
     == "1 DEAT Y"
 }
 
+test "a link that's marked as private is left out, even of a placeholder" {
+  link = "1 FAMS @F@|2 RESN privacy|0 @F@ FAM"
+  expect sent("1 DEAT Y|{link}") == "1 DEAT Y|[F]"
+  expect sent(link) == "[P]|[F]"
+}
+
+test "text can't get into a placeholder by continuing a link" {
+  parents = "1 DEAT Y|0 @W@ INDI|1 DEAT Y|0 @F@ FAM|1 HUSB @P@|1 WIFE @W@"
+  expect sent("{parents}|0 @C@ INDI Tim|1 CONT Lee|1 FAMC @F@|2 CONT 1990")
+    == "{parents}|[C]|1 FAMC @F@"
+}
+
 test "a note or a picture that's shared with a living person is left out" {
   shared = each(
     "0 @N@ NOTE|0 @L@ INDI|1 BIRT|2 NOTE @N@",

@@ -112,10 +112,6 @@ fn lines_to_send(record: Record, treatment: Treatment, treatments: [Treatment]) 
   claim keeps_text_whole(record.lines, result)
   claim if treatment == :placeholder { sends_only_family_links(record.lines, result) }
 
-  if treatment == :placeholder {
-    return record.lines.map(line => treatment.allows(line) and can_follow(line, treatments))
-  }
-
   restricted = Set.of(record.lines.filter(line => line.is_restriction()).map(line => line.parent))
   var sent = List<Bool>()
   for at, line in record.lines {
@@ -123,7 +119,8 @@ fn lines_to_send(record: Record, treatment: Treatment, treatments: [Treatment]) 
     is_in_view = at == 0
       or (line.level == 1 and not line.tag.is_continuation())
       or (sent[line.parent] and not leads_to_placeholder(record.lines[line.parent], treatments))
-    is_allowed = line.tag.is_continuation() or (not restricted.has(at) and treatment.allows(line))
+    continues_text = line.tag.is_continuation() and record.lines[line.parent].payload == :text
+    is_allowed = (at > 0 and continues_text) or (not restricted.has(at) and treatment.allows(line))
     sent.push(is_in_view and is_allowed and can_follow(line, treatments))
   }
 
