@@ -9,6 +9,10 @@
   line, even if it has no other title. That holds even if the living person is outside the branch.
 - **Should a placeholder have a name, such as "Living"?** The spec says "blank" and "only family
   links", so it has no name and no sex. It doesn't say if the person was adopted, either.
+- **Which events can cast doubt on a birth?** Anything with a date in the person's record or their
+  marriages, even under a tag that a program made up. So someone born in 1890, with an `EVEN` in 2010
+  and no recorded death, is withheld. Only research (CHAN, CREA, _CREA, _TODO, NOTE, OBJE, SOUR, NO) and
+  Latter-day Saint ordinances are ignored. That may withhold the long dead, until they're given `DEAT Y`.
 - **Is 120 the right age?** The spec gives none. Many programs use 100 or 110, but people outlive those.
 
 ## What must always hold
@@ -25,6 +29,9 @@
   past (in UTC). An empty DEAT, a place alone, and an AFT or EST date aren't enough.
 - `DEAT N` cancels that. So does a death in a future year, or in a year before another of the
   person's events, or more than a year before their child's birth.
+- A general event may be a memorial, so it never cancels a death, and says nothing if it follows one.
+  Nor does it show that someone had been born. That's EVEN, FACT, WILL, a made-up tag, an attribute
+  other than OCCU, EDUC and RESI, and a family's event that isn't about a wedding or a divorce.
 
 **Ages**
 - ABT, CAL and INT dates may be 10 years later than they say, and EST dates 20. A FROM–TO period
@@ -34,7 +41,8 @@
 - People marry and have children at 12 or older. A child is born within 80 years of a parent's
   birth and a year of their death, a partner within 80 years, and a sibling within 60.
 - Relatives up to two steps away count, such as grandparents, and so does any descendant. They needn't
-  be in the branch. Adopted, foster and step links are followed, but say nothing about age.
+  be in the branch. Adopted, foster and step links are followed, but say nothing about age. They're
+  known by a PEDI, _FREL or _MREL on the link, and not by an ADOP event.
 - When dates conflict, the one that makes the person younger is believed. It's a conflict to be over
   100 at an event, over 85 at a wedding or a divorce, over 70 at a child's birth, or more than 50 years
   older than a partner or 35 than a sibling.

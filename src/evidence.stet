@@ -11,16 +11,20 @@ pub data Evidence { born: Years = Years {}, has_died: Bool = false, died_by: Int
 // which makes a person count as younger. So it's the greatest likely age, and not the greatest
 // possible.
 table ages_at(event: Event) -> (Int, Int) {
-  :birth             => (0, 0)
-  :marriage          => (12, 85)
-  :in_life or :death => (0, 100)
+  :birth                         => (0, 0)
+  :marriage                      => (12, 85)
+  :in_life or :death or :general => (0, 100)
 }
 
 data Dated { event: Event, span: Span }
 
 fn Dated.birth_clue(self) -> Years {
+  // A general event can raise doubt, but can't show that anyone had been born.
+  claim if @event == :general { result.latest is none }
+
   (youngest, oldest) = ages_at(@event)
-  Years { earliest: @span.first_year, latest: @span.latest_year() }.shifted(-oldest, -youngest)
+  latest = if @event == :general { none } else { @span.latest_year() }
+  Years { earliest: @span.first_year, latest }.shifted(-oldest, -youngest)
 }
 
 fn dated_events(record: Record) -> List<Dated> {
@@ -30,9 +34,10 @@ fn dated_events(record: Record) -> List<Dated> {
   })
 }
 
-// A family's other events, such as a census, may be from after one partner's death.
-fn marriages(family: Record) -> List<Dated> {
-  dated_events(family).filter(dated => dated.event == :marriage)
+// All but a marriage count as general, since even a census may be from after one partner's death.
+fn family_events(family: Record) -> List<Dated> {
+  dated_events(family)
+    .map(dated => if dated.event == :marriage { dated } else { Dated { ..dated, event: :general } })
 }
 
 // A family's marriage says when its partners were born.
@@ -40,7 +45,7 @@ pub fn about(tree: Tree, id: RecordId, today: Day) -> Evidence {
   match tree.records[id].kind {
     :person => about_person(tree, id, today)
     :family => Evidence {
-      born: settle(marriages(tree.records[id]).map(dated => dated.birth_clue())),
+      born: settle(family_events(tree.records[id]).map(dated => dated.birth_clue())),
     }
     else => Evidence {}
   }
@@ -49,21 +54,28 @@ pub fn about(tree: Tree, id: RecordId, today: Day) -> Evidence {
 fn about_person(tree: Tree, person: RecordId, today: Day) -> Evidence {
   record = tree.records[person]
   events = dated_events(record)
-    + tree.links[person].as_partner.flat_map(family => marriages(tree.records[family]))
+    + tree.links[person].as_partner.flat_map(family => family_events(tree.records[family]))
   life = events.filter(dated => dated.event != :death)
   deaths = events.filter(dated => dated.event == :death).map(dated => dated.span)
 
-  years_alive = life.filter_map(dated => dated.span.first_year) + years_of_conception(tree, person)
+  years_alive = life
+      .filter(dated => dated.event != :general)
+      .filter_map(dated => dated.span.first_year)
+    + years_of_conception(tree, person)
   last_seen = years_alive.max()
   if death_says(record, "N") or deaths.any(span => is_impossible_death(span, last_seen, today)) {
     return Evidence { born: settle(life.map(dated => dated.birth_clue())) }
   }
 
-  Evidence {
-    born: settle(events.map(dated => dated.birth_clue())),
-    has_died: death_says(record, "Y") or deaths.any(span => is_surely_past(span, today)),
-    died_by: deaths.filter_map(span => span.latest_year()).max(),
-  }
+  has_died = death_says(record, "Y") or deaths.any(span => is_surely_past(span, today))
+  died_by = deaths.filter_map(span => span.latest_year()).max()
+  in_lifetime = events.filter(dated => not (has_died and dated.is_posthumous(died_by)))
+  Evidence { born: settle(in_lifetime.map(dated => dated.birth_clue())), has_died, died_by }
+}
+
+// A memorial says nothing about when someone was born.
+fn Dated.is_posthumous(self, died_by: Int?) -> Bool {
+  @event == :general and died_by is some(died) and @span.first_year is some(year) and died < year
 }
 
 // A parent was alive in the year before each child's birth.

@@ -69,6 +69,38 @@ test "a mistyped birth is outweighed by a later event" {
   expect verdict("1 BIRT|2 DATE 1885|{later}").is_withheld()
 }
 
+// Each of these is followed by its date.
+fn each_general_event() -> Str {
+  each(
+    "1 EVEN",
+    "1 FACT",
+    "1 WILL",
+    "1 TITL Dr",
+    "1 _MILT",
+    "0 @G@ FAM|1 HUSB @P@|1 EVEN",
+    "0 @G@ FAM|1 HUSB @P@|1 CENS",
+  )
+}
+
+test "being over 100 at an event of any kind casts doubt on a birth" {
+  event = each_general_event()
+  expect verdict("1 BIRT|2 DATE 1890|{event}|2 DATE 1990") == :too_old(1890)
+  expect verdict("1 BIRT|2 DATE 1890|{event}|2 DATE {each(1991, 2010)}") == :may_be_living
+}
+
+test "a general event neither proves a birth nor cancels a death" {
+  event = each_general_event()
+  expect verdict("{event}|2 DATE 1800") == :may_be_living
+  expect verdict("1 DEAT|2 DATE 1950|{event}|2 DATE 2010") == :died
+  expect verdict("1 DEAT|2 DATE EST 1880|{event}|2 DATE 2010") == :may_be_living
+}
+
+test "research and ordinances aren't events" {
+  for tag in "CHAN CREA _CREA _TODO NOTE OBJE SOUR NO BAPL CONL ENDL INIL SLGC SLGS".words() {
+    expect verdict("1 BIRT|2 DATE 1890|1 {tag}|2 DATE 2010") == :too_old(1890)
+  }
+}
+
 test "a record that's marked as private is withheld, even after a death" {
   expect verdict("1 DEAT Y|1 RESN {each("privacy", "LOCKED, CONFIDENTIAL")}") == :restricted
   expect verdict("1 DEAT Y|1 RESN locked") == :died
@@ -98,6 +130,10 @@ test "nobody is born more than a year after a parent's death" {
 test "a child who was born long after a death casts doubt on it" {
   expect verdict("1 DEAT|2 DATE 1990|{daughter}|1 BIRT|2 DATE 1991") == :died
   expect verdict("1 DEAT|2 DATE 1990|{daughter}|1 BIRT|2 DATE 1992") == :may_be_living
+}
+
+test "a memorial to someone long dead doesn't revive their children" {
+  expect verdict("{father}|1 DEAT|2 DATE 1850|1 EVEN Plaque|2 DATE 2010") == :too_old(1851)
 }
 
 test "a relative's death doesn't make anyone else dead" {

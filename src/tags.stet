@@ -64,6 +64,19 @@ pub type Tag =
   | buri
   | crem
   | prob
+  // What has a date, but didn't happen in anyone's life
+  | chan
+  | crea
+  | todo
+  | note
+  | obje
+  | no
+  | bapl
+  | conl
+  | endl
+  | inil
+  | slgc
+  | slgs
   // Details
   | date
   | resn
@@ -82,14 +95,17 @@ pub type Tag =
 // An attachment is a note, a picture or a record of some program's own kind.
 pub type Kind = person | family | source | repository | attachment | about_the_file
 
-pub type Event = birth | in_life | marriage | death
+// A general event may be from before a birth or after a death, as an obituary is.
+pub type Event = birth | in_life | marriage | death | general
 
 // Ignores case, so that a person's record can't pass for some other kind. _FREL and _MREL aren't
-// in the standard, but are how several programs mark a step child.
+// in the standard, but are how several programs mark a step child. Nor are _CREA and _TODO.
 pub fn Tag.parse(spelling: [u8]) -> Tag {
   match spelling.lower_ascii().utf8_lossy()[..] {
     "_frel" => :frel
     "_mrel" => :mrel
+    "_crea" => :crea
+    "_todo" => :todo
     name => Tag.from_name(name) else :other
   }
 }
@@ -116,13 +132,15 @@ pub fn Tag.joins_family(self) -> Bool { self is :famc | :fams | :husb | :wife | 
 
 pub fn Tag.is_continuation(self) -> Bool { self is :cont | :conc }
 
-// Leaves out what may be dated before a birth or after a death, such as a will, a church ordinance,
-// a general event or the record's last change.
+// A tag that isn't known counts as a general event, since programs make up their own. What's left
+// out is the researcher's work, and the ordinances that are performed for the long dead.
 pub table Tag.event(self) -> Event? {
   :birt                            => :birth
   :chr or :bapm or :bles or :adop or :barm or :basm or :chra or :conf or :fcom => :in_life
   :ordn or :grad or :educ or :occu or :resi or :cens or :emig or :immi or :natu or :reti => :in_life
   :enga or :marb or :marc or :marl or :mars or :marr or :div or :divf or :anul => :marriage
   :deat or :buri or :crem or :prob => :death
-  else                             => none
+  :chan or :crea or :todo or :note or :obje or :sour or :no => none
+  :bapl or :conl or :endl or :inil or :slgc or :slgs => none
+  else                             => :general
 }
