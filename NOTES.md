@@ -35,7 +35,8 @@
 
 **Ages**
 - ABT, CAL and INT dates may be 10 years later than they say, and EST dates 20. A FROM–TO period
-  counts as its end. Julian, French and Hebrew dates count by their year.
+  counts as its end. A period or a range can't be read unless both ends can, and are in order.
+  Julian, French and Hebrew dates count by their year.
 - A date that can't be read never shows that someone is dead, but a year in it can raise doubt. A
   Gregorian or Julian year below 1000 can't be read unless it's B.C.
 - People marry and have children at 12 or older. A child is born within 80 years of a parent's

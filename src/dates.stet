@@ -50,19 +50,22 @@ fn parse_phrase(words: [Str]) -> Span? {
     "BEF" | "BEFORE" => Span { last_day: (try parse_date(rest)).last_day }
     // A period is read as its end, when the person was still alive.
     "TO" => parse_date(rest)
-    "FROM" if rest.find("TO") is some(at) => parse_date(rest[at + 1..])
+    "FROM" if rest.find("TO") is some(at) => (try parse_ends(rest, at)).1
     "AFT" | "AFTER" | "FROM" => Span { first_year: (try parse_date(rest)).first_year }
-    "BET" | "BETWEEN" => parse_range(rest)
+    "BET" | "BETWEEN" => {
+      (start, end) = try parse_ends(rest, try rest.find("AND"))
+      Span { first_year: start.first_year, last_day: end.last_day }
+    }
     else => parse_date(words)
   }
 }
 
-// A range that runs backward has a mistake in it, so it counts as unreadable.
-fn parse_range(words: [Str]) -> Span? {
-  at = try words.find("AND")
-  first_year = try (try parse_date(words[..at])).first_year
-  last_day = try (try parse_date(words[at + 1..])).last_day
-  if first_year > last_day.year { none } else { Span { first_year, last_day } }
+// Reads the dates on either side of a word. If they run backward, one has a mistake in it, so they
+// count as unreadable.
+fn parse_ends(words: [Str], at: Size) -> (Span, Span)? {
+  start = try parse_date(words[..at])
+  end = try parse_date(words[at + 1..])
+  if (try start.first_year) > (try end.last_day).year { none } else { (start, end) }
 }
 
 table calendar_named(word: Str) -> Calendar? {

@@ -37,6 +37,11 @@ test "a date that can't be read never has an end" {
   expect years(each("1885 or 1985", "32 JAN 1985", "BET 1985", "1985/")) == (1985, none)
 }
 
+test "a period that runs backward, or whose start can't be read, has no end" {
+  expect years(each("FROM 1990 TO 1899", "FROM 1990-03-12 TO 1899")) == (1990, none)
+  expect years("FROM 1899 TO 1899") == (1899, 1899)
+}
+
 test "no wording puts 1985 in an earlier year" {
   words = [
     "", "ABT", "BEF", "AFT", "BET", "AND", "FROM", "TO", "INT", "MAY", "12", "1885", "JULIAN",
