@@ -2,6 +2,7 @@
 import server/scenarios {
   CommandResult, check_all_or_nothing, read_file, read_file_bytes, run_command,
 }
+import ./model { Request, Sample }
 import ./samples { file_of, lines_of }
 
 // Runs a test's commands on a machine that has these records in tree.ged.
@@ -57,6 +58,17 @@ test "cut writes the chosen branches" with scenarios {
     expect run_command("cut tree.ged -a I2 --out side.ged")
       == CommandResult { stderr: "branch: wrote 2 people (1 withheld), 1 family and 0 sources\n" }
     expect read_file("side.ged") == first_two
+  })
+}
+
+test "any branches of a generated tree give exactly the model's file" (
+  sample: Sample,
+  request: Request,
+) with scenarios {
+  with_tree("", () => {
+    outcome = run_command("cut - {sample.options(request)}", input: sample.input())
+    expect outcome.exit_code == 0
+    expect outcome.stdout == sample.output(request)
   })
 }
 

@@ -1,0 +1,184 @@
+// Generated trees, and a plain model of the exact file that cutting one should give. It's written
+// from README.md and NOTES.md, and calls none of the program.
+import ./samples { file_of }
+
+// Records are numbered in the file's order: the people, the families, a source and a note.
+type Person = Int where 0 <= it < 6
+type Family = Int where 6 <= it < 10
+const source = 10
+const note = 11
+const record_count = 12
+
+table Life | lines: Str                | is_shown: Bool {
+  died     | "1 DEAT Y"                | true
+  buried   | "1 BURI|2 DATE 2020"      | true
+  young    | "1 BIRT|2 DATE 2010"      | false
+  undated  | "1 SEX F"                 | false
+  private  | "1 DEAT Y|1 RESN privacy" | false
+}
+
+type IdStyle = numbered | name_like | like_a_new_id
+type StatedBy = both | person | family
+type Shift = Int where 0 <= it < record_count
+type Limit = Int where 0 <= it <= 4
+
+data Link { person: Person, family: Family, is_child: Bool, stated_by: StatedBy }
+data Details { life: Life, cites_source: Bool, cites_note: Bool }
+
+pub type Sample {
+  people: [Details; 6],
+  has_lineage: Bool,  // whether each of persons 0 to 3 is a parent of the next
+  more_links: List<Link>,
+  id_styles: [IdStyle; record_count],
+  shift: Shift,  // decides which record may be X1
+}
+
+data Start { person: Person, goes_up: Bool }
+
+pub type Request { first: Start, others: [Start?; 2], generations: Limit? }
+
+fn Request.starts(self) -> List<Start> { [@first] + @others.filter_map(start => start) }
+
+// Links that are drawn freely seldom go deep, so they may be added to a line of descent.
+fn Sample.links(self) -> List<Link> {
+  var links = copy @more_links
+  if not @has_lineage { return links }
+  for n in 0..4 {
+    links.push(Link { person: n, family: n + 6, is_child: false, stated_by: :both })
+    links.push(Link { person: n + 1, family: n + 6, is_child: true, stated_by: :both })
+  }
+
+  links
+}
+
+fn Sample.id(self, n: Int) -> Text {
+  match @id_styles[n] {
+    :numbered => "R{n}"
+    :name_like => "AnnLee{n}"
+    :like_a_new_id => "X{(n + @shift) % record_count + 1}"
+  }
+}
+
+// Returns the tag and the target of each family link in a record.
+fn Sample.links_in(self, n: Int) -> List<(Text, Int)> {
+  var found = List<(Text, Int)>()
+  for link in @links() {
+    if link.person == n and link.stated_by != :family {
+      found.push((if link.is_child { "FAMC" } else { "FAMS" }, link.family))
+    }
+
+    if link.family == n and link.stated_by != :person {
+      found.push((if link.is_child { "CHIL" } else { "WIFE" }, link.person))
+    }
+  }
+
+  found
+}
+
+table tag_of(n: Int) -> Str {
+  0..=5 => "INDI"
+  6..=9 => "FAM"
+  10    => "SOUR"
+  else  => "NOTE"
+}
+
+// Returns what follows a record's tag, up to its pointers.
+fn Sample.details(self, n: Int) -> Text {
+  match tag_of(n) {
+    "INDI" => "|1 NAME Ann {n}|{@people[n].life.lines}"
+    "FAM" => "|1 MARR|2 PLAC Chapel {n}"
+    "SOUR" => " Tim born|1 CONT at Leeds|1 TITL Bible|1 TEXT Tim"
+    else => "  two |1 CONC  spaces|1 CONT"
+  }
+}
+
+fn Sample.cites(self, n: Int, target: Int) -> Bool {
+  n < 6 and if target == source { @people[n].cites_source } else { @people[n].cites_note }
+}
+
+pub fn Sample.input(self) -> Text {
+  var lines = List<Text>()
+  for n in 0..record_count {
+    lines.push("0 @{@id(n)}@ {tag_of(n)}{@details(n)}")
+    for (tag, target) in @links_in(n) { lines.push("1 {tag} @{@id(target)}@|2 NOTE On the link") }
+    for target in [source, note] {
+      if @cites(n, target) { lines.push("1 {tag_of(target)} @{@id(target)}@") }
+    }
+  }
+
+  file_of(lines.join("|"))
+}
+
+pub fn Sample.options(self, request: Request) -> Text {
+  var options =
+    request.starts().map(start => "{if start.goes_up { "-a" } else { "-d" }} {@id(start.person)}")
+  if request.generations is some(limit) { options.push("-g {limit}") }
+  options.join(" ")
+}
+
+// Takes one more step from everyone who has been reached, once for each generation.
+fn Sample.branch(self, start: Start, generations: Int) -> Set<Int> {
+  var line = Set<Int>.of([start.person]), members = Set<Int>.of([start.person])
+  links = @links()
+  for _ in 0..generations {
+    ways_in = links.filter(link => line.has(link.person) and link.is_child == start.goes_up)
+    for link in links {
+      if not ways_in.any(way => way.family == link.family) { continue }
+      is_next_generation = link.is_child != start.goes_up
+      members.add(link.family)
+      if is_next_generation { line.add(link.person) }
+      if is_next_generation or not link.is_child { members.add(link.person) }
+    }
+  }
+
+  members
+}
+
+// No date here is early enough to rule out a living partner who has no record.
+fn Sample.is_whole(self, n: Int) -> Bool {
+  match tag_of(n) {
+    "INDI" => @people[n].life.is_shown
+    "FAM" => {
+      partners = Set.of(
+        @links().filter(link => link.family == n and not link.is_child).map(link => link.person)
+      )
+      partners.size >= 2 and partners.all(person => @people[person].life.is_shown)
+    }
+    else => [0, 1, 2, 3, 4, 5].all(person => @people[person].life.is_shown or not @cites(person, n))
+  }
+}
+
+fn Sample.records_sent(self, request: Request) -> List<Int> {
+  var sent = Set<Int>()
+  for start in request.starts() { sent.add_all(@branch(start, request.generations else 6)) }
+  if sent.any(n => @cites(n, source) and @is_whole(n)) { sent.add(source) }
+  if sent.any(n => @cites(n, note)) and @is_whole(note) { sent.add(note) }
+  sent.keys().sorted()
+}
+
+pub fn Sample.output(self, request: Request) -> Text {
+  sent = @records_sent(request)
+  var ids = List.filled_by(record_count, n => @id(n))
+  free = List.filled_by(record_count + 1, n => "X{n + 1}").filter(id => not ids.has(id))
+  renamed = sent.filter(n => n < source and not @is_whole(n) and @id_styles[n] == :name_like)
+  for at, n in renamed { ids[n] = free[at + 1] }
+
+  var lines: List<Text> = ["1 SUBM @{free[0]}@|0 @{free[0]}@ SUBM|1 NAME Withheld"]
+  for n in sent {
+    lines.push("0 @{ids[n]}@ {tag_of(n)}{if @is_whole(n) { @details(n) } else { "" }}")
+    if n == source and not @is_whole(n) { lines.push("1 TITL Bible") }
+    for (tag, target) in @links_in(n) {
+      if not sent.has(target) { continue }
+      lines.push("1 {tag} @{ids[target]}@")
+      if @is_whole(n) and @is_whole(target) { lines.push("2 NOTE On the link") }
+    }
+
+    for target in [source, note] {
+      if @cites(n, target) and @is_whole(n) and sent.has(target) {
+        lines.push("1 {tag_of(target)} @{ids[target]}@")
+      }
+    }
+  }
+
+  file_of(lines.join("|"))
+}
