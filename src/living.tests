@@ -181,3 +181,108 @@ test "a distant enough ancestor needs no dates" {
 test "someone who's their own ancestor doesn't grow older and older" {
   expect verdict("1 BIRT|2 DATE BEF 1990|0 @F@ FAM|1 HUSB @P@|1 CHIL @P@") == :may_be_living
 }
+
+// The test below makes up a true history, and writes down only some of it. Its gaps and its rough
+// dates go right up to the limits in NOTES.md.
+
+table Gap          | years: Int {
+  most_older       | -80
+  older            | -60
+  a_little_older   | -12
+  twin             | 0
+  a_little_younger | 12
+  younger          | 60
+  most_younger     | 80
+}
+
+type Role = parent | child | partner | sibling
+type Recorded = nothing | birth | about | estimated | before | after | baptism | wedding | death
+data Addition { to: u8, role: Role, gap: Gap, recorded: Recorded }
+
+data Person { born: Int, recorded: Recorded }
+data Family { partners: List<Int> = [], children: List<Int> = [] }
+data History { people: List<Person>, families: List<Family> = [] }
+
+fn History.is_possible(self) -> Bool {
+  @families.all(family => {
+    parents = family.partners.map(n => @people[n].born)
+    children = family.children.map(n => @people[n].born)
+    parents.all(a => parents.all(b => b - a <= 80) and children.all(b => 12 <= b - a <= 80))
+      and children.all(a => children.all(b => b - a <= 60))
+  }) and @people.all(person => person.born <= 2014)
+}
+
+// Adds a relative of someone who's already there, in one of their families if they have one.
+fn History.plus(self, addition: Addition) -> History {
+  var next = self
+  known = Int(addition.to) % @people.size
+  is_child = addition.role is :parent | :sibling
+  at = @families.find_where(family => if is_child {
+    family.children.has(known)
+  } else {
+    family.partners.has(known)
+  })
+
+  if at is none {
+    next.families.push(
+      if is_child { Family { children: [known] } } else { Family { partners: [known] } }
+    )
+  }
+
+  edit family = next.families[at else @families.size]
+  edit place = if addition.role is :parent | :partner { family.partners } else { family.children }
+  place.push(@people.size)
+  next.people.push(Person {
+    born: @people[known].born + addition.gap.years,
+    recorded: addition.recorded,
+  })
+
+  next
+}
+
+// Everything happens as early as it can, so that everyone looks as old as possible.
+fn History.events_of(self, n: Int) -> Text {
+  born = @people[n].born
+  children = @families.filter(family => family.partners.has(n)).flat_map(family => family.children)
+  match @people[n].recorded {
+    :nothing => "1 SEX F"
+    :birth => "1 BIRT|2 DATE {born}"
+    :about => "1 BIRT|2 DATE ABT {born - 10}"
+    :estimated => "1 BIRT|2 DATE EST {born - 20}"
+    :before => "1 BIRT|2 DATE BEF DEC {born}"
+    :after => "1 BIRT|2 DATE AFT {born - 100}"
+    :baptism => "1 BAPM|2 DATE {born}"
+    :wedding => "1 MARR|2 DATE {born + 12}"
+    :death => "1 DEAT|2 DATE {children.map(child => @people[child].born - 1).max() else born}"
+  }
+}
+
+fn History.verdicts(self) -> List<Verdict> {
+  var lines = List.filled_by(@people.size, n => "0 @I{n}@ INDI|{@events_of(n)}")
+  for n, family in @families {
+    lines.push("0 @F{n}@ FAM")
+    lines.append(family.partners.map(person => "1 WIFE @I{person}@"))
+    lines.append(family.children.map(person => "1 CHIL @I{person}@"))
+  }
+
+  input = file_of(lines.join("|"))
+  copy judge_all(Tree.new(gedcom.parse(input).records), test_day)[1..]
+}
+
+test "relatives' true dates never show someone who's undated and could be alive" (
+  additions: [Addition; 24],
+) {
+  // The first person is as old as anyone living can be, or just too old.
+  var history = History { people: [Person { born: each(1907, 1906), recorded: :nothing }] }
+  for addition in additions {
+    larger = history.plus(addition)
+    if not larger.is_possible() { continue }
+    history = larger
+    verdicts = history.verdicts()
+    for n, person in history.people {
+      expect (verdicts[n] == :died) == (person.recorded == :death)
+      if person.born >= 1907 and person.recorded != :death { expect verdicts[n] == :may_be_living }
+      if verdicts[n] is :too_old(year) { expect person.born <= year }
+    }
+  }
+}
