@@ -1,6 +1,6 @@
 // What a person's own events say about when they were born, and whether they have died.
 import ./dates { Day, Span }
-import ./gedcom { Record, RecordId }
+import ./gedcom { Line, Record, RecordId }
 import ./tags { Event }
 import ./tree { Tree }
 import ./years { Years, settle }
@@ -27,7 +27,39 @@ fn Dated.birth_clue(self) -> Years {
   Years { earliest: @span.first_year, latest }.shifted(-oldest, -youngest)
 }
 
+fn birth_from(events: [Dated]) -> Years {
+  claim every dated in events {
+    if dated.span.first_year is some(year) {
+      result.earliest is some(born) and year - born <= if dated.event == :birth { 0 } else { 100 }
+    }
+  }
+
+  settle(events.map(dated => dated.birth_clue()))
+}
+
+pub spec fn mentions_death(person: Record) -> Bool {
+  any line in person.lines { line.tag is :deat | :buri | :crem | :prob }
+}
+
+pub spec fn event_dated_by(record: Record, line: Line) -> Event? {
+  if line.level == 2 and line.tag == :date and line.parent < record.lines.size {
+    record.lines[line.parent].tag.event()
+  } else {
+    none
+  }
+}
+
 fn dated_events(record: Record) -> List<Dated> {
+  claim every dated in result {
+    if dated.event == :death { mentions_death(record) }
+  }
+
+  claim every line in record.lines {
+    if event_dated_by(record, line) is some(event) {
+      result.has(Dated { event, span: dates.parse(line.value) })
+    }
+  }
+
   record.lines.filter_map(line => {
     if line.level != 2 or line.tag != :date { return none }
     Dated { event: try record.lines[line.parent].tag.event(), span: dates.parse(line.value) }
@@ -36,27 +68,49 @@ fn dated_events(record: Record) -> List<Dated> {
 
 // All but a marriage count as general, since even a census may be from after one partner's death.
 fn family_events(family: Record) -> List<Dated> {
+  claim every dated in result { dated.event != :death }
+
   dated_events(family)
     .map(dated => if dated.event == :marriage { dated } else { Dated { ..dated, event: :general } })
+}
+
+fn events_with_partners(tree: Tree, person: RecordId) -> List<Dated> {
+  claim every dated in result { dated.event != :death }
+
+  tree.links[person].as_partner.flat_map(family => family_events(tree.records[family]))
 }
 
 // A family's marriage says when its partners were born.
 pub fn about(tree: Tree, id: RecordId, today: Day) -> Evidence {
   match tree.records[id].kind {
     :person => about_person(tree, id, today)
-    :family => Evidence {
-      born: settle(family_events(tree.records[id]).map(dated => dated.birth_clue())),
-    }
+    :family => Evidence { born: birth_from(family_events(tree.records[id])) }
     else => Evidence {}
   }
 }
 
 fn about_person(tree: Tree, person: RecordId, today: Day) -> Evidence {
+  claim if result.has_died { mentions_death(tree.records[person]) }
+
+  // No date in the record is overlooked.
+  claim every line in tree.records[person].lines {
+    if not result.has_died
+        and event_dated_by(tree.records[person], line) is some(event)
+        and event != :death
+        and dates.parse(line.value).first_year is some(year) {
+      result.born.earliest is some(born) and year - born <= if event == :birth { 0 } else { 100 }
+    }
+  }
+
   record = tree.records[person]
-  events = dated_events(record)
-    + tree.links[person].as_partner.flat_map(family => family_events(tree.records[family]))
+  events = dated_events(record) + events_with_partners(tree, person)
+  prove every dated in events {
+    if dated.event == :death { mentions_death(record) }
+  }
+
   life = events.filter(dated => dated.event != :death)
   deaths = events.filter(dated => dated.event == :death).map(dated => dated.span)
+  prove if not deaths.is_empty() { mentions_death(record) }
 
   years_alive = life
       .filter(dated => dated.event != :general)
@@ -64,13 +118,13 @@ fn about_person(tree: Tree, person: RecordId, today: Day) -> Evidence {
     + years_of_conception(tree, person)
   last_seen = years_alive.max()
   if death_says(record, "N") or deaths.any(span => is_impossible_death(span, last_seen, today)) {
-    return Evidence { born: settle(life.map(dated => dated.birth_clue())) }
+    return Evidence { born: birth_from(life) }
   }
 
   has_died = death_says(record, "Y") or deaths.any(span => is_surely_past(span, today))
   died_by = deaths.filter_map(span => span.latest_year()).max()
   in_lifetime = events.filter(dated => not (has_died and dated.is_posthumous(died_by)))
-  Evidence { born: settle(in_lifetime.map(dated => dated.birth_clue())), has_died, died_by }
+  Evidence { born: birth_from(in_lifetime), has_died, died_by }
 }
 
 // A memorial says nothing about when someone was born.

@@ -1,6 +1,7 @@
 // Decides who may still be alive.
 import ./dates { Day }
-import ./evidence { Evidence }
+import ./evidence { Evidence, event_dated_by, mentions_death }
+import ./gedcom { Record }
 import ./relatives
 import ./tree { Links, Tree }
 import ./years { Years }
@@ -38,8 +39,36 @@ fn judge_by_dates(links: [Links], own: [Evidence], this_year: Int) -> List<Verdi
   List.filled_by(own.size, id => judge(own[id].has_died, births[id], this_year))
 }
 
+// The record has no word of a death, and has a birth in the last 120 years or another event in the
+// last 20.
+pub spec fn looks_alive(person: Record, today: Day) -> Bool {
+  not mentions_death(person) and any line in person.lines {
+    event_dated_by(person, line) is some(event)
+      and dates.parse(line.value).first_year is some(year)
+      and today.year - year <= if event == :birth { 120 } else { 20 }
+  }
+}
+
 // Returns a verdict for each record. A family's is for a partner in it who has no record.
 pub fn judge_all(tree: Tree, today: Day) -> List<Verdict> {
+  claim result.size == tree.records.size
+  claim every id, record in tree.records { (result[id] == :restricted) == record.is_restricted() }
+  claim every id, record in tree.records {
+    (result[id] == :died)
+      == (evidence.about(tree, id, today).has_died and not record.is_restricted())
+  }
+
+  claim every verdict in result {
+    if verdict is :too_old(year) { today.year - year > 120 }
+  }
+
+  // Whatever else the tree says, a recent date in someone's own record withholds them.
+  claim every id, record in tree.records {
+    if record.kind == :person and looks_alive(record, today) {
+      result[id] is :may_be_living | :restricted
+    }
+  }
+
   own = List.filled_by(tree.records.size, id => evidence.about(tree, id, today))
   var verdicts = judge_by_dates(tree.links, own, today.year)
   for id, record in tree.records {

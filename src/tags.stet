@@ -144,3 +144,5 @@ pub table Tag.event(self) -> Event? {
   :bapl or :conl or :endl or :inil or :slgc or :slgs => none
   else                             => :general
 }
+
+claim every tag: Tag { (tag.event() == :birth) == (tag == :birt) }
