@@ -1,9 +1,12 @@
 // Puts the steps of cutting a branch together.
 import ./dates { Day }
-import ./extract { Extract, has_whole_pointers, keeps_text_whole, sends_only_family_links }
+import ./extract {
+  Extract, has_whole_pointers, heeds_restrictions, keeps_text_whole, sends_only_an_outline,
+  sends_only_family_links,
+}
 import ./gedcom { RecordId }
 import ./living { Verdict }
-import ./privacy { Treatment }
+import ./privacy { Treatment, is_private }
 import ./tree { Tree }
 
 pub data Cut { verdicts: List<Verdict>, treatments: List<Treatment>, extract: Extract }
@@ -18,16 +21,41 @@ pub fn Cut.new(tree: Tree, members: Set<RecordId>, today: Day) -> Cut {
     if record.kind is :person | :family { result.extract.has(id) == members.has(id) }
   }
 
-  // Someone who may be living keeps only family links, and so do their marriages.
+  // Someone who may be living or is marked as private keeps only family links, and so do their
+  // marriages.
   claim result.verdicts == living.judge_all(tree, today)
   claim every id, sent in result.extract {
+    if tree.records[id].kind is :person | :family and is_private(tree, result.verdicts, id) {
+      sends_only_family_links(tree.records[id].lines, sent)
+    }
+  }
+
+  // The same, from the lines of their own record and without any verdict.
+  claim every id, sent in result.extract {
     record = tree.records[id]
-    if (record.kind == :person and result.verdicts[id] == :may_be_living)
-        or (record.kind == :family
-          and tree.links[id].partners.any(
-            person => result.verdicts.get(person) == :may_be_living
-          )) {
+    if record.kind == :person and (record.is_restricted() or living.looks_alive(record, today)) {
       sends_only_family_links(record.lines, sent)
+    }
+  }
+
+  // Whatever else is marked as private isn't sent at all.
+  claim every id, sent in result.extract {
+    record = tree.records[id]
+    heeds_restrictions(record.lines, sent) and (members.has(id) or not record.is_restricted())
+  }
+
+  // Nor is a note or a picture that a private record points to, or the text of such a source.
+  claim every id, record in tree.records {
+    every line in record.lines {
+      if is_private(tree, result.verdicts, id)
+          and line.payload is :pointer(target)
+          and result.extract.get(target) is some(sent)
+          and not members.has(target) {
+        tree.records[target].kind != :attachment
+          and if tree.records[target].kind == :source {
+            sends_only_an_outline(tree.records[target].lines, sent)
+          }
+      }
     }
   }
 

@@ -28,6 +28,27 @@ pub spec fn sends_only_family_links(lines: [Line], sent: [Bool]) -> Bool {
   }
 }
 
+// Text that continues a line is left to `keeps_text_whole`.
+pub spec fn sends_only_an_outline(lines: [Line], sent: [Bool]) -> Bool {
+  sent.size == lines.size and every at, line in lines {
+    if sent[at] and line.tag is not :conc | :cont {
+      (line.level == 1 and line.tag is :titl | :auth | :publ | :abbr | :repo)
+        or (line.level == 2 and line.tag == :caln)
+    }
+  }
+}
+
+// A line with a private mark under it isn't sent, unless that would cut a hole in some text.
+pub spec fn heeds_restrictions(lines: [Line], sent: [Bool]) -> Bool {
+  sent.size == lines.size and every line in lines {
+    if line.is_restriction()
+        and line.parent < lines.size
+        and lines[line.parent].tag is not :conc | :cont {
+      not sent[line.parent]
+    }
+  }
+}
+
 // Text that goes on over CONC and CONT lines is sent with all of them or with none.
 pub spec fn keeps_text_whole(lines: [Line], sent: [Bool]) -> Bool {
   sent.size == lines.size and every at, line in lines {
@@ -40,15 +61,20 @@ pub spec fn keeps_text_whole(lines: [Line], sent: [Bool]) -> Bool {
   }
 }
 
+spec fn suits(treatment: Treatment, lines: [Line], sent: [Bool]) -> Bool {
+  keeps_text_whole(lines, sent) and heeds_restrictions(lines, sent) and match treatment {
+    :placeholder => sends_only_family_links(lines, sent)
+    :outline => sends_only_an_outline(lines, sent)
+    else => true
+  }
+}
+
 // Takes the branch's people and families, and then whatever their remaining lines point to.
 pub fn gather(records: [Record], treatments: [Treatment], members: [RecordId]) -> Extract {
   claim has_whole_pointers(records, result)
   claim every id in members { result.has(id) }
   claim every id, _ in result { members.has(id) or treatments[id] != :left_out }
-  claim every id, sent in result { keeps_text_whole(records[id].lines, sent) }
-  claim every id, sent in result {
-    if treatments[id] == :placeholder { sends_only_family_links(records[id].lines, sent) }
-  }
+  claim every id, sent in result { suits(treatments[id], records[id].lines, sent) }
 
   var extract = Extract(), pending = copy members
   while pending.pop() is some(id) {
@@ -62,10 +88,7 @@ pub fn gather(records: [Record], treatments: [Treatment], members: [RecordId]) -
         and done < treatments.size
         and sent.size == records[done].lines.size
         and (members.has(done) or treatments[done] != :left_out)
-        and keeps_text_whole(records[done].lines, sent)
-        and if treatments[done] == :placeholder {
-          sends_only_family_links(records[done].lines, sent)
-        }
+        and suits(treatments[done], records[done].lines, sent)
     }
 
     invariant every done, sent in extract {
@@ -110,11 +133,28 @@ fn lines_to_send(record: Record, treatment: Treatment, treatments: [Treatment]) 
   }
 
   claim keeps_text_whole(record.lines, result)
+  claim heeds_restrictions(record.lines, result)
   claim if treatment == :placeholder { sends_only_family_links(record.lines, result) }
+  claim if treatment == :outline { sends_only_an_outline(record.lines, result) }
 
   restricted = Set.of(record.lines.filter(line => line.is_restriction()).map(line => line.parent))
+  prove every line in record.lines {
+    if line.is_restriction() { restricted.has(line.parent) }
+  }
+
   var sent = List<Bool>()
   for at, line in record.lines {
+    invariant sent.size == at
+    invariant every done in 0..at {
+      if sent[done] and treatment == :placeholder { record.lines[done].is_family_link() }
+    }
+
+    invariant every done in 0..at {
+      if sent[done] and record.lines[done].tag is not :conc | :cont {
+        not restricted.has(done) and treatment.allows(record.lines[done])
+      }
+    }
+
     // What's under a link to a placeholder, such as an adoption, is about the placeholder too.
     is_in_view = at == 0
       or (line.level == 1 and not line.tag.is_continuation())

@@ -179,6 +179,10 @@ pub fn Record.is_restricted(self) -> Bool {
 
 // Returns the records that this one points to.
 pub fn Record.targets(self) -> List<RecordId> {
+  claim every line in @lines {
+    if line.payload is :pointer(target) { result.has(target) }
+  }
+
   @lines.filter_map(line => if line.payload is :pointer(target) { target } else { none })
 }
 

@@ -22,6 +22,18 @@ pub fn Treatment.allows(self, line: Line) -> Bool {
   }
 }
 
+// The record is marked as private, or is a withheld person, or is a family with a withheld partner.
+pub spec fn is_private(tree: Tree, verdicts: [Verdict], id: RecordId) -> Bool {
+  record = tree.records.get(id) else return false
+  partners = tree.links[id].partners
+  verdicts.get(id) == :restricted or match record.kind {
+    :person => verdicts.get(id) == :may_be_living
+    :family => (partners.size < 2 and verdicts.get(id) == :may_be_living)
+      or any person in partners { verdicts.get(person) is some(:may_be_living | :restricted) }
+    else => false
+  }
+}
+
 // Returns a treatment for each record. `members` is the branch's people and families. A source or
 // an attachment that may be sent still isn't, unless something that's sent points to it.
 pub fn treatments(tree: Tree, members: Set<RecordId>, verdicts: [Verdict]) -> List<Treatment> {
@@ -38,10 +50,27 @@ pub fn treatments(tree: Tree, members: Set<RecordId>, verdicts: [Verdict]) -> Li
   }
 
   claim every id, record in tree.records {
-    if record.kind == :family
-        and members.has(id)
-        and tree.links[id].partners.any(person => verdicts.get(person) == :may_be_living) {
-      result[id] == :placeholder
+    if is_private(tree, verdicts, id) {
+      result[id]
+        == if record.kind is :person | :family and members.has(id) {
+          :placeholder
+        } else {
+          :left_out
+        }
+    }
+  }
+
+  claim every id, record in tree.records {
+    every line in record.lines {
+      if is_private(tree, verdicts, id)
+          and line.payload is :pointer(target)
+          and target < result.size {
+        match tree.records[target].kind {
+          :attachment => result[target] == :left_out
+          :source => result[target] is :outline | :left_out
+          else => true
+        }
+      }
     }
   }
 
@@ -61,6 +90,8 @@ pub fn treatments(tree: Tree, members: Set<RecordId>, verdicts: [Verdict]) -> Li
 }
 
 fn is_withheld(tree: Tree, id: RecordId, verdicts: [Verdict]) -> Bool {
+  claim if id < tree.records.size { result == is_private(tree, verdicts, id) }
+
   if verdicts[id] == :restricted { return true }
   partners = tree.links[id].partners
   match tree.records[id].kind {
@@ -75,13 +106,42 @@ fn is_withheld(tree: Tree, id: RecordId, verdicts: [Verdict]) -> Bool {
 // Returns the sources and attachments that may describe someone who's withheld, in the branch or
 // not. They're those that point to a withheld record, or that one leads to.
 fn shared_with(withheld: [Bool], records: [Record]) -> Set<RecordId> {
+  claim every id, record in records {
+    every line in record.lines {
+      if withheld[id]
+          and line.payload is :pointer(target)
+          and target < records.size
+          and records[target].kind is :source | :attachment {
+        result.has(target)
+      }
+    }
+  }
+
   var shared = Set<RecordId>(), pending = List<RecordId>()
   for id, record in records {
+    invariant id <= withheld.size
+    invariant every done in 0..id {
+      every line in records[done].lines {
+        if withheld[done] and line.payload is :pointer(target) { pending.has(target) }
+      }
+    }
+
     if withheld[id] { pending.extend(record.targets()) }
     if record.targets().any(target => withheld[target]) { pending.push(id) }
   }
 
   while pending.pop() is some(id) {
+    invariant every from, record in records {
+      every line in record.lines {
+        if withheld[from]
+            and line.payload is :pointer(target)
+            and target < records.size
+            and records[target].kind is :source | :attachment {
+          shared.has(target) or pending.has(target)
+        }
+      }
+    }
+
     if records[id].kind is :source | :attachment and shared.add(id) {
       pending.extend(records[id].targets())
     }
