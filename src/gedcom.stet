@@ -22,7 +22,36 @@ pub data Line {
 pub data Record { id: [u8]?, kind: Kind, lines: List<Line> }
 
 // The first record is the header. The trailer is left out.
-pub data Document { records: List<Record>, by_id: Map<List<u8>, RecordId>, line_ending: Str }
+pub type Document {
+  pub readonly records: List<Record>,
+  pub readonly by_id: Map<List<u8>, RecordId>,
+  pub readonly line_ending: Str,
+}
+  claim is_index_of(@records, @by_id)
+  claim every record in @records { is_well_formed(record.lines) }
+  claim every record in @records {
+    every line in record.lines { is_resolved(line, @by_id) }
+  }
+
+// Each id leads to its own record, so no two records have the same one.
+pub spec fn is_index_of(records: [Record], by_id: Map<List<u8>, RecordId>) -> Bool {
+  (every at, record in records {
+    if record.id is some(id) { by_id.get(id) == at }
+  }) and every id, at in by_id { at < records.size and records[at].id == id[..] }
+}
+
+pub spec fn is_well_formed(lines: [Line]) -> Bool {
+  lines.size > 0 and lines[0].level == 0 and every line in lines { line.raw.ends_with(line.value) }
+}
+
+// A line's payload is what its text says. No pointer passes for text, or for one to another record.
+pub spec fn is_resolved(line: Line, by_id: Map<List<u8>, RecordId>) -> Bool {
+  match line.payload {
+    :pointer(target) => pointer_id(line.value) is some(id) and by_id.get(id) == target
+    :text => line.level == 0 or line.tag is :conc | :cont or pointer_id(line.value) is none
+    :broken => true
+  }
+}
 
 pub table Problem | message: Literal {
   no_header       | "a GEDCOM file has to begin with 0 HEAD"
@@ -50,6 +79,9 @@ pub fn parse(input: [u8]) -> Document {
   var open_lines = List<Size>()  // the position of the latest line at each level
   var at = 0, number = 0, has_ended = false
   while at < input.size {
+    invariant is_index_of(records, by_id)
+    invariant every record in records { is_well_formed(record.lines) }
+
     end = at + input[at..].find_in_or_end(line_breaks)
     raw = input[input.skip(at, blanks)..end]
     at = end + line_ending_at(input, end).size
@@ -110,6 +142,8 @@ fn line_ending_at(input: [u8], at: Size) -> Str {
 
 // Reads `LEVEL [@ID@] TAG [VALUE]`. Only one space follows the tag. Any others are in the value.
 fn parse_line(raw: [u8], number: Size) -> ([u8]?, Line) {
+  claim if succeeds { result.1.raw.ends_with(result.1.value) }
+
   level_end = raw.skip(0, digits)
   level = raw[..level_end].parse_size_clamped() else fail Problem.no_level
   var at = raw.skip(level_end, spaces), id: [u8]? = none
@@ -131,12 +165,22 @@ fn parse_line(raw: [u8], number: Size) -> ([u8]?, Line) {
 }
 
 // Returns the id in a value such as @I1@. A value that begins with @# is a calendar's name.
-fn pointer_id(value: [u8]) -> [u8]? {
+pub fn pointer_id(value: [u8]) -> [u8]? {
   id = try (try value.trim().strip_prefix("@")).strip_suffix("@")
   if id.is_empty() or id.has('@') or id.starts_with("#") { none } else { id }
 }
 
 fn resolve_pointers(edit records: List<Record>, by_id: Map<List<u8>, RecordId>) {
+  claim records.size == (old records).size
+  claim every at, record in records { record.id == (old records)[at].id }
+  claim every at, record in records {
+    if is_well_formed((old records)[at].lines) { is_well_formed(record.lines) }
+  }
+
+  claim every record in records {
+    every line in record.lines { is_resolved(line, by_id) }
+  }
+
   kinds = records.map(record => record.kind)
   for edit record in records {
     for edit line in record.lines { line.payload = payload_of(line, by_id, kinds) }
