@@ -2,6 +2,7 @@
 // first line isn't sent gets a bare one.
 import ./cut { Cut }
 import ./gedcom { Document, Line, Record, RecordId }
+import ./ids { Ids }
 import ./tags { Tag }
 
 type Writer { bytes: List<u8> = [], line_ending: Str }
@@ -11,34 +12,15 @@ fn Writer.add_line(edit self, line: [u8]) {
   @bytes.extend(@line_ending)
 }
 
-// Hands out X1, X2 and so on, skipping any that the input has.
-type NewIds { last: Int = 0 }
-
-fn NewIds.next(edit self, document: Document) -> List<u8> {
-  loop {
-    @last += 1
-    id = "X{@last}"
-    if not document.by_id.has(id.bytes) { return id.into_bytes() }
-  }
-}
-
 pub fn write(document: Document, cut: Cut) -> List<u8> {
-  var writer = Writer { line_ending: document.line_ending }, new_ids = NewIds {}
-  writer.add_header(document.records[0], new_ids.next(document))
-
   in_order = cut.extract.keys().sorted()
-  var ids = Map<RecordId, List<u8>>()
-  for id in in_order {
-    ids[id] = match document.records[id].id {
-      some(name) if cut.treatments[id] != :placeholder or is_anonymous(name) => copy name
-      else => new_ids.next(document)
-    }
-  }
-
+  ids = Ids.new(document, cut.treatments, in_order)
+  var writer = Writer { line_ending: document.line_ending }
+  writer.add_header(document.records[0], ids.submitter)
   for id in in_order {
     record = document.records[id]
     if not cut.extract[id][0] {
-      writer.add_line(concat(["0 @", ids[id], "@ {record.lines[0].tag.spelling()}"]))
+      writer.add_line(concat(["0 @", ids.by_record[id], "@ {record.lines[0].tag.spelling()}"]))
     }
 
     for at, is_sent in cut.extract[id] {
@@ -50,13 +32,10 @@ pub fn write(document: Document, cut: Cut) -> List<u8> {
   writer.bytes
 }
 
-// An id such as I42 gives nothing away, but one such as AnnLee1990 would.
-fn is_anonymous(id: [u8]) -> Bool { id[1..].all(byte => byte.is_digit()) }
-
 // A family link is the only pointer that can lead to a placeholder, whose id may be a new one.
-fn Writer.add_copy(edit self, line: Line, ids: Map<RecordId, List<u8>>) {
+fn Writer.add_copy(edit self, line: Line, ids: Ids) {
   if line.is_family_link() and line.payload is :pointer(target) {
-    @add_line(concat(["1 {line.tag.spelling()} @", ids[target], "@"]))
+    @add_line(concat(["1 {line.tag.spelling()} @", ids.by_record[target], "@"]))
   } else {
     @add_line(line.raw)
   }
