@@ -14,6 +14,7 @@ pub data Cut { verdicts: List<Verdict>, treatments: List<Treatment>, extract: Ex
 // Everyone is judged on the whole tree, since a relative outside the branch may have a date.
 pub fn Cut.new(tree: Tree, members: Set<RecordId>, today: Day) -> Cut {
   claim has_whole_pointers(tree.records, result.extract)
+  claim extract.can_rename_placeholders(tree.records, result.treatments, result.extract)
   claim every id, sent in result.extract { keeps_text_whole(tree.records[id].lines, sent) }
 
   // All of the branch is sent, and nobody else.

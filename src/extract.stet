@@ -18,6 +18,27 @@ pub spec fn has_whole_pointers(records: [Record], extract: Extract) -> Bool {
   }
 }
 
+// A placeholder's id is in no line that's sent, apart from family links.
+pub spec fn can_rename_placeholders(
+  records: [Record],
+  treatments: [Treatment],
+  extract: Extract,
+) -> Bool {
+  every id, sent in extract {
+    id < records.size
+      and only_links_to_placeholders(records[id].lines, sent, treatments)
+      and if treatments.get(id) == :placeholder { sends_only_family_links(records[id].lines, sent) }
+  }
+}
+
+spec fn only_links_to_placeholders(lines: [Line], sent: [Bool], treatments: [Treatment]) -> Bool {
+  sent.size == lines.size and every at, line in lines {
+    if sent[at] and line.payload is :pointer(target) and treatments.get(target) == :placeholder {
+      line.is_family_link()
+    }
+  }
+}
+
 pub spec fn sends_only_family_links(lines: [Line], sent: [Bool]) -> Bool {
   sent.size == lines.size and every at, line in lines {
     if sent[at] {
@@ -72,6 +93,7 @@ spec fn suits(treatment: Treatment, lines: [Line], sent: [Bool]) -> Bool {
 // Takes the branch's people and families, and then whatever their remaining lines point to.
 pub fn gather(records: [Record], treatments: [Treatment], members: [RecordId]) -> Extract {
   claim has_whole_pointers(records, result)
+  claim can_rename_placeholders(records, treatments, result)
   claim every id in members { result.has(id) }
   claim every id, _ in result { members.has(id) or treatments[id] != :left_out }
   claim every id, sent in result { suits(treatments[id], records[id].lines, sent) }
@@ -89,6 +111,7 @@ pub fn gather(records: [Record], treatments: [Treatment], members: [RecordId]) -
         and sent.size == records[done].lines.size
         and (members.has(done) or treatments[done] != :left_out)
         and suits(treatments[done], records[done].lines, sent)
+        and only_links_to_placeholders(records[done].lines, sent, treatments)
     }
 
     invariant every done, sent in extract {
@@ -132,6 +155,7 @@ fn lines_to_send(record: Record, treatment: Treatment, treatments: [Treatment]) 
     if result[at] { leads_somewhere(line, treatments) }
   }
 
+  claim only_links_to_placeholders(record.lines, result, treatments)
   claim keeps_text_whole(record.lines, result)
   claim heeds_restrictions(record.lines, result)
   claim if treatment == :placeholder { sends_only_family_links(record.lines, result) }

@@ -21,6 +21,8 @@ pub type Tree { pub readonly records: [Record], pub readonly links: List<Links> 
   claim @links.size == @records.size
 
 pub fn Tree.new(records: [Record]) -> Tree {
+  claim identical(result.records, records)
+
   // The keys are (family, person). A child's value is `is_by_birth`.
   var partners = Set<(RecordId, RecordId)>(), children = Map<(RecordId, RecordId), Bool>()
   for id, record in records {
