@@ -2,6 +2,7 @@
 import ./dates { Day }
 import ./evidence { Evidence, event_dated_by, mentions_death }
 import ./gedcom { Record }
+import ./history { is_possible }
 import ./relatives
 import ./tree { Links, Tree }
 import ./years { Years }
@@ -49,6 +50,10 @@ pub spec fn looks_alive(person: Record, today: Day) -> Bool {
   }
 }
 
+fn evidence_of_all(tree: Tree, today: Day) -> List<Evidence> {
+  List.filled_by(tree.records.size, id => evidence.about(tree, id, today))
+}
+
 // Returns a verdict for each record. A family's is for a partner in it who has no record.
 pub fn judge_all(tree: Tree, today: Day) -> List<Verdict> {
   claim result.size == tree.records.size
@@ -69,8 +74,17 @@ pub fn judge_all(tree: Tree, today: Day) -> List<Verdict> {
     }
   }
 
-  own = List.filled_by(tree.records.size, id => evidence.about(tree, id, today))
-  var verdicts = judge_by_dates(tree.links, own, today.year)
+  // If the dates that were read are true, however few they are, then whoever is shown for their age
+  // really would be over 120.
+  claim every truth: List<Int> {
+    if is_possible(truth, tree.links, evidence_of_all(tree, today)) {
+      every id, verdict in result {
+        if verdict is :too_old(_) { today.year - truth[id] > 120 }
+      }
+    }
+  }
+
+  var verdicts = judge_by_dates(tree.links, evidence_of_all(tree, today), today.year)
   for id, record in tree.records {
     if record.is_restricted() { verdicts[id] = :restricted }
   }

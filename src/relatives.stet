@@ -1,6 +1,7 @@
 // Estimates births from the dates of close relatives.
 import ./evidence { Evidence }
 import ./gedcom { RecordId }
+import ./history { allow_all, allows, fits_children, fits_partners, is_in_order, is_possible }
 import ./tree { Links }
 import ./years { Years, settle }
 
@@ -34,6 +35,9 @@ pub spec fn respects(estimate: Years, own: Years) -> Bool {
 pub fn estimate_births(links: [Links], own: [Evidence]) -> List<Years> {
   claim result.size == own.size
   claim every id, evidence in own { respects(result[id], evidence.born) }
+  claim every truth: List<Int> {
+    if is_possible(truth, links, own) { allow_all(result, truth) }
+  }
 
   one_step = ask_relatives(links, own, own.map(evidence => evidence.born))
   two_steps = ask_relatives(links, own, one_step)
@@ -46,32 +50,80 @@ pub fn estimate_births(links: [Links], own: [Evidence]) -> List<Years> {
 fn ask_relatives(links: [Links], own: [Evidence], known: [Years]) -> List<Years> {
   claim result.size == own.size
   claim every id, evidence in own { respects(result[id], evidence.born) }
+  claim every truth: List<Int> {
+    if is_possible(truth, links, own) and allow_all(known, truth) { allow_all(result, truth) }
+  }
 
   clues = clues_from_relatives(links, own, known)
   List.filled_by(own.size, id => settle([own[id].born] + clues[id]))
 }
 
+spec fn are_true_clues(clues: [List<Years>], truth: [Int]) -> Bool {
+  clues.size == truth.size and every id, about_one in clues {
+    every clue in about_one { allows(clue, truth[id]) }
+  }
+}
+
 fn clues_from_relatives(links: [Links], own: [Evidence], known: [Years]) -> List<List<Years>> {
+  claim result.size == links.size
+  claim every truth: List<Int> {
+    if is_possible(truth, links, own) and allow_all(known, truth) { are_true_clues(result, truth) }
+  }
+
   var clues = List.filled(links.size, List<Years>())
   for id, family in links {
+    invariant every truth: List<Int> {
+      if is_possible(truth, links, own) and allow_all(known, truth) { are_true_clues(clues, truth) }
+    }
+
     partner = birth_of_partner(family, known)
     clues[id].push(partner)
-    for person in family.partners { clues[person].push(partner) }
+    for person in family.partners {
+      invariant every truth: List<Int> {
+        if is_possible(truth, links, own) and allow_all(known, truth) {
+          are_true_clues(clues, truth)
+        }
+      }
+
+      clues[person].push(partner)
+    }
 
     child = birth_of_child(family, own, known)
-    for person in family.children_by_birth() { clues[person].push(child) }
+    for person in family.children_by_birth() {
+      invariant every truth: List<Int> {
+        if is_possible(truth, links, own) and allow_all(known, truth) {
+          are_true_clues(clues, truth)
+        }
+      }
+
+      clues[person].push(child)
+    }
   }
 
   clues
 }
 
 fn birth_of_partner(family: Links, known: [Years]) -> Years {
+  claim every truth: List<Int> {
+    every youngest: Int {
+      if fits_partners(truth, youngest, family) and allow_all(known, truth) {
+        allows(result, youngest)
+      }
+    }
+  }
+
   by_partners = births_of(:partner, family.partners, known)
   by_children = births_of(:parent, family.children_by_birth(), known)
   settle(by_partners + by_children)
 }
 
 fn birth_of_child(family: Links, own: [Evidence], known: [Years]) -> Years {
+  claim every truth: List<Int> {
+    if fits_children(truth, family, own) and allow_all(known, truth) {
+      every child in family.children_by_birth() { allows(result, truth[child]) }
+    }
+  }
+
   by_parents = births_of(:child, family.partners, known)
   by_siblings = births_of(:sibling, family.children_by_birth(), known)
   by_deaths =
@@ -85,6 +137,9 @@ fn birth_of_child(family: Links, own: [Evidence], known: [Years]) -> Years {
 fn limit_by_descendants(links: [Links], take births: List<Years>) -> List<Years> {
   claim result.size == (old births).size
   claim every id, before in old births { result[id] == before or respects(result[id], before) }
+  claim every truth: List<Int> {
+    if is_in_order(truth, links) and allow_all(old births, truth) { allow_all(result, truth) }
+  }
 
   steps = steps_up(links)
   var waiting_for = List.filled(links.size, 0)
@@ -92,7 +147,15 @@ fn limit_by_descendants(links: [Links], take births: List<Years>) -> List<Years>
 
   var ready = List.filled_by(links.size, id => id).filter(id => waiting_for[id] == 0)
   while ready.pop() is some(id) {
+    invariant every truth: List<Int> {
+      if is_in_order(truth, links) and allow_all(old births, truth) { allow_all(births, truth) }
+    }
+
     for step in steps[id] {
+      invariant every truth: List<Int> {
+        if is_in_order(truth, links) and allow_all(old births, truth) { allow_all(births, truth) }
+      }
+
       invariant every at, before in old births {
         births[at] == before or respects(births[at], before)
       }
@@ -111,10 +174,30 @@ fn limit_by_descendants(links: [Links], take births: List<Years>) -> List<Years>
 // least this many years earlier.
 data Step { to: RecordId, years: Int }
 
+spec fn are_true_steps(steps: [List<Step>], truth: [Int]) -> Bool {
+  steps.size == truth.size and every id, from_one in steps {
+    every step in from_one {
+      step.to < truth.size and truth[step.to] <= truth[id] - step.years
+    }
+  }
+}
+
 fn steps_up(links: [Links]) -> List<List<Step>> {
+  claim every truth: List<Int> {
+    if is_in_order(truth, links) { are_true_steps(result, truth) }
+  }
+
   var steps = links.map(family => family.partners.map(to => Step { to, years: 0 }))
   for to, family in links {
+    invariant every truth: List<Int> {
+      if is_in_order(truth, links) { are_true_steps(steps, truth) }
+    }
+
     for child in family.children_by_birth() {
+      invariant every truth: List<Int> {
+        if is_in_order(truth, links) { are_true_steps(steps, truth) }
+      }
+
       steps[child].push(Step { to, years: youngest_parent })
     }
   }
