@@ -22,6 +22,17 @@ test "list prints each person, from a file or standard input" with scenarios {
   })
 }
 
+// The simulated clock is in 2027.
+test "list judges by this year, and says why" with scenarios {
+  records = "0 @I1@ INDI|1 BIRT|2 DATE 1906|0 @I2@ INDI|1 BIRT|2 DATE 1907|0 @I3@ INDI|1 DEAT Y|1 RESN privacy"
+  with_tree(records, () => {
+    expect run_command("list tree.ged").stdout == lines_of(
+      "I1\t\t1906\tshown: born by 1906|I2\t\t1907\twithheld: may be living"
+        + "|I3\t\t\twithheld: marked as private"
+    )
+  })
+}
+
 test "a damaged or missing file is reported" with scenarios {
   with_tree("oops", () => {
     expect run_command("list tree.ged") == CommandResult {
@@ -118,5 +129,12 @@ test "a file in UTF-16 is written in UTF-16" with scenarios {
   with_tree("", () => {
     expect run_command("cut - -a I1 -o side.ged", input: utf16_of(file_of(records))).exit_code == 0
     expect read_file_bytes("side.ged") == utf16_of(output_of(records))
+  })
+}
+
+test "a file that ends inside a UTF-16 character is refused" with scenarios {
+  with_tree("", () => {
+    expect run_command("list -", input: utf16_of(file_of("")) + [0])
+      == CommandResult { exit_code: 1, stderr: "branch: the file ends inside a UTF-16 character\n" }
   })
 }
