@@ -104,13 +104,9 @@ fn about_person(tree: Tree, person: RecordId, today: Day) -> Evidence {
 
   record = tree.records[person]
   events = dated_events(record) + events_with_partners(tree, person)
-  prove every dated in events {
-    if dated.event == :death { mentions_death(record) }
-  }
 
   life = events.filter(dated => dated.event != :death)
   deaths = events.filter(dated => dated.event == :death).map(dated => dated.span)
-  prove if not deaths.is_empty() { mentions_death(record) }
 
   years_alive = life
       .filter(dated => dated.event != :general)

@@ -162,17 +162,9 @@ fn lines_to_send(record: Record, treatment: Treatment, treatments: [Treatment]) 
   claim if treatment == :outline { sends_only_an_outline(record.lines, result) }
 
   restricted = Set.of(record.lines.filter(line => line.is_restriction()).map(line => line.parent))
-  prove every line in record.lines {
-    if line.is_restriction() { restricted.has(line.parent) }
-  }
 
   var sent = List<Bool>()
   for at, line in record.lines {
-    invariant sent.size == at
-    invariant every done in 0..at {
-      if sent[done] and treatment == :placeholder { record.lines[done].is_family_link() }
-    }
-
     invariant every done in 0..at {
       if sent[done] and record.lines[done].tag is not :conc | :cont {
         not restricted.has(done) and treatment.allows(record.lines[done])

@@ -80,7 +80,6 @@ pub fn parse(input: [u8]) -> Document {
   var at = 0, number = 0, has_ended = false
   while at < input.size {
     invariant is_index_of(records, by_id)
-    invariant every record in records { is_well_formed(record.lines) }
 
     end = at + input[at..].find_in_or_end(line_breaks)
     raw = input[input.skip(at, blanks)..end]

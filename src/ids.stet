@@ -17,8 +17,7 @@ pub fn Ids.new(document: Document, treatments: [Treatment], sent: [RecordId]) ->
 
   var new_ids = NewIds {}, by_record = Map<RecordId, List<u8>>()
   submitter = new_ids.next(document)
-  for at, id in sent {
-    invariant every done in sent[..at] { by_record.has(done) }
+  for id in sent {
     invariant new_ids.has_given(submitter, document)
     invariant every done, name in by_record {
       is_fitting(name, document, treatments, done)
@@ -71,8 +70,6 @@ fn NewIds.next(edit self, document: Document) -> List<u8> {
   loop {
     @last += 1
     id = "X{@last}"
-    prove id.bytes[1..] == signed_decimal(@last)
-    proof int_reads_back(@last, 0)
     if not document.by_id.has(id.bytes) { return id.into_bytes() }
   }
 }

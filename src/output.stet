@@ -50,14 +50,7 @@ fn Writer.add_records(edit self, records: [Record], extract: Extract, ids: Ids, 
     == old @bytes
       + order.flat_map(id => layout.record_text(records, extract, ids, id, @line_ending))
 
-  for at, id in order {
-    invariant @bytes
-      == old @bytes + order[..at].flat_map(
-        done => layout.record_text(records, extract, ids, done, @line_ending)
-      )
-
-    @add_record(records, extract, ids, id)
-  }
+  for id in order { @add_record(records, extract, ids, id) }
 }
 
 fn Writer.add_record(edit self, records: [Record], extract: Extract, ids: Ids, id: RecordId) {

@@ -78,26 +78,10 @@ fn clues_from_relatives(links: [Links], own: [Evidence], known: [Years]) -> List
 
     partner = birth_of_partner(family, known)
     clues[id].push(partner)
-    for person in family.partners {
-      invariant every truth: List<Int> {
-        if is_possible(truth, links, own) and allow_all(known, truth) {
-          are_true_clues(clues, truth)
-        }
-      }
-
-      clues[person].push(partner)
-    }
+    for person in family.partners { clues[person].push(partner) }
 
     child = birth_of_child(family, own, known)
-    for person in family.children_by_birth() {
-      invariant every truth: List<Int> {
-        if is_possible(truth, links, own) and allow_all(known, truth) {
-          are_true_clues(clues, truth)
-        }
-      }
-
-      clues[person].push(child)
-    }
+    for person in family.children_by_birth() { clues[person].push(child) }
   }
 
   clues
@@ -147,10 +131,6 @@ fn limit_by_descendants(links: [Links], take births: List<Years>) -> List<Years>
 
   var ready = List.filled_by(links.size, id => id).filter(id => waiting_for[id] == 0)
   while ready.pop() is some(id) {
-    invariant every truth: List<Int> {
-      if is_in_order(truth, links) and allow_all(old births, truth) { allow_all(births, truth) }
-    }
-
     for step in steps[id] {
       invariant every truth: List<Int> {
         if is_in_order(truth, links) and allow_all(old births, truth) { allow_all(births, truth) }
@@ -194,10 +174,6 @@ fn steps_up(links: [Links]) -> List<List<Step>> {
     }
 
     for child in family.children_by_birth() {
-      invariant every truth: List<Int> {
-        if is_in_order(truth, links) { are_true_steps(steps, truth) }
-      }
-
       steps[child].push(Step { to, years: youngest_parent })
     }
   }
