@@ -32,22 +32,49 @@ obituary may name the living. `cut` warns when it finds a withheld person's give
 together, with the line's number in your tree. It can't spot "her grandson Tim".
 
 ## What's proved
-These are about which records and lines are chosen, in a tree that has been read:
-- Every pointer that's chosen leads to a record that's chosen.
-- Someone who's judged to be possibly living keeps no line but family links. Nor does a family in
-  which they're a partner.
-- Text that continues over CONC and CONT lines is chosen with all of them or with none.
-- Everyone who was found to be in the branch is chosen, and no other person or family is.
+**The file that's written**
+- It's exactly a header, the submitter, the chosen lines of each chosen record, and a trailer. Lines
+  are copied byte for byte, apart from family links and the bare first line of a withheld record.
+- Every pointer in those records, as it's spelled after any renaming, is the id of a record in the
+  file, and the same record that it meant in your tree.
+- No id is used twice, the submitter's included. A placeholder's has only digits after its first
+  character, and other records keep theirs.
 
-These are about the judging, once each person's own dates have been read:
-- Nobody is taken for dead by their age unless their estimated birth is over 120 years ago.
-- If someone has no recorded death, and their own dates put their birth within 120 years, no
-  relative's date can get them taken for dead.
+These stop at the text, before it's put back into UTF-16 or given its byte order mark, and saved. A
+pointer is a value that's just an `@id@`, and not one in the middle of some text.
+
+**What's chosen**
+- Someone who's judged to be possibly living, or is marked as private, keeps no line but family
+  links. Nor does a family that's marked as private, or in which they're a partner.
+- A note or a picture that their record points to isn't sent. Such a source keeps only its title,
+  author, publication, short title, repository and call number.
+- No other record or line that's marked as private is sent, unless it's a CONC or a CONT.
+- Text that continues over CONC and CONT lines is sent with all of them or with none.
+- Everyone who was found to be in the branch is sent, and no other person or family is.
+
+**Who's taken for dead**
+- Nobody counts as having died unless their own record has a DEAT, BURI, CREM or PROB line.
+- Without one, a person is a placeholder if a date in their own record is read as a birth in the last
+  120 years, or as another event in the last 20, whatever the rest of the tree says.
+- Whoever is shown for their age really would be over 120, even if they have no dates. That's so long
+  as the latest years of birth and death that were worked out from each record are true, and relatives
+  are within the gaps in NOTES.md. A wrong early date that nothing contradicts can still show someone.
 
 ## What's only tested
-Reading GEDCOM and its dates, what counts as a death, the estimates from relatives, finding the
-branch, keeping the dead's details, withholding shared notes and sources, the warnings, and writing
-the chosen lines byte for byte. Generated trees are checked from input text to output text, and
-saving is tested against crashes and a failing disk.
+The proofs take these as given:
+- Splitting a file into lines, levels, ids and tags, and recognizing a pointer or a private mark.
+- Reading dates, which tags are events, the latest birth that an event allows, and whether a recorded
+  death is believed.
+- Working out who's in which family, and following and joining branches.
+
+And they don't cover these:
+- That the long dead are shown, and keep their details and sources.
+- Withholding a note, a picture or a source that's tied to the living through another record, or that
+  points to them. Dropping a dead person's own copy of a marriage to a living one.
+- Which of the header's lines are kept, encodings, the warnings and `list`.
+- That your tree is never overwritten. Saving is tested against crashes and a failing disk.
+
+Generated trees and options go through the whole command, and the output is compared with a plain
+model's. Made-up family histories with missing dates check that no living person is shown.
 
 The whole tree is held in memory. A million people took about 10 seconds and 3 GB.
