@@ -63,6 +63,10 @@ pub fn judge_all(tree: Tree, today: Day) -> List<Verdict> {
       == (evidence.about(tree, id, today).has_died and not record.is_restricted())
   }
 
+  claim every id, record in tree.records {
+    if result[id] == :died { mentions_death(record) }
+  }
+
   claim every verdict in result {
     if verdict is :too_old(year) { today.year - year > 120 }
   }
