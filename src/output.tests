@@ -43,6 +43,14 @@ test "text on a source's first line is left out only if a living person cites it
     == file_of("{submitter}|{ada}|0 @S1@ SOUR|1 TITL Bible")
 }
 
+test "a pointer on a record's first line is followed, or left out" {
+  ada = "0 @I1@ INDI|1 DEAT Y|1 NOTE @N1@"
+  notes = "0 @N1@ NOTE @N2@|0 @N2@ NOTE Kept bees"
+  expect written(file_of("{ada}|{notes}")).utf8_lossy() == file_of("{submitter}|{ada}|{notes}")
+  expect written(file_of("{ada}|0 @N1@ NOTE @gone@")).utf8_lossy()
+    == file_of("{submitter}|{ada}|0 @N1@ NOTE")
+}
+
 test "a note keeps its spaces, its @ signs and a character that's split between lines" {
   ending = each("\n", "\r\n", "\r")
   records = concat([
