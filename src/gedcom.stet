@@ -48,7 +48,7 @@ pub spec fn is_well_formed(lines: [Line]) -> Bool {
 pub spec fn is_resolved(line: Line, by_id: Map<List<u8>, RecordId>) -> Bool {
   match line.payload {
     :pointer(target) => pointer_id(line.value) is some(id) and by_id.get(id) == target
-    :text => line.level == 0 or line.tag is :conc | :cont or pointer_id(line.value) is none
+    :text => line.tag is :conc | :cont or pointer_id(line.value) is none
     :broken => true
   }
 }

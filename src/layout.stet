@@ -48,7 +48,7 @@ pub spec fn header_text(kept: [Line], submitter: [u8], ending: [u8]) -> [u8] {
 // The id that a line's `line_text` points to, if any.
 spec fn written_pointer(line: Line, ids: Ids) -> [u8]? {
   if line.is_family_link() and line.payload is :pointer(target) { return id_of(ids, target) }
-  if line.level == 0 or line.tag is :conc | :cont { none } else { pointer_id(line.value) }
+  if line.tag is :conc | :cont { none } else { pointer_id(line.value) }
 }
 
 // The id that a record's `record_text` begins with.
