@@ -187,7 +187,7 @@ fn resolve_pointers(edit records: List<Record>, by_id: Map<List<u8>, RecordId>) 
 }
 
 fn payload_of(line: Line, by_id: Map<List<u8>, RecordId>, kinds: [Kind]) -> Payload {
-  if line.level == 0 or line.tag.is_continuation() { return :text }
+  if line.tag.is_continuation() { return :text }
   expected = line.tag.points_to()
   id = pointer_id(line.value) else {
     return if expected is none or line.value.trim().is_empty() { :text } else { :broken }
