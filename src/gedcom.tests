@@ -31,6 +31,12 @@ test "a pointer has to lead to a record of the right kind" {
   expect payload_in_person(each("1 NOTE @", "1 NOTE @F1@ and @F1@", "1 HUSB")) == :text
 }
 
+test "a record whose level is wrong doesn't become part of the one above" {
+  expect parse(
+    file_of("0 @I1@ INDI|1 DEAT Y|1 @I2@ INDI|1 NAME Ann /Lee/|1 BIRT|2 DATE 1990")
+  ) fails Invalid { line_number: 4, .. }
+}
+
 test "a damaged file is refused, with the line at fault" {
   expect parse(each("", "hello", "0 @I1@ INDI\n0 TRLR", "1 HEAD")) fails Invalid {
     line_number: 1,
