@@ -143,6 +143,9 @@ fn line_ending_at(input: [u8], at: Size) -> Str {
 fn parse_line(raw: [u8], number: Size) -> ([u8]?, Line) {
   claim if succeeds { result.1.raw.ends_with(result.1.value) }
 
+  // Whatever has an id begins a record, and so is judged by itself.
+  claim if succeeds and result.0 is not none { result.1.level == 0 }
+
   level_end = raw.skip(0, digits)
   level = raw[..level_end].parse_size_clamped() else fail Problem.no_level
   var at = raw.skip(level_end, spaces), id: [u8]? = none
