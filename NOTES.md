@@ -62,7 +62,7 @@
 
 **Input**
 - A family link counts if either side states it. The missing side isn't added.
-- A file is refused if it has a line that isn't GEDCOM, a skipped level or a repeated id, or doesn't
-  run from HEAD to TRLR. Indentation and blank lines are dropped.
+- A file is refused if it has a line that isn't GEDCOM, a skipped level, a repeated id or an id below
+  level 0, or doesn't run from HEAD to TRLR. Indentation and blank lines are dropped.
 - `list` and the warnings assume UTF-8 or UTF-16, so an accent in ANSEL shows as �. A cut's bytes
   are unaffected.

@@ -58,6 +58,7 @@ pub table Problem | message: Literal {
   no_level        | "expected a level number at the start of the line"
   skipped_level   | "the level is more than one deeper than the line above"
   bad_id          | "expected an id between two @ signs"
+  inner_id        | "only a line at level 0 can have an id"
   bad_tag         | "expected a tag"
   repeated_id     | "an earlier record has the same id"
   no_trailer      | "the file ends without 0 TRLR, so it may have been cut short"
@@ -154,6 +155,7 @@ fn parse_line(raw: [u8], number: Size) -> ([u8]?, Line) {
   if raw.get(at) == '@' {
     (name, some(rest)) = raw[at + 1..].cut('@') else fail Problem.bad_id
     if name.is_empty() { fail Problem.bad_id }
+    if level > 0 { fail Problem.inner_id }
     id = name
     at = raw.skip(raw.size - rest.size, spaces)
   }

@@ -34,7 +34,7 @@ test "a pointer has to lead to a record of the right kind" {
 test "a record whose level is wrong doesn't become part of the one above" {
   expect parse(
     file_of("0 @I1@ INDI|1 DEAT Y|1 @I2@ INDI|1 NAME Ann /Lee/|1 BIRT|2 DATE 1990")
-  ) fails Invalid { line_number: 4, .. }
+  ) fails Invalid { line_number: 4, problem: :inner_id }
 }
 
 test "a damaged file is refused, with the line at fault" {

@@ -27,7 +27,7 @@ test "the header keeps its format, and nothing about the owner" {
 test "a placeholder's id is replaced if it could be a name" {
   input = file_of(
     "0 @Ada@ INDI|1 DEAT Y|1 FAMS @AdaAndBob@|0 @Bob@ INDI Bob Lee|0 @X2@ INDI"
-      + "|0 @AdaAndBob@ FAM|1 @Bob@ husb @Bob@ |1 CHIL @X2@"
+      + "|0 @AdaAndBob@ FAM|1 husb @Bob@ |1 CHIL @X2@"
   )
   expect written(input).utf8_lossy() == file_of(
     "{submitter}|0 @Ada@ INDI|1 DEAT Y|1 FAMS @X4@"
