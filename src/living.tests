@@ -12,6 +12,17 @@ test "with no dates, a person may be living" {
     == :may_be_living
 }
 
+test "a date that doesn't fit its calendar shows nobody" {
+  date = each(
+    "@#DHEBREW@ 1 TSH 750",
+    "@#DHEBREW@ 12 MAR 1985",
+    "@#DHEBREW@ AFT 5660",
+    "@#DFRENCH R@ 12 MAR 85",
+    "Victoria 1985 BC",
+  )
+  expect verdict("1 BIRT|2 DATE {date}") == :may_be_living
+}
+
 test "someone is too old once they would surely be over 120" {
   expect verdict("1 BIRT|2 DATE 1906") == :too_old(1906)
   expect verdict("1 BIRT|2 DATE 1 JAN 1907") == :may_be_living
