@@ -56,3 +56,31 @@ test "no wording puts 1985 in an earlier year" {
     }
   }
 }
+
+// Each of these is a calendar's way to write a date, one of its months and one of its years.
+const calendars: List<(Text, Text, Text)> = [
+  ("*", "MAR", "1850"),
+  ("JULIAN *", "MAR", "1850"),
+  ("* BC", "MAR", "44"),
+  ("FRENCH_R *", "BRUM", "8"),
+  ("HEBREW *", "TSH", "5600"),
+]
+
+test "in every calendar, a date has an end only if all of its words belong there" {
+  (form, own_month, year) = each(calendars)
+  words = ["", "12", "32", "1985", "MAR", "BRUM", "TSH", "AFT", "OR"]
+  for day in words {
+    for month in words {
+      start = "{day} {month}".trim()
+      is_date = start == "" or start == own_month or start == "12 {own_month}"
+      expect (parse(form.replace("*", "{start} {year}")).last_day is not none) == is_date
+    }
+  }
+}
+
+test "in every calendar, only B.C. puts a date before the year 1000" {
+  calendar = each("", "JULIAN", "FRENCH_R", "HEBREW")
+  for year in 0..=9999 {
+    if parse("{calendar} {year}").latest_year() is some(latest) { expect latest >= 1000 }
+  }
+}
