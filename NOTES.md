@@ -36,9 +36,9 @@
 **Ages**
 - ABT, CAL and INT dates may be 10 years later than they say, and EST dates 20. A FROM–TO period
   counts as its end. A period or a range can't be read unless both ends can, and are in order.
-  Julian, French and Hebrew dates count by their year.
+  Julian, French and Hebrew dates count by their year, if any month is one of that calendar's.
 - A date that can't be read never shows that someone is dead, but a year in it can raise doubt. A
-  Gregorian or Julian year below 1000 can't be read unless it's B.C.
+  date before A.D. 1000, in any calendar, can't be read unless it's B.C.
 - People marry and have children at 12 or older. A child is born within 80 years of a parent's
   birth and a year of their death, a partner within 80 years, and a sibling within 60.
 - Relatives up to two steps away count, such as grandparents, and so does any descendant. They needn't

@@ -25,6 +25,18 @@ const month_names: [Str; 12] = [
   "JULY", "AUGUST", "SEPTEMBER", "OCTOBER", "NOVEMBER", "DECEMBER",
 ]
 
+const french_months: [Str; 13] = [
+  "VENDEMIAIRE", "BRUMAIRE", "FRIMAIRE", "NIVOSE", "PLUVIOSE", "VENTOSE", "GERMINAL",
+  "FLOREAL", "PRAIRIAL", "MESSIDOR", "THERMIDOR", "FRUCTIDOR", "COMPLEMENTAIRE",
+]
+
+const hebrew_months: [Str; 13] = [
+  "TSH", "CSH", "KSL", "TVT", "SHV", "ADR", "ADS", "NSN", "IYR", "SVN", "TMZ", "AAV", "ELL",
+]
+
+// An earlier year is more often a slip, or 1985 written as 85, than a date in antiquity.
+const first_likely_year = 1000
+
 // A date that can't be read has no last day, so it can never show that someone is dead. A year in
 // it still counts as its start, so it can raise doubt.
 pub fn parse(value: [u8]) -> Span {
@@ -83,45 +95,50 @@ fn parse_date(words: [Str]) -> Span? {
   match calendar {
     :gregorian => parse_gregorian(rest)
     :julian => two_years_from(try (try parse_gregorian(rest)).first_year)
-    :french => two_years_from(try final_year(rest) + 1791)
-    :hebrew => two_years_from(try final_year(rest) - 3761)
+    :french => two_years_from(try year_of(rest, french_months) + 1791)
+    :hebrew => {
+      year = try year_of(rest, hebrew_months) - 3761
+      if year < first_likely_year { none } else { two_years_from(year) }
+    }
   }
 }
 
 fn two_years_from(year: Int) -> Span { Span { first_year: year, last_day: Day { year: year + 1 } } }
 
-fn final_year(words: [Str]) -> Int? {
+// Reads `[[DAY] MONTH] YEAR` for its year, which may be short.
+fn year_of(words: [Str], months: [Str]) -> Int? {
   year = try (try words.last()).parse_digits_max(10, 9999)
-  if words.size > 3 { none } else { year }
+  (try last_day_in(year, words[..words.size - 1], months)).year
 }
 
 fn parse_gregorian(words: [Str]) -> Span? {
   last_word = try words.last()
-  if last_word is "B.C" | "BC" | "BCE" {
-    return two_years_from(-try final_year(words[..words.size - 1]))
-  }
+  before = words[..words.size - 1]
+  if last_word is "B.C" | "BC" | "BCE" { return two_years_from(-try year_of(before, month_names)) }
 
   (digits, dual) = last_word.cut('/')
   first_year = try parse_full_year(digits)
   year = if dual is some(ending) { try dual_year(first_year, ending) } else { first_year }
-  last_day = match words {
-    [_] => Day { year }
-    [month, _] => Day { year, month: try parse_month(month) }
-    [day, month, _] => Day {
-      year,
-      month: try parse_month(month),
-      day: try day.parse_digits_max(10, 31),
-    }
-    else => return none
-  }
-
-  Span { first_year, last_day }
+  Span { first_year, last_day: try last_day_in(year, before, month_names) }
 }
 
-// A shorter year is more often 1985 written as 85, or a slip, than a date in antiquity.
+// Reads `[[DAY] MONTH]`.
+fn last_day_in(year: Int, words: [Str], months: [Str]) -> Day? {
+  match words {
+    [] => Day { year }
+    [month] => Day { year, month: try parse_month(month, months) }
+    [day, month] => Day {
+      year,
+      month: try parse_month(month, months),
+      day: try day.parse_digits_max(10, 31),
+    }
+    else => none
+  }
+}
+
 fn parse_full_year(digits: [u8]) -> Int? {
   year = try digits.parse_digits_max(10, 9999)
-  if year < 1000 { none } else { year }
+  if year < first_likely_year { none } else { year }
 }
 
 // Returns the later year of a date such as 1749/50.
@@ -129,7 +146,7 @@ fn dual_year(year: Int, ending: Str) -> Int? {
   if not ending.is_empty() and "{year + 1}".ends_with(ending) { year + 1 } else { none }
 }
 
-fn parse_month(word: Str) -> Int? {
+fn parse_month(word: Str, months: [Str]) -> Int? {
   if word.size < 3 { return none }
-  (try month_names.find_where(name => name.starts_with(word))) + 1
+  (try months.find_where(name => name.starts_with(word))) + 1
 }
