@@ -80,6 +80,10 @@ test "a mistyped birth is outweighed by a later event" {
   expect verdict("1 BIRT|2 DATE 1885|{later}").is_withheld()
 }
 
+test "a christening casts doubt on a birth that's a century before it" {
+  expect verdict("1 BIRT|2 DATE 2 MAR 1885|1 CHR|2 DATE 9 MAY 1985") == :may_be_living
+}
+
 // Each of these is followed by its date.
 fn each_general_event() -> Str {
   each(
