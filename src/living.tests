@@ -84,6 +84,15 @@ test "a christening casts doubt on a birth that's a century before it" {
   expect verdict("1 BIRT|2 DATE 2 MAR 1885|1 CHR|2 DATE 9 MAY 1985") == :may_be_living
 }
 
+test "any date that's typed a century early is given away by any event after it" {
+  tags = ["BIRT", "CHR", "RESI", "MARR", "EVEN"]
+  mistyped = "1 {each(tags)}|2 DATE {each("", "ABT", "EST", "BEF", "JULIAN", "BET 1870 AND")} 1880"
+  later = each(tags)
+  for year in 1980..=2026 {
+    expect verdict("{mistyped}|1 {later}|2 DATE {year}") == :may_be_living
+  }
+}
+
 // Each of these is followed by its date.
 fn each_general_event() -> Str {
   each(
