@@ -18,6 +18,13 @@ pub data Span { first_year: Int? = none, last_day: Day? = none, accuracy: Accura
 // Only this end is widened, since it's the one that can count against someone's being alive.
 pub fn Span.latest_year(self) -> Int? { (try @last_day).year + @accuracy.slack }
 
+// The year of the end, with no slack. A year that overlaps two, as 1749/50 does, counts as the
+// first.
+pub fn Span.written_year(self) -> Int? {
+  last = (try @last_day).year
+  if @first_year == last - 1 { last - 1 } else { last }
+}
+
 type Calendar = gregorian | julian | french | hebrew
 
 const month_names: [Str; 12] = [

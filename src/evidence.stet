@@ -18,6 +18,16 @@ table ages_at(event: Event) -> (Int, Int) {
 
 data Dated { event: Event, span: Span }
 
+// A date with no end can make someone count as younger, but never as older.
+fn Dated.without_end(self) -> Dated {
+  Dated { ..self, span: Span { first_year: @span.first_year } }
+}
+
+// This goes by the year as it's written, since a rough date's slack would hide a wrong century.
+fn Dated.is_a_century_before(self, year: Int?) -> Bool {
+  year is some(later) and @span.written_year() is some(written) and later - written >= 100
+}
+
 fn Dated.birth_clue(self) -> Years {
   // A general event can raise doubt, but can't show that anyone had been born.
   claim if @event == :general { result.latest is none }
@@ -34,7 +44,11 @@ fn birth_from(events: [Dated]) -> Years {
     }
   }
 
-  settle(events.map(dated => dated.birth_clue()))
+  newest = events.filter_map(dated => dated.span.first_year).max()
+  settle(events.map(dated => {
+    believed = if dated.is_a_century_before(newest) { dated.without_end() } else { dated }
+    believed.birth_clue()
+  }))
 }
 
 pub spec fn mentions_death(person: Record) -> Bool {

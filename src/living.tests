@@ -106,10 +106,10 @@ fn each_general_event() -> Str {
   )
 }
 
-test "being over 100 at an event of any kind casts doubt on a birth" {
+test "being 100 or more at an event of any kind casts doubt on a birth" {
   event = each_general_event()
-  expect verdict("1 BIRT|2 DATE 1890|{event}|2 DATE 1990") == :too_old(1890)
-  expect verdict("1 BIRT|2 DATE 1890|{event}|2 DATE {each(1991, 2010)}") == :may_be_living
+  expect verdict("1 BIRT|2 DATE 1890|{event}|2 DATE 1989") == :too_old(1890)
+  expect verdict("1 BIRT|2 DATE 1890|{event}|2 DATE {each(1990, 1991, 2010)}") == :may_be_living
 }
 
 test "a general event neither proves a birth nor cancels a death" {
