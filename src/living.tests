@@ -70,6 +70,16 @@ test "a doubtful death doesn't count" {
   expect verdict("1 BIRT|2 DATE 1980|{death}") == :may_be_living
 }
 
+test "a death that's denied or isn't believed still casts doubt on a birth" {
+  death = each(
+    "1 DEAT N|2 DATE AFT 2020",
+    "1 DEAT|2 DATE EST 2075",
+    "1 DEAT|2 DATE AFT 2020|1 BURI|2 DATE 1800",
+    "1 NO DEAT|2 DATE TO 2020",
+  )
+  expect verdict("1 BIRT|2 DATE 1885|{death}") == :may_be_living
+}
+
 test "a mistyped birth is outweighed by a later event" {
   later = each(
     "1 BIRT|2 DATE 1985",
