@@ -110,7 +110,6 @@ fn about_person(tree: Tree, person: RecordId, today: Day) -> Evidence {
   claim every line in tree.records[person].lines {
     if not result.has_died
         and event_dated_by(tree.records[person], line) is some(event)
-        and event != :death
         and dates.parse(line.value).first_year is some(year) {
       result.born.earliest is some(born) and year - born <= if event == :birth { 0 } else { 100 }
     }

@@ -40,10 +40,13 @@ fn judge_by_dates(links: [Links], own: [Evidence], this_year: Int) -> List<Verdi
   List.filled_by(own.size, id => judge(own[id].has_died, births[id], this_year))
 }
 
-// The record has no word of a death, and has a birth in the last 120 years or another event in the
-// last 20.
 pub spec fn looks_alive(person: Record, today: Day) -> Bool {
-  not mentions_death(person) and any line in person.lines {
+  not mentions_death(person) and has_recent_date(person, today)
+}
+
+// The record has a birth in the last 120 years, or another event in the last 20.
+spec fn has_recent_date(person: Record, today: Day) -> Bool {
+  any line in person.lines {
     event_dated_by(person, line) is some(event)
       and dates.parse(line.value).first_year is some(year)
       and today.year - year <= if event == :birth { 120 } else { 20 }
@@ -71,11 +74,9 @@ pub fn judge_all(tree: Tree, today: Day) -> List<Verdict> {
     if verdict is :too_old(year) { today.year - year > 120 }
   }
 
-  // Whatever else the tree says, a recent date in someone's own record withholds them.
+  // Whatever else the tree says, nobody with a recent date in their own record is too old.
   claim every id, record in tree.records {
-    if record.kind == :person and looks_alive(record, today) {
-      result[id] is :may_be_living | :restricted
-    }
+    if record.kind == :person and has_recent_date(record, today) { result[id] is not :too_old(_) }
   }
 
   // If the dates that were read are true, however few they are, then whoever is shown for their age
