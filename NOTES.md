@@ -11,8 +11,9 @@
   links", so it has no name and no sex. It doesn't say if the person was adopted, either.
 - **Which events can cast doubt on a birth?** Anything with a date in the person's record or their
   marriages, even under a tag that a program made up. So someone born in 1890, with an `EVEN` in 2010
-  and no recorded death, is withheld. Only research (CHAN, CREA, _CREA, _TODO, NOTE, OBJE, SOUR, NO) and
-  Latter-day Saint ordinances are ignored. That may withhold the long dead, until they're given `DEAT Y`.
+  and no recorded death, is withheld. Only research (CHAN, CREA, _CREA, _TODO, NOTE, OBJE, SOUR, and any
+  NO but `NO DEAT`) and Latter-day Saint ordinances are ignored. That may withhold the long dead, until
+  they're given `DEAT Y`.
 - **Is 120 the right age?** The spec gives none. Many programs use 100 or 110, but people outlive those.
 
 ## What must always hold
@@ -28,7 +29,7 @@
 - A death is recorded by `DEAT Y`, or by a death, burial, cremation or probate whose date is wholly
   past (in UTC). An empty DEAT, a place alone, and an AFT or EST date aren't enough.
 - `DEAT N` cancels that. So does a death in a future year, or in a year before another of the
-  person's events, or more than a year before their child's birth.
+  person's events, or more than a year before their child's birth. Its dates can still raise doubt.
 - A general event may be a memorial, so it never cancels a death, and says nothing if it follows one.
   Nor does it show that someone had been born. That's EVEN, FACT, WILL, a made-up tag, an attribute
   other than OCCU, EDUC and RESI, and a family's event that isn't about a wedding or a divorce.

@@ -54,8 +54,9 @@ pointer is a value that's just an `@id@`, and not one in the middle of some text
 
 **Who's taken for dead**
 - Nobody counts as having died unless their own record has a DEAT, BURI, CREM or PROB line.
-- Without one, a person is a placeholder if a date in their own record is read as a birth in the last
-  120 years, or as another event in the last 20, whatever the rest of the tree says.
+- Unless they count as having died, a person is a placeholder if a date in their own record is read as
+  beginning in the last 120 years for a birth, or the last 20 for another event, whatever the rest of
+  the tree says.
 - Whoever is shown for their age really would be over 120, even if they have no dates. That's so long
   as the latest years of birth and death that were worked out from each record are true, and relatives
   are within the gaps in NOTES.md. A wrong early date that nothing contradicts can still show someone.

@@ -57,7 +57,7 @@ pub spec fn mentions_death(person: Record) -> Bool {
 
 pub spec fn event_dated_by(record: Record, line: Line) -> Event? {
   if line.level == 2 and line.tag == :date and line.parent < record.lines.size {
-    record.lines[line.parent].tag.event()
+    record.lines[line.parent].event()
   } else {
     none
   }
@@ -76,7 +76,7 @@ fn dated_events(record: Record) -> List<Dated> {
 
   record.lines.filter_map(line => {
     if line.level != 2 or line.tag != :date { return none }
-    Dated { event: try record.lines[line.parent].tag.event(), span: dates.parse(line.value) }
+    Dated { event: try record.lines[line.parent].event(), span: dates.parse(line.value) }
   })
 }
 
@@ -118,16 +118,16 @@ fn about_person(tree: Tree, person: RecordId, today: Day) -> Evidence {
   record = tree.records[person]
   events = dated_events(record) + events_with_partners(tree, person)
 
-  life = events.filter(dated => dated.event != :death)
   deaths = events.filter(dated => dated.event == :death).map(dated => dated.span)
 
-  years_alive = life
-      .filter(dated => dated.event != :general)
+  years_alive = events
+      .filter(dated => dated.event is not :death | :general)
       .filter_map(dated => dated.span.first_year)
     + years_of_conception(tree, person)
   last_seen = years_alive.max()
   if death_says(record, "N") or deaths.any(span => is_impossible_death(span, last_seen, today)) {
-    return Evidence { born: birth_from(life) }
+    doubted = events.map(dated => if dated.event == :death { dated.without_end() } else { dated })
+    return Evidence { born: birth_from(doubted) }
   }
 
   has_died = death_says(record, "Y") or deaths.any(span => is_surely_past(span, today))

@@ -1,6 +1,6 @@
 // Reads GEDCOM into records. It works on bytes, so text in ANSEL, a code page or UTF-8 is never
 // decoded, and can be written back exactly as it came.
-import ./tags { Kind, Tag }
+import ./tags { Event, Kind, Tag }
 
 // A record's position in `Document.records`.
 pub type RecordId = Size
@@ -209,6 +209,11 @@ pub fn Document.person_with_id(self, id: [u8]) -> RecordId? {
 
 // Returns true if the line's value is this word, in any case.
 pub fn Line.says(self, word: Str) -> Bool { @value.trim().equals_no_case_ascii(word) }
+
+// A NO line is research, but the date of a NO DEAT is when someone hadn't died yet.
+pub fn Line.event(self) -> Event? {
+  if @tag == :no and @says("DEAT") { :general } else { @tag.event() }
+}
 
 // Returns true if the line joins a person and a family.
 pub fn Line.is_family_link(self) -> Bool {
