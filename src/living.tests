@@ -193,6 +193,17 @@ test "a mistake that's been found doesn't show the mistyped person's parent" {
   expect verdict("{daughter}|1 BIRT|2 DATE 1860|{grandchild}") == :may_be_living
 }
 
+test "a mistake that's been found doesn't show the mistyped person's grandparent" {
+  grandson = "{daughter}|0 @G@ FAM|1 WIFE @R@|1 CHIL @C@|0 @C@ INDI|1 BIRT|2 DATE 1890"
+  his_baby = "0 @H@ FAM|1 HUSB @C@|1 CHIL @B@|0 @B@ INDI|1 BIRT|2 DATE 2020"
+  expect verdict("{grandson}|{his_baby}") == :may_be_living
+}
+
+test "a wedding that's before one partner's birth doesn't show the other" {
+  expect verdict("0 @F@ FAM|1 HUSB @R@|1 WIFE @P@|1 MARR|2 DATE 1915|0 @R@ INDI|1 BIRT|2 DATE 1950")
+    == :may_be_living
+}
+
 test "a conflict among long-dead people doesn't revive them" {
   expect verdict("1 BIRT|2 DATE 1650|{daughter}|1 BIRT|2 DATE 1780") == :too_old(1768)
 }
