@@ -227,7 +227,7 @@ test "someone who's their own ancestor doesn't grow older and older" {
   expect verdict("1 BIRT|2 DATE BEF 1990|0 @F@ FAM|1 HUSB @P@|1 CHIL @P@") == :may_be_living
 }
 
-// The test below makes up a true history, and writes down only some of it. Its gaps and its rough
+// The tests below make up a true history, and write down only some of it. Its gaps and its rough
 // dates go right up to the limits in NOTES.md.
 
 table Gap          | years: Int {
@@ -302,7 +302,8 @@ fn History.events_of(self, n: Int) -> Text {
   }
 }
 
-fn History.verdicts(self) -> List<Verdict> {
+// Adds `lines_to_add` to the record that begins with the line `under`, if there's one.
+fn History.verdicts(self, under: Str = "", lines_to_add: Str = "") -> List<Verdict> {
   var lines = List.filled_by(@people.size, n => "0 @I{n}@ INDI|{@events_of(n)}")
   for n, family in @families {
     lines.push("0 @F{n}@ FAM")
@@ -310,6 +311,7 @@ fn History.verdicts(self) -> List<Verdict> {
     lines.append(family.children.map(person => "1 CHIL @I{person}@"))
   }
 
+  if lines.find(under) is some(at) { lines.insert(at + 1, lines_to_add) }
   input = file_of(lines.join("|"))
   copy judge_all(Tree.new(gedcom.parse(input).records), test_day)[1..]
 }
@@ -328,6 +330,32 @@ test "relatives' true dates never show someone who's undated and could be alive"
       expect (verdicts[n] == :died) == (person.recorded == :death)
       if person.born >= 1907 and person.recorded != :death { expect verdicts[n] == :may_be_living }
       if verdicts[n] is :too_old(year) { expect person.born <= year }
+    }
+  }
+}
+
+fn History.expect_living_withheld(self, verdicts: [Verdict]) {
+  for n, person in @people {
+    if person.born >= 1907 and person.recorded != :death { expect verdicts[n] == :may_be_living }
+  }
+}
+
+test "a wrong date that's found out shows nobody who could be alive" (additions: [Addition; 24]) {
+  var history = History { people: [Person { born: each(1907, 1960), recorded: :birth }] }
+  for addition in additions {
+    larger = history.plus(addition)
+    if larger.is_possible() { history = larger }
+  }
+
+  for n, person in history.people {
+    for year in [person.born - 30, person.born - 100] {
+      verdicts = history.verdicts("0 @I{n}@ INDI", "1 BIRT|2 DATE {year}")
+      if year < 1907 and verdicts[n] == :may_be_living { history.expect_living_withheld(verdicts) }
+
+      if person.recorded == :birth
+          and history.families.find_where(family => family.partners.has(n)) is some(at) {
+        history.expect_living_withheld(history.verdicts("0 @F{at}@ FAM", "1 MARR|2 DATE {year}"))
+      }
     }
   }
 }
