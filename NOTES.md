@@ -45,9 +45,10 @@
 - Relatives up to two steps away count, such as grandparents, and so does any descendant. They needn't
   be in the branch. Adopted, foster and step links are followed, but say nothing about age. They're
   known by a PEDI, _FREL or _MREL on the link, and not by an ADOP event.
-- When dates conflict, the one that makes the person younger is believed. It's a conflict for two of
-  their events to be written 100 or more years apart, or to be over 85 at a wedding or a divorce, over
-  70 at a child's birth, or more than 50 years older than a partner or 35 than a sibling.
+- When dates conflict, the one that makes the person younger is believed, and the other shows none of
+  their relatives either. It's a conflict for two events in a record to be written 100 or more years
+  apart, or to be over 85 at a wedding or a divorce, over 70 at a child's birth, or more than 50 years
+  older than a partner or 35 than a sibling.
 
 **What's left out**
 - A family keeps only its links if a partner is withheld, or has no record and may be living. A dead

@@ -7,6 +7,12 @@ import ./years { Years, settle }
 
 pub data Evidence { born: Years = Years {}, has_died: Bool = false, died_by: Int? = none }
 
+// Forgets the limits that have to be wrong, given when other dates put the birth.
+pub fn Evidence.checked_against(self, estimate: Years) -> Evidence {
+  latest = estimate.unless_too_early(@born.latest)
+  Evidence { ..self, born: Years { ..@born, latest }, died_by: estimate.unless_too_early(@died_by) }
+}
+
 // The least and greatest age at an event. The greatest is only used to notice dates that conflict,
 // which makes a person count as younger. So it's the greatest likely age, and not the greatest
 // possible.
@@ -88,10 +94,13 @@ fn family_events(family: Record) -> List<Dated> {
     .map(dated => if dated.event == :marriage { dated } else { Dated { ..dated, event: :general } })
 }
 
+// Here a wedding only raises doubt, since the other partner's dates may show that it's wrong.
 fn events_with_partners(tree: Tree, person: RecordId) -> List<Dated> {
   claim every dated in result { dated.event != :death }
 
-  tree.links[person].as_partner.flat_map(family => family_events(tree.records[family]))
+  tree.links[person].as_partner
+    .flat_map(family => family_events(tree.records[family]))
+    .map(dated => dated.without_end())
 }
 
 // A family's marriage says when its partners were born.

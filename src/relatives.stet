@@ -39,9 +39,58 @@ pub fn estimate_births(links: [Links], own: [Evidence]) -> List<Years> {
     if is_possible(truth, links, own) { allow_all(result, truth) }
   }
 
+  believed = with_weddings(links, without_mistakes(links, own))
+  limit_by_descendants(links, ask_close_relatives(links, believed))
+}
+
+// Drops the dates that close relatives show to be too early. That's done before any date is used,
+// since a wrong one can reach further than the doubt about it does.
+fn without_mistakes(links: [Links], own: [Evidence]) -> List<Evidence> {
+  claim keeps_doubts(result, own)
+  claim every truth: List<Int> {
+    if is_possible(truth, links, own) { is_possible(truth, links, result) }
+  }
+
+  births = ask_close_relatives(links, own)
+  List.filled_by(own.size, id => {
+    // A family's wedding has to suit each of its partners.
+    of_partners = links[id].partners.map(person => births[person])
+    own[id].checked_against(settle([births[id]] + of_partners))
+  })
+}
+
+// Gives each partner the latest birth that their family's wedding allows.
+fn with_weddings(links: [Links], take own: List<Evidence>) -> List<Evidence> {
+  claim keeps_doubts(result, old own)
+  claim every truth: List<Int> {
+    if is_possible(truth, links, old own) { is_possible(truth, links, result) }
+  }
+
+  for id, family in links {
+    for person in family.partners {
+      own[person].born.latest =
+        settle([own[person].born, Years { latest: own[id].born.latest }]).latest
+    }
+  }
+
+  own
+}
+
+spec fn keeps_doubts(after: [Evidence], before: [Evidence]) -> Bool {
+  after.size == before.size
+    and every id, evidence in before { after[id].born.earliest == evidence.born.earliest }
+}
+
+// Takes in the dates of relatives up to two steps away.
+fn ask_close_relatives(links: [Links], own: [Evidence]) -> List<Years> {
+  claim result.size == own.size
+  claim every id, evidence in own { respects(result[id], evidence.born) }
+  claim every truth: List<Int> {
+    if is_possible(truth, links, own) { allow_all(result, truth) }
+  }
+
   one_step = ask_relatives(links, own, own.map(evidence => evidence.born))
-  two_steps = ask_relatives(links, own, one_step)
-  limit_by_descendants(links, two_steps)
+  ask_relatives(links, own, one_step)
 }
 
 // Combines each person's own dates with what's `known` of their parents, siblings, partners and

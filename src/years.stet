@@ -8,6 +8,11 @@ pub fn Years.shifted(self, least: Int, most: Int) -> Years {
   Years { earliest: @earliest.map(year => year + least), latest: @latest.map(year => year + most) }
 }
 
+// Returns the year, or none if it's before all of these.
+pub fn Years.unless_too_early(self, year: Int?) -> Int? {
+  if @earliest is some(first) and try year < first { none } else { year }
+}
+
 // Narrows a birth down by several clues. Where they conflict, one has a mistake in it, and it's
 // safer to believe the later one. So a clue that ends before another begins is ignored.
 pub fn settle(clues: [Years]) -> Years {
