@@ -166,6 +166,10 @@ test "a child who was born long after a death casts doubt on it" {
   expect verdict("1 DEAT|2 DATE 1990|{daughter}|1 BIRT|2 DATE 1992") == :may_be_living
 }
 
+test "a parent who was born long after a death casts doubt on it" {
+  expect verdict("1 DEAT|2 DATE 1890|{father}|1 BIRT|2 DATE 1960") == :may_be_living
+}
+
 test "a memorial to someone long dead doesn't revive their children" {
   expect verdict("{father}|1 DEAT|2 DATE 1850|1 EVEN Plaque|2 DATE 2010") == :too_old(1851)
 }
