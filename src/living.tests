@@ -306,8 +306,8 @@ fn History.events_of(self, n: Int) -> Text {
   }
 }
 
-// Adds `lines_to_add` to the record that begins with the line `under`, if there's one.
-fn History.verdicts(self, under: Str = "", lines_to_add: Str = "") -> List<Verdict> {
+// Adds `lines_to_add` to the record that begins with the line `under`.
+fn History.verdicts(self, under: Str = "0 @I0@ INDI", lines_to_add: Str = "") -> List<Verdict> {
   var lines = List.filled_by(@people.size, n => "0 @I{n}@ INDI|{@events_of(n)}")
   for n, family in @families {
     lines.push("0 @F{n}@ FAM")
@@ -315,7 +315,8 @@ fn History.verdicts(self, under: Str = "", lines_to_add: Str = "") -> List<Verdi
     lines.append(family.children.map(person => "1 CHIL @I{person}@"))
   }
 
-  if lines.find(under) is some(at) { lines.insert(at + 1, lines_to_add) }
+  at = lines.find_where(line => line.starts_with(under)) else panic("the history has that record")
+  lines[at].add("|{lines_to_add}")
   input = file_of(lines.join("|"))
   copy judge_all(Tree.new(gedcom.parse(input).records), test_day)[1..]
 }
