@@ -339,6 +339,17 @@ test "relatives' true dates never show someone who's undated and could be alive"
   }
 }
 
+// Starts from one recorded birth, and makes those of the additions that are possible.
+fn History.around(born: Int, additions: [Addition]) -> History {
+  var history = History { people: [Person { born, recorded: :birth }] }
+  for addition in additions {
+    larger = history.plus(addition)
+    if larger.is_possible() { history = larger }
+  }
+
+  history
+}
+
 fn History.expect_living_withheld(self, verdicts: [Verdict]) {
   for n, person in @people {
     if person.born >= 1907 and person.recorded != :death { expect verdicts[n] == :may_be_living }
@@ -346,12 +357,7 @@ fn History.expect_living_withheld(self, verdicts: [Verdict]) {
 }
 
 test "a wrong date that's found out shows nobody who could be alive" (additions: [Addition; 24]) {
-  var history = History { people: [Person { born: each(1907, 1960), recorded: :birth }] }
-  for addition in additions {
-    larger = history.plus(addition)
-    if larger.is_possible() { history = larger }
-  }
-
+  history = History.around(each(1907, 1960), additions)
   for n, person in history.people {
     for year in [person.born - 30, person.born - 100] {
       verdicts = history.verdicts("0 @I{n}@ INDI", "1 BIRT|2 DATE {year}")
@@ -362,5 +368,43 @@ test "a wrong date that's found out shows nobody who could be alive" (additions:
         history.expect_living_withheld(history.verdicts("0 @F{at}@ FAM", "1 MARR|2 DATE {year}"))
       }
     }
+  }
+}
+
+// Returns the year that the date of their birth begins in, as it's written.
+fn Person.written_birth(self) -> Int? {
+  match @recorded {
+    :birth => @born
+    :about => @born - 10
+    :estimated => @born - 20
+    :after => @born - 100
+    else => none
+  }
+}
+
+// Returns the latest year that the record of this person, a parent or a child has them reach.
+fn History.last_known_year(self, n: Int) -> Int? {
+  var years = List<Int>()
+  if @people[n].recorded is :birth | :baptism { years.push(@people[n].born) }
+  for family in @families {
+    for other, person in @people {
+      born = person.written_birth() else continue
+      if family.partners.has(n) and family.children.has(other) { years.push(born - 1) }
+      if family.children.has(n) and family.partners.has(other) { years.push(born + 12) }
+    }
+  }
+
+  years.max()
+}
+
+test "a death is believed just if it's no earlier than the births around it allow" (
+  additions: [Addition; 24],
+) {
+  history = History.around(1960, additions)
+  for n, person in history.people {
+    if person.recorded is not :nothing | :birth | :baptism { continue }
+    year = history.last_known_year(n) else continue
+    expect history.verdicts("0 @I{n}@ INDI", "1 DEAT|2 DATE {year}")[n] == :died
+    expect history.verdicts("0 @I{n}@ INDI", "1 DEAT|2 DATE {year - 1}")[n] != :died
   }
 }
