@@ -29,7 +29,8 @@
 - A death is recorded by `DEAT Y`, or by a death, burial, cremation or probate whose date is wholly
   past (in UTC). An empty DEAT, a place alone, and an AFT or EST date aren't enough.
 - `DEAT N` cancels that. So does a death in a future year, or in a year before another of the
-  person's events, or more than a year before their child's birth. Its dates can still raise doubt.
+  person's events, or before a parent was 12, or more than a year before their child's birth. Its
+  dates can still raise doubt.
 - A general event may be a memorial, so it never cancels a death, and says nothing if it follows one.
   Nor does it show that someone had been born. That's EVEN, FACT, WILL, a made-up tag, an attribute
   other than OCCU, EDUC and RESI, and a family's event that isn't about a wedding or a divorce.

@@ -5,6 +5,8 @@ import ./tags { Event }
 import ./tree { Tree }
 import ./years { Years, settle }
 
+pub const youngest_parent = 12
+
 pub data Evidence { born: Years = Years {}, has_died: Bool = false, died_by: Int? = none }
 
 // Forgets the limits that have to be wrong, given when other dates put the birth.
@@ -103,16 +105,17 @@ fn events_with_partners(tree: Tree, person: RecordId) -> List<Dated> {
     .map(dated => dated.without_end())
 }
 
-// A family's marriage says when its partners were born.
-pub fn about(tree: Tree, id: RecordId, today: Day) -> Evidence {
-  match tree.records[id].kind {
-    :person => about_person(tree, id, today)
+// Returns an item for each record. A family's marriage says when its partners were born.
+pub fn about_all(tree: Tree, today: Day) -> List<Evidence> {
+  lived_until = years_lived_until(tree)
+  List.filled_by(tree.records.size, id => match tree.records[id].kind {
+    :person => about_person(tree, id, lived_until[id], today)
     :family => Evidence { born: birth_from(family_events(tree.records[id])) }
     else => Evidence {}
-  }
+  })
 }
 
-fn about_person(tree: Tree, person: RecordId, today: Day) -> Evidence {
+fn about_person(tree: Tree, person: RecordId, lived_until: Int?, today: Day) -> Evidence {
   claim if result.has_died { mentions_death(tree.records[person]) }
 
   // No date in the record is overlooked.
@@ -130,10 +133,9 @@ fn about_person(tree: Tree, person: RecordId, today: Day) -> Evidence {
   deaths = events.filter(dated => dated.event == :death).map(dated => dated.span)
 
   years_alive = events
-      .filter(dated => dated.event is not :death | :general)
-      .filter_map(dated => dated.span.first_year)
-    + years_of_conception(tree, person)
-  last_seen = years_alive.max()
+    .filter(dated => dated.event is not :death | :general)
+    .filter_map(dated => dated.span.first_year)
+  last_seen = latest_of([years_alive.max(), lived_until])
   if death_says(record, "N") or deaths.any(span => is_impossible_death(span, last_seen, today)) {
     doubted = events.map(dated => if dated.event == :death { dated.without_end() } else { dated })
     return Evidence { born: birth_from(doubted) }
@@ -150,14 +152,30 @@ fn Dated.is_posthumous(self, died_by: Int?) -> Bool {
   @event == :general and died_by is some(died) and @span.first_year is some(year) and died < year
 }
 
-// A parent was alive in the year before each child's birth.
-fn years_of_conception(tree: Tree, parent: RecordId) -> List<Int> {
-  tree.links[parent].as_partner
-    .flat_map(family => tree.links[family].children_by_birth())
-    .flat_map(child => dated_events(tree.records[child]))
-    .filter(dated => dated.event == :birth)
-    .filter_map(dated => dated.span.first_year.map(year => year - 1))
+// Returns the earliest year in which each person can have died, going by their relatives' births.
+// That's no sooner than a parent could have had them, or than the year before a child was born.
+fn years_lived_until(tree: Tree) -> List<Int?> {
+  births = tree.records.map(record => stated_birth(record))
+  var years = List<Int?>.filled(births.size, none)
+  for family in tree.links {
+    children = family.children_by_birth()
+    conceived = latest_of(children.map(child => births[child])).map(year => year - 1)
+    for parent in family.partners { years[parent] = latest_of([years[parent], conceived]) }
+
+    born =
+      latest_of(family.partners.map(parent => births[parent])).map(year => year + youngest_parent)
+    for child in children { years[child] = latest_of([years[child], born]) }
+  }
+
+  years
 }
+
+fn stated_birth(person: Record) -> Int? {
+  births = dated_events(person).filter(dated => dated.event == :birth)
+  latest_of(births.map(dated => dated.span.first_year))
+}
+
+fn latest_of(years: [Int?]) -> Int? { years.filter_map(year => year).max() }
 
 // A DEAT line with nothing in it isn't evidence, since some programs write one for everybody.
 fn death_says(person: Record, word: Str) -> Bool {

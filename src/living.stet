@@ -53,17 +53,13 @@ spec fn has_recent_date(person: Record, today: Day) -> Bool {
   }
 }
 
-fn evidence_of_all(tree: Tree, today: Day) -> List<Evidence> {
-  List.filled_by(tree.records.size, id => evidence.about(tree, id, today))
-}
-
 // Returns a verdict for each record. A family's is for a partner in it who has no record.
 pub fn judge_all(tree: Tree, today: Day) -> List<Verdict> {
   claim result.size == tree.records.size
   claim every id, record in tree.records { (result[id] == :restricted) == record.is_restricted() }
   claim every id, record in tree.records {
     (result[id] == :died)
-      == (evidence.about(tree, id, today).has_died and not record.is_restricted())
+      == (evidence.about_all(tree, today)[id].has_died and not record.is_restricted())
   }
 
   claim every id, record in tree.records {
@@ -82,14 +78,14 @@ pub fn judge_all(tree: Tree, today: Day) -> List<Verdict> {
   // If the dates that were read are true, however few they are, then whoever is shown for their age
   // really would be over 120.
   claim every truth: List<Int> {
-    if is_possible(truth, tree.links, evidence_of_all(tree, today)) {
+    if is_possible(truth, tree.links, evidence.about_all(tree, today)) {
       every id, verdict in result {
         if verdict is :too_old(_) { today.year - truth[id] > 120 }
       }
     }
   }
 
-  var verdicts = judge_by_dates(tree.links, evidence_of_all(tree, today), today.year)
+  var verdicts = judge_by_dates(tree.links, evidence.about_all(tree, today), today.year)
   for id, record in tree.records {
     if record.is_restricted() { verdicts[id] = :restricted }
   }

@@ -134,17 +134,27 @@ fn Sample.branch(self, start: Start, generations: Int) -> Set<Int> {
   members
 }
 
+// A burial in 2020 isn't believed of someone whose parent was born in 2010.
+fn Sample.is_shown(self, person: Int) -> Bool {
+  links = @links()
+  families = links.filter(link => link.person == person and link.is_child).map(link => link.family)
+  has_young_parent = links.any(
+    link => families.has(link.family) and not link.is_child and @people[link.person].life == :young
+  )
+  @people[person].life.is_shown and not (@people[person].life == :buried and has_young_parent)
+}
+
 // No date here is early enough to rule out a living partner who has no record.
 fn Sample.is_whole(self, n: Int) -> Bool {
   match tag_of(n) {
-    "INDI" => @people[n].life.is_shown
+    "INDI" => @is_shown(n)
     "FAM" => {
       partners = Set.of(
         @links().filter(link => link.family == n and not link.is_child).map(link => link.person)
       )
-      partners.size >= 2 and partners.all(person => @people[person].life.is_shown)
+      partners.size >= 2 and partners.all(person => @is_shown(person))
     }
-    else => [0, 1, 2, 3, 4, 5].all(person => @people[person].life.is_shown or not @cites(person, n))
+    else => [0, 1, 2, 3, 4, 5].all(person => @is_shown(person) or not @cites(person, n))
   }
 }
 

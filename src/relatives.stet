@@ -1,11 +1,9 @@
 // Estimates births from the dates of close relatives.
-import ./evidence { Evidence }
+import ./evidence { Evidence, youngest_parent }
 import ./gedcom { RecordId }
 import ./history { allow_all, allows, fits_children, fits_partners, is_in_order, is_possible }
 import ./tree { Links }
 import ./years { Years, settle }
-
-const youngest_parent = 12
 
 // How many years after someone their relative was born. `most` can show that the relative is too
 // old to be alive, so it's about the widest gap on record. `least` can only raise doubt about the
