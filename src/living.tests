@@ -182,6 +182,11 @@ test "a parent who isn't one by birth may be any age" {
   expect verdict("{daughter}|1 FAMC @F@|2 PEDI foster|1 BIRT|2 DATE 1900") == :may_be_living
 }
 
+test "an adoptive parent casts doubt on a mistyped birth" {
+  expect verdict("1 BIRT|2 DATE 1890|1 FAMC @F@|2 PEDI adopted|{father}|1 BIRT|2 DATE 1960")
+    == :may_be_living
+}
+
 test "an old relative doesn't outweigh a person's own recent birth" {
   expect verdict("1 BIRT|2 DATE 1950|{each(father, daughter, wife, sister)}|1 BIRT|2 DATE 1750")
     == :may_be_living
