@@ -187,6 +187,28 @@ test "an adoptive parent casts doubt on a mistyped birth" {
     == :may_be_living
 }
 
+// Each of these says that a child isn't, or may not be, @F@'s by birth.
+fn each_other_link() -> Str {
+  each(
+    "1 FAMC @F@|2 PEDI adopted",
+    "1 FAMC @F@|2 PEDI foster",
+    "1 FAMC @F@|2 _FREL Step",
+    "1 FAMC @F@|2 _MREL Unknown",
+  )
+}
+
+// Each of these makes @R@ a close relative of @P@'s by such a link, and ends in @R@'s record.
+fn each_relative_not_by_birth() -> Text {
+  link = each_other_link()
+  each("{link}|{father}", "{daughter}|{link}", "{link}|{sister}", "{sister}|{link}")
+}
+
+test "a young relative casts doubt on a mistyped birth, whatever the link" {
+  relative = each_relative_not_by_birth()
+  expect verdict("1 BIRT|2 DATE 1885|{relative}|1 BIRT|2 DATE 1960") == :may_be_living
+  expect verdict("1 BIRT|2 DATE 1885|{relative}|1 BIRT|2 DATE 1935") == :too_old(1885)
+}
+
 test "an old relative doesn't outweigh a person's own recent birth" {
   expect verdict("1 BIRT|2 DATE 1950|{each(father, daughter, wife, sister)}|1 BIRT|2 DATE 1750")
     == :may_be_living
