@@ -44,8 +44,11 @@
 - People marry and have children at 12 or older. A child is born within 80 years of a parent's
   birth and a year of their death, a partner within 80 years, and a sibling within 60.
 - Relatives up to two steps away count, such as grandparents, and so does any descendant. They needn't
-  be in the branch. Adopted, foster and step links are followed, but say nothing about age. They're
-  known by a PEDI, _FREL or _MREL on the link, and not by an ADOP event.
+  be in the branch.
+- Adopted, foster and step links are followed. They never show anyone. But they can cancel a death, and
+  raise doubt about a parent who'd be over 70 years older than the child, or a child who'd be over 50
+  years older than anyone in the family.
+- Such a link is known by a PEDI, _FREL or _MREL on it, and not by an ADOP event.
 - When dates conflict, the one that makes the person younger is believed, and the other shows none of
   their relatives either. It's a conflict for two events in a record to be written 100 or more years
   apart, or to be over 85 at a wedding or a divorce, over 70 at a child's birth, or more than 50 years

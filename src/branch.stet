@@ -42,6 +42,6 @@ fn families_of(person: Links, direction: Direction) -> List<RecordId> {
 fn next_generation_in(family: Links, direction: Direction) -> List<RecordId> {
   match direction {
     :ancestors => family.partners
-    :descendants => family.children.map(child => child.person)
+    :descendants => family.all_children()
   }
 }

@@ -158,7 +158,7 @@ fn years_lived_until(tree: Tree) -> List<Int?> {
   births = tree.records.map(record => stated_birth(record))
   var years = List<Int?>.filled(births.size, none)
   for family in tree.links {
-    children = family.children_by_birth()
+    children = family.all_children()
     conceived = latest_of(children.map(child => births[child])).map(year => year - 1)
     for parent in family.partners { years[parent] = latest_of([years[parent], conceived]) }
 

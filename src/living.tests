@@ -203,6 +203,12 @@ fn each_relative_not_by_birth() -> Text {
   each("{link}|{father}", "{daughter}|{link}", "{link}|{sister}", "{sister}|{link}")
 }
 
+test "a young parent or child casts doubt on a death, whatever the link" {
+  link = each_other_link()
+  relative = each("{link}|{father}", "{daughter}|{link}")
+  expect verdict("1 DEAT|2 DATE 1890|{relative}|1 BIRT|2 DATE 1960") == :may_be_living
+}
+
 test "a young relative casts doubt on a mistyped birth, whatever the link" {
   relative = each_relative_not_by_birth()
   expect verdict("1 BIRT|2 DATE 1885|{relative}|1 BIRT|2 DATE 1960") == :may_be_living

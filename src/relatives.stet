@@ -19,6 +19,13 @@ fn births_of(relative: Relative, people: [RecordId], known: [Years]) -> List<Yea
   people.map(person => known[person].shifted(relative.least, relative.most))
 }
 
+// Those who share a family may not be related by birth, so their dates can only raise doubt.
+fn doubt_from(relative: Relative, people: [RecordId], known: [Years]) -> Years {
+  claim result.latest is none
+
+  Years { earliest: settle(births_of(relative, people, known)).earliest }
+}
+
 // The estimate neither begins nor ends before the person's own dates begin.
 pub spec fn respects(estimate: Years, own: Years) -> Bool {
   if own.earliest is some(year) {
@@ -129,6 +136,15 @@ fn clues_from_relatives(links: [Links], own: [Evidence], known: [Years]) -> List
 
     child = birth_of_child(family, own, known)
     for person in family.children_by_birth() { clues[person].push(child) }
+
+    if family.children.all(member => member.is_by_birth) { continue }
+    children = family.all_children()
+    as_parent = doubt_from(:parent, children, known)
+    for person in family.partners + [id] { clues[person].push(as_parent) }
+
+    // A step-parent may be younger than the child, so this allows the wide gap between partners.
+    as_child = doubt_from(:partner, family.partners + children, known)
+    for person in children { clues[person].push(as_child) }
   }
 
   clues

@@ -13,6 +13,8 @@ pub data Links {
   children: List<Child> = [],
 }
 
+pub fn Links.all_children(self) -> List<RecordId> { @children.map(child => child.person) }
+
 pub fn Links.children_by_birth(self) -> List<RecordId> {
   @children.filter(child => child.is_by_birth).map(child => child.person)
 }
