@@ -182,6 +182,10 @@ test "a parent who isn't one by birth may be any age" {
   expect verdict("{daughter}|1 FAMC @F@|2 PEDI foster|1 BIRT|2 DATE 1900") == :may_be_living
 }
 
+test "an adoption that's only recorded as an event doesn't show the parent" {
+  expect verdict("{daughter}|1 ADOP|2 FAMC @F@|1 BIRT|2 DATE 1918") == :may_be_living
+}
+
 test "an adoptive parent casts doubt on a mistyped birth" {
   expect verdict("1 BIRT|2 DATE 1890|1 FAMC @F@|2 PEDI adopted|{father}|1 BIRT|2 DATE 1960")
     == :may_be_living
