@@ -198,6 +198,11 @@ fn each_other_link() -> Str {
     "1 FAMC @F@|2 PEDI foster",
     "1 FAMC @F@|2 _FREL Step",
     "1 FAMC @F@|2 _MREL Unknown",
+    "1 FAMC @F@|2 STAT challenged",
+    "1 FAMC @F@|2 STAT disproven",
+    "1 FAMC @F@|2 ADOP",
+    "1 ADOP|2 FAMC @F@",
+    "1 ADOP Y",
   )
 }
 
@@ -205,6 +210,11 @@ fn each_other_link() -> Str {
 fn each_relative_not_by_birth() -> Text {
   link = each_other_link()
   each("{link}|{father}", "{daughter}|{link}", "{link}|{sister}", "{sister}|{link}")
+}
+
+test "a link that may not be by birth shows nobody" {
+  expect verdict("{each_relative_not_by_birth()}|1 {each("BIRT", "DEAT")}|2 DATE 1800")
+    == :may_be_living
 }
 
 test "a young parent or child casts doubt on a death, whatever the link" {
