@@ -48,7 +48,8 @@
 - Adopted, foster and step links are followed. They never show anyone. But they can cancel a death, and
   raise doubt about a parent who'd be over 70 years older than the child, or a child who'd be over 50
   years older than anyone in the family.
-- Such a link is known by a PEDI, _FREL or _MREL on it, and not by an ADOP event.
+- Such a link is known by a PEDI, _FREL, _MREL or ADOP on it, or by an ADOP event that names that
+  family or none. A link whose STAT isn't `proven` is treated the same way.
 - When dates conflict, the one that makes the person younger is believed, and the other shows none of
   their relatives either. It's a conflict for two events in a record to be written 100 or more years
   apart, or to be over 85 at a wedding or a divorce, over 70 at a child's birth, or more than 50 years

@@ -28,6 +28,7 @@ pub type Tag =
   | chil
   | asso
   | pedi
+  | stat
   | frel
   | mrel
   // Events

@@ -2,7 +2,7 @@
 // a link counts here if either side has it.
 import ./gedcom { Record, RecordId }
 
-// `is_by_birth` is false for an adopted, foster or step child.
+// `is_by_birth` is false for an adopted, foster or step child, or if the link is disputed.
 pub data Child { person: RecordId, is_by_birth: Bool }
 
 // The first two lists are for a person, and the last two are for a family.
@@ -27,8 +27,10 @@ pub fn Tree.new(records: [Record]) -> Tree {
 
   // The keys are (family, person). A child's value is `is_by_birth`.
   var partners = Set<(RecordId, RecordId)>(), children = Map<(RecordId, RecordId), Bool>()
+  var adoptions = Set<(RecordId?, RecordId)>()
   for id, record in records {
     for at, line in record.lines {
+      if line.level == 1 and line.tag == :adop { adoptions.add((adopting_family(record, at), id)) }
       :pointer(target) = line.payload else continue
       if line.level != 1 { continue }
       match (record.kind, line.tag) {
@@ -48,7 +50,9 @@ pub fn Tree.new(records: [Record]) -> Tree {
   }
 
   for (family, person), by_birth in children {
-    links[family].children.push(Child { person, is_by_birth: by_birth })
+    // An adoption that names no family may be by any of them.
+    is_adopted = adoptions.has((family, person)) or adoptions.has((none, person))
+    links[family].children.push(Child { person, is_by_birth: by_birth and not is_adopted })
     links[person].as_child.push(family)
   }
 
@@ -56,7 +60,15 @@ pub fn Tree.new(records: [Record]) -> Tree {
 }
 
 fn is_by_birth(record: Record, link_at: Size) -> Bool {
-  record.lines_under(link_at).all(
-    line => line.tag is not :pedi | :frel | :mrel or line.says("birth") or line.says("natural")
-  )
+  record.lines_under(link_at).all(line => match line.tag {
+    :pedi | :frel | :mrel => line.says("birth") or line.says("natural")
+    :stat => line.says("proven")
+    :adop => false
+    else => true
+  })
+}
+
+fn adopting_family(person: Record, adoption_at: Size) -> RecordId? {
+  line = try person.lines_under(adoption_at).first_where(line => line.tag == :famc)
+  if line.payload is :pointer(family) { family } else { none }
 }

@@ -28,6 +28,11 @@ test "either side can say that a child isn't by birth" {
   expect links_of(in_family, in_person)[1].children == [Child { person: 2, is_by_birth: false }]
 }
 
+test "a link is by birth if it's proven, or if the adoption was by another family" {
+  in_person = each("1 FAMC @F@|2 STAT proven", "1 ADOP|2 FAMC @G@|0 @G@ FAM")
+  expect links_of("1 CHIL @I@", in_person)[1].children == [Child { person: 2, is_by_birth: true }]
+}
+
 test "a pointer inside an event, or a broken one, isn't a link" {
   expect links_of("1 CHIL @gone@", "1 ADOP|2 FAMC @F@") == [Links {}, Links {}, Links {}]
 }
