@@ -21,6 +21,12 @@ test "kept text that names a withheld person is pointed out" {
     == ["line 4: this text was kept, but seems to name Ann Marie /Lee/, who is withheld"]
 }
 
+test "a long name, or one with its surname first, is pointed out" {
+  name = each("Rosa María /Díaz García/", "/Wang/ Wei")
+  expect warnings("1 NOTE He leaves {name.replace("/", "")}.|0 @L@ INDI|1 NAME {name}")
+    == ["line 4: this text was kept, but seems to name {name}, who is withheld"]
+}
+
 test "other text isn't" {
   text = each(
     "1 NOTE Ann went to sea with Mr Lee",
