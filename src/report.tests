@@ -27,6 +27,21 @@ test "a long name, or one with its surname first, is pointed out" {
     == ["line 4: this text was kept, but seems to name {name}, who is withheld"]
 }
 
+test "a name that's written in full is pointed out, whatever its length and form" {
+  given = ["Eva", "Ida", "Una", "Zoe"][..each(1..5)].join(" ")
+  surname = ["de", "la", "Cruz"][each(0..3)..].join(" ")
+  (recorded, written) = each(
+    ("{given} /{surname}/", "{given} {surname}"),
+    ("{given} /{surname}/ Jr", "{given} {surname}"),
+    ("{given} {surname}", "{given} {surname}"),
+    ("/{surname}/ {given}", "{surname} {given}"),
+    ("/{surname}/ {given}", "{given} {surname}"),
+    ("|2 GIVN {given}|2 SURN {surname}", "{given} {surname}"),
+  )
+  expect warnings("1 NOTE He leaves {written}.|0 @L@ INDI|1 NAME {recorded}").size == 1
+  expect warnings("1 NOTE {given} went to see {surname}|0 @L@ INDI|1 NAME {recorded}").is_empty()
+}
+
 test "other text isn't" {
   text = each(
     "1 NOTE Ann went to sea with Mr Lee",
