@@ -1,15 +1,27 @@
 // Finds withheld people's names in text, such as an obituary's list of survivors.
 import ./gedcom { Record, RecordId }
 
-// A first given name and a last surname, in lower case.
-type Name = (List<u8>, List<u8>)
+// The first and last words of a name, in lower case.
+type Ends = (List<u8>, List<u8>)
 
-pub type Names { people: Map<Name, RecordId> }
+// `reach` is how many words after the first the last one may come.
+data Name { ends: Ends, reach: Size }
 
-pub fn Names.new() -> Names { Names { people: Map() } }
+data Bearer { person: RecordId, reach: Size }
+
+// `reaches` has the longest reach from each first word.
+pub type Names { bearers: Map<Ends, Bearer>, reaches: Map<List<u8>, Size> }
+
+pub fn Names.new() -> Names { Names { bearers: Map(), reaches: Map() } }
 
 pub fn Names.add(edit self, id: RecordId, person: Record) {
-  for name in names_of(person) { _ = @people.get_or_insert(name, id) }
+  for name in names_of(person) {
+    bearer = Bearer { person: id, reach: name.reach }
+    edit known = @bearers.get_or_insert(name.ends, bearer)
+    if known.reach < name.reach { known = bearer }
+    edit reach = @reaches.get_or_insert(name.ends.0, 0)
+    reach = max(reach, name.reach)
+  }
 }
 
 // `line_number` is where the text begins.
@@ -18,12 +30,11 @@ pub data Mention { line_number: Size, person: RecordId }
 // Looks in the lines that are sent. A person's own name doesn't count, even if a namesake is
 // living.
 pub fn Names.find_in(self, record: Record, sent: [Bool]) -> List<Mention> {
-  own_names = Set.of(names_of(record))
+  own_names = Set.of(names_of(record).map(name => name.ends))
   var mentions = List<Mention>()
   for at, text in whole_texts(record) {
     if not sent[at] { continue }
-    named = possible_names(text).filter(name => not own_names.has(name))
-    for person in Set.of(named.filter_map(name => @people.get(name))) {
+    for person in @people_in(words_in(text), own_names) {
       mentions.push(Mention { line_number: record.lines[at].number, person })
     }
   }
@@ -31,20 +42,56 @@ pub fn Names.find_in(self, record: Record, sent: [Bool]) -> List<Mention> {
   mentions
 }
 
-// Reads names such as "Ann Marie /Lee/ Jr". If there are no slashes, the surname is the last word.
-fn names_of(person: Record) -> List<Name> {
-  person.lines.filter_map(line => {
-    if line.level != 1 or line.tag != :name { return none }
-    (before, rest) = line.value.cut('/')
-    given = words_in(before)
-    surnames = if rest is some(after) {
-      words_in(after.cut('/').0)
-    } else {
-      copy given[min(1, given.size)..]
+fn Names.people_in(self, words: [List<u8>], ignored: Set<Ends>) -> Set<RecordId> {
+  var people = Set<RecordId>()
+  for at, first in words {
+    reach = @reaches.get(first) else continue
+    for between, last in words[at + 1..].first_items(reach) {
+      ends: Ends = (first, last)
+      if @bearers.get(ends) is some(bearer) and between < bearer.reach and not ignored.has(ends) {
+        people.add(bearer.person)
+      }
     }
+  }
 
-    (try given.first(), try surnames.last())
-  })
+  people
+}
+
+fn names_of(person: Record) -> List<Name> {
+  var names = List<Name>()
+  for at, line in person.lines {
+    if line.level != 1 or line.tag != :name { continue }
+    names.append(names_in(line.value))
+    parts = person.lines_under(at)
+    given = parts.filter(part => part.tag == :givn).flat_map(part => words_in(part.value))
+    surnames = parts.filter(part => part.tag == :surn).flat_map(part => words_in(part.value))
+    if Name.of(given, surnames) is some(name) { names.push(name) }
+  }
+
+  names
+}
+
+// Reads "Ann Marie /Lee/ Jr", or "/Wang/ Wei", which may be written in either order. If there are
+// no slashes, the surname is the last word.
+fn names_in(value: [u8]) -> List<Name> {
+  (before, some(rest)) = value.cut('/') else {
+    words = words_in(value)
+    split = min(1, words.size)
+    return [Name.of(words[..split], words[split..])].filter_map(name => name)
+  }
+
+  (between, after) = rest.cut('/')
+  given = words_in(before)
+  surnames = words_in(between)
+  if Name.of(given, surnames) is some(name) { return [name] }
+
+  later = words_in(after else [])
+  [Name.of(surnames, later), Name.of(later, surnames)].filter_map(name => name)
+}
+
+// Allows for all of the name's words, or for one middle name or initial that isn't recorded.
+fn Name.of(start: [List<u8>], end: [List<u8>]) -> Name? {
+  Name { ends: (try start.first(), try end.last()), reach: max(2, start.size + end.size - 1) }
 }
 
 // Returns each line's value, joined to its continuations. Their own items are empty.
@@ -58,17 +105,6 @@ fn whole_texts(record: Record) -> List<List<u8>> {
   }
 
   texts
-}
-
-// Allows for one middle name or initial.
-fn possible_names(text: [u8]) -> List<Name> {
-  words = words_in(text)
-  var names = List<Name>()
-  for at, word in words {
-    for later in words[at + 1..].first_items(2) { names.push((word, later)) }
-  }
-
-  names
 }
 
 // Any byte outside ASCII counts as a letter, apart from UTF-8's dashes and curly quotes.

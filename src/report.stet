@@ -16,7 +16,7 @@ pub fn describe(records: [Record], cut: Cut) -> List<Text> {
   for id in cut.extract.keys().sorted() {
     messages.append(broken_pointers(records[id]))
     for mention in withheld.find_in(records[id], cut.extract[id]) {
-      name = printable(records[mention.person].value_of(:name) else [])
+      name = name_or_id(records[mention.person])
       messages.push(
         "line {mention.line_number}: this text was kept, but seems to name {name}, who is withheld"
       )
@@ -24,6 +24,11 @@ pub fn describe(records: [Record], cut: Cut) -> List<Text> {
   }
 
   messages + [summary(records, cut)]
+}
+
+fn name_or_id(person: Record) -> Text {
+  name = printable(person.value_of(:name) else [])
+  if name.is_empty() { printable(person.id else []) } else { name }
 }
 
 // GEDCOM 7 writes @VOID@ for a pointer that's meant to lead nowhere.

@@ -89,6 +89,8 @@ pub type Tag =
   | caln
   // Text
   | name
+  | givn
+  | surn
   | cont
   | conc
   | other
