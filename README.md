@@ -49,7 +49,9 @@ pointer is a value that's just an `@id@`, and not one in the middle of some text
 - A note or a picture that their record points to isn't sent. Such a source keeps only its title,
   author, publication, short title, repository and call number.
 - No other record or line that's marked as private is sent, unless it's a CONC or a CONT.
-- Text that continues over CONC and CONT lines is sent with all of them or with none.
+- When a line inside a record is left out, so is everything under it.
+- Text that continues over CONC and CONT lines is sent with all of them or with none, unless its first
+  line is a pointer.
 - Everyone who was found to be in the branch is sent, and no other person or family is.
 
 **Who's taken for dead**

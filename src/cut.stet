@@ -1,8 +1,8 @@
 // Puts the steps of cutting a branch together.
 import ./dates { Day }
 import ./extract {
-  Extract, has_whole_pointers, heeds_restrictions, keeps_text_whole, sends_only_an_outline,
-  sends_only_family_links,
+  Extract, has_whole_pointers, heeds_restrictions, keeps_text_whole, sends_no_orphans,
+  sends_only_an_outline, sends_only_family_links,
 }
 import ./gedcom { RecordId }
 import ./living { Verdict }
@@ -16,6 +16,7 @@ pub fn Cut.new(tree: Tree, members: Set<RecordId>, today: Day) -> Cut {
   claim has_whole_pointers(tree.records, result.extract)
   claim extract.can_rename_placeholders(tree.records, result.treatments, result.extract)
   claim every id, sent in result.extract { keeps_text_whole(tree.records[id].lines, sent) }
+  claim every id, sent in result.extract { sends_no_orphans(tree.records[id].lines, sent) }
 
   // All of the branch is sent, and nobody else.
   claim every id, record in tree.records {

@@ -70,6 +70,14 @@ pub spec fn heeds_restrictions(lines: [Line], sent: [Bool]) -> Bool {
   }
 }
 
+// What's under a line that's left out goes too, such as the date of a private event. A record's
+// first line doesn't count, since a bare one takes its place.
+pub spec fn sends_no_orphans(lines: [Line], sent: [Bool]) -> Bool {
+  sent.size == lines.size and every at, line in lines {
+    if sent[at] and at > 0 and line.level > 1 { line.parent < at and sent[line.parent] }
+  }
+}
+
 // Text that goes on over CONC and CONT lines is sent with all of them or with none.
 pub spec fn keeps_text_whole(lines: [Line], sent: [Bool]) -> Bool {
   sent.size == lines.size and every at, line in lines {
@@ -83,11 +91,14 @@ pub spec fn keeps_text_whole(lines: [Line], sent: [Bool]) -> Bool {
 }
 
 spec fn suits(treatment: Treatment, lines: [Line], sent: [Bool]) -> Bool {
-  keeps_text_whole(lines, sent) and heeds_restrictions(lines, sent) and match treatment {
-    :placeholder => sends_only_family_links(lines, sent)
-    :outline => sends_only_an_outline(lines, sent)
-    else => true
-  }
+  keeps_text_whole(lines, sent)
+    and heeds_restrictions(lines, sent)
+    and sends_no_orphans(lines, sent)
+    and match treatment {
+      :placeholder => sends_only_family_links(lines, sent)
+      :outline => sends_only_an_outline(lines, sent)
+      else => true
+    }
 }
 
 // Takes the branch's people and families, and then whatever their remaining lines point to.
@@ -158,6 +169,7 @@ fn lines_to_send(record: Record, treatment: Treatment, treatments: [Treatment]) 
   claim only_links_to_placeholders(record.lines, result, treatments)
   claim keeps_text_whole(record.lines, result)
   claim heeds_restrictions(record.lines, result)
+  claim sends_no_orphans(record.lines, result)
   claim if treatment == :placeholder { sends_only_family_links(record.lines, result) }
   claim if treatment == :outline { sends_only_an_outline(record.lines, result) }
 
