@@ -15,6 +15,19 @@
   NO but `NO DEAT`) and Latter-day Saint ordinances are ignored. That may withhold the long dead, until
   they're given `DEAT Y`.
 - **Is 120 the right age?** The spec gives none. Many programs use 100 or 110, but people outlive those.
+- **Should a private mark on a family link hide the relationship?** It removes just that line. The other
+  side's line stays and the branch is followed through it, so a secret birth parent is still sent. The
+  alternative is to end the branch there. A mark under a CONC or a CONT is ignored, but could drop the note.
+- **Should an undated `DEAT N` or `NO DEAT` withhold someone who'd be over 120?** It doesn't, in case a
+  program writes one for everyone with no death. Flags such as `_PRIV` and `_LIVING` aren't read, nor is AGE.
+- **Is `1 SOUR @S1@ p. 4` a pointer?** GEDCOM says no, so it's copied as text, and S1 isn't sent for it.
+  A lenient reader may see a broken pointer. The alternative is to drop such lines, with a warning.
+- **Should a dead man's own name raise a warning, if his living son has it too?** In his own record it
+  doesn't, so "he leaves Tom Lee Jr" is missed. The alternative is a warning for each use of the name.
+- **How far should doubt go?** A wrong date is only found out by relatives within two steps. `1985 BC` is
+  taken at its word, as is `INT 1885 (or 1985)`. Doubting more would withhold more of the long dead.
+- **Should the last generation of `--descendants` with `--generations` come with its partners?** It
+  doesn't, since their families count as the next generation.
 
 ## What must always hold
 1. Every pointer in the file that I send leads to a record in that file.
@@ -61,7 +74,7 @@
 - A pointer that leads outside the branch or to nothing goes, with the lines under it. So does any
   pointer to a placeholder but a family link, and that loses the lines under it.
 - Whatever has `RESN confidential` or `RESN privacy` goes, or if it's a person or a family, becomes a
-  placeholder. On a family link it removes just that line, and not the other side's.
+  placeholder.
 - The header keeps only what describes the format and the program that wrote it. The submitter is
   replaced by one named "Withheld".
 - Ids are kept, apart from a placeholder's that's more than one character followed by digits. It could
@@ -69,6 +82,7 @@
 
 **Input**
 - A family link counts if either side states it. The missing side isn't added.
+- A note whose first line is just `@word@` is a pointer. As text, it has to be written `@@word@@`.
 - A file is refused if it has a line that isn't GEDCOM, a skipped level, a repeated id or an id below
   level 0, or doesn't run from HEAD to TRLR. Indentation and blank lines are dropped.
 - `list` and the warnings assume UTF-8 or UTF-16, so an accent in ANSEL shows as �. A cut's bytes

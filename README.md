@@ -41,7 +41,7 @@ together, with the line's number in your tree. It can't spot "her grandson Tim".
   character, and other records keep theirs.
 
 These stop at the text, before it's put back into UTF-16 or given its byte order mark, and saved. A
-pointer is a value that's just an `@id@`, and not one in the middle of some text.
+pointer is a value that's just an `@id@`, and not one that's part of some text or on a CONC or CONT line.
 
 **What's chosen**
 - Someone who's judged to be possibly living, or is marked as private, keeps no line but family
@@ -61,7 +61,8 @@ pointer is a value that's just an `@id@`, and not one in the middle of some text
   the tree says.
 - Whoever is shown for their age really would be over 120, even if they have no dates. That's so long
   as the latest years of birth and death that were worked out from each record are true, and relatives
-  are within the gaps in NOTES.md. A wrong early date that nothing contradicts can still show someone.
+  are within the gaps in NOTES.md. A wrong early date can still show someone, if no close relative's
+  date contradicts it.
 
 ## What's only tested
 The proofs take these as given:
@@ -71,13 +72,15 @@ The proofs take these as given:
 - Working out who's in which family, and following and joining branches.
 
 And they don't cover these:
+- That a wrong date is found out, and then shows nobody.
 - That the long dead are shown, and keep their details and sources.
 - Withholding a note, a picture or a source that's tied to the living through another record, or that
   points to them. Dropping a dead person's own copy of a marriage to a living one.
 - Which of the header's lines are kept, encodings, the warnings and `list`.
-- That your tree is never overwritten. Saving is tested against crashes and a failing disk.
+- That `--out` never overwrites your tree. Nothing stops the shell's `>` or `>>` from doing so. Saving is
+  tested against crashes and a failing disk.
 
 Generated trees and options go through the whole command, and the output is compared with a plain
-model's. Made-up family histories with missing dates check that no living person is shown.
+model's. Made-up family histories, with missing and wrong dates, check that no living person is shown.
 
 The whole tree is held in memory. A million people took about 10 seconds and 3 GB.
