@@ -72,6 +72,45 @@ test "cut writes the chosen branches" with scenarios {
   })
 }
 
+// Runs `cut` on these records, and checks that it writes exactly the `expected` ones.
+fn expect_cut(records: Str, options: Str, expected: Str) {
+  with_tree(records, () => {
+    outcome = run_command("cut tree.ged {options}")
+    expect outcome.exit_code == 0
+    expect outcome.stdout == output_of(expected)
+  })
+}
+
+test "a secret parent isn't sent" with scenarios {
+  ann = "0 @I1@ INDI|1 NAME Ann /Lee/|1 DEAT Y"
+  bob = "0 @I2@ INDI|1 NAME Bob /Hay/|1 DEAT Y|1 FAMS @F1@|0 @F1@ FAM|1 HUSB @I2@|1 CHIL @I1@"
+  expect_cut("{ann}|1 FAMC @F1@|2 RESN confidential|{bob}", "-a I1", ann)
+}
+
+test "records that are sent anyway don't point to each other across a private link" with scenarios {
+  ann = "0 @I1@ INDI|1 NAME Ann /Lee/|1 BIRT|2 DATE 1950"
+  bob_and_cy = "0 @I2@ INDI|1 NAME Bob /Hay/|1 DEAT Y|1 FAMS @F1@"
+    + "|0 @I3@ INDI|1 NAME Cy /Hay/|1 DEAT Y|1 FAMC @F1@"
+  expect_cut(
+    "{ann}|2 FAMC @F1@|1 DEAT Y|1 FAMC @F1@|{bob_and_cy}"
+      + "|0 @I4@ INDI|1 NAME Di /Lee/|1 BIRT|2 DATE 1960|1 FAMC @F1@"
+      + "|0 @F1@ FAM|1 HUSB @I2@|1 CHIL @I1@|2 RESN privacy|1 CHIL @I3@|1 CHIL @I4@|2 RESN privacy",
+    "-d I2 -a I1 -a I4",
+    "{ann}|1 DEAT Y|{bob_and_cy}|0 @I4@ INDI|0 @F1@ FAM|1 HUSB @I2@|1 CHIL @I3@",
+  )
+}
+
+test "a secret partner doesn't come along, but dates still count across the link" with scenarios {
+  ann = "0 @I1@ INDI|1 NAME Ann /Lee/|1 BIRT|2 DATE 1850|1 FAMC @F1@"
+  bob = "0 @I2@ INDI|1 NAME Bob /Hay/"
+  may = "0 @I3@ INDI|1 NAME May /Lee/|1 FAMS @F1@"
+  records = "{ann}|{bob}|1 FAMS @F1@|2 RESN confidential|{may}"
+    + "|0 @F1@ FAM|1 HUSB @I2@|1 WIFE @I3@|1 CHIL @I1@"
+  (start, expected) =
+    each(("I3", "{ann}|{may}|0 @F1@ FAM|1 WIFE @I3@|1 CHIL @I1@"), ("I2", "{bob}"))
+  expect_cut(records, "-d {start}", expected)
+}
+
 test "any branches of a generated tree give exactly the model's file" (
   sample: Sample,
   request: Request,
