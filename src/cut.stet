@@ -1,8 +1,8 @@
 // Puts the steps of cutting a branch together.
 import ./dates { Day }
 import ./extract {
-  Extract, has_whole_pointers, heeds_restrictions, keeps_text_whole, sends_no_orphans,
-  sends_only_an_outline, sends_only_family_links,
+  Extract, has_whole_pointers, heeds_restrictions, hides_private_links, keeps_text_whole,
+  sends_no_orphans, sends_only_an_outline, sends_only_family_links,
 }
 import ./gedcom { RecordId }
 import ./living { Verdict }
@@ -60,6 +60,9 @@ pub fn Cut.new(tree: Tree, members: Set<RecordId>, today: Day) -> Cut {
       }
     }
   }
+
+  // No line at any level joins a person and a family if either marks their link as private.
+  claim every id, sent in result.extract { hides_private_links(tree.records, id, sent) }
 
   verdicts = living.judge_all(tree, today)
   treatments = privacy.treatments(tree, members, verdicts)

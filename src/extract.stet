@@ -1,6 +1,7 @@
 // Chooses the records and the lines that are sent.
 import ./gedcom { Line, Record, RecordId }
 import ./privacy { Treatment }
+import ./tree { is_private_link }
 
 // For each record that's sent, this says whether each of its lines is.
 pub type Extract = Map<RecordId, List<Bool>>
@@ -68,6 +69,14 @@ pub spec fn heeds_restrictions(lines: [Line], sent: [Bool]) -> Bool {
       not sent[line.parent]
     }
   }
+}
+
+pub spec fn hides_private_links(records: [Record], id: RecordId, sent: [Bool]) -> Bool {
+  id < records.size
+    and sent.size == records[id].lines.size
+    and every at, line in records[id].lines {
+      if sent[at] and line.payload is :pointer(target) { not is_private_link(records, id, target) }
+    }
 }
 
 // What's under a line that's left out goes too, such as the date of a private event. A record's

@@ -226,6 +226,11 @@ pub fn Line.is_restriction(self) -> Bool {
     and @value.lower_ascii().split(',').any(word => word.trim() is "confidential" | "privacy")
 }
 
+// The line at this position has a private mark directly under it.
+pub spec fn is_marked(lines: [Line], at: Int) -> Bool {
+  any mark in lines { mark.is_restriction() and mark.parent == at }
+}
+
 pub fn Record.is_restricted(self) -> Bool {
   @lines.any(line => line.level == 1 and line.is_restriction())
 }

@@ -23,12 +23,16 @@ type Shift = Int where 0 <= it < record_count
 type Limit = Int where 0 <= it <= 4
 
 data Link { person: Person, family: Family, is_child: Bool, stated_by: StatedBy }
+data Mark { link: u8, is_in_person: Bool }  // a private mark on one side of a link
 data Details { life: Life, cites_source: Bool, cites_note: Bool }
 
 pub type Sample {
   people: [Details; 6],
   has_lineage: Bool,  // whether each of persons 0 to 3 is a parent of the next
   more_links: List<Link>,
+  marks: [Mark?; 2],
+  // whether each link's line is followed by an event that points there too
+  has_event_pointers: Bool,
   id_styles: [IdStyle; record_count],
   shift: Shift,  // decides which record may be X1
 }
@@ -50,6 +54,22 @@ fn Sample.links(self) -> List<Link> {
 
   links
 }
+
+// Returns true if this record states its link to the other one, and marks it as private.
+fn Sample.marks_link(self, n: Int, other: Int) -> Bool {
+  links = @links()
+  @marks.filter_map(mark => mark).any(mark => {
+    if links.is_empty() { return false }
+    link = links[Int(mark.link) % links.size]
+    if mark.is_in_person {
+      link.person == n and link.family == other and link.stated_by != :family
+    } else {
+      link.family == n and link.person == other and link.stated_by != :person
+    }
+  })
+}
+
+fn Sample.is_secret(self, a: Int, b: Int) -> Bool { @marks_link(a, b) or @marks_link(b, a) }
 
 fn Sample.id(self, n: Int) -> Text {
   match @id_styles[n] {
@@ -100,7 +120,12 @@ pub fn Sample.input(self) -> Text {
   var lines = List<Text>()
   for n in 0..record_count {
     lines.push("0 @{@id(n)}@ {tag_of(n)}{@details(n)}")
-    for (tag, target) in @links_in(n) { lines.push("1 {tag} @{@id(target)}@|2 NOTE On the link") }
+    for (tag, target) in @links_in(n) {
+      lines.push("1 {tag} @{@id(target)}@|2 NOTE On the link")
+      if @marks_link(n, target) { lines.push("2 RESN confidential") }
+      if @has_event_pointers { lines.push("1 EVEN|2 {tag} @{@id(target)}@") }
+    }
+
     for target in [source, note] {
       if @cites(n, target) { lines.push("1 {tag_of(target)} @{@id(target)}@") }
     }
@@ -119,7 +144,7 @@ pub fn Sample.options(self, request: Request) -> Text {
 // Takes one more step from everyone who has been reached, once for each generation.
 fn Sample.branch(self, start: Start, generations: Int) -> Set<Int> {
   var line = Set<Int>.of([start.person]), members = Set<Int>.of([start.person])
-  links = @links()
+  links = @links().filter(link => not @is_secret(link.person, link.family))
   for _ in 0..generations {
     ways_in = links.filter(link => line.has(link.person) and link.is_child == start.goes_up)
     for link in links {
@@ -178,9 +203,12 @@ pub fn Sample.output(self, request: Request) -> Text {
     lines.push("0 @{ids[n]}@ {tag_of(n)}{if @is_whole(n) { @details(n) } else { "" }}")
     if n == source and not @is_whole(n) { lines.push("1 TITL Bible") }
     for (tag, target) in @links_in(n) {
-      if not sent.has(target) { continue }
-      lines.push("1 {tag} @{ids[target]}@")
-      if @is_whole(n) and @is_whole(target) { lines.push("2 NOTE On the link") }
+      is_linked = sent.has(target) and not @is_secret(n, target)
+      has_details = is_linked and @is_whole(n) and @is_whole(target)
+      if is_linked { lines.push("1 {tag} @{ids[target]}@") }
+      if has_details { lines.push("2 NOTE On the link") }
+      if @has_event_pointers and @is_whole(n) { lines.push("1 EVEN") }
+      if @has_event_pointers and has_details { lines.push("2 {tag} @{ids[target]}@") }
     }
 
     for target in [source, note] {

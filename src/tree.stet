@@ -1,6 +1,6 @@
 // Who belongs to which family. GEDCOM states each link twice, in the person and in the family, and
 // a link counts here if either side has it.
-import ./gedcom { Record, RecordId }
+import ./gedcom { Record, RecordId, is_marked }
 
 // `is_by_birth` is false for an adopted, foster or step child, or if the link is disputed.
 pub data Child { person: RecordId, is_by_birth: Bool }
@@ -17,6 +17,21 @@ pub fn Links.all_children(self) -> List<RecordId> { @children.map(child => child
 
 pub fn Links.children_by_birth(self) -> List<RecordId> {
   @children.filter(child => child.is_by_birth).map(child => child.person)
+}
+
+// One of these records is a person and the other a family, and either marks their link as private.
+pub spec fn is_private_link(records: [Record], a: RecordId, b: RecordId) -> Bool {
+  (a < records.size and marks_link_to(records[a], b))
+    or (b < records.size and marks_link_to(records[b], a))
+}
+
+spec fn marks_link_to(record: Record, target: RecordId) -> Bool {
+  any at, line in record.lines {
+    is_marked(record.lines, at)
+      and line.level == 1
+      and line.payload == :pointer(target)
+      and (record.kind, line.tag) is (:person, :famc | :fams) | (:family, :husb | :wife | :chil)
+  }
 }
 
 pub type Tree { pub readonly records: [Record], pub readonly links: List<Links> }
