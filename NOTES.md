@@ -15,9 +15,6 @@
   NO but `NO DEAT`) and Latter-day Saint ordinances are ignored. That may withhold the long dead, until
   they're given `DEAT Y`.
 - **Is 120 the right age?** The spec gives none. Many programs use 100 or 110, but people outlive those.
-- **Should a private mark on a family link hide the relationship?** It removes just that line. The other
-  side's line stays and the branch is followed through it, so a secret birth parent is still sent. The
-  alternative is to end the branch there. A mark under a CONC or a CONT is ignored, but could drop the note.
 - **Should an undated `DEAT N` or `NO DEAT` withhold someone who'd be over 120?** It doesn't, in case a
   program writes one for everyone with no death. Flags such as `_PRIV` and `_LIVING` aren't read, nor is AGE.
 - **Is `1 SOUR @S1@ p. 4` a pointer?** GEDCOM says no, so it's copied as text, and S1 isn't sent for it.
@@ -36,6 +33,7 @@
 4. A note that's kept has exactly the text that I wrote, however it was split across lines.
 5. The file has the whole branch that I chose, with its sources, and nobody from outside it.
 6. My own tree is never changed, and a failed run leaves no half-written file.
+7. No link that I marked as private, on either side, is in the file or brings anyone into it.
 
 ## Other rules
 **Deaths**
@@ -74,11 +72,21 @@
 - A pointer that leads outside the branch or to nothing goes, with the lines under it. So does any
   pointer to a placeholder but a family link, and that loses the lines under it.
 - Whatever has `RESN confidential` or `RESN privacy` goes, or if it's a person or a family, becomes a
-  placeholder.
+  placeholder with its links. A mark on an event, or on a pointer inside one, removes only that.
 - The header keeps only what describes the format and the program that wrote it. The submitter is
   replaced by one named "Withheld".
 - Ids are kept, apart from a placeholder's that's more than one character followed by digits. It could
   be a name, so it becomes X2, X3 and so on.
+
+**Private links**
+- A link between a person and a family is private if a private mark is directly under it on either
+  side: a level 1 FAMC, FAMS, CHIL, HUSB or WIFE. If the two are linked twice, one mark covers both.
+- No branch is followed through it, and nobody comes along as a partner through it. Whoever is reached
+  another way is still sent.
+- If both records are sent, neither keeps a line that points to the other, at any level, even as a
+  placeholder.
+- Dates still count across it. It doesn't change who is withheld, which families keep only their
+  links, or `list`.
 
 **Input**
 - A family link counts if either side states it. The missing side isn't added.

@@ -25,7 +25,8 @@ a wrong option or a file that can't be read, and 3 if the output can't be writte
 ## Who is withheld
 Everyone is, unless they have a recorded death, or dates show that they'd be over 120. Those may be
 their own or their relatives'. To withhold someone regardless, give them `1 RESN confidential`.
-[NOTES.md](NOTES.md) has the details.
+To keep a relationship secret, put `2 RESN confidential` under either side of its link, such as the
+child's FAMC. The branch ends there. [NOTES.md](NOTES.md) has the details.
 
 **Read the warnings before you send the file.** A dead person's notes are kept exactly, and an
 obituary may name the living. `cut` warns when it finds a withheld person's given name and surname
@@ -49,6 +50,7 @@ pointer is a value that's just an `@id@`, and not one that's part of some text o
 - A note or a picture that their record points to isn't sent. Such a source keeps only its title,
   author, publication, short title, repository and call number.
 - No other record or line that's marked as private is sent, unless it's a CONC or a CONT.
+- If a person or a family marks their link as private, neither keeps a line that points to the other.
 - When a line inside a record is left out, so is everything under it.
 - Text that continues over CONC and CONT lines is sent with all of them or with none, unless its first
   line is a pointer.
@@ -69,7 +71,8 @@ The proofs take these as given:
 - Splitting a file into lines, levels, ids and tags, and recognizing a pointer or a private mark.
 - Reading dates, which tags are events, the latest birth that an event allows, and whether a recorded
   death is believed.
-- Working out who's in which family, and following and joining branches.
+- Working out who's in which family, and following and joining branches. That includes stopping at a
+  private link.
 
 And they don't cover these:
 - That a wrong date is found out, and then shows nobody.

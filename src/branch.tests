@@ -7,7 +7,7 @@ fn ids_in(records: Str, start: Str, direction: Direction, generations: Size? = n
   input = file_of(records)
   document = gedcom.parse(input)
   first = document.by_id.get(start.bytes) else panic("the test names a record that it has")
-  members = follow(Tree.new(document.records).links, first, direction, generations)
+  members = follow(Tree.new(document.records), first, direction, generations)
   members.keys().sorted().map(id => (document.records[id].id else []).utf8_lossy()).join(" ")
 }
 

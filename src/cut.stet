@@ -66,5 +66,5 @@ pub fn Cut.new(tree: Tree, members: Set<RecordId>, today: Day) -> Cut {
 
   verdicts = living.judge_all(tree, today)
   treatments = privacy.treatments(tree, members, verdicts)
-  Cut { verdicts, treatments, extract: extract.gather(tree.records, treatments, members.keys()) }
+  Cut { verdicts, treatments, extract: extract.gather(tree, treatments, members.keys()) }
 }

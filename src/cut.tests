@@ -7,7 +7,7 @@ import ./samples { file_of, test_day }
 fn sent(records: Str) -> Text {
   input = file_of("0 @P@ INDI|{records}")
   tree = Tree.new(gedcom.parse(input).records)
-  cut = Cut.new(tree, branch.follow(tree.links, 1, :descendants, none), test_day)
+  cut = Cut.new(tree, branch.follow(tree, 1, :descendants, none), test_day)
   var lines = List<Text>()
   for id, record in tree.records {
     is_sent = cut.extract.get(id) else continue
@@ -65,8 +65,23 @@ test "an event or a picture that's marked as private is left out" {
 
 test "a link that's marked as private is left out, even of a placeholder" {
   link = "1 FAMS @F@|2 RESN privacy|0 @F@ FAM"
-  expect sent("1 DEAT Y|{link}") == "1 DEAT Y|[F]"
-  expect sent(link) == "[P]|[F]"
+  expect sent("1 DEAT Y|{link}") == "1 DEAT Y"
+  expect sent(link) == "[P]"
+}
+
+test "a mark on an event, on a pointer in one or on a link's note doesn't make the link private" {
+  marked = each(
+    "1 FAMC @F@|1 ADOP|2 FAMC @F@|2 RESN privacy",
+    "1 FAMC @F@|1 ADOP|2 FAMC @F@|3 RESN privacy",
+    "1 FAMC @F@|2 NOTE a|3 RESN privacy",
+  )
+  expect sent("1 DEAT Y|0 @F@ FAM|1 HUSB @P@|1 CHIL @C@|0 @C@ INDI|{marked}")
+    == "1 DEAT Y|[F]|1 HUSB @P@|1 CHIL @C@|[C]|1 FAMC @F@"
+}
+
+test "a person or a family that's marked as private keeps its links" {
+  expect sent("1 DEAT Y|1 FAMS @F@|1 RESN privacy|0 @F@ FAM|1 HUSB @P@|1 RESN privacy")
+    == "[P]|1 FAMS @F@|[F]|1 HUSB @P@"
 }
 
 test "text can't get into a placeholder by continuing a link" {

@@ -1,7 +1,7 @@
 // Chooses the records and the lines that are sent.
 import ./gedcom { Line, Record, RecordId }
 import ./privacy { Treatment }
-import ./tree { is_private_link }
+import ./tree { Tree, is_private_link }
 
 // For each record that's sent, this says whether each of its lines is.
 pub type Extract = Map<RecordId, List<Bool>>
@@ -111,13 +111,15 @@ spec fn suits(treatment: Treatment, lines: [Line], sent: [Bool]) -> Bool {
 }
 
 // Takes the branch's people and families, and then whatever their remaining lines point to.
-pub fn gather(records: [Record], treatments: [Treatment], members: [RecordId]) -> Extract {
-  claim has_whole_pointers(records, result)
-  claim can_rename_placeholders(records, treatments, result)
+pub fn gather(tree: Tree, treatments: [Treatment], members: [RecordId]) -> Extract {
+  claim has_whole_pointers(tree.records, result)
+  claim can_rename_placeholders(tree.records, treatments, result)
   claim every id in members { result.has(id) }
   claim every id, _ in result { members.has(id) or treatments[id] != :left_out }
-  claim every id, sent in result { suits(treatments[id], records[id].lines, sent) }
+  claim every id, sent in result { suits(treatments[id], tree.records[id].lines, sent) }
+  claim every id, sent in result { hides_private_links(tree.records, id, sent) }
 
+  records = tree.records
   var extract = Extract(), pending = copy members
   while pending.pop() is some(id) {
     invariant every member in members { extract.has(member) or pending.has(member) }
@@ -132,6 +134,7 @@ pub fn gather(records: [Record], treatments: [Treatment], members: [RecordId]) -
         and (members.has(done) or treatments[done] != :left_out)
         and suits(treatments[done], records[done].lines, sent)
         and only_links_to_placeholders(records[done].lines, sent, treatments)
+        and hides_private_links(records, done, sent)
     }
 
     invariant every done, sent in extract {
@@ -144,7 +147,7 @@ pub fn gather(records: [Record], treatments: [Treatment], members: [RecordId]) -
     }
 
     if extract.has(id) { continue }
-    sent = lines_to_send(records[id], treatments[id], treatments)
+    sent = lines_to_send(tree, id, treatments)
     pending.append(targets_of(records[id].lines, sent))
     extract[id] = sent
   }
@@ -169,20 +172,19 @@ fn targets_of(lines: [Line], sent: [Bool]) -> List<RecordId> {
   targets
 }
 
-fn lines_to_send(record: Record, treatment: Treatment, treatments: [Treatment]) -> List<Bool> {
-  claim result.size == record.lines.size
-  claim every at, line in record.lines {
+fn lines_to_send(tree: Tree, id: RecordId, treatments: [Treatment]) -> List<Bool> {
+  claim id < tree.records.size and id < treatments.size
+  claim suits(treatments[id], tree.records[id].lines, result)
+  claim every at, line in tree.records[id].lines {
     if result[at] { leads_somewhere(line, treatments) }
   }
 
-  claim only_links_to_placeholders(record.lines, result, treatments)
-  claim keeps_text_whole(record.lines, result)
-  claim heeds_restrictions(record.lines, result)
-  claim sends_no_orphans(record.lines, result)
-  claim if treatment == :placeholder { sends_only_family_links(record.lines, result) }
-  claim if treatment == :outline { sends_only_an_outline(record.lines, result) }
+  claim only_links_to_placeholders(tree.records[id].lines, result, treatments)
+  claim hides_private_links(tree.records, id, result)
 
-  restricted = Set.of(record.lines.filter(line => line.is_restriction()).map(line => line.parent))
+  record = tree.records[id]
+  treatment = treatments[id]
+  restricted = record.marked_lines()
 
   var sent = List<Bool>()
   for at, line in record.lines {
@@ -198,7 +200,8 @@ fn lines_to_send(record: Record, treatment: Treatment, treatments: [Treatment]) 
       or (sent[line.parent] and not leads_to_placeholder(record.lines[line.parent], treatments))
     continues_text = line.tag.is_continuation() and record.lines[line.parent].payload == :text
     is_allowed = (at > 0 and continues_text) or (not restricted.has(at) and treatment.allows(line))
-    sent.push(is_in_view and is_allowed and can_follow(line, treatments))
+    is_secret = line.payload is :pointer(target) and tree.has_private_link(id, target)
+    sent.push(is_in_view and is_allowed and not is_secret and can_follow(line, treatments))
   }
 
   sent

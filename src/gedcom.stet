@@ -231,6 +231,13 @@ pub spec fn is_marked(lines: [Line], at: Int) -> Bool {
   any mark in lines { mark.is_restriction() and mark.parent == at }
 }
 
+// Returns the positions of the lines that are marked as private.
+pub fn Record.marked_lines(self) -> Set<Size> {
+  claim every at: Size { result.has(at) == is_marked(@lines, at) }
+
+  Set.of(@lines.filter(line => line.is_restriction()).map(line => line.parent))
+}
+
 pub fn Record.is_restricted(self) -> Bool {
   @lines.any(line => line.level == 1 and line.is_restriction())
 }

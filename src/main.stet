@@ -93,7 +93,7 @@ fn chosen_members(document: Document, tree: Tree, options: CutOptions) -> Set<Re
     + options.descendants.map(id => (find_person(document, id), Direction.descendants))
   var members = Set<RecordId>()
   for (start, direction) in starts {
-    members.add_all(branch.follow(tree.links, start, direction, options.generations))
+    members.add_all(branch.follow(tree, start, direction, options.generations))
   }
 
   members

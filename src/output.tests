@@ -7,7 +7,7 @@ import ./tree { Tree }
 fn written(input: [u8]) -> List<u8> {
   document = gedcom.parse(input)
   tree = Tree.new(document.records)
-  write(document, Cut.new(tree, branch.follow(tree.links, 1, :descendants, none), test_day))
+  write(document, Cut.new(tree, branch.follow(tree, 1, :descendants, none), test_day))
 }
 
 const submitter = "1 SUBM @X1@|0 @X1@ SUBM|1 NAME Withheld"

@@ -34,8 +34,28 @@ spec fn marks_link_to(record: Record, target: RecordId) -> Bool {
   }
 }
 
-pub type Tree { pub readonly records: [Record], pub readonly links: List<Links> }
+// `links` includes the private ones, since dates count across them. `marked_links` has the record
+// that each of their marks is in, and then the one at the other end.
+pub type Tree {
+  pub readonly records: [Record],
+  pub readonly links: List<Links>,
+  marked_links: Set<(RecordId, RecordId)>,
+}
   claim @links.size == @records.size
+  claim are_marked_links(@marked_links, @records)
+
+spec fn are_marked_links(marked: Set<(RecordId, RecordId)>, records: [Record]) -> Bool {
+  every id, record in records {
+    every target: RecordId { marked.has((id, target)) == marks_link_to(record, target) }
+  }
+}
+
+// The person and the family may be given in either order.
+pub fn Tree.has_private_link(self, a: RecordId, b: RecordId) -> Bool {
+  claim if a < @records.size and b < @records.size { result == is_private_link(@records, a, b) }
+
+  @marked_links.has((a, b)) or @marked_links.has((b, a))
+}
 
 pub fn Tree.new(records: [Record]) -> Tree {
   claim identical(result.records, records)
@@ -71,7 +91,35 @@ pub fn Tree.new(records: [Record]) -> Tree {
     links[person].as_child.push(family)
   }
 
-  Tree { records, links }
+  Tree { records, links, marked_links: marked_links(records) }
+}
+
+fn marked_links(records: [Record]) -> Set<(RecordId, RecordId)> {
+  claim are_marked_links(result, records)
+
+  var found = Set<(RecordId, RecordId)>()
+  for id, record in records {
+    invariant every from, earlier in records {
+      every target: RecordId {
+        found.has((from, target)) == (from < id and marks_link_to(earlier, target))
+      }
+    }
+
+    found.extend(marked_targets(record).map(target => (id, target)))
+  }
+
+  found
+}
+
+fn marked_targets(record: Record) -> List<RecordId> {
+  claim every target: RecordId { result.has(target) == marks_link_to(record, target) }
+
+  record.marked_lines().keys().filter_map(at => {
+    line = record.lines[at]
+    is_link = line.level == 1
+      and (record.kind, line.tag) is (:person, :famc | :fams) | (:family, :husb | :wife | :chil)
+    if is_link and line.payload is :pointer(target) { target } else { none }
+  })
 }
 
 fn is_by_birth(record: Record, link_at: Size) -> Bool {
