@@ -111,6 +111,16 @@ test "a secret partner doesn't come along, but dates still count across the link
   expect_cut(records, "-d {start}", expected)
 }
 
+test "a note that's marked as private under a CONC or a CONT isn't sent" with scenarios {
+  ann = "0 @I1@ INDI|1 NAME Ann /Lee/|1 DEAT Y"
+  expect_cut(
+    "{ann}|1 NOTE a|2 CONT b|3 RESN confidential|1 NOTE @N1@|1 NOTE c|2 CONT d"
+      + "|0 @N1@ NOTE e|1 CONC f|2 RESN privacy|1 CONT g",
+    "-a I1",
+    "{ann}|1 NOTE c|2 CONT d",
+  )
+}
+
 test "any branches of a generated tree give exactly the model's file" (
   sample: Sample,
   request: Request,
