@@ -79,6 +79,27 @@ test "a mark on an event, on a pointer in one or on a link's note doesn't make t
     == "1 DEAT Y|[F]|1 HUSB @P@|1 CHIL @C@|[C]|1 FAMC @F@"
 }
 
+test "a mark under a CONC or a CONT counts as one on the line that it continues" {
+  // The ~ is where a mark goes, at this level.
+  (records, level) = each(
+    ("~|1 DEAT Y", 1),
+    ("1 DEAT Y|1 NOTE a|~|2 CONT z|1 NOTE b", 2),
+    ("1 DEAT Y|2 SOUR Book|3 TEXT a|~|3 PAGE 4", 4),
+    ("1 DEAT Y|1 NOTE @N@|~|0 @N@ NOTE a", 2),
+    ("1 DEAT Y|1 _SEE @R@|0 @R@ {each("NOTE", "SOUR", "REPO", "OBJE")} a|~|1 CONT z", 1),
+    ("1 DEAT Y|1 SOUR @S@|0 @S@ SOUR|1 TITL a|~|0 @L@ INDI|1 SOUR @S@", 2),
+    ("1 DEAT Y|1 FAMS @F@|~|0 @F@ FAM|1 HUSB @P@", 2),
+    ("1 DEAT Y|0 @F@ FAM|1 HUSB @P@|1 CHIL @C@|~|0 @C@ INDI|1 FAMC @F@", 2),
+    ("1 DEAT Y|0 @F@ FAM|~|1 HUSB @P@|1 MARR|2 DATE 1800", 1),
+  )
+  tag = each("CONC", "CONT")
+  depth = each(1..4)
+  continued = List.filled_by(depth, n => "{level + n} {tag} b").join("|")
+  marked = sent(records.replace("~", "{level} RESN privacy"))
+  expect sent(records.replace("~", "{continued}|{level + depth} RESN privacy")) == marked
+  expect sent(records.replace("~", continued)) != marked
+}
+
 test "a person or a family that's marked as private keeps its links" {
   expect sent("1 DEAT Y|1 FAMS @F@|1 RESN privacy|0 @F@ FAM|1 HUSB @P@|1 RESN privacy")
     == "[P]|1 FAMS @F@|[F]|1 HUSB @P@"

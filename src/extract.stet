@@ -1,5 +1,5 @@
 // Chooses the records and the lines that are sent.
-import ./gedcom { Line, Record, RecordId }
+import ./gedcom { Line, Record, RecordId, is_marked }
 import ./privacy { Treatment }
 import ./tree { Tree, is_private_link }
 
@@ -60,14 +60,9 @@ pub spec fn sends_only_an_outline(lines: [Line], sent: [Bool]) -> Bool {
   }
 }
 
-// A line with a private mark under it isn't sent, unless that would cut a hole in some text.
 pub spec fn heeds_restrictions(lines: [Line], sent: [Bool]) -> Bool {
-  sent.size == lines.size and every line in lines {
-    if line.is_restriction()
-        and line.parent < lines.size
-        and lines[line.parent].tag is not :conc | :cont {
-      not sent[line.parent]
-    }
+  sent.size == lines.size and every at, is_sent in sent {
+    if is_marked(lines, at) { not is_sent }
   }
 }
 

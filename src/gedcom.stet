@@ -226,9 +226,21 @@ pub fn Line.is_restriction(self) -> Bool {
     and @value.lower_ascii().split(',').any(word => word.trim() is "confidential" | "privacy")
 }
 
-// The line at this position has a private mark directly under it.
+// The line at this position has a private mark directly under it, or under a CONC or a CONT that
+// continues it.
 pub spec fn is_marked(lines: [Line], at: Int) -> Bool {
-  any mark in lines { mark.is_restriction() and mark.parent == at }
+  any mark in lines {
+    mark.is_restriction() and start_of_text(lines, mark.parent) == at
+  }
+}
+
+spec fn start_of_text(lines: [Line], at: Size) -> Size {
+  line = lines.get(at) else return at
+  if line.tag is :conc | :cont and line.parent < at {
+    start_of_text(lines, line.parent)
+  } else {
+    at
+  }
 }
 
 // Returns the positions of the lines that are marked as private.
@@ -239,6 +251,8 @@ pub fn Record.marked_lines(self) -> Set<Size> {
 }
 
 pub fn Record.is_restricted(self) -> Bool {
+  claim result == is_marked(@lines, 0)
+
   @lines.any(line => line.level == 1 and line.is_restriction())
 }
 
