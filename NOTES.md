@@ -73,6 +73,8 @@
   pointer to a placeholder but a family link, and that loses the lines under it.
 - Whatever has `RESN confidential` or `RESN privacy` goes, or if it's a person or a family, becomes a
   placeholder with its links. A mark on an event, or on a pointer inside one, removes only that.
+- A mark directly under a CONC or a CONT counts as a mark on the line that it continues. If that's a
+  record's first line, the record is marked.
 - The header keeps only what describes the format and the program that wrote it. The submitter is
   replaced by one named "Withheld".
 - Ids are kept, apart from a placeholder's that's more than one character followed by digits. It could

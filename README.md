@@ -49,7 +49,8 @@ pointer is a value that's just an `@id@`, and not one that's part of some text o
   links. Nor does a family that's marked as private, or in which they're a partner.
 - A note or a picture that their record points to isn't sent. Such a source keeps only its title,
   author, publication, short title, repository and call number.
-- No other record or line that's marked as private is sent, unless it's a CONC or a CONT.
+- No other record or line that's marked as private is sent. A mark under a CONC or a CONT counts as a
+  mark on the line that it continues.
 - If a person or a family marks their link as private, neither keeps a line that points to the other.
 - When a line inside a record is left out, so is everything under it.
 - Text that continues over CONC and CONT lines is sent with all of them or with none, unless its first

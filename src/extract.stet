@@ -184,8 +184,9 @@ fn lines_to_send(tree: Tree, id: RecordId, treatments: [Treatment]) -> List<Bool
   var sent = List<Bool>()
   for at, line in record.lines {
     invariant every done in 0..at {
-      if sent[done] and record.lines[done].tag is not :conc | :cont {
-        not restricted.has(done) and treatment.allows(record.lines[done])
+      if sent[done] {
+        not restricted.has(done)
+          and (record.lines[done].tag is :conc | :cont or treatment.allows(record.lines[done]))
       }
     }
 

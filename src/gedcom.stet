@@ -235,6 +235,12 @@ pub spec fn is_marked(lines: [Line], at: Int) -> Bool {
 }
 
 spec fn start_of_text(lines: [Line], at: Size) -> Size {
+  claim if lines.get(result) is some(start) and start.tag is :conc | :cont {
+    start.parent >= result
+  }
+
+  decreases at
+
   line = lines.get(at) else return at
   if line.tag is :conc | :cont and line.parent < at {
     start_of_text(lines, line.parent)
@@ -247,13 +253,29 @@ spec fn start_of_text(lines: [Line], at: Size) -> Size {
 pub fn Record.marked_lines(self) -> Set<Size> {
   claim every at: Size { result.has(at) == is_marked(@lines, at) }
 
-  Set.of(@lines.filter(line => line.is_restriction()).map(line => line.parent))
+  marks = @lines.filter(line => line.is_restriction())
+  if marks.is_empty() { return Set() }
+  starts = @text_starts()
+  Set.of(marks.map(mark => starts[mark.parent]))
+}
+
+// Returns, for each line, the position of the line that it continues, or else its own.
+fn Record.text_starts(self) -> List<Size> {
+  claim result.size == @lines.size
+  claim every at, start in result { start == start_of_text(@lines, at) }
+
+  var starts = List<Size>()
+  for at, line in @lines {
+    starts.push(if at > 0 and line.tag.is_continuation() { starts[line.parent] } else { at })
+  }
+
+  starts
 }
 
 pub fn Record.is_restricted(self) -> Bool {
   claim result == is_marked(@lines, 0)
 
-  @lines.any(line => line.level == 1 and line.is_restriction())
+  @marked_lines().has(0)
 }
 
 // Returns the records that this one points to.
