@@ -33,6 +33,22 @@ test "list judges by this year, and says why" with scenarios {
   })
 }
 
+test "someone who's called alive with no date is withheld" with scenarios {
+  records = "0 @I1@ INDI|1 NAME Ann /Lee/|1 BIRT|2 DATE 1885|1 DEAT N|1 FAMC @F1@"
+    + "|0 @I2@ INDI|1 NAME Bob /Lee/|1 FAMS @F1@|0 @I3@ INDI|1 NAME Cy /Hay/|1 DEAT Y|1 NO DEAT"
+    + "|0 @I4@ INDI|1 NAME Di /Hay/|1 BIRT|2 DATE 1850|1 NO DEAT|2 DATE TO 1900"
+    + "|0 @I5@ INDI|1 NAME Ed /Hay/|1 DEAT N|1 RESN privacy|0 @F1@ FAM|1 HUSB @I2@|1 CHIL @I1@"
+  with_tree(records, () => {
+    expect run_command("list tree.ged") == CommandResult {
+      stdout: lines_of(
+        "I1\tAnn /Lee/\t1885\twithheld: may be living|I2\tBob /Lee/\t\twithheld: may be living"
+          + "|I3\tCy /Hay/\t\twithheld: may be living|I4\tDi /Hay/\t1850\tshown: born by 1850"
+          + "|I5\tEd /Hay/\t\twithheld: marked as private"
+      ),
+    }
+  })
+}
+
 test "a damaged or missing file is reported" with scenarios {
   with_tree("oops", () => {
     expect run_command("list tree.ged") == CommandResult {
