@@ -63,6 +63,17 @@ pub spec fn mentions_death(person: Record) -> Bool {
   any line in person.lines { line.tag is :deat | :buri | :crem | :prob }
 }
 
+// The record has a DEAT N or a NO DEAT with no date.
+pub spec fn is_called_alive(person: Record) -> Bool {
+  any at, line in person.lines {
+    line.level == 1
+      and ((line.tag == :deat and line.says("N")) or (line.tag == :no and line.says("DEAT")))
+      and every under in person.lines {
+        if under.parent == at and under.tag == :date { under.says("") }
+      }
+  }
+}
+
 pub spec fn event_dated_by(record: Record, line: Line) -> Event? {
   if line.level == 2 and line.tag == :date and line.parent < record.lines.size {
     record.lines[line.parent].event()

@@ -1,6 +1,6 @@
 // Decides who may still be alive.
 import ./dates { Day }
-import ./evidence { Evidence, event_dated_by, mentions_death }
+import ./evidence { Evidence, event_dated_by, is_called_alive, mentions_death }
 import ./gedcom { Record }
 import ./history { is_possible }
 import ./relatives
@@ -41,7 +41,7 @@ fn judge_by_dates(links: [Links], own: [Evidence], this_year: Int) -> List<Verdi
 }
 
 pub spec fn looks_alive(person: Record, today: Day) -> Bool {
-  not mentions_death(person) and has_recent_date(person, today)
+  is_called_alive(person) or (not mentions_death(person) and has_recent_date(person, today))
 }
 
 // The record has a birth in the last 120 years, or another event in the last 20.
@@ -73,6 +73,11 @@ pub fn judge_all(tree: Tree, today: Day) -> List<Verdict> {
   // Whatever else the tree says, nobody with a recent date in their own record is too old.
   claim every id, record in tree.records {
     if record.kind == :person and has_recent_date(record, today) { result[id] is not :too_old(_) }
+  }
+
+  // Nobody whom the tree calls alive, without a date, is shown.
+  claim every id, record in tree.records {
+    if record.kind == :person and is_called_alive(record) { result[id].is_withheld() }
   }
 
   // If the dates that were read are true, however few they are, then whoever is shown for their age

@@ -80,6 +80,15 @@ test "a death that's denied or isn't believed still casts doubt on a birth" {
   expect verdict("1 BIRT|2 DATE 1885|{death}") == :may_be_living
 }
 
+test "only a denial of death that has no date of its own withholds the long dead" {
+  denial = "1 BIRT|2 DATE 1800|1 {each("DEAT N", "NO DEAT")}"
+  expect verdict("{denial}|2 DATE {each("TO 1850", "unknown")}") == :too_old(1800)
+  expect verdict("{denial}|{each("2 DATE", "2 SOUR Book|3 DATE 1850", "1 DEAT|2 DATE 1850")}")
+    == :may_be_living
+  expect verdict("1 BIRT|2 DATE 1800|{each("1 NO MARR", "1 DEAT", "1 EVEN|2 DEAT N")}")
+    == :too_old(1800)
+}
+
 test "a mistyped birth is outweighed by a later event" {
   later = each(
     "1 BIRT|2 DATE 1985",
@@ -453,5 +462,17 @@ test "a death is believed just if it's no earlier than the births around it allo
     year = history.last_known_year(n) else continue
     expect history.verdicts("0 @I{n}@ INDI", "1 DEAT|2 DATE {year}")[n] == :died
     expect history.verdicts("0 @I{n}@ INDI", "1 DEAT|2 DATE {year - 1}")[n] != :died
+  }
+}
+
+test "anyone who's called alive is withheld, and counts as not having died this year" (
+  additions: [Addition; 24],
+) {
+  history = History.around(each(1700, 1885), additions)
+  denial = each("1 DEAT N", "1 NO DEAT")
+  for n in 0..history.people.size {
+    verdicts = history.verdicts("0 @I{n}@ INDI", denial)
+    expect verdicts[n] == :may_be_living
+    expect verdicts == history.verdicts("0 @I{n}@ INDI", "1 DEAT N|2 DATE {test_day.year}")
   }
 }

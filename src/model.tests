@@ -14,6 +14,7 @@ table Life | lines: Str                | is_shown: Bool {
   buried   | "1 BURI|2 DATE 2020"      | true
   young    | "1 BIRT|2 DATE 2010"      | false
   undated  | "1 SEX F"                 | false
+  alive    | "1 DEAT Y|1 NO DEAT"      | false
   private  | "1 DEAT Y|1 RESN privacy" | false
 }
 
