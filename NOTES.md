@@ -15,8 +15,6 @@
   NO but `NO DEAT`) and Latter-day Saint ordinances are ignored. That may withhold the long dead, until
   they're given `DEAT Y`.
 - **Is 120 the right age?** The spec gives none. Many programs use 100 or 110, but people outlive those.
-- **Should an undated `DEAT N` or `NO DEAT` withhold someone who'd be over 120?** It doesn't, in case a
-  program writes one for everyone with no death. Flags such as `_PRIV` and `_LIVING` aren't read, nor is AGE.
 - **Is `1 SOUR @S1@ p. 4` a pointer?** GEDCOM says no, so it's copied as text, and S1 isn't sent for it.
   A lenient reader may see a broken pointer. The alternative is to drop such lines, with a warning.
 - **Should a dead man's own name raise a warning, if his living son has it too?** In his own record it
@@ -34,6 +32,7 @@
 5. The file has the whole branch that I chose, with its sources, and nobody from outside it.
 6. My own tree is never changed, and a failed run leaves no half-written file.
 7. No link that I marked as private, on either side, is in the file or brings anyone into it.
+8. Nobody whom my tree calls alive, without a date, is shown.
 
 ## Other rules
 **Deaths**
@@ -42,6 +41,10 @@
 - `DEAT N` cancels that. So does a death in a future year, or in a year before another of the
   person's events, or before a parent was 12, or more than a year before their child's birth. Its
   dates can still raise doubt.
+- Anyone with a `1 DEAT N` or a `1 NO DEAT` that has no DATE, or a blank one, may be living, whatever
+  other dates or death they have. For their relatives it counts as a `DEAT N` dated this year. A private
+  mark still wins in `list`.
+- Flags such as `_PRIV` and `_LIVING` aren't read, nor is AGE.
 - A general event may be a memorial, so it never cancels a death, and says nothing if it follows one.
   Nor does it show that someone had been born. That's EVEN, FACT, WILL, a made-up tag, an attribute
   other than OCCU, EDUC and RESI, and a family's event that isn't about a wedding or a divorce.

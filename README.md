@@ -28,6 +28,10 @@ their own or their relatives'. To withhold someone regardless, give them `1 RESN
 To keep a relationship secret, put `2 RESN confidential` under either side of its link, such as the
 child's FAMC. The branch ends there. [NOTES.md](NOTES.md) has the details.
 
+Anyone with a `1 DEAT N` or a `1 NO DEAT` that has no date is withheld too, however long ago they were
+born and even if a death is recorded. Their close relatives may be as well. So if your program writes
+one for everybody with no known death, more of the long dead are withheld.
+
 **Read the warnings before you send the file.** A dead person's notes are kept exactly, and an
 obituary may name the living. `cut` warns when it finds a withheld person's given name and surname
 together, with the line's number in your tree. It can't spot "her grandson Tim".
@@ -62,6 +66,7 @@ pointer is a value that's just an `@id@`, and not one that's part of some text o
 - Unless they count as having died, a person is a placeholder if a date in their own record is read as
   beginning in the last 120 years for a birth, or the last 20 for another event, whatever the rest of
   the tree says.
+- Anyone with an undated `1 DEAT N` or `1 NO DEAT` is a placeholder, whatever else the tree says.
 - Whoever is shown for their age really would be over 120, even if they have no dates. That's so long
   as the latest years of birth and death that were worked out from each record are true, and relatives
   are within the gaps in NOTES.md. A wrong early date can still show someone, if no close relative's
@@ -76,7 +81,7 @@ The proofs take these as given:
   private link.
 
 And they don't cover these:
-- That a wrong date is found out, and then shows nobody.
+- That a wrong date is found out, and then shows nobody. What an undated `DEAT N` means for relatives.
 - That the long dead are shown, and keep their details and sources.
 - Withholding a note, a picture or a source that's tied to the living through another record, or that
   points to them. Dropping a dead person's own copy of a marriage to a living one.

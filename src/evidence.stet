@@ -129,6 +129,10 @@ pub fn about_all(tree: Tree, today: Day) -> List<Evidence> {
 fn about_person(tree: Tree, person: RecordId, lived_until: Int?, today: Day) -> Evidence {
   claim if result.has_died { mentions_death(tree.records[person]) }
 
+  claim if is_called_alive(tree.records[person]) {
+    not result.has_died and result.born.earliest is some(born) and today.year - born <= 100
+  }
+
   // No date in the record is overlooked.
   claim every line in tree.records[person].lines {
     if not result.has_died
@@ -147,8 +151,16 @@ fn about_person(tree: Tree, person: RecordId, lived_until: Int?, today: Day) -> 
     .filter(dated => dated.event is not :death | :general)
     .filter_map(dated => dated.span.first_year)
   last_seen = latest_of([years_alive.max(), lived_until])
-  if death_says(record, "N") or deaths.any(span => is_impossible_death(span, last_seen, today)) {
-    doubted = events.map(dated => if dated.event == :death { dated.without_end() } else { dated })
+  is_alive = has_undated_denial(record)
+  if is_alive
+      or death_says(record, "N")
+      or deaths.any(span => is_impossible_death(span, last_seen, today)) {
+    var doubted =
+      events.map(dated => if dated.event == :death { dated.without_end() } else { dated })
+    if is_alive {
+      doubted.push(Dated { event: :death, span: Span { first_year: today.year } })
+    }
+
     return Evidence { born: birth_from(doubted) }
   }
 
@@ -191,6 +203,19 @@ fn latest_of(years: [Int?]) -> Int? { years.filter_map(year => year).max() }
 // A DEAT line with nothing in it isn't evidence, since some programs write one for everybody.
 fn death_says(person: Record, word: Str) -> Bool {
   person.lines.any(line => line.level == 1 and line.tag == :deat and line.says(word))
+}
+
+// A DEAT N or a NO DEAT with no date says that the person hasn't died as of this year.
+fn has_undated_denial(person: Record) -> Bool {
+  claim if is_called_alive(person) { result }
+
+  for at, line in person.lines {
+    is_denial = (line.tag == :deat and line.says("N")) or (line.tag == :no and line.says("DEAT"))
+    if line.level != 1 or not is_denial { continue }
+    if person.lines_under(at).all(under => under.tag != :date or under.says("")) { return true }
+  }
+
+  false
 }
 
 fn is_impossible_death(death: Span, last_seen: Int?, today: Day) -> Bool {

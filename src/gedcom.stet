@@ -289,6 +289,8 @@ pub fn Record.targets(self) -> List<RecordId> {
 
 // Returns the lines that are directly under the one at this position.
 pub fn Record.lines_under(self, at: Size) -> List<Line> {
+  claim every line in result { @lines.has(line) and line.parent == at }
+
   var found = List<Line>()
   for line in @lines[at + 1..] {
     if line.level <= @lines[at].level { break }
