@@ -137,6 +137,20 @@ test "a note that's marked as private under a CONC or a CONT isn't sent" with sc
   )
 }
 
+test "a dead man's note that names his living namesake gets a warning" with scenarios {
+  tom = "0 @I1@ INDI|1 NAME Tom /Lee/|1 DEAT Y|1 NOTE He leaves Tom Lee Jr of 4 Elm St|1 FAMS @F1@"
+  family = "1 FAMC @F1@|0 @F1@ FAM|1 HUSB @I1@|1 CHIL @I2@"
+  with_tree("{tom}|0 @I2@ INDI|1 NAME Tom /Lee/ Jr|1 BIRT|2 DATE 1970|{family}", () => {
+    expect run_command("cut tree.ged -d I1") == CommandResult {
+      stdout: output_of("{tom}|0 @I2@ INDI|{family}"),
+      stderr: lines_of(
+        "branch: line 5: this text was kept, but seems to name Tom /Lee/ Jr, who is withheld"
+          + "|branch: wrote 2 people (1 withheld), 1 family and 0 sources"
+      ),
+    }
+  })
+}
+
 test "any branches of a generated tree give exactly the model's file" (
   sample: Sample,
   request: Request,
