@@ -46,10 +46,31 @@ test "other text isn't" {
   text = each(
     "1 NOTE Ann went to sea with Mr Lee",
     "1 NOTE Joann Leeson",
-    "1 NAME Ann /Lee/|1 NOTE Ann Lee was a miller",
+    "1 NAME Ann /Lee/|1 NOTE She was a miller",
+    "1 FAMS @F@|0 @F@ FAM|1 WIFE @P@|1 CHIL @C@|0 @C@ INDI|1 NAME Ann Lee|1 FAMC @F@|2 CONT Ann Lee",
     "1 ASSO @A@|2 NOTE Ann Lee",
   )
   expect warnings(text).is_empty()
+}
+
+test "a person's own name is only excused in their NAME lines, outside notes and citations" {
+  tags = ["NAME", "ROMN", "_AKA", "OCCU", "NOTE", "SNOTE", "SOUR"]
+  path = List.filled_by(each(1..4), _ => each(tags))
+  lines = List.filled_by(path.size, at => "{at + 1} {path[at]}").join("|")
+  is_excused = path[0] == "NAME" and not path.any(tag => tag is "NOTE" | "SNOTE" | "SOUR")
+  warning = "line {path.size + 4}: this text was kept, but seems to name"
+  expect warnings("1 NAME Ann /Lee/|{lines} Ann Lee")
+    == if is_excused { [] } else { ["{warning} Ann Marie /Lee/, who is withheld"] }
+
+  // Someone else's name never is, unless that line makes it their own.
+  if path == ["NAME"] { return }
+  expect warnings("1 NAME Ann /Lee/|{lines} Bo Hay|0 @B@ INDI|1 NAME Bo /Hay/")
+    == ["{warning} Bo /Hay/, who is withheld"]
+}
+
+test "a record that isn't a person has no name of its own to excuse" {
+  expect warnings("1 SOUR @S@|0 @S@ SOUR|1 REPO @R@|0 @R@ REPO|1 NAME Ann Lee")
+    == ["line 8: this text was kept, but seems to name Ann Marie /Lee/, who is withheld"]
 }
 
 test "a broken pointer in the branch is pointed out" {
