@@ -17,8 +17,6 @@
 - **Is 120 the right age?** The spec gives none. Many programs use 100 or 110, but people outlive those.
 - **Is `1 SOUR @S1@ p. 4` a pointer?** GEDCOM says no, so it's copied as text, and S1 isn't sent for it.
   A lenient reader may see a broken pointer. The alternative is to drop such lines, with a warning.
-- **Should a dead man's own name raise a warning, if his living son has it too?** In his own record it
-  doesn't, so "he leaves Tom Lee Jr" is missed. The alternative is a warning for each use of the name.
 - **How far should doubt go?** A wrong date is only found out by relatives within two steps. `1985 BC` is
   taken at its word, as is `INT 1885 (or 1985)`. Doubting more would withhold more of the long dead.
 - **Should the last generation of `--descendants` with `--generations` come with its partners?** It
@@ -92,6 +90,11 @@
   placeholder.
 - Dates still count across it. It doesn't change who is withheld, which families keep only their
   links, or `list`.
+
+**Warnings**
+- A living namesake gets a warning even in a dead person's own record, where the text may mean the dead
+  one. Only a person's NAME lines, and what's under those apart from notes and citations, may have their
+  own name without one. A repository's NAME isn't excused.
 
 **Input**
 - A family link counts if either side states it. The missing side isn't added.

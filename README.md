@@ -34,7 +34,8 @@ one for everybody with no known death, more of the long dead are withheld.
 
 **Read the warnings before you send the file.** A dead person's notes are kept exactly, and an
 obituary may name the living. `cut` warns when it finds a withheld person's given name and surname
-together, with the line's number in your tree. It can't spot "her grandson Tim".
+together, with the line's number in your tree. It can't spot "her grandson Tim". If a dead man has a
+living namesake, it also warns of text that means the dead one.
 
 ## What's proved
 **The file that's written**

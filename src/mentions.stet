@@ -27,14 +27,14 @@ pub fn Names.add(edit self, id: RecordId, person: Record) {
 // `line_number` is where the text begins.
 pub data Mention { line_number: Size, person: RecordId }
 
-// Looks in the lines that are sent. A person's own name doesn't count, even if a namesake is
-// living.
+// Looks in the lines that are sent. A person's own name doesn't count in the lines that give it,
+// even if a namesake is living.
 pub fn Names.find_in(self, record: Record, sent: [Bool]) -> List<Mention> {
   own_names = Set.of(names_of(record).map(name => name.ends))
+  gives_name = name_lines(record)
   var mentions = List<Mention>()
-  for at, text in whole_texts(record) {
-    if not sent[at] { continue }
-    for person in @people_in(words_in(text), own_names) {
+  for at, text in whole_texts(record, sent) {
+    for person in @people_in(words_in(text), ends => gives_name[at] and own_names.has(ends)) {
       mentions.push(Mention { line_number: record.lines[at].number, person })
     }
   }
@@ -42,19 +42,33 @@ pub fn Names.find_in(self, record: Record, sent: [Bool]) -> List<Mention> {
   mentions
 }
 
-fn Names.people_in(self, words: [List<u8>], ignored: Set<Ends>) -> Set<RecordId> {
+fn Names.people_in(self, words: [List<u8>], is_ignored: fn(Ends) -> Bool) -> Set<RecordId> {
   var people = Set<RecordId>()
   for at, first in words {
     reach = @reaches.get(first) else continue
     for between, last in words[at + 1..].first_items(reach) {
       ends: Ends = (first, last)
-      if @bearers.get(ends) is some(bearer) and between < bearer.reach and not ignored.has(ends) {
+      if @bearers.get(ends) is some(bearer) and between < bearer.reach and not is_ignored(ends) {
         people.add(bearer.person)
       }
     }
   }
 
   people
+}
+
+// Returns whether each line is a person's NAME, or is under one and in no note or citation.
+fn name_lines(record: Record) -> List<Bool> {
+  var gives_name = List<Bool>()
+  for line in record.lines {
+    gives_name.push(match line.level {
+      0 => false
+      1 => record.kind == :person and line.tag == :name
+      else => gives_name[line.parent] and not line.tag.is_note() and line.tag != :sour
+    })
+  }
+
+  gives_name
 }
 
 fn names_of(person: Record) -> List<Name> {
@@ -94,11 +108,11 @@ fn Name.of(start: [List<u8>], end: [List<u8>]) -> Name? {
   Name { ends: (try start.first(), try end.last()), reach: max(2, start.size + end.size - 1) }
 }
 
-// Returns each line's value, joined to its continuations. Their own items are empty.
-fn whole_texts(record: Record) -> List<List<u8>> {
+// Returns the value of each line that's sent, joined to its continuations. Other items are empty.
+fn whole_texts(record: Record, sent: [Bool]) -> List<List<u8>> {
   var texts = List.filled(record.lines.size, List<u8>())
   for at, line in record.lines {
-    if line.payload != :text { continue }
+    if line.payload != :text or not sent[at] { continue }
     edit text = texts[if line.tag.is_continuation() { line.parent } else { at }]
     if line.tag == :cont { text.push('\n') }
     text.extend(line.value)

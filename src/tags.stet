@@ -91,6 +91,7 @@ pub type Tag =
   | name
   | givn
   | surn
+  | snote
   | cont
   | conc
   | other
@@ -132,6 +133,9 @@ pub table Tag.points_to(self) -> Kind? {
 pub fn Tag.spelling(self) -> Text { @name.upper_ascii() }
 
 pub fn Tag.joins_family(self) -> Bool { self is :famc | :fams | :husb | :wife | :chil }
+
+// SNOTE is GEDCOM 7's tag for a note that's a record of its own.
+pub fn Tag.is_note(self) -> Bool { self is :note | :snote }
 
 pub fn Tag.is_continuation(self) -> Bool { self is :cont | :conc }
 
