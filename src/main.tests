@@ -151,6 +151,23 @@ test "a dead man's note that names his living namesake gets a warning" with scen
   })
 }
 
+test "a note whose first line is a broken pointer is left out, with a warning" with scenarios {
+  tom = "0 @I1@ INDI|1 NAME Tom /Lee/|1 DEAT Y"
+  escaped = "0 @N2@ NOTE @@tom@@|1 CONT is his handle"
+  with_tree(
+    "{tom}|1 NOTE @N1@|1 NOTE @N2@|0 @N1@ NOTE @tom@|1 CONT is his handle|{escaped}",
+    () => {
+      expect run_command("cut tree.ged -a I1") == CommandResult {
+        stdout: output_of("{tom}|1 NOTE @N2@|{escaped}"),
+        stderr: lines_of(
+          "branch: line 7: left out a broken pointer, 0 @N1@ NOTE @tom@"
+            + "|branch: wrote 1 person (0 withheld), 0 families and 0 sources"
+        ),
+      }
+    },
+  )
+}
+
 test "any branches of a generated tree give exactly the model's file" (
   sample: Sample,
   request: Request,
