@@ -18,6 +18,11 @@ pub fn Cut.new(tree: Tree, members: Set<RecordId>, today: Day) -> Cut {
   claim every id, sent in result.extract { keeps_text_whole(tree.records[id].lines, sent) }
   claim every id, sent in result.extract { sends_no_orphans(tree.records[id].lines, sent) }
 
+  // A note that's sent has its first line, and so all of its text.
+  claim every id, sent in result.extract {
+    if tree.records[id].is_note() and not members.has(id) { sent[0] }
+  }
+
   // All of the branch is sent, and nobody else.
   claim every id, record in tree.records {
     if record.kind is :person | :family { result.extract.has(id) == members.has(id) }

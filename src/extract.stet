@@ -82,13 +82,14 @@ pub spec fn sends_no_orphans(lines: [Line], sent: [Bool]) -> Bool {
   }
 }
 
-// Text that goes on over CONC and CONT lines is sent with all of them or with none.
+// Text that goes on over CONC and CONT lines is sent with all of them or with none. So is a note
+// that begins with a pointer.
 pub spec fn keeps_text_whole(lines: [Line], sent: [Bool]) -> Bool {
   sent.size == lines.size and every at, line in lines {
     if line.tag is :conc | :cont
         and line.payload == :text
         and line.parent < at
-        and lines[line.parent].payload == :text {
+        and (lines[line.parent].payload == :text or lines[line.parent].tag is :note | :snote) {
       sent[at] == sent[line.parent]
     }
   }

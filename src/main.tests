@@ -3,6 +3,7 @@ import server/scenarios {
   CommandResult, check_all_or_nothing, read_file, read_file_bytes, run_command,
 }
 import ./model { Request, Sample }
+import ./notebook { Notebook }
 import ./samples { file_of, lines_of }
 
 // Runs a test's commands on a machine that has these records in tree.ged.
@@ -176,6 +177,16 @@ test "any branches of a generated tree give exactly the model's file" (
     outcome = run_command("cut - {sample.options(request)}", input: sample.input())
     expect outcome.exit_code == 0
     expect outcome.stdout == sample.output(request)
+  })
+}
+
+test "generated notes are sent with exactly their text, or not at all" (notebook: Notebook)
+    with scenarios {
+  with_tree("", () => {
+    outcome = run_command("cut - -a I1", input: notebook.input())
+    expect outcome.stdout == notebook.output()
+    reported = outcome.stderr.lines().filter_map(line => line.cut_text("broken pointer, ").1)
+    expect reported.join("|") == notebook.broken_lines().join("|")
   })
 }
 

@@ -48,7 +48,7 @@ test "a pointer on a record's first line is followed, or left out" {
   notes = "0 @N1@ NOTE @N2@|0 @N2@ NOTE Kept bees"
   expect written(file_of("{ada}|{notes}")).utf8_lossy() == file_of("{submitter}|{ada}|{notes}")
   expect written(file_of("{ada}|0 @N1@ NOTE @gone@")).utf8_lossy()
-    == file_of("{submitter}|{ada}|0 @N1@ NOTE")
+    == file_of("{submitter}|0 @I1@ INDI|1 DEAT Y")
 }
 
 test "a note keeps its spaces, its @ signs and a character that's split between lines" {
