@@ -26,7 +26,7 @@
 1. Every pointer in the file that I send leads to a record in that file.
 2. Anyone who may be living is a blank placeholder, with nothing but family links.
 3. If the dates leave doubt, the person counts as living.
-4. A note that's kept has exactly the text that I wrote, however it was split across lines.
+4. A note is sent with exactly the text that I wrote, however it was split across lines, or not at all.
 5. The file has the whole branch that I chose, with its sources, and nobody from outside it.
 6. My own tree is never changed, and a failed run leaves no half-written file.
 7. No link that I marked as private, on either side, is in the file or brings anyone into it.
@@ -76,6 +76,9 @@
   placeholder with its links. A mark on an event, or on a pointer inside one, removes only that.
 - A mark directly under a CONC or a CONT counts as a mark on the line that it continues. If that's a
   record's first line, the record is marked.
+- A NOTE or SNOTE record that can't keep its first line is left out whole, and so are pointers to it.
+  That's one that begins with a pointer to nothing, to a placeholder, or to something that's left out.
+  A broken pointer still gets its warning.
 - The header keeps only what describes the format and the program that wrote it. The submitter is
   replaced by one named "Withheld".
 - Ids are kept, apart from a placeholder's that's more than one character followed by digits. It could

@@ -58,8 +58,8 @@ pointer is a value that's just an `@id@`, and not one that's part of some text o
   mark on the line that it continues.
 - If a person or a family marks their link as private, neither keeps a line that points to the other.
 - When a line inside a record is left out, so is everything under it.
-- Text that continues over CONC and CONT lines is sent with all of them or with none, unless its first
-  line is a pointer.
+- Text that continues over CONC and CONT lines is sent with all of them or with none, unless it isn't a
+  note and its first line is a pointer. A note record that's sent always has its first line.
 - Everyone who was found to be in the branch is sent, and no other person or family is.
 
 **Who's taken for dead**

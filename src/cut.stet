@@ -4,12 +4,18 @@ import ./extract {
   Extract, has_whole_pointers, heeds_restrictions, hides_private_links, keeps_text_whole,
   sends_no_orphans, sends_only_an_outline, sends_only_family_links,
 }
-import ./gedcom { RecordId }
+import ./gedcom { RecordId, is_marked }
 import ./living { Verdict }
 import ./privacy { Treatment, is_private }
 import ./tree { Tree }
 
-pub data Cut { verdicts: List<Verdict>, treatments: List<Treatment>, extract: Extract }
+// `wanted` has the records that would be sent if every note could keep its first line.
+pub data Cut {
+  verdicts: List<Verdict>,
+  treatments: List<Treatment>,
+  extract: Extract,
+  wanted: List<RecordId>,
+}
 
 // Everyone is judged on the whole tree, since a relative outside the branch may have a date.
 pub fn Cut.new(tree: Tree, members: Set<RecordId>, today: Day) -> Cut {
@@ -40,7 +46,8 @@ pub fn Cut.new(tree: Tree, members: Set<RecordId>, today: Day) -> Cut {
   // The same, from the lines of their own record and without any verdict.
   claim every id, sent in result.extract {
     record = tree.records[id]
-    if record.kind == :person and (record.is_restricted() or living.looks_alive(record, today)) {
+    if record.kind == :person
+        and (is_marked(record.lines, 0) or living.looks_alive(record, today)) {
       sends_only_family_links(record.lines, sent)
     }
   }
@@ -48,7 +55,7 @@ pub fn Cut.new(tree: Tree, members: Set<RecordId>, today: Day) -> Cut {
   // Whatever else is marked as private isn't sent at all.
   claim every id, sent in result.extract {
     record = tree.records[id]
-    heeds_restrictions(record.lines, sent) and (members.has(id) or not record.is_restricted())
+    heeds_restrictions(record.lines, sent) and (members.has(id) or not is_marked(record.lines, 0))
   }
 
   // Nor is a note or a picture that a private record points to, or the text of such a source.
@@ -70,6 +77,14 @@ pub fn Cut.new(tree: Tree, members: Set<RecordId>, today: Day) -> Cut {
   claim every id, sent in result.extract { hides_private_links(tree.records, id, sent) }
 
   verdicts = living.judge_all(tree, today)
-  treatments = privacy.treatments(tree, members, verdicts)
-  Cut { verdicts, treatments, extract: extract.gather(tree, treatments, members.keys()) }
+  allowed = privacy.treatments(tree, members, verdicts)
+  treatments = extract.without_textless_notes(tree, allowed)
+  chosen = extract.gather(tree, treatments, members.keys())
+  wanted = if treatments == allowed {
+    chosen.keys()
+  } else {
+    extract.gather(tree, allowed, members.keys()).keys()
+  }
+
+  Cut { verdicts, treatments, extract: chosen, wanted }
 }

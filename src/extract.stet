@@ -106,6 +106,85 @@ spec fn suits(treatment: Treatment, lines: [Line], sent: [Bool]) -> Bool {
     }
 }
 
+// Nothing but a private mark can keep this record from being sent with its first line.
+spec fn can_begin(tree: Tree, id: RecordId, treatments: [Treatment]) -> Bool {
+  treatments.get(id) == :whole
+    and tree.records.get(id)?.lines.first() is some(first)
+    and leads_somewhere(first, treatments)
+    and if first.payload is :pointer(target) {
+      not is_private_link(tree.records, id, target)
+        and (treatments[target] != :placeholder or first.is_family_link())
+    }
+}
+
+// Leaves out each note whose first line is a pointer that can't be followed, since its text would
+// go with that line. It may be a pointer to another such note.
+pub fn without_textless_notes(tree: Tree, take treatments: List<Treatment>) -> List<Treatment> {
+  claim result.size == (old treatments).size
+  claim every id, record in tree.records {
+    if id < result.size and result[id] != (old treatments)[id] {
+      record.is_note() and result[id] == :left_out
+    }
+  }
+
+  claim every id, record in tree.records {
+    if record.is_note() and result.get(id) == :whole { can_begin(tree, id, result) }
+  }
+
+  var pending = List<RecordId>(), beginning_with = Map<RecordId, List<RecordId>>()
+  for id, record in tree.records {
+    invariant are_notes(tree.records, pending)
+    invariant every _, notes in beginning_with { are_notes(tree.records, notes) }
+    invariant every done in 0..id {
+      if tree.records[done].is_note() {
+        is_watched(tree, done, treatments, pending, beginning_with)
+      }
+    }
+
+    if not record.is_note() { continue }
+    first = record.lines[0]
+    if not can_follow(tree, id, first, treatments) { pending.push(id) }
+    if first.payload is :pointer(target) { beginning_with.get_or_insert(target, []).push(id) }
+  }
+
+  while pending.pop() is some(id) {
+    invariant are_notes(tree.records, pending)
+    invariant every at, record in tree.records {
+      if at < treatments.size and treatments[at] != (old treatments)[at] {
+        record.is_note() and treatments[at] == :left_out
+      }
+    }
+
+    invariant every at, record in tree.records {
+      if record.is_note() { is_watched(tree, at, treatments, pending, beginning_with) }
+    }
+
+    if treatments[id] == :left_out { continue }
+    treatments[id] = :left_out
+    if beginning_with.get(id) is some(notes) { pending.extend(notes) }
+  }
+
+  treatments
+}
+
+spec fn are_notes(records: [Record], ids: [RecordId]) -> Bool {
+  every id in ids { id < records.size and records[id].is_note() }
+}
+
+// If the note can't keep its first line it's pending, and it will be if that line's target goes.
+spec fn is_watched(
+  tree: Tree,
+  id: RecordId,
+  treatments: [Treatment],
+  pending: [RecordId],
+  beginning_with: Map<RecordId, List<RecordId>>,
+) -> Bool {
+  (treatments.get(id) != :whole or can_begin(tree, id, treatments) or pending.has(id))
+    and if tree.records.get(id)?.lines.first()?.payload is some(:pointer(target)) {
+      beginning_with.get(target) is some(notes) and notes.has(id)
+    }
+}
+
 // Takes the branch's people and families, and then whatever their remaining lines point to.
 pub fn gather(tree: Tree, treatments: [Treatment], members: [RecordId]) -> Extract {
   claim has_whole_pointers(tree.records, result)
@@ -114,6 +193,9 @@ pub fn gather(tree: Tree, treatments: [Treatment], members: [RecordId]) -> Extra
   claim every id, _ in result { members.has(id) or treatments[id] != :left_out }
   claim every id, sent in result { suits(treatments[id], tree.records[id].lines, sent) }
   claim every id, sent in result { hides_private_links(tree.records, id, sent) }
+  claim every id, sent in result {
+    if can_begin(tree, id, treatments) { sent[0] or is_marked(tree.records[id].lines, 0) }
+  }
 
   records = tree.records
   var extract = Extract(), pending = copy members
@@ -131,6 +213,7 @@ pub fn gather(tree: Tree, treatments: [Treatment], members: [RecordId]) -> Extra
         and suits(treatments[done], records[done].lines, sent)
         and only_links_to_placeholders(records[done].lines, sent, treatments)
         and hides_private_links(records, done, sent)
+        and if can_begin(tree, done, treatments) { sent[0] or is_marked(records[done].lines, 0) }
     }
 
     invariant every done, sent in extract {
@@ -170,6 +253,8 @@ fn targets_of(lines: [Line], sent: [Bool]) -> List<RecordId> {
 
 fn lines_to_send(tree: Tree, id: RecordId, treatments: [Treatment]) -> List<Bool> {
   claim id < tree.records.size and id < treatments.size
+  claim keeps_text_whole(tree.records[id].lines, result)
+  claim sends_no_orphans(tree.records[id].lines, result)
   claim suits(treatments[id], tree.records[id].lines, result)
   claim every at, line in tree.records[id].lines {
     if result[at] { leads_somewhere(line, treatments) }
@@ -177,6 +262,7 @@ fn lines_to_send(tree: Tree, id: RecordId, treatments: [Treatment]) -> List<Bool
 
   claim only_links_to_placeholders(tree.records[id].lines, result, treatments)
   claim hides_private_links(tree.records, id, result)
+  claim if can_begin(tree, id, treatments) { result[0] or is_marked(tree.records[id].lines, 0) }
 
   record = tree.records[id]
   treatment = treatments[id]
@@ -191,14 +277,15 @@ fn lines_to_send(tree: Tree, id: RecordId, treatments: [Treatment]) -> List<Bool
       }
     }
 
+    invariant if at > 0 and can_begin(tree, id, treatments) { sent[0] or restricted.has(0) }
+
     // What's under a link to a placeholder, such as an adoption, is about the placeholder too.
     is_in_view = at == 0
       or (line.level == 1 and not line.tag.is_continuation())
       or (sent[line.parent] and not leads_to_placeholder(record.lines[line.parent], treatments))
     continues_text = line.tag.is_continuation() and record.lines[line.parent].payload == :text
     is_allowed = (at > 0 and continues_text) or (not restricted.has(at) and treatment.allows(line))
-    is_secret = line.payload is :pointer(target) and tree.has_private_link(id, target)
-    sent.push(is_in_view and is_allowed and not is_secret and can_follow(line, treatments))
+    sent.push(is_in_view and is_allowed and can_follow(tree, id, line, treatments))
   }
 
   sent
@@ -213,10 +300,11 @@ spec fn leads_somewhere(line: Line, treatments: [Treatment]) -> Bool {
 
 // Only a family link may lead to a placeholder. Any other pointer would say something about them,
 // such as that they were a witness.
-fn can_follow(line: Line, treatments: [Treatment]) -> Bool {
+fn can_follow(tree: Tree, from: RecordId, line: Line, treatments: [Treatment]) -> Bool {
   match line.payload {
     :text => true
     :broken => false
+    :pointer(target) if tree.has_private_link(from, target) => false
     :pointer(target) => match treatments[target] {
       :left_out => false
       :placeholder => line.is_family_link()

@@ -278,7 +278,9 @@ pub fn Record.is_restricted(self) -> Bool {
   @marked_lines().has(0)
 }
 
-pub fn Record.is_note(self) -> Bool { @kind == :attachment and @lines[0].tag.is_note() }
+pub fn Record.is_note(self) -> Bool {
+  @kind == :attachment and @lines.first() is some(first) and first.tag.is_note()
+}
 
 // Returns the records that this one points to.
 pub fn Record.targets(self) -> List<RecordId> {

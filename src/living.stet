@@ -1,7 +1,7 @@
 // Decides who may still be alive.
 import ./dates { Day }
 import ./evidence { Evidence, event_dated_by, is_called_alive, mentions_death }
-import ./gedcom { Record }
+import ./gedcom { Record, is_marked }
 import ./history { is_possible }
 import ./relatives
 import ./tree { Links, Tree }
@@ -56,10 +56,13 @@ spec fn has_recent_date(person: Record, today: Day) -> Bool {
 // Returns a verdict for each record. A family's is for a partner in it who has no record.
 pub fn judge_all(tree: Tree, today: Day) -> List<Verdict> {
   claim result.size == tree.records.size
-  claim every id, record in tree.records { (result[id] == :restricted) == record.is_restricted() }
+  claim every id, record in tree.records {
+    (result[id] == :restricted) == is_marked(record.lines, 0)
+  }
+
   claim every id, record in tree.records {
     (result[id] == :died)
-      == (evidence.about_all(tree, today)[id].has_died and not record.is_restricted())
+      == (evidence.about_all(tree, today)[id].has_died and not is_marked(record.lines, 0))
   }
 
   claim every id, record in tree.records {

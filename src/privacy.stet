@@ -74,6 +74,10 @@ pub fn treatments(tree: Tree, members: Set<RecordId>, verdicts: [Verdict]) -> Li
     }
   }
 
+  claim every id, record in tree.records {
+    if record.kind == :attachment { result[id] is :whole | :left_out }
+  }
+
   withheld = List.filled_by(tree.records.size, id => is_withheld(tree, id, verdicts))
   shared = shared_with(withheld, tree.records)
   List.filled_by(tree.records.size, id => match tree.records[id].kind {

@@ -13,9 +13,10 @@ pub fn describe(records: [Record], cut: Cut) -> List<Text> {
   }
 
   var messages = List<Text>()
-  for id in cut.extract.keys().sorted() {
+  for id in cut.wanted.sorted() {
     messages.append(broken_pointers(records[id]))
-    for mention in withheld.find_in(records[id], cut.extract[id]) {
+    sent = cut.extract.get(id) else continue
+    for mention in withheld.find_in(records[id], sent) {
       name = name_or_id(records[mention.person])
       messages.push(
         "line {mention.line_number}: this text was kept, but seems to name {name}, who is withheld"

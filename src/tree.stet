@@ -21,11 +21,11 @@ pub fn Links.children_by_birth(self) -> List<RecordId> {
 
 // One of these records is a person and the other a family, and either marks their link as private.
 pub spec fn is_private_link(records: [Record], a: RecordId, b: RecordId) -> Bool {
-  (a < records.size and marks_link_to(records[a], b))
-    or (b < records.size and marks_link_to(records[b], a))
+  marks_link_to(records, a, b) or marks_link_to(records, b, a)
 }
 
-spec fn marks_link_to(record: Record, target: RecordId) -> Bool {
+spec fn marks_link_to(records: [Record], id: RecordId, target: RecordId) -> Bool {
+  record = records.get(id) else return false
   any at, line in record.lines {
     is_marked(record.lines, at)
       and line.level == 1
@@ -45,14 +45,16 @@ pub type Tree {
   claim are_marked_links(@marked_links, @records)
 
 spec fn are_marked_links(marked: Set<(RecordId, RecordId)>, records: [Record]) -> Bool {
-  every id, record in records {
-    every target: RecordId { marked.has((id, target)) == marks_link_to(record, target) }
+  every id: RecordId {
+    every target: RecordId {
+      marked.has((id, target)) == marks_link_to(records, id, target)
+    }
   }
 }
 
 // The person and the family may be given in either order.
 pub fn Tree.has_private_link(self, a: RecordId, b: RecordId) -> Bool {
-  claim if a < @records.size and b < @records.size { result == is_private_link(@records, a, b) }
+  claim result == is_private_link(@records, a, b)
 
   @marked_links.has((a, b)) or @marked_links.has((b, a))
 }
@@ -98,22 +100,23 @@ fn marked_links(records: [Record]) -> Set<(RecordId, RecordId)> {
   claim are_marked_links(result, records)
 
   var found = Set<(RecordId, RecordId)>()
-  for id, record in records {
-    invariant every from, earlier in records {
+  for id in 0..records.size {
+    invariant every from: RecordId {
       every target: RecordId {
-        found.has((from, target)) == (from < id and marks_link_to(earlier, target))
+        found.has((from, target)) == (from < id and marks_link_to(records, from, target))
       }
     }
 
-    found.extend(marked_targets(record).map(target => (id, target)))
+    found.extend(marked_targets(records, id).map(target => (id, target)))
   }
 
   found
 }
 
-fn marked_targets(record: Record) -> List<RecordId> {
-  claim every target: RecordId { result.has(target) == marks_link_to(record, target) }
+fn marked_targets(records: [Record], id: RecordId) -> List<RecordId> {
+  claim every target: RecordId { result.has(target) == marks_link_to(records, id, target) }
 
+  record = records[id]
   record.marked_lines().keys().filter_map(at => {
     line = record.lines[at]
     is_link = line.level == 1
