@@ -57,6 +57,7 @@ pointer is a value that's just an `@id@`, and not one that's part of some text o
 - No other record or line that's marked as private is sent. A mark under a CONC or a CONT counts as a
   mark on the line that it continues.
 - If a person or a family marks their link as private, neither keeps a line that points to the other.
+- Whoever is found by following one `-a` or `-d` is joined to its ID by links that aren't private.
 - When a line inside a record is left out, so is everything under it.
 - Text that continues over CONC and CONT lines is sent with all of them or with none, unless it isn't a
   note and its first line is a pointer. A note record that's sent always has its first line.
@@ -78,8 +79,7 @@ The proofs take these as given:
 - Splitting a file into lines, levels, ids and tags, and recognizing a pointer or a private mark.
 - Reading dates, which tags are events, the latest birth that an event allows, and whether a recorded
   death is believed.
-- Working out who's in which family, and following and joining branches. That includes stopping at a
-  private link.
+- Working out who's in which family, and following and joining branches.
 
 And they don't cover these:
 - That a wrong date is found out, and then shows nobody. What an undated `DEAT N` means for relatives.
