@@ -1,26 +1,11 @@
 # Notes
 
 ## Open questions
-- **Does a dead person's note count as a detail of a living person whom it mentions?** The spec keeps
-  a note's text exact, so nothing is blacked out. The note is kept, with a warning if a name is found.
-- **What about a record that the dead and the living share?** Privacy wins. A shared note or picture
-  is left out, and a shared source keeps only its title, author, publication, short title and
-  repository, with its call number. Notes under those go, and so does text on the source's own first
-  line, even if it has no other title. That holds even if the living person is outside the branch.
-- **Should a placeholder have a name, such as "Living"?** The spec says "blank" and "only family
-  links", so it has no name and no sex. It doesn't say if the person was adopted, either.
-- **Which events can cast doubt on a birth?** Anything with a date in the person's record or their
-  marriages, even under a tag that a program made up. So someone born in 1890, with an `EVEN` in 2010
-  and no recorded death, is withheld. Only research (CHAN, CREA, _CREA, _TODO, NOTE, OBJE, SOUR, and any
-  NO but `NO DEAT`) and Latter-day Saint ordinances are ignored. That may withhold the long dead, until
-  they're given `DEAT Y`.
-- **Is 120 the right age?** The spec gives none. Many programs use 100 or 110, but people outlive those.
-- **Is `1 SOUR @S1@ p. 4` a pointer?** GEDCOM says no, so it's copied as text, and S1 isn't sent for it.
-  A lenient reader may see a broken pointer. The alternative is to drop such lines, with a warning.
-- **How far should doubt go?** A wrong date is only found out by relatives within two steps. `1985 BC` is
-  taken at its word, as is `INT 1885 (or 1985)`. Doubting more would withhold more of the long dead.
-- **Should the last generation of `--descendants` with `--generations` come with its partners?** It
-  doesn't, since their families count as the next generation.
+- **Should a mark under an event's pointer make the link private?** With `1 ADOP`, `2 FAMC @F1@`,
+  `3 RESN privacy`, only that pointer goes, as it would with a mark on the event. The link itself, a
+  level 1 FAMC or CHIL, needs its own mark.
+- **Is a `DEAT N` with a blank DATE line undated?** It counts as undated, since that's the safer reading.
+  One with a DATE that can't be read, such as `unknown`, counts as dated.
 
 ## What must always hold
 1. Every pointer in the file that I send leads to a record in that file.
@@ -48,15 +33,21 @@
   other than OCCU, EDUC and RESI, and a family's event that isn't about a wedding or a divorce.
 
 **Ages**
+- Without a recorded death, a person is only shown if they'd be over 120.
 - ABT, CAL and INT dates may be 10 years later than they say, and EST dates 20. A FROM–TO period
   counts as its end. A period or a range can't be read unless both ends can, and are in order.
   Julian, French and Hebrew dates count by their year, if any month is one of that calendar's.
 - A date that can't be read never shows that someone is dead, but a year in it can raise doubt. A
   date before A.D. 1000, in any calendar, can't be read unless it's B.C.
+- `1985 BC` is taken at its word, and `INT 1885 (or 1985)` is read without its phrase.
+- Anything with a date in a person's record or their marriages can cast doubt on their birth, even under
+  a tag that a program made up. So someone born in 1890, with an `EVEN` in 2010 and no recorded death, is
+  withheld. Only research (CHAN, CREA, _CREA, _TODO, NOTE, OBJE, SOUR, and any NO but `NO DEAT`) and
+  Latter-day Saint ordinances are ignored.
 - People marry and have children at 12 or older. A child is born within 80 years of a parent's
   birth and a year of their death, a partner within 80 years, and a sibling within 60.
 - Relatives up to two steps away count, such as grandparents, and so does any descendant. They needn't
-  be in the branch.
+  be in the branch. A wrong date is only found out by relatives within two steps.
 - Adopted, foster and step links are followed. They never show anyone. But they can cancel a death, and
   raise doubt about a parent who'd be over 70 years older than the child, or a child who'd be over 50
   years older than anyone in the family.
@@ -68,6 +59,11 @@
   older than a partner or 35 than a sibling.
 
 **What's left out**
+- A placeholder has no name, not even "Living", and no sex. It doesn't say if the person was adopted.
+- A note or a picture that the dead share with the living is left out. A shared source keeps only its
+  title, author, publication, short title and repository, with its call number. Notes under those go, and
+  so does text on the source's own first line, even if it has no other title. That holds even if the
+  living person is outside the branch.
 - A family keeps only its links if a partner is withheld, or has no record and may be living. A dead
   partner's own record then loses its marriage events too.
 - A pointer that leads outside the branch or to nothing goes, with the lines under it. So does any
@@ -95,6 +91,8 @@
   links, or `list`.
 
 **Warnings**
+- A dead person's note that mentions the living is kept, with nothing blacked out. It gets a warning if
+  a name is found.
 - A living namesake gets a warning even in a dead person's own record, where the text may mean the dead
   one. Only a person's NAME lines, and what's under those apart from notes and citations, may have their
   own name without one. A repository's NAME isn't excused.
@@ -102,6 +100,7 @@
 **Input**
 - A family link counts if either side states it. The missing side isn't added.
 - A note whose first line is just `@word@` is a pointer. As text, it has to be written `@@word@@`.
+- `1 SOUR @S1@ p. 4` isn't a pointer. It's copied as text, and S1 isn't sent for it.
 - A file is refused if it has a line that isn't GEDCOM, a skipped level, a repeated id or an id below
   level 0, or doesn't run from HEAD to TRLR. Indentation and blank lines are dropped.
 - `list` and the warnings assume UTF-8 or UTF-16, so an accent in ANSEL shows as �. A cut's bytes

@@ -14,7 +14,7 @@ people, families, sources and notes, and anyone who may be living is a blank pla
 | Option | Meaning |
 |-|-|
 | `-a`, `--ancestors ID` | That person and their ancestors, without brothers and sisters |
-| `-d`, `--descendants ID` | That person, their descendants, and everyone's partners |
+| `-d`, `--descendants ID` | That person, their descendants, and everyone's partners. With `-g`, the last generation comes without theirs |
 | `-g`, `--generations N` | Go no more than N generations from each ID |
 | `-o`, `--out FILE` | Write to FILE, all or nothing, instead of standard output |
 
