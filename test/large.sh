@@ -1,5 +1,5 @@
 #!/bin/sh
-# Cuts large trees of three shapes with the built program, $PROGRAM. It runs in an empty folder.
+# Cuts large trees of several shapes with the built program, $PROGRAM. It runs in an empty folder.
 set -eu
 size=${SIZE:-100000}
 
@@ -53,3 +53,19 @@ awk -v size="$size" 'BEGIN {
 check_cut "1 person (0 withheld) 0 families and 0 sources" -a I1 < in
 tail -n +2 in > expected
 tail -n +5 out | cmp - expected
+
+# One family whose links are all private but one, with each mark under a CONT.
+awk -v size="$size" 'BEGIN {
+  print "0 HEAD\n0 @I1@ INDI\n1 DEAT Y\n0 @F1@ FAM\n1 WIFE @I1@"
+  for (i = 2; i <= size; i++) print "1 CHIL @I" i "@\n2 CONT\n3 RESN privacy"
+  for (i = 2; i <= size; i++) print "0 @I" i "@ INDI\n1 NAME Secret\n1 DEAT Y\n1 FAMC @F1@"
+  print "0 TRLR"
+}' | check_cut "1 person (0 withheld) 1 family and 0 sources" -d I1
+
+# A note with a mark at each of very many levels, and a chain of notes that ends in no text.
+awk -v size="$size" 'BEGIN {
+  print "0 HEAD\n0 @I1@ INDI\n1 DEAT Y\n1 NOTE @N1@\n1 NOTE Secret"
+  for (i = 2; i <= size; i++) print i " CONT Secret\n" i + 1 " RESN privacy"
+  for (i = 1; i < size; i++) print "0 @N" i "@ NOTE @N" i + 1 "@\n1 CONT Secret"
+  print "0 @N" size "@ NOTE @VOID@\n0 TRLR"
+}' | check_cut "1 person (0 withheld) 0 families and 0 sources" -a I1
