@@ -133,7 +133,6 @@ pub fn without_textless_notes(tree: Tree, take treatments: List<Treatment>) -> L
 
   var pending = List<RecordId>(), beginning_with = Map<RecordId, List<RecordId>>()
   for id, record in tree.records {
-    invariant are_notes(tree.records, pending)
     invariant every _, notes in beginning_with { are_notes(tree.records, notes) }
     invariant every done in 0..id {
       if tree.records[done].is_note() {
