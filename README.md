@@ -79,7 +79,8 @@ The proofs take these as given:
 - Splitting a file into lines, levels, ids and tags, and recognizing a pointer or a private mark.
 - Reading dates, which tags are events, the latest birth that an event allows, and whether a recorded
   death is believed.
-- Working out who's in which family, and following and joining branches.
+- Working out who's in which family, following a branch in the right direction and to its end, and
+  joining branches.
 
 And they don't cover these:
 - That a wrong date is found out, and then shows nobody. What an undated `DEAT N` means for relatives.
@@ -91,6 +92,7 @@ And they don't cover these:
   tested against crashes and a failing disk.
 
 Generated trees and options go through the whole command, and the output is compared with a plain
-model's. Made-up family histories, with missing and wrong dates, check that no living person is shown.
+model's. So do generated chains of notes. Made-up family histories, with missing and wrong dates,
+check that no living person is shown.
 
 The whole tree is held in memory. A million people took about 10 seconds and 3 GB.

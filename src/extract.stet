@@ -298,7 +298,7 @@ spec fn leads_somewhere(line: Line, treatments: [Treatment]) -> Bool {
 }
 
 // Only a family link may lead to a placeholder. Any other pointer would say something about them,
-// such as that they were a witness.
+// such as that they were a witness. No pointer at all may cross a private link.
 fn can_follow(tree: Tree, from: RecordId, line: Line, treatments: [Treatment]) -> Bool {
   match line.payload {
     :text => true
