@@ -1,11 +1,7 @@
 # Notes
 
 ## Open questions
-- **Should a mark under an event's pointer make the link private?** With `1 ADOP`, `2 FAMC @F1@`,
-  `3 RESN privacy`, only that pointer goes, as it would with a mark on the event. The link itself, a
-  level 1 FAMC or CHIL, needs its own mark.
-- **Is a `DEAT N` with a blank DATE line undated?** It counts as undated, since that's the safer reading.
-  One with a DATE that can't be read, such as `unknown`, counts as dated.
+None.
 
 ## What must always hold
 1. Every pointer in the file that I send leads to a record in that file.
@@ -16,6 +12,9 @@
 6. My own tree is never changed, and a failed run leaves no half-written file.
 7. No link that I marked as private, on either side, is in the file or brings anyone into it.
 8. Nobody whom my tree calls alive, without a date, is shown.
+9. Someone whom I leave out has no record in the file, nothing points to them, and they bring nobody
+   into it.
+10. With the same options, `list` names exactly the people whom `cut` sends.
 
 ## Other rules
 **Deaths**
@@ -26,7 +25,7 @@
   dates can still raise doubt.
 - Anyone with a `1 DEAT N` or a `1 NO DEAT` that has no DATE, or a blank one, may be living, whatever
   other dates or death they have. For their relatives it counts as a `DEAT N` dated this year. A private
-  mark still wins in `list`.
+  mark still wins in `list`. A DATE that can't be read, such as `unknown`, still counts as a date here.
 - Flags such as `_PRIV` and `_LIVING` aren't read, nor is AGE.
 - A general event may be a memorial, so it never cancels a death, and says nothing if it follows one.
   Nor does it show that someone had been born. That's EVEN, FACT, WILL, a made-up tag, an attribute
@@ -83,12 +82,29 @@
 **Private links**
 - A link between a person and a family is private if a private mark is directly under it on either
   side: a level 1 FAMC, FAMS, CHIL, HUSB or WIFE. If the two are linked twice, one mark covers both.
+- A mark under an event's pointer, as in `1 ADOP`, `2 FAMC @F1@`, `3 RESN privacy`, removes only that
+  pointer. The link itself needs its own mark.
 - No branch is followed through it, and nobody comes along as a partner through it. Whoever is reached
   another way is still sent.
 - If both records are sent, neither keeps a line that points to the other, at any level, even as a
   placeholder.
 - Dates still count across it. It doesn't change who is withheld, which families keep only their
-  links, or `list`.
+  links, or anyone's line in `list`.
+
+**Relatives**
+- `-r` takes all that `-a` does, and all that `-d` would take from each of those people and from each
+  child of those families. So siblings come even if no parent is recorded. `-g` limits only the way up.
+- Someone who's only a relative's partner comes without their parents or other families. A partner
+  who's also a relative is followed like any other.
+
+**Leaving someone out**
+- `-x` applies to every `-a`, `-d` and `-r`, in any order. No branch is followed through that person,
+  and they don't come as a partner. Pointers to them go, as for anyone outside the branch.
+- A person or a family that's reached another way is still sent, such as their child, through the other
+  parent. `-g` then counts the generations along that way.
+- Their dates still count. `-x` doesn't change who is withheld, which families keep only their links, or
+  what happens to notes, pictures and sources that are shared with the living.
+- It's no error if the branch would never have reached them.
 
 **Warnings**
 - A dead person's note that mentions the living is kept, with nothing blacked out. It gets a warning if
@@ -96,6 +112,14 @@
 - A living namesake gets a warning even in a dead person's own record, where the text may mean the dead
   one. Only a person's NAME lines, and what's under those apart from notes and citations, may have their
   own name without one. A repository's NAME isn't excused.
+- Kept text that names someone who's left out by `-x` gets a warning by the same rules, ending "who is
+  left out", even if the branch would never have reached them. If they're withheld too, it gets only the
+  warning for that. A name that they share with someone else who's withheld gets both.
+
+**Options**
+- `-x` or `-g` without an `-a`, a `-d` or an `-r` exits 2, in `list` too.
+- An id that's no person's exits 1, in any option. Otherwise, giving one person both to `-x` and as a
+  start exits 2, with their id in the message. `I2` and `@I2@` are the same id.
 
 **Input**
 - A family link counts if either side states it. The missing side isn't added.
