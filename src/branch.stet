@@ -2,13 +2,22 @@
 import ./gedcom { RecordId }
 import ./tree { Tree, is_private_link }
 
-pub type Direction = ancestors | descendants
+// Whose ancestors and descendants to take. There's no limit if `generations` is none.
+pub data Selection {
+  ancestors: List<RecordId> = [],
+  descendants: List<RecordId> = [],
+  generations: Int? = none,
+}
 
-// A chain of links that aren't private leads from `start` to this record. That is, it's on the same
-// side as `start` of any divide that only private links cross.
-spec fn is_openly_joined(tree: Tree, start: RecordId, id: RecordId) -> Bool {
+pub fn Selection.starts(self) -> List<RecordId> { @ancestors + @descendants }
+
+type Direction = ancestors | descendants
+
+// A chain of links that aren't private leads from one of `starts` to this record. That is, it's on
+// their side of any divide that only private links cross.
+spec fn is_openly_joined(tree: Tree, starts: [RecordId], id: RecordId) -> Bool {
   every side: Set<RecordId> {
-    if side.has(start) and is_cut_off(tree, side) { side.has(id) }
+    if (every start in starts { side.has(start) }) and is_cut_off(tree, side) { side.has(id) }
   }
 }
 
@@ -29,37 +38,46 @@ spec fn is_open_link(tree: Tree, from: RecordId, to: RecordId) -> Bool {
       or any child in links.children { child.person == to })
 }
 
-// Returns the people and families that are reached from `start`, with no limit if `generations` is
-// none. Every family that's reached comes with its partners, but their other families don't.
-// Nothing is reached through a private link.
-pub fn follow(
+// Returns the people and families in all of the selected branches.
+pub fn members_of(tree: Tree, selection: Selection) -> Set<RecordId> {
+  claim every id in result { is_openly_joined(tree, selection.starts(), id) }
+
+  var members = follow(tree, selection.ancestors, :ancestors, selection.generations)
+  members.add_all(follow(tree, selection.descendants, :descendants, selection.generations))
+  members
+}
+
+// Returns the people and families that are reached from any of `starts`. Each family is visited
+// once, however many of them lead to it. It comes with its partners, but their other families
+// don't. Nothing is reached through a private link.
+fn follow(
   tree: Tree,
-  start: RecordId,
+  starts: [RecordId],
   direction: Direction,
   generations: Int?,
 ) -> Set<RecordId> {
-  claim every id in result { is_openly_joined(tree, start, id) }
+  claim every id in result { is_openly_joined(tree, starts, id) }
 
-  var members = Set.of([start]), followed = Set.of([start])
-  var generation: List<RecordId> = [start], depth = 0
+  var members = Set.of(starts), followed = Set.of(starts)
+  var generation = followed.keys(), depth = 0
   while not generation.is_empty() and depth != generations {
-    invariant every id in members { is_openly_joined(tree, start, id) }
+    invariant every id in members { is_openly_joined(tree, starts, id) }
     invariant every id in generation { members.has(id) }
 
     var next = List<RecordId>()
     for family in generation.flat_map(person => families_of(tree, person, direction)) {
-      invariant every id in members { is_openly_joined(tree, start, id) }
+      invariant every id in members { is_openly_joined(tree, starts, id) }
       invariant every id in next { members.has(id) }
 
       prove any person in generation { is_open_link(tree, person, family) }
-      prove is_openly_joined(tree, start, family)
+      prove is_openly_joined(tree, starts, family)
       if not members.add(family) { continue }
       partners = openly_linked(tree, family, tree.links[family].partners)
       prove every person in partners { is_open_link(tree, family, person) }
-      prove every person in partners { is_openly_joined(tree, start, person) }
+      prove every person in partners { is_openly_joined(tree, starts, person) }
       members.extend(partners)
       for person in next_generation_in(tree, family, direction) {
-        invariant every id in members { is_openly_joined(tree, start, id) }
+        invariant every id in members { is_openly_joined(tree, starts, id) }
         invariant every id in next { members.has(id) }
 
         members.add(person)

@@ -1,13 +1,24 @@
-import ./gedcom
+import ./gedcom { Document }
 import ./samples { file_of }
 import ./tree { Tree }
 
-// Returns the ids in the branch, in the file's order.
-fn ids_in(records: Str, start: Str, direction: Direction, generations: Size? = none) -> Text {
+type Way = ancestors | descendants
+
+fn find_all(document: Document, ids: Str) -> List<RecordId> {
+  ids.words().map(id => document.by_id.get(id.bytes) else panic("the test has that record"))
+}
+
+// Returns the ids in the branch, in the file's order. All ids have spaces between them.
+fn ids_in(records: Str, starts: Str, way: Way, generations: Size? = none) -> Text {
   input = file_of(records)
   document = gedcom.parse(input)
-  first = document.by_id.get(start.bytes) else panic("the test names a record that it has")
-  members = follow(Tree.new(document.records), first, direction, generations)
+  people = find_all(document, starts)
+  selection = match way {
+    :ancestors => Selection { ancestors: people, generations }
+    :descendants => Selection { descendants: people, generations }
+  }
+
+  members = members_of(Tree.new(document.records), selection)
   members.keys().sorted().map(id => (document.records[id].id else []).utf8_lossy()).join(" ")
 }
 
@@ -32,6 +43,12 @@ test "a branch can stop after some generations" {
   expect ids_in(family, "gran", :descendants, 1) == "gran dad aunt F1"
 }
 
+test "generations are counted from each start, even if another leads to it" {
+  expect ids_in(family, each("me dad", "dad me"), :ancestors, 1) == "gran dad mum me F1 F2"
+  expect ids_in(family, each("gran dad", "dad gran"), :descendants, 1)
+    == "gran dad aunt mum me F1 F2"
+}
+
 test "someone who's first met as a partner is still followed as a descendant" {
   records = """
     0 @a@ INDI|0 @b@ INDI|0 @c@ INDI|0 @d@ INDI|0 @e@ INDI
@@ -44,5 +61,5 @@ test "someone who's first met as a partner is still followed as a descendant" {
 }
 
 test "a loop in the tree ends" {
-  expect ids_in("0 @a@ INDI|1 FAMC @F@|1 FAMS @F@|0 @F@ FAM", "a", each(Direction.all)) == "a F"
+  expect ids_in("0 @a@ INDI|1 FAMC @F@|1 FAMS @F@|0 @F@ FAM", "a", each(Way.all)) == "a F"
 }

@@ -1,4 +1,4 @@
-import ./branch
+import ./branch { Selection }
 import ./gedcom
 import ./samples { file_of, test_day }
 
@@ -7,7 +7,7 @@ import ./samples { file_of, test_day }
 fn sent(records: Str) -> Text {
   input = file_of("0 @P@ INDI|{records}")
   tree = Tree.new(gedcom.parse(input).records)
-  cut = Cut.new(tree, branch.follow(tree, 1, :descendants, none), test_day)
+  cut = Cut.new(tree, branch.members_of(tree, Selection { descendants: [1] }), test_day)
   var lines = List<Text>()
   for id, record in tree.records {
     is_sent = cut.extract.get(id) else continue

@@ -3,7 +3,7 @@ import cli
 import io
 import system
 import time
-import ./branch { Direction }
+import ./branch { Selection }
 import ./cut { Cut }
 import ./dates { Day }
 import ./encoding { Encoding }
@@ -88,22 +88,20 @@ fn find_person(document: Document, id: Str) -> RecordId {
     else fail Failure.bad_tree("no person has the id {id}. `branch list FILE` shows the ids")
 }
 
-fn chosen_members(document: Document, tree: Tree, options: CutOptions) -> Set<RecordId> {
-  starts = options.ancestors.map(id => (find_person(document, id), Direction.ancestors))
-    + options.descendants.map(id => (find_person(document, id), Direction.descendants))
-  var members = Set<RecordId>()
-  for (start, direction) in starts {
-    members.add_all(branch.follow(tree, start, direction, options.generations))
+fn find_selection(document: Document, options: CutOptions) -> Selection {
+  Selection {
+    ancestors: options.ancestors.map(id => find_person(document, id)),
+    descendants: options.descendants.map(id => find_person(document, id)),
+    generations: options.generations,
   }
-
-  members
 }
 
 fn cut_branch(file: cli.FileOrDash, options: CutOptions) {
   (input_encoding, input) = read_input(file, options.out?.path())
   document = parse(input)
   tree = Tree.new(document.records)
-  cut = Cut.new(tree, chosen_members(document, tree, options), today())
+  selection = find_selection(document, options)
+  cut = Cut.new(tree, branch.members_of(tree, selection), today())
   write_output(options.out?.path(), input_encoding.encode(output.write(document, cut)))
   for message in report.describe(tree.records, cut) { io.print_error("branch: {message}") }
 }

@@ -1,4 +1,4 @@
-import ./branch
+import ./branch { Selection }
 import ./gedcom
 import ./samples { file_of, lines_of, test_day }
 import ./tree { Tree }
@@ -7,7 +7,7 @@ import ./tree { Tree }
 fn written(input: [u8]) -> List<u8> {
   document = gedcom.parse(input)
   tree = Tree.new(document.records)
-  write(document, Cut.new(tree, branch.follow(tree, 1, :descendants, none), test_day))
+  write(document, Cut.new(tree, branch.members_of(tree, Selection { descendants: [1] }), test_day))
 }
 
 const submitter = "1 SUBM @X1@|0 @X1@ SUBM|1 NAME Withheld"

@@ -1,4 +1,4 @@
-import ./branch
+import ./branch { Selection }
 import ./gedcom
 import ./samples { file_of, test_day }
 import ./tree { Tree }
@@ -7,7 +7,7 @@ import ./tree { Tree }
 fn warnings(lines: Str) -> List<Text> {
   input = file_of("0 @P@ INDI|1 DEAT Y|{lines}|0 @A@ INDI|1 NAME Ann Marie /Lee/|1 NAME Ann Roy")
   tree = Tree.new(gedcom.parse(input).records)
-  cut = Cut.new(tree, branch.follow(tree, 1, :descendants, none), test_day)
+  cut = Cut.new(tree, branch.members_of(tree, Selection { descendants: [1] }), test_day)
   describe(tree.records, cut).filter(message => message.starts_with("line"))
 }
 
