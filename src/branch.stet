@@ -2,14 +2,15 @@
 import ./gedcom { RecordId }
 import ./tree { Tree, is_private_link }
 
-// Whose ancestors and descendants to take. There's no limit if `generations` is none.
+// Whose ancestors, descendants and relatives to take. There's no limit if `generations` is none.
 pub data Selection {
   ancestors: List<RecordId> = [],
   descendants: List<RecordId> = [],
+  relatives: List<RecordId> = [],
   generations: Int? = none,
 }
 
-pub fn Selection.starts(self) -> List<RecordId> { @ancestors + @descendants }
+pub fn Selection.starts(self) -> List<RecordId> { @ancestors + @descendants + @relatives }
 
 type Direction = ancestors | descendants
 
@@ -44,6 +45,25 @@ pub fn members_of(tree: Tree, selection: Selection) -> Set<RecordId> {
 
   var members = follow(tree, selection.ancestors, :ancestors, selection.generations)
   members.add_all(follow(tree, selection.descendants, :descendants, selection.generations))
+  members.add_all(relatives_of(tree, selection.relatives, selection.generations))
+  members
+}
+
+// Goes up by at most `generations`, and then all the way down from each person and from the
+// children of each family, whose parents may not be recorded.
+fn relatives_of(tree: Tree, starts: [RecordId], generations: Int?) -> Set<RecordId> {
+  claim every id in result { is_openly_joined(tree, starts, id) }
+
+  var members = follow(tree, starts, :ancestors, generations), tops = List<RecordId>()
+  for id in members {
+    if tree.records[id].kind == :person {
+      tops.push(id)
+    } else {
+      tops.extend(next_generation_in(tree, id, :descendants))
+    }
+  }
+
+  members.add_all(follow(tree, tops, :descendants, none))
   members
 }
 

@@ -2,7 +2,7 @@ import ./gedcom { Document }
 import ./samples { file_of }
 import ./tree { Tree }
 
-type Way = ancestors | descendants
+type Way = ancestors | descendants | relatives
 
 fn find_all(document: Document, ids: Str) -> List<RecordId> {
   ids.words().map(id => document.by_id.get(id.bytes) else panic("the test has that record"))
@@ -16,6 +16,7 @@ fn ids_in(records: Str, starts: Str, way: Way, generations: Size? = none) -> Tex
   selection = match way {
     :ancestors => Selection { ancestors: people, generations }
     :descendants => Selection { descendants: people, generations }
+    :relatives => Selection { relatives: people, generations }
   }
 
   members = members_of(Tree.new(document.records), selection)
@@ -58,6 +59,24 @@ test "someone who's first met as a partner is still followed as a descendant" {
     0 @F4@ FAM|1 WIFE @d@|1 CHIL @e@
     """
   expect ids_in(records, "a", :descendants) == "a b c d e F1 F2 F3 F4"
+}
+
+test "relatives include aunts and half-siblings, but not a mere partner's parents" {
+  expect ids_in(family, "me", :relatives) == "gran dad aunt mum ex me half F1 F2 F3"
+  expect ids_in(family, "dad", :relatives) == "gran dad aunt mum me F1 F2"
+  expect ids_in(family, "half", :relatives) == "dad mum ex me half F2 F3"
+}
+
+test "relatives are limited only on the way up" {
+  expect ids_in(family, "gran", :relatives, 0) == "gran dad aunt mum me F1 F2"
+  expect ids_in(family, "dad", :relatives, 0) == "dad mum me F2"
+  expect ids_in(family, "me", :relatives, 1) == "dad mum ex me half F2 F3"
+}
+
+test "siblings are relatives even with no recorded parents, and however they joined the family" {
+  records = "0 @a@ INDI|0 @b@ INDI|1 FAMC @F1@|2 PEDI {each("birth", "adopted", "foster", "step")}"
+    + "|0 @c@ INDI|0 @F1@ FAM|1 CHIL @a@|0 @F2@ FAM|1 WIFE @b@|1 CHIL @c@"
+  expect ids_in(records, each("a", "b", "c"), :relatives) == "a b c F1 F2"
 }
 
 test "a loop in the tree ends" {

@@ -22,9 +22,12 @@ type Command =
 data CutOptions {
   ancestors: List<Text>,      // take this person and their ancestors
   descendants: List<Text>,    // take this person, their descendants and their partners
-  generations: Generations?,  // go no more than N generations from each of them
+  relatives: List<Text>,      // take this person, their ancestors and all who descend from them
+  generations: Generations?,  // go no more than N generations from each, or N up for --relatives
   out: cli.File?,             // write to FILE instead of standard output
-} where ancestors.size > 0 or descendants.size > 0, "give --ancestors or --descendants"
+}
+  where ancestors.size > 0 or descendants.size > 0 or relatives.size > 0,
+    "give --ancestors, --descendants or --relatives"
 
 type Generations = Int where it >= 0, "can't be negative"
 
@@ -33,6 +36,7 @@ Command is cli.Cli
 CutOptions is cli.Cli {
   ancestors as "-a --ancestors ID",
   descendants as "-d --descendants ID",
+  relatives as "-r --relatives ID",
   generations as "-g --generations N",
   out as "-o --out FILE"
 }
@@ -92,6 +96,7 @@ fn find_selection(document: Document, options: CutOptions) -> Selection {
   Selection {
     ancestors: options.ancestors.map(id => find_person(document, id)),
     descendants: options.descendants.map(id => find_person(document, id)),
+    relatives: options.relatives.map(id => find_person(document, id)),
     generations: options.generations,
   }
 }

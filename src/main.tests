@@ -128,6 +128,22 @@ test "a secret partner doesn't come along, but dates still count across the link
   expect_cut(records, "-d {start}", expected)
 }
 
+test "relatives aren't found through a private link, going up or coming down" with scenarios {
+  ann = "0 @I1@ INDI|1 NAME Ann /Lee/|1 DEAT Y|1 FAMC @F1@"
+  may_and_cy = "0 @I3@ INDI|1 NAME May /Lee/|1 DEAT Y|1 FAMS @F1@"
+    + "|0 @I4@ INDI|1 NAME Cy /Lee/|1 DEAT Y|1 FAMC @F1@"
+  expect_cut(
+    "{ann}|0 @I2@ INDI|1 NAME Bob /Hay/|1 DEAT Y|1 FAMS @F1@|2 RESN confidential|1 FAMS @F2@"
+      + "|{may_and_cy}|0 @I5@ INDI|1 NAME Di /Lee/|1 DEAT Y|1 FAMC @F1@|1 FAMS @F3@"
+      + "|0 @I6@ INDI|1 NAME Ed /Hay/|1 DEAT Y|1 FAMC @F2@"
+      + "|0 @I7@ INDI|1 NAME Flo /Lee/|1 DEAT Y|1 FAMC @F3@"
+      + "|0 @F1@ FAM|1 HUSB @I2@|1 WIFE @I3@|1 CHIL @I1@|1 CHIL @I4@|1 CHIL @I5@|2 RESN privacy"
+      + "|0 @F2@ FAM|1 HUSB @I2@|1 CHIL @I6@|0 @F3@ FAM|1 WIFE @I5@|1 CHIL @I7@",
+    "-r I1",
+    "{ann}|{may_and_cy}|0 @F1@ FAM|1 WIFE @I3@|1 CHIL @I1@|1 CHIL @I4@",
+  )
+}
+
 test "a note that's marked as private under a CONC or a CONT isn't sent" with scenarios {
   ann = "0 @I1@ INDI|1 NAME Ann /Lee/|1 DEAT Y"
   expect_cut(
@@ -192,8 +208,9 @@ test "generated notes are sent with exactly their text, or not at all" (notebook
 
 test "a mistake in the command writes nothing" with scenarios {
   with_tree(three_generations, () => {
+    option = each("-d", "-r")
     for id in ["I9", "F1"] {
-      expect run_command("cut tree.ged -a I1 -d {id} -o side.ged") == CommandResult {
+      expect run_command("cut tree.ged -a I1 {option} {id} -o side.ged") == CommandResult {
         exit_code: 1,
         stderr: "branch: no person has the id {id}. `branch list FILE` shows the ids\n",
       }

@@ -38,7 +38,13 @@ pub type Sample {
   shift: Shift,  // decides which record may be X1
 }
 
-data Start { person: Person, goes_up: Bool }
+table Way     | option: Str {
+  ancestors   | "-a"
+  descendants | "-d"
+  relatives   | "-r"
+}
+
+data Start { person: Person, way: Way }
 
 pub type Request { first: Start, others: [Start?; 2], generations: Limit? }
 
@@ -136,21 +142,38 @@ pub fn Sample.input(self) -> Text {
 }
 
 pub fn Sample.options(self, request: Request) -> Text {
-  var options =
-    request.starts().map(start => "{if start.goes_up { "-a" } else { "-d" }} {@id(start.person)}")
+  var options = request.starts().map(start => "{start.way.option} {@id(start.person)}")
   if request.generations is some(limit) { options.push("-g {limit}") }
   options.join(" ")
 }
 
+fn Sample.open_links(self) -> List<Link> {
+  @links().filter(link => not @is_secret(link.person, link.family))
+}
+
+fn Sample.branch(self, start: Start, request: Request) -> Set<Int> {
+  first = @walk(start.person, start.way != :descendants, request.generations else 6)
+  if start.way != :relatives { return first }
+
+  var members = copy first
+  for person in 0..6 {
+    is_child =
+      @open_links().any(link => link.person == person and link.is_child and first.has(link.family))
+    if first.has(person) or is_child { members.add_all(@walk(person, false, 6)) }
+  }
+
+  members
+}
+
 // Takes one more step from everyone who has been reached, once for each generation.
-fn Sample.branch(self, start: Start, generations: Int) -> Set<Int> {
-  var line = Set<Int>.of([start.person]), members = Set<Int>.of([start.person])
-  links = @links().filter(link => not @is_secret(link.person, link.family))
+fn Sample.walk(self, start: Int, goes_up: Bool, generations: Int) -> Set<Int> {
+  var line = Set<Int>.of([start]), members = Set<Int>.of([start])
+  links = @open_links()
   for _ in 0..generations {
-    ways_in = links.filter(link => line.has(link.person) and link.is_child == start.goes_up)
+    ways_in = links.filter(link => line.has(link.person) and link.is_child == goes_up)
     for link in links {
       if not ways_in.any(way => way.family == link.family) { continue }
-      is_next_generation = link.is_child != start.goes_up
+      is_next_generation = link.is_child != goes_up
       members.add(link.family)
       if is_next_generation { line.add(link.person) }
       if is_next_generation or not link.is_child { members.add(link.person) }
@@ -186,7 +209,7 @@ fn Sample.is_whole(self, n: Int) -> Bool {
 
 fn Sample.records_sent(self, request: Request) -> List<Int> {
   var sent = Set<Int>()
-  for start in request.starts() { sent.add_all(@branch(start, request.generations else 6)) }
+  for start in request.starts() { sent.add_all(@branch(start, request)) }
   if sent.any(n => @cites(n, source) and @is_whole(n)) { sent.add(source) }
   if sent.any(n => @cites(n, note)) and @is_whole(note) { sent.add(note) }
   sent.keys().sorted()
