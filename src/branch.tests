@@ -9,14 +9,21 @@ fn find_all(document: Document, ids: Str) -> List<RecordId> {
 }
 
 // Returns the ids in the branch, in the file's order. All ids have spaces between them.
-fn ids_in(records: Str, starts: Str, way: Way, generations: Size? = none) -> Text {
+fn ids_in(
+  records: Str,
+  starts: Str,
+  way: Way,
+  generations: Size? = none,
+  except: Str = "",
+) -> Text {
   input = file_of(records)
   document = gedcom.parse(input)
   people = find_all(document, starts)
+  left_out = Set.of(find_all(document, except))
   selection = match way {
-    :ancestors => Selection { ancestors: people, generations }
-    :descendants => Selection { descendants: people, generations }
-    :relatives => Selection { relatives: people, generations }
+    :ancestors => Selection { ancestors: people, left_out, generations }
+    :descendants => Selection { descendants: people, left_out, generations }
+    :relatives => Selection { relatives: people, left_out, generations }
   }
 
   members = members_of(Tree.new(document.records), selection)
@@ -77,6 +84,34 @@ test "siblings are relatives even with no recorded parents, and however they joi
   records = "0 @a@ INDI|0 @b@ INDI|1 FAMC @F1@|2 PEDI {each("birth", "adopted", "foster", "step")}"
     + "|0 @c@ INDI|0 @F1@ FAM|1 CHIL @a@|0 @F2@ FAM|1 WIFE @b@|1 CHIL @c@"
   expect ids_in(records, each("a", "b", "c"), :relatives) == "a b c F1 F2"
+}
+
+test "no branch is followed through someone who's left out" {
+  expect ids_in(family, "me", :ancestors, except: "dad") == "mum me F2"
+  expect ids_in(family, "gran", :descendants, except: "dad") == "gran aunt F1"
+  expect ids_in(family, "me", :relatives, except: "dad") == "mum ex me half F2 F3"
+  expect ids_in(family, "me", :relatives, except: "mum aunt") == "gran dad me F1 F2"
+  expect ids_in(family, "me", :relatives, except: "dad mum") == "me F2"
+}
+
+test "a partner who's left out doesn't come, but their child does" {
+  expect ids_in(family, "gran", :descendants, except: "mum") == "gran dad aunt me F1 F2"
+}
+
+test "siblings are still relatives if their only parent is left out" {
+  expect ids_in(family, "aunt", :relatives, except: "gran") == "dad aunt mum me F1 F2"
+}
+
+test "a way around someone who's left out counts its own generations" {
+  records = """
+    0 @a@ INDI|0 @b@ INDI|0 @c@ INDI|0 @d@ INDI|0 @e@ INDI
+    0 @F1@ FAM|1 HUSB @a@|1 CHIL @b@|1 CHIL @c@
+    0 @F2@ FAM|1 HUSB @c@|1 CHIL @d@
+    0 @F3@ FAM|1 HUSB @b@|1 WIFE @d@|1 CHIL @e@
+    """
+  expect ids_in(records, "a", :descendants, 2) == "a b c d e F1 F2 F3"
+  expect ids_in(records, "a", :descendants, 2, except: "b") == "a c d F1 F2"
+  expect ids_in(records, "a", :descendants, 3, except: "b") == "a c d e F1 F2 F3"
 }
 
 test "a loop in the tree ends" {

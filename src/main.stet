@@ -23,6 +23,7 @@ data CutOptions {
   ancestors: List<Text>,      // take this person and their ancestors
   descendants: List<Text>,    // take this person, their descendants and their partners
   relatives: List<Text>,      // take this person, their ancestors and all who descend from them
+  except: List<Text>,         // leave this person out, and follow no branch through them
   generations: Generations?,  // go no more than N generations from each, or N up for --relatives
   out: cli.File?,             // write to FILE instead of standard output
 }
@@ -37,6 +38,7 @@ CutOptions is cli.Cli {
   ancestors as "-a --ancestors ID",
   descendants as "-d --descendants ID",
   relatives as "-r --relatives ID",
+  except as "-x --except ID",
   generations as "-g --generations N",
   out as "-o --out FILE"
 }
@@ -93,12 +95,18 @@ fn find_person(document: Document, id: Str) -> RecordId {
 }
 
 fn find_selection(document: Document, options: CutOptions) -> Selection {
-  Selection {
-    ancestors: options.ancestors.map(id => find_person(document, id)),
-    descendants: options.descendants.map(id => find_person(document, id)),
-    relatives: options.relatives.map(id => find_person(document, id)),
-    generations: options.generations,
+  ancestors = options.ancestors.map(id => find_person(document, id))
+  descendants = options.descendants.map(id => find_person(document, id))
+  relatives = options.relatives.map(id => find_person(document, id))
+  left_out = Set.of(options.except.map(id => find_person(document, id)))
+  for start in ancestors + descendants + relatives {
+    if left_out.has(start) {
+      id = listing.printable(document.records[start].id else [])
+      fail Failure.cannot_start("{id} can't both start a branch and be left out")
+    }
   }
+
+  Selection { ancestors, descendants, relatives, left_out, generations: options.generations }
 }
 
 fn cut_branch(file: cli.FileOrDash, options: CutOptions) {

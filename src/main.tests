@@ -144,6 +144,21 @@ test "relatives aren't found through a private link, going up or coming down" wi
   )
 }
 
+test "the dates and the notes of someone who's left out still count" with scenarios {
+  tom = "0 @I1@ INDI|1 NAME Tom /Lee/|1 DEAT Y"
+  ann_and_bob = "0 @I3@ INDI|1 NAME Ann /Lee/|1 DEAT Y|1 FAMC @F1@"
+    + "|0 @I4@ INDI|1 NAME Bob /Hay/|1 FAMS @F2@"
+  expect_cut(
+    "{tom}|1 NOTE @N1@|1 FAMS @F1@"
+      + "|0 @I2@ INDI|1 NAME Rosa /Diaz/|1 BIRT|2 DATE 1960|1 NOTE @N1@|1 FAMS @F1@|{ann_and_bob}"
+      + "|0 @I5@ INDI|1 NAME Eve /Hay/|1 DEAT Y|1 BIRT|2 DATE 1850|1 FAMC @F2@"
+      + "|0 @F1@ FAM|1 HUSB @I1@|1 WIFE @I2@|1 CHIL @I3@|1 MARR|2 DATE 1982"
+      + "|0 @F2@ FAM|1 HUSB @I4@|1 CHIL @I5@|0 @N1@ NOTE They ran a shop",
+    "-d I1 -d I4 -x I2 -x I5",
+    "{tom}|1 FAMS @F1@|{ann_and_bob}|0 @F1@ FAM|1 HUSB @I1@|1 CHIL @I3@|0 @F2@ FAM|1 HUSB @I4@",
+  )
+}
+
 test "a note that's marked as private under a CONC or a CONT isn't sent" with scenarios {
   ann = "0 @I1@ INDI|1 NAME Ann /Lee/|1 DEAT Y"
   expect_cut(
@@ -208,7 +223,7 @@ test "generated notes are sent with exactly their text, or not at all" (notebook
 
 test "a mistake in the command writes nothing" with scenarios {
   with_tree(three_generations, () => {
-    option = each("-d", "-r")
+    option = each("-d", "-r", "-x I1 -x", "-x I1 -r")
     for id in ["I9", "F1"] {
       expect run_command("cut tree.ged -a I1 {option} {id} -o side.ged") == CommandResult {
         exit_code: 1,
@@ -217,9 +232,21 @@ test "a mistake in the command writes nothing" with scenarios {
     }
 
     expect run_command("cut tree.ged -o side.ged").exit_code == 2
+    expect run_command("cut tree.ged -x I1 -o side.ged").exit_code == 2
     expect run_command("cut tree.ged -a I1 -g -1 -o side.ged").exit_code == 2
     expect read_file("side.ged") is none
     expect run_command("cut tree.ged -a I1 -o nowhere/side.ged").exit_code == 3
+  })
+}
+
+test "a start can't be left out, however its id is spelled" with scenarios {
+  option = each("-a", "-d", "-r")
+  options = each("{option} I2 -x @I2@", "-x I3 -x I2 -a I1 {option} @I2@")
+  with_tree(three_generations, () => {
+    expect run_command("cut tree.ged {options}") == CommandResult {
+      exit_code: 2,
+      stderr: "branch: I2 can't both start a branch and be left out\n",
+    }
   })
 }
 

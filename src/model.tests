@@ -46,9 +46,16 @@ table Way     | option: Str {
 
 data Start { person: Person, way: Way }
 
-pub type Request { first: Start, others: [Start?; 2], generations: Limit? }
+pub type Request { first: Start, others: [Start?; 2], except: [Person?; 2], generations: Limit? }
 
 fn Request.starts(self) -> List<Start> { [@first] + @others.filter_map(start => start) }
+
+// Giving a start to -x is refused, which has its own test.
+fn Request.left_out(self) -> List<Person> {
+  @except
+    .filter_map(person => person)
+    .filter(person => @starts().all(start => start.person != person))
+}
 
 // Links that are drawn freely seldom go deep, so they may be added to a line of descent.
 fn Sample.links(self) -> List<Link> {
@@ -143,32 +150,34 @@ pub fn Sample.input(self) -> Text {
 
 pub fn Sample.options(self, request: Request) -> Text {
   var options = request.starts().map(start => "{start.way.option} {@id(start.person)}")
+  for at, person in request.left_out() { options.insert(at * 2, "-x {@id(person)}") }
   if request.generations is some(limit) { options.push("-g {limit}") }
   options.join(" ")
 }
 
-fn Sample.open_links(self) -> List<Link> {
-  @links().filter(link => not @is_secret(link.person, link.family))
+fn Sample.open_links(self, request: Request) -> List<Link> {
+  @links().filter(
+    link => not @is_secret(link.person, link.family) and not request.left_out().has(link.person)
+  )
 }
 
 fn Sample.branch(self, start: Start, request: Request) -> Set<Int> {
-  first = @walk(start.person, start.way != :descendants, request.generations else 6)
+  links = @open_links(request)
+  first = walk(links, start.person, start.way != :descendants, request.generations else 6)
   if start.way != :relatives { return first }
 
   var members = copy first
   for person in 0..6 {
-    is_child =
-      @open_links().any(link => link.person == person and link.is_child and first.has(link.family))
-    if first.has(person) or is_child { members.add_all(@walk(person, false, 6)) }
+    is_child = links.any(link => link.person == person and link.is_child and first.has(link.family))
+    if first.has(person) or is_child { members.add_all(walk(links, person, false, 6)) }
   }
 
   members
 }
 
 // Takes one more step from everyone who has been reached, once for each generation.
-fn Sample.walk(self, start: Int, goes_up: Bool, generations: Int) -> Set<Int> {
+fn walk(links: [Link], start: Int, goes_up: Bool, generations: Int) -> Set<Int> {
   var line = Set<Int>.of([start]), members = Set<Int>.of([start])
-  links = @open_links()
   for _ in 0..generations {
     ways_in = links.filter(link => line.has(link.person) and link.is_child == goes_up)
     for link in links {
