@@ -116,7 +116,9 @@ fn cut_branch(file: cli.FileOrDash, options: CutOptions) {
   selection = find_selection(document, options)
   cut = Cut.new(tree, branch.members_of(tree, selection), today())
   write_output(options.out?.path(), input_encoding.encode(output.write(document, cut)))
-  for message in report.describe(tree.records, cut) { io.print_error("branch: {message}") }
+  for message in report.describe(tree.records, cut, selection.left_out) {
+    io.print_error("branch: {message}")
+  }
 }
 
 fn run(command: Command) {

@@ -144,6 +144,33 @@ test "relatives aren't found through a private link, going up or coming down" wi
   )
 }
 
+test "an estranged line is dropped, with a warning where it's still named" with scenarios {
+  tom = "0 @I2@ INDI|1 NAME Tom /Lee/|1 DEAT Y|1 NOTE He fell out with Hugh Lee"
+  walter = "0 @I3@ INDI|1 NAME Walter /Lee/|1 DEAT Y|1 FAMS @F2@"
+  others = "0 @I7@ INDI|1 NAME May /Lee/|1 DEAT Y|1 SOUR @S2@|1 FAMC @F2@|2 PEDI adopted"
+    + "|0 @I8@ INDI|1 NAME Edith /Marsh/|1 DEAT Y|1 FAMS @F2@|0 @F1@ FAM|1 HUSB @I2@|1 CHIL @I1@"
+    + "|0 @F2@ FAM|1 HUSB @I3@|1 WIFE @I8@|1 CHIL @I2@"
+  register = "0 @S2@ SOUR|1 TITL Parish register"
+  records = "0 @I1@ INDI|1 NAME Ann /Lee/|1 BIRT|2 DATE 1985|1 FAMC @F1@"
+    + "|{tom}|1 ASSO @I4@|2 RELA Witness|1 FAMC @F2@|1 FAMS @F1@|{walter}"
+    + "|0 @I4@ INDI|1 NAME Hugh /Lee/|1 DEAT Y|1 SOUR @S1@|1 FAMC @F2@|1 FAMS @F3@"
+    + "|0 @I5@ INDI|1 NAME Ivy /Cole/|1 DEAT Y|1 FAMS @F3@"
+    + "|0 @I6@ INDI|1 NAME Cy /Lee/|1 DEAT Y|1 FAMC @F3@|{others}|1 CHIL @I4@|1 CHIL @I7@"
+    + "|0 @F3@ FAM|1 HUSB @I4@|1 WIFE @I5@|1 CHIL @I6@|0 @S1@ SOUR|1 TITL Army roll|{register}"
+  with_tree(records, () => {
+    expect run_command("cut tree.ged -r I2 -x I4") == CommandResult {
+      stdout: output_of(
+        "0 @I1@ INDI|1 FAMC @F1@|{tom}|1 FAMC @F2@|1 FAMS @F1@|{walter}|{others}|1 CHIL @I7@"
+          + "|{register}"
+      ),
+      stderr: lines_of(
+        "branch: line 10: this text was kept, but seems to name Hugh /Lee/, who is left out"
+          + "|branch: wrote 5 people (1 withheld), 2 families and 1 source"
+      ),
+    }
+  })
+}
+
 test "the dates and the notes of someone who's left out still count" with scenarios {
   tom = "0 @I1@ INDI|1 NAME Tom /Lee/|1 DEAT Y"
   ann_and_bob = "0 @I3@ INDI|1 NAME Ann /Lee/|1 DEAT Y|1 FAMC @F1@"

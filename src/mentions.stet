@@ -1,4 +1,4 @@
-// Finds withheld people's names in text, such as an obituary's list of survivors.
+// Finds people's names in text, such as an obituary's list of survivors.
 import ./gedcom { Record, RecordId }
 
 // The first and last words of a name, in lower case.
@@ -30,6 +30,7 @@ pub data Mention { line_number: Size, person: RecordId }
 // Looks in the lines that are sent. A person's own name doesn't count in the lines that give it,
 // even if a namesake is living.
 pub fn Names.find_in(self, record: Record, sent: [Bool]) -> List<Mention> {
+  if @bearers.is_empty() { return [] }
   own_names = Set.of(names_of(record).map(name => name.ends))
   gives_name = name_lines(record)
   var mentions = List<Mention>()

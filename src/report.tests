@@ -4,11 +4,14 @@ import ./samples { file_of, test_day }
 import ./tree { Tree }
 
 // The branch is one dead person, whose record has these lines from line 4 on. Ann is outside it.
-fn warnings(lines: Str) -> List<Text> {
+fn warnings(lines: Str, except: Str = "") -> List<Text> {
   input = file_of("0 @P@ INDI|1 DEAT Y|{lines}|0 @A@ INDI|1 NAME Ann Marie /Lee/|1 NAME Ann Roy")
-  tree = Tree.new(gedcom.parse(input).records)
-  cut = Cut.new(tree, branch.members_of(tree, Selection { descendants: [1] }), test_day)
-  describe(tree.records, cut).filter(message => message.starts_with("line"))
+  document = gedcom.parse(input)
+  tree = Tree.new(document.records)
+  left_out =
+    Set.of(except.words().map(id => document.person_with_id(id) else panic("the test has them")))
+  cut = Cut.new(tree, branch.members_of(tree, Selection { descendants: [1], left_out }), test_day)
+  describe(tree.records, cut, left_out).filter(message => message.starts_with("line"))
 }
 
 test "kept text that names a withheld person is pointed out" {
@@ -71,6 +74,36 @@ test "a person's own name is only excused in their NAME lines, outside notes and
 test "a record that isn't a person has no name of its own to excuse" {
   expect warnings("1 SOUR @S@|0 @S@ SOUR|1 REPO @R@|0 @R@ REPO|1 NAME Ann Lee")
     == ["line 8: this text was kept, but seems to name Ann Marie /Lee/, who is withheld"]
+}
+
+const hugh = "0 @H@ INDI|1 NAME Hugh /Lee/|1 DEAT Y"
+
+test "kept text that names someone who's left out is pointed out, even if they're no relation" {
+  text = each("1 NOTE He fell out with HUGH J. LEE", "1 NOTE Hu|2 CONC gh|2 CONT Lee")
+  expect warnings("{text}|{hugh}").is_empty()
+  expect warnings("{text}|{hugh}", except: "H")
+    == ["line 4: this text was kept, but seems to name Hugh /Lee/, who is left out"]
+}
+
+test "a namesake's own name, and text that goes with a pointer, don't name the one who's left out" {
+  text = each("1 NAME Hugh /Lee/", "1 ASSO @H@|2 NOTE Hugh Lee")
+  expect warnings("{text}|{hugh}", except: "H").is_empty()
+}
+
+test "someone who's withheld and left out gets one warning, in line order with the others" {
+  expect warnings("1 NOTE Hugh Lee|1 NOTE Ann Lee|1 NOTE Hugh Lee|{hugh}", except: "A H") == [
+    "line 4: this text was kept, but seems to name Hugh /Lee/, who is left out",
+    "line 5: this text was kept, but seems to name Ann Marie /Lee/, who is withheld",
+    "line 6: this text was kept, but seems to name Hugh /Lee/, who is left out",
+  ]
+}
+
+test "a name that's shared by someone withheld and someone left out gets both warnings" {
+  living = "0 @L@ INDI|1 NAME Hugh /Lee/ Jr"
+  expect warnings("1 NOTE Hugh Lee|{each("{hugh}|{living}", "{living}|{hugh}")}", except: "H") == [
+    "line 4: this text was kept, but seems to name Hugh /Lee/ Jr, who is withheld",
+    "line 4: this text was kept, but seems to name Hugh /Lee/, who is left out",
+  ]
 }
 
 test "a broken pointer in the branch is pointed out" {
