@@ -1,14 +1,27 @@
-// Lists the people in a tree, so that the user can find the id to start a branch from.
+// Lists the people in a tree, so that the user can find the id to start a branch from, or see
+// who's in one.
 import printf
-import ./gedcom { Record }
+import ./branch { Selection }
+import ./gedcom { Record, RecordId }
 import ./living { Verdict }
 import ./tree { Tree }
 
-// Returns a line for each person, with tabs between its columns.
-pub fn list_people(tree: Tree, verdicts: [Verdict]) -> Text {
-  var listing = ""
+// Returns the people in the selected branches, or else everyone, in the file's order.
+pub fn people_in(tree: Tree, selection: Selection?) -> List<RecordId> {
+  members = selection.map(chosen => branch.members_of(tree, chosen))
+  var people = List<RecordId>()
   for id, record in tree.records {
-    if record.kind != :person { continue }
+    if record.kind == :person and members?.has(id) != false { people.push(id) }
+  }
+
+  people
+}
+
+// Returns a line for each person, with tabs between its columns.
+pub fn list_people(tree: Tree, verdicts: [Verdict], people: [RecordId]) -> Text {
+  var listing = ""
+  for id in people {
+    record = tree.records[id]
     columns =
       [record.id, record.value_of(:name), birth_date(record)].map(text => printable(text else []))
     listing.add("{columns.join("\t")}\t{describe(verdicts[id])}\n")

@@ -16,32 +16,47 @@ import ./tree { Tree }
 
 // Cuts one branch from a GEDCOM family tree, and withholds people who may be living.
 type Command =
-  | list(file: cli.FileOrDash)  // print each person's id, name and birth, and if they're withheld
-  | cut(file: cli.FileOrDash, CutOptions)  // write a branch as a GEDCOM file of its own
+  // print each person's id, name and birth, and if they're withheld
+  | list(file: cli.FileOrDash, OptionalBranch)
+  // write a branch as a GEDCOM file of its own
+  | cut(file: cli.FileOrDash, RequiredBranch, OutOption)
 
-data CutOptions {
+data BranchOptions {
   ancestors: List<Text>,      // take this person and their ancestors
   descendants: List<Text>,    // take this person, their descendants and their partners
   relatives: List<Text>,      // take this person, their ancestors and all who descend from them
   except: List<Text>,         // leave this person out, and follow no branch through them
   generations: Generations?,  // go no more than N generations from each, or N up for --relatives
-  out: cli.File?,             // write to FILE instead of standard output
 }
-  where ancestors.size > 0 or descendants.size > 0 or relatives.size > 0,
-    "give --ancestors, --descendants or --relatives"
+
+fn BranchOptions.has_start(self) -> Bool {
+  @ancestors.size > 0 or @descendants.size > 0 or @relatives.size > 0
+}
+
+type OptionalBranch = BranchOptions
+  where it.has_start() or (it.except.is_empty() and it.generations is none),
+    "--except and --generations need --ancestors, --descendants or --relatives"
+
+type RequiredBranch = BranchOptions
+  where it.has_start(), "give --ancestors, --descendants or --relatives"
+
+data OutOption {
+  out: cli.File?,  // write to FILE instead of standard output
+}
 
 type Generations = Int where it >= 0, "can't be negative"
 
 Command is cli.Cli
 
-CutOptions is cli.Cli {
+BranchOptions is cli.Cli {
   ancestors as "-a --ancestors ID",
   descendants as "-d --descendants ID",
   relatives as "-r --relatives ID",
   except as "-x --except ID",
-  generations as "-g --generations N",
-  out as "-o --out FILE"
+  generations as "-g --generations N"
 }
+
+OutOption is cli.Cli { out as "-o --out FILE" }
 
 // The ways that a run can fail. Each one holds the message for the user.
 type Failure = bad_tree(Text) | cannot_start(Text) | write_failed(Text)
@@ -83,18 +98,12 @@ fn today() -> Day {
   Day { year: date.year, month: date.month, day: date.day }
 }
 
-fn list_people(file: cli.FileOrDash) {
-  (_, input) = read_input(file)
-  tree = Tree.new(parse(input).records)
-  write_output(none, listing.list_people(tree, living.judge_all(tree, today())))
-}
-
 fn find_person(document: Document, id: Str) -> RecordId {
   document.person_with_id(id.trim_chars("@"))
     else fail Failure.bad_tree("no person has the id {id}. `branch list FILE` shows the ids")
 }
 
-fn find_selection(document: Document, options: CutOptions) -> Selection {
+fn find_selection(document: Document, options: BranchOptions) -> Selection {
   ancestors = options.ancestors.map(id => find_person(document, id))
   descendants = options.descendants.map(id => find_person(document, id))
   relatives = options.relatives.map(id => find_person(document, id))
@@ -109,13 +118,22 @@ fn find_selection(document: Document, options: CutOptions) -> Selection {
   Selection { ancestors, descendants, relatives, left_out, generations: options.generations }
 }
 
-fn cut_branch(file: cli.FileOrDash, options: CutOptions) {
-  (input_encoding, input) = read_input(file, options.out?.path())
+fn list_people(file: cli.FileOrDash, options: BranchOptions) {
+  (_, input) = read_input(file)
+  document = parse(input)
+  tree = Tree.new(document.records)
+  selection: Selection? = if options.has_start() { find_selection(document, options) } else { none }
+  people = listing.people_in(tree, selection)
+  write_output(none, listing.list_people(tree, living.judge_all(tree, today()), people))
+}
+
+fn cut_branch(file: cli.FileOrDash, options: BranchOptions, out: Path?) {
+  (input_encoding, input) = read_input(file, out)
   document = parse(input)
   tree = Tree.new(document.records)
   selection = find_selection(document, options)
   cut = Cut.new(tree, branch.members_of(tree, selection), today())
-  write_output(options.out?.path(), input_encoding.encode(output.write(document, cut)))
+  write_output(out, input_encoding.encode(output.write(document, cut)))
   for message in report.describe(tree.records, cut, selection.left_out) {
     io.print_error("branch: {message}")
   }
@@ -123,8 +141,8 @@ fn cut_branch(file: cli.FileOrDash, options: CutOptions) {
 
 fn run(command: Command) {
   match command {
-    :list(file) => list_people(file)
-    :cut(file, options) => cut_branch(file, options)
+    :list(file, options) => list_people(file, options)
+    :cut(file, options, saving) => cut_branch(file, options, saving.out?.path())
   }
 }
 

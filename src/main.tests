@@ -50,6 +50,71 @@ test "someone who's called alive with no date is withheld" with scenarios {
   })
 }
 
+const both_sides = """
+  0 @I1@ INDI|1 NAME Ann /Lee/|1 BIRT|2 DATE 1985|1 FAMC @F1@
+  0 @I2@ INDI|1 NAME Tom /Lee/|1 DEAT Y|1 FAMC @F2@|1 FAMS @F1@
+  0 @I3@ INDI|1 NAME Rosa /Diaz/|1 DEAT Y|1 FAMC @F5@|1 FAMS @F1@
+  0 @I4@ INDI|1 NAME Walter /Lee/|1 DEAT Y|1 FAMC @F6@|1 FAMS @F2@|1 FAMS @F4@
+  0 @I5@ INDI|1 NAME Edith /Marsh/|1 DEAT Y|1 FAMS @F2@
+  0 @I6@ INDI|1 NAME Hugh /Lee/|1 DEAT Y|1 FAMC @F2@|1 FAMS @F3@
+  0 @I7@ INDI|1 NAME Ivy /Cole/|1 DEAT Y|1 FAMS @F3@|1 FAMS @F7@
+  0 @I8@ INDI|1 NAME Cy /Lee/|1 BIRT|2 DATE 1988|1 FAMC @F3@
+  0 @I9@ INDI|1 NAME Nell /Fox/|1 DEAT Y|1 FAMS @F4@
+  0 @I10@ INDI|1 NAME Ned /Lee/|1 DEAT Y|1 FAMC @F4@
+  0 @I11@ INDI|1 NAME Luis /Diaz/|1 DEAT Y|1 FAMS @F5@
+  0 @I12@ INDI|1 NAME Olive /Lee/|1 DEAT Y|1 FAMC @F6@
+  0 @I13@ INDI|1 NAME Pat /Cole/|1 DEAT Y|1 FAMC @F7@
+  0 @F1@ FAM|1 HUSB @I2@|1 WIFE @I3@|1 CHIL @I1@
+  0 @F2@ FAM|1 HUSB @I4@|1 WIFE @I5@|1 CHIL @I2@|1 CHIL @I6@
+  0 @F3@ FAM|1 HUSB @I6@|1 WIFE @I7@|1 CHIL @I8@
+  0 @F4@ FAM|1 HUSB @I4@|1 WIFE @I9@|1 CHIL @I10@
+  0 @F5@ FAM|1 HUSB @I11@|1 CHIL @I3@
+  0 @F6@ FAM|1 CHIL @I4@|1 CHIL @I12@
+  0 @F7@ FAM|1 WIFE @I7@|1 CHIL @I13@
+  """
+
+test "list shows who's on one side of the family" with scenarios {
+  ann_and_tom = "I1\tAnn /Lee/\t1985\twithheld: may be living|I2\tTom /Lee/\t\tshown: has died"
+  rosa = "I3\tRosa /Diaz/\t\tshown: has died"
+  lees = "I4\tWalter /Lee/\t\tshown: has died|I5\tEdith /Marsh/\t\tshown: has died"
+    + "|I6\tHugh /Lee/\t\tshown: has died|I7\tIvy /Cole/\t\tshown: has died"
+    + "|I8\tCy /Lee/\t1988\twithheld: may be living|I9\tNell /Fox/\t\tshown: has died"
+    + "|I10\tNed /Lee/\t\tshown: has died"
+  with_tree(both_sides, () => {
+    expect run_command("list tree.ged -r I2") == CommandResult {
+      stdout: lines_of("{ann_and_tom}|{rosa}|{lees}|I12\tOlive /Lee/\t\tshown: has died"),
+    }
+
+    expect run_command("list tree.ged --except I3 --relatives I1 -g 2 -d I11") == CommandResult {
+      stdout: lines_of("{ann_and_tom}|{lees}|I11\tLuis /Diaz/\t\tshown: has died"),
+    }
+  })
+}
+
+test "a partner who's also a relative is listed with their other family" with scenarios {
+  records = """
+    0 @I1@ INDI|1 NAME Walter /Lee/|1 DEAT Y|1 FAMS @F1@
+    0 @I2@ INDI|1 NAME Tom /Lee/|1 DEAT Y|1 FAMC @F1@|1 FAMS @F2@
+    0 @I3@ INDI|1 NAME Hugh /Lee/|1 DEAT Y|1 FAMC @F1@|1 FAMS @F3@
+    0 @I4@ INDI|1 NAME Jo /Lee/|1 DEAT Y|1 FAMC @F3@|1 FAMS @F4@
+    0 @I5@ INDI|1 NAME Ann /Lee/|1 DEAT Y|1 FAMC @F2@|1 FAMS @F4@|1 FAMS @F5@
+    0 @I6@ INDI|1 NAME Kit /Lee/|1 DEAT Y|1 FAMC @F4@
+    0 @I7@ INDI|1 NAME Sam /Fox/|1 DEAT Y|1 FAMS @F5@
+    0 @I8@ INDI|1 NAME Una /Fox/|1 DEAT Y|1 FAMC @F5@
+    0 @F1@ FAM|1 HUSB @I1@|1 CHIL @I2@|1 CHIL @I3@
+    0 @F2@ FAM|1 HUSB @I2@|1 CHIL @I5@
+    0 @F3@ FAM|1 HUSB @I3@|1 CHIL @I4@
+    0 @F4@ FAM|1 HUSB @I4@|1 WIFE @I5@|1 CHIL @I6@
+    0 @F5@ FAM|1 HUSB @I7@|1 WIFE @I5@|1 CHIL @I8@
+    """
+  people = "I1\tWalter /Lee/|I2\tTom /Lee/|I3\tHugh /Lee/|I4\tJo /Lee/|I5\tAnn /Lee/"
+    + "|I6\tKit /Lee/|I8\tUna /Fox/"
+  with_tree(records, () => {
+    expect run_command("list tree.ged -r I4 -x I7")
+      == CommandResult { stdout: lines_of(people).replace("\n", "\t\tshown: has died\n") }
+  })
+}
+
 test "a damaged or missing file is reported" with scenarios {
   with_tree("oops", () => {
     expect run_command("list tree.ged") == CommandResult {
@@ -238,6 +303,17 @@ test "any branches of a generated tree give exactly the model's file" (
   })
 }
 
+test "list names just the people in the model's file, as the full list does" (
+  sample: Sample,
+  request: Request,
+) with scenarios {
+  with_tree("", () => {
+    full_list = run_command("list -", input: sample.input()).stdout
+    expect run_command("list - {sample.options(request)}", input: sample.input())
+      == CommandResult { stdout: sample.listing(request, full_list) }
+  })
+}
+
 test "generated notes are sent with exactly their text, or not at all" (notebook: Notebook)
     with scenarios {
   with_tree("", () => {
@@ -266,11 +342,32 @@ test "a mistake in the command writes nothing" with scenarios {
   })
 }
 
+test "list prints nothing for an id that's no person's" with scenarios {
+  id = each("I9", "F1")
+  option = each("-a", "-d", "-r", "-r I1 -x", "-r I1 -x I1 -x")
+  with_tree(three_generations, () => {
+    expect run_command("list tree.ged {option} {id}") == CommandResult {
+      exit_code: 1,
+      stderr: "branch: no person has the id {id}. `branch list FILE` shows the ids\n",
+    }
+  })
+}
+
+test "-x and -g need a start" with scenarios {
+  (command, message) = each(("list", "--except and --generations need"), ("cut", "give"))
+  with_tree(three_generations, () => {
+    expect run_command("{command} tree.ged {each("-x I1", "-x I9", "-g 0")}") == CommandResult {
+      exit_code: 2,
+      stderr: "branch: {message} --ancestors, --descendants or --relatives (see --help)\n",
+    }
+  })
+}
+
 test "a start can't be left out, however its id is spelled" with scenarios {
   option = each("-a", "-d", "-r")
   options = each("{option} I2 -x @I2@", "-x I3 -x I2 -a I1 {option} @I2@")
   with_tree(three_generations, () => {
-    expect run_command("cut tree.ged {options}") == CommandResult {
+    expect run_command("{each("cut", "list")} tree.ged {options}") == CommandResult {
       exit_code: 2,
       stderr: "branch: I2 can't both start a branch and be left out\n",
     }

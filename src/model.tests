@@ -224,6 +224,12 @@ fn Sample.records_sent(self, request: Request) -> List<Int> {
   sent.keys().sorted()
 }
 
+// Returns the lines of the full list that are about the people who are sent.
+pub fn Sample.listing(self, request: Request, full_list: Str) -> Text {
+  lines = full_list.lines()
+  @records_sent(request).filter(n => tag_of(n) == "INDI").map(n => "{lines[n]}\n").join("")
+}
+
 pub fn Sample.output(self, request: Request) -> Text {
   sent = @records_sent(request)
   var ids = List.filled_by(record_count, n => @id(n))
