@@ -69,3 +69,25 @@ awk -v size="$size" 'BEGIN {
   for (i = 1; i < size; i++) print "0 @N" i "@ NOTE @N" i + 1 "@\n1 CONT Secret"
   print "0 @N" size "@ NOTE @VOID@\n0 TRLR"
 }' | check_cut "1 person (0 withheld) 0 families and 0 sources" -a I1
+
+# Half of the people are I1's ancestors, and the rest descend from I1, and so from all of them. The
+# last descendant is also the parent of the last ancestor.
+half=$((size / 4 * 2 + 1))
+awk -v size="$size" -v half="$half" 'BEGIN {
+  print "0 HEAD"
+  for (i = 1; i <= size; i++) print "0 @I" i "@ INDI\n1 DEAT Y"
+  for (i = 1; 2 * i < half; i++)
+    print "0 @F" i "@ FAM\n1 CHIL @I" i "@\n1 HUSB @I" 2 * i "@\n1 WIFE @I" 2 * i + 1 "@"
+  for (i = half + 1; i <= size; i++)
+    print "0 @F" i "@ FAM\n1 CHIL @I" i "@\n1 WIFE @I" (i == half + 1 ? 1 : i - 1) "@"
+  print "0 @F0@ FAM\n1 CHIL @I" half "@\n1 WIFE @I" size "@\n0 TRLR"
+}' > in
+families=$((half / 2 + size - half + 1))
+check_cut "$size people (0 withheld) $families families and 0 sources" -r I1 < in
+
+# The same, from a thousand starts and without the last thousand descendants, whose families go too
+# but for the first and the one that closed the loop.
+options=$(awk -v size="$size" 'BEGIN { for (i = 1; i <= 1000; i++) print "-r I" i " -x I" size + 1 - i }')
+check_cut "$((size - 1000)) people (0 withheld) $((families - 999)) families and 0 sources" $options < in
+"$PROGRAM" list in $options | cut -f 1 > listed
+awk '$3 == "INDI" { print $2 }' out | tr -d @ | cmp - listed
