@@ -47,6 +47,10 @@ spec fn is_open_link(graph: Graph, from: RecordId, to: RecordId) -> Bool {
 
 // Returns the people and families in all of the selected branches.
 pub fn members_of(tree: Tree, selection: Selection) -> Set<RecordId> {
+  claim every start in selection.starts() { result.has(start) }
+
+  // Whoever is left out isn't in the branch, and nobody is there only by way of them.
+  claim every id in result { not selection.left_out.has(id) }
   claim every id in result {
     is_openly_joined(Graph { tree, left_out: selection.left_out }, selection.starts(), id)
   }
@@ -61,10 +65,15 @@ pub fn members_of(tree: Tree, selection: Selection) -> Set<RecordId> {
 // Goes up by at most `generations`, and then all the way down from each person and from the
 // children of each family, whose parents may not be recorded.
 fn relatives_of(graph: Graph, starts: [RecordId], generations: Int?) -> Set<RecordId> {
+  claim every start in starts { result.has(start) }
+  claim every id in result { starts.has(id) or not graph.left_out.has(id) }
   claim every id in result { is_openly_joined(graph, starts, id) }
 
   var members = follow(graph, starts, :ancestors, generations), tops = List<RecordId>()
   for id in members {
+    invariant every top in tops { members.has(top) or not graph.left_out.has(top) }
+    invariant every top in tops { is_openly_joined(graph, starts, top) }
+
     if graph.tree.records[id].kind == :person {
       tops.push(id)
     } else {
@@ -85,6 +94,8 @@ fn follow(
   direction: Direction,
   generations: Int?,
 ) -> Set<RecordId> {
+  claim every start in starts { result.has(start) }
+  claim every id in result { starts.has(id) or not graph.left_out.has(id) }
   claim every id in result { is_openly_joined(graph, starts, id) }
 
   var members = Set.of(starts), followed = Set.of(starts)

@@ -1,10 +1,12 @@
 // Puts the steps of cutting a branch together.
+import ./branch { Selection }
 import ./dates { Day }
 import ./extract {
   Extract, has_whole_pointers, heeds_restrictions, hides_private_links, keeps_text_whole,
   sends_no_orphans, sends_only_an_outline, sends_only_family_links,
 }
 import ./gedcom { RecordId, is_marked }
+import ./listing
 import ./living { Verdict }
 import ./privacy { Treatment, is_private }
 import ./tree { Tree }
@@ -15,6 +17,30 @@ pub data Cut {
   treatments: List<Treatment>,
   extract: Extract,
   wanted: List<RecordId>,
+}
+
+pub fn Cut.of_selection(tree: Tree, selection: Selection, today: Day) -> Cut {
+  claim identical(result, Cut.new(tree, branch.members_of(tree, selection), today))
+
+  // Someone who's left out has no record, and no line that's sent points to them.
+  claim every person in selection.left_out {
+    if tree.records.get(person)?.kind == :person {
+      not result.extract.has(person) and every id, sent in result.extract {
+        every at, line in tree.records[id].lines {
+          if sent[at] { line.payload != :pointer(person) }
+        }
+      }
+    }
+  }
+
+  // The people who are listed for this selection are exactly those who are sent.
+  claim if listing.people_in(tree, selection) returns listed {
+    every id: RecordId {
+      listed.has(id) == (result.extract.has(id) and tree.records[id].kind == :person)
+    }
+  }
+
+  Cut.new(tree, branch.members_of(tree, selection), today)
 }
 
 // Everyone is judged on the whole tree, since a relative outside the branch may have a date.

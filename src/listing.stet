@@ -8,6 +8,14 @@ import ./tree { Tree }
 
 // Returns the people in the selected branches, or else everyone, in the file's order.
 pub fn people_in(tree: Tree, selection: Selection?) -> List<RecordId> {
+  claim every id in result { id < tree.records.size and tree.records[id].kind == :person }
+  claim every at in 1..result.size { result[at - 1] < result[at] }
+  claim every id, record in tree.records {
+    if record.kind == :person {
+      result.has(id) == if selection is some(chosen) { branch.members_of(tree, chosen).has(id) }
+    }
+  }
+
   members = selection.map(chosen => branch.members_of(tree, chosen))
   var people = List<RecordId>()
   for id, record in tree.records {

@@ -132,7 +132,7 @@ fn cut_branch(file: cli.FileOrDash, options: BranchOptions, out: Path?) {
   document = parse(input)
   tree = Tree.new(document.records)
   selection = find_selection(document, options)
-  cut = Cut.new(tree, branch.members_of(tree, selection), today())
+  cut = Cut.of_selection(tree, selection, today())
   write_output(out, input_encoding.encode(output.write(document, cut)))
   for message in report.describe(tree.records, cut, selection.left_out) {
     io.print_error("branch: {message}")
