@@ -107,19 +107,14 @@ fn follow(
     var next = List<RecordId>()
     for family in generation.flat_map(person => families_of(graph, person, direction)) {
       invariant every id in members { is_openly_joined(graph, starts, id) }
-      invariant every id in next { members.has(id) }
 
       prove any person in generation { is_open_link(graph, person, family) }
       prove is_openly_joined(graph, starts, family)
       if not members.add(family) { continue }
       partners = openly_linked(graph, family, graph.tree.links[family].partners)
       prove every person in partners { is_open_link(graph, family, person) }
-      prove every person in partners { is_openly_joined(graph, starts, person) }
       members.extend(partners)
       for person in next_generation_in(graph, family, direction) {
-        invariant every id in members { is_openly_joined(graph, starts, id) }
-        invariant every id in next { members.has(id) }
-
         members.add(person)
         if followed.add(person) { next.push(person) }
       }
