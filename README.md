@@ -9,18 +9,39 @@ people, families, sources and notes, and anyone who may be living is a blank pla
     tmp/branch cut examples/lee.ged --ancestors I2 --out tmp/side.ged
     tmp/branch cut examples/lee.ged --ancestors I4 --descendants I4 --generations 2
 
-`list` prints each person's id, name and birth, and whether they'd be withheld. `cut` takes:
+`list` prints each person's id, name and birth, and whether they'd be withheld. `cut` takes these
+options. So does `list`, apart from `-o`, and it then prints just the people whom `cut` would send.
 
 | Option | Meaning |
 |-|-|
 | `-a`, `--ancestors ID` | That person and their ancestors, without brothers and sisters |
 | `-d`, `--descendants ID` | That person, their descendants, and everyone's partners. With `-g`, the last generation comes without theirs |
-| `-g`, `--generations N` | Go no more than N generations from each ID |
+| `-r`, `--relatives ID` | That person, their ancestors, and all who descend from those people or their families, with partners |
+| `-x`, `--except ID` | Leave that person out, and follow no branch through them |
+| `-g`, `--generations N` | Go no more than N generations from each ID. For `-r`, it limits only the way up |
 | `-o`, `--out FILE` | Write to FILE, all or nothing, instead of standard output |
 
-Repeat or mix `-a` and `-d` to join branches. A tree named `-` is standard input. The output keeps
-the input's encoding and line endings. The exit code is 1 for a damaged tree or an unknown id, 2 for
-a wrong option or a file that can't be read, and 3 if the output can't be written.
+Repeat or mix `-a`, `-d` and `-r` to join branches. Each `-x` applies to all of them. A tree named `-`
+is standard input. The output keeps the input's encoding and line endings. The exit code is 1 for a
+damaged tree or an unknown id, 2 for a wrong option or a file that can't be read, and 3 if the output
+can't be written.
+
+## Send a cousin one side
+Ann wants to send her father's side. He's I2, so `-r I2` takes him and his ancestors, with her uncles,
+aunts and cousins. Her mother comes as his partner, but not her mother's parents. Placeholders have no
+names in the file, so check first who's in it:
+
+    tmp/branch list examples/lee.ged -r I2
+
+To drop an estranged line, leave out the person at its top, here her aunt May, and check again. Then
+give `cut` the same options:
+
+    tmp/branch list examples/lee.ged -r I2 -x I6
+    tmp/branch cut examples/lee.ged -r I2 -x I6 --out tmp/side.ged
+
+Someone who's left out gets no record, not even a placeholder. Whoever is reached another way is still
+sent, such as their child, if the other parent is a relative too. So is that family, with its wedding if
+both partners are dead. Add `-g 1` to go no higher than Ann's grandparents, I2's parents.
 
 ## Who is withheld
 Everyone is, unless they have a recorded death, or dates show that they'd be over 120. Those may be
@@ -35,7 +56,8 @@ one for everybody with no known death, more of the long dead are withheld.
 **Read the warnings before you send the file.** A dead person's notes are kept exactly, and an
 obituary may name the living. `cut` warns when it finds a withheld person's given name and surname
 together, with the line's number in your tree. It can't spot "her grandson Tim". If a dead man has a
-living namesake, it also warns of text that means the dead one.
+living namesake, it also warns of text that means the dead one. Text that names someone whom you left
+out is kept too, and gets the same kind of warning.
 
 ## What's proved
 **The file that's written**
@@ -57,7 +79,11 @@ pointer is a value that's just an `@id@`, and not one that's part of some text o
 - No other record or line that's marked as private is sent. A mark under a CONC or a CONT counts as a
   mark on the line that it continues.
 - If a person or a family marks their link as private, neither keeps a line that points to the other.
-- Whoever is found by following one `-a` or `-d` is joined to its ID by links that aren't private.
+- The branch has each person that it starts from. Everyone else in it is joined to one of them by links
+  that aren't private, and that pass through nobody who's left out.
+- Someone who's left out has no record, and no pointer that's sent leads to them.
+- For the same choice of people, those whom `list` picks are exactly those whom `cut` sends, and are in
+  the tree's order. Printing their lines is only tested.
 - When a line inside a record is left out, so is everything under it.
 - Text that continues over CONC and CONT lines is sent with all of them or with none, unless it isn't a
   note and its first line is a pointer. A note record that's sent always has its first line.
@@ -79,20 +105,22 @@ The proofs take these as given:
 - Splitting a file into lines, levels, ids and tags, and recognizing a pointer or a private mark.
 - Reading dates, which tags are events, the latest birth that an event allows, and whether a recorded
   death is believed.
-- Working out who's in which family, following a branch in the right direction and to its end, and
-  joining branches.
+- Turning the options and their ids into a choice of people, and refusing a wrong one.
+- Working out who's in which family, following a branch in the right direction and to its end, which
+  relatives `-r` takes, and joining branches.
 
 And they don't cover these:
 - That a wrong date is found out, and then shows nobody. What an undated `DEAT N` means for relatives.
 - That the long dead are shown, and keep their details and sources.
 - Withholding a note, a picture or a source that's tied to the living through another record, or that
   points to them. Dropping a dead person's own copy of a marriage to a living one.
-- Which of the header's lines are kept, encodings, the warnings and `list`.
+- Which of the header's lines are kept, encodings, the warnings and the text of `list`.
+- That `-x` doesn't change what's withheld of everyone else.
 - That `--out` never overwrites your tree. Nothing stops the shell's `>` or `>>` from doing so. Saving is
   tested against crashes and a failing disk.
 
-Generated trees and options go through the whole command, and the output is compared with a plain
-model's. So do generated chains of notes. Made-up family histories, with missing and wrong dates,
-check that no living person is shown.
+Generated trees and options go through the whole command, and the output of `cut` and of `list` is
+compared with a plain model's. So do generated chains of notes. Made-up family histories, with missing
+and wrong dates, check that no living person is shown.
 
 The whole tree is held in memory. A million people took about 10 seconds and 3 GB.
