@@ -1,7 +1,10 @@
 # Notes
 
 ## Open questions
-None.
+1. `--drop-mentions` drops the line that a warning numbers, and all under it. What if that's the first
+   line of a person or a family, as in `0 @I2@ INDI father of Ann Lee`, or a family link with a CONT
+   under it? Dropping those would break rules 5 and 10. So for now the record and its family links stay,
+   and the rest goes. Would you rather such a person kept their other lines too?
 
 ## What must always hold
 1. Every pointer in the file that I send leads to a record in that file.
@@ -15,6 +18,7 @@ None.
 9. Someone whom I leave out has no record in the file, nothing points to them, and they bring nobody
    into it.
 10. With the same options, `list` names exactly the people whom `cut` sends.
+11. With `--drop-mentions`, the file has none of the text that I'd have been warned about.
 
 ## Other rules
 **Deaths**
@@ -108,7 +112,7 @@ None.
 
 **Warnings**
 - A dead person's note that mentions the living is kept, with nothing blacked out. It gets a warning if
-  a name is found.
+  a name is found, and only then does `--drop-mentions` drop it.
 - A living namesake gets a warning even in a dead person's own record, where the text may mean the dead
   one. Only a person's NAME lines, and what's under those apart from notes and citations, may have their
   own name without one. A repository's NAME isn't excused.
@@ -116,7 +120,22 @@ None.
   left out", even if the branch would never have reached them. If they're withheld too, it gets only the
   warning for that. A name that they share with someone else who's withheld gets both.
 
+**Dropping mentions**
+- `--drop-mentions` drops each line that a warning about a name numbers, with all the lines under it.
+  The lines above and beside it stay, even an event that's left with nothing under it.
+- If that line is a CONC or a CONT, as when one is under another, the line that it continues goes
+  instead, so that no text is sent in part.
+- If it's the first line of a note, a source, a picture or the like, that record is left out. So are
+  pointers to it, with the lines under them, and any note that begins with such a pointer.
+- If it's the first line of a person or a family, they keep a bare one, their id and their family links.
+  That doesn't count as withheld. A family link is never dropped, only what's under it.
+- A record that only dropped lines led to isn't sent, and the summary doesn't count it.
+- The warnings are those of the same run without the option, in the same order, even for lines that go
+  with another. Only "was kept, but seems" changes, to "was dropped, since it seems".
+- Dropped lines still count in deciding who is withheld, and what's shared with the living.
+
 **Options**
+- `--drop-mentions` takes no value and has no short form. `list` exits 2 if it's given.
 - `-x` or `-g` without an `-a`, a `-d` or an `-r` exits 2, in `list` too.
 - An id that's no person's exits 1, in any option. Otherwise, giving one person both to `-x` and as a
   start exits 2, with their id in the message. `I2` and `@I2@` are the same id.
