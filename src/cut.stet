@@ -8,6 +8,7 @@ import ./extract {
 import ./gedcom { RecordId, is_marked }
 import ./listing
 import ./living { Verdict }
+import ./mentions { Mentions }
 import ./privacy { Treatment, is_private }
 import ./tree { Tree }
 
@@ -17,10 +18,14 @@ pub data Cut {
   treatments: List<Treatment>,
   extract: Extract,
   wanted: List<RecordId>,
+  mentions: Mentions,
 }
 
 pub fn Cut.of_selection(tree: Tree, selection: Selection, today: Day) -> Cut {
-  claim identical(result, Cut.new(tree, branch.members_of(tree, selection), today))
+  claim identical(
+    result,
+    Cut.new(tree, branch.members_of(tree, selection), today, selection.left_out),
+  )
 
   // Someone who's left out has no record, and no line that's sent points to them.
   claim every person in selection.left_out {
@@ -40,11 +45,17 @@ pub fn Cut.of_selection(tree: Tree, selection: Selection, today: Day) -> Cut {
     }
   }
 
-  Cut.new(tree, branch.members_of(tree, selection), today)
+  Cut.new(tree, branch.members_of(tree, selection), today, selection.left_out)
 }
 
 // Everyone is judged on the whole tree, since a relative outside the branch may have a date.
-pub fn Cut.new(tree: Tree, members: Set<RecordId>, today: Day) -> Cut {
+// `left_out` only says whose names to look for, besides those of the withheld.
+pub fn Cut.new(
+  tree: Tree,
+  members: Set<RecordId>,
+  today: Day,
+  left_out: Set<RecordId> = Set(),
+) -> Cut {
   claim has_whole_pointers(tree.records, result.extract)
   claim extract.can_rename_placeholders(tree.records, result.treatments, result.extract)
   claim every id, sent in result.extract { keeps_text_whole(tree.records[id].lines, sent) }
@@ -112,5 +123,6 @@ pub fn Cut.new(tree: Tree, members: Set<RecordId>, today: Day) -> Cut {
     extract.gather(tree, allowed, members.keys()).keys()
   }
 
-  Cut { verdicts, treatments, extract: chosen, wanted }
+  found = mentions.find_all(tree.records, verdicts, left_out, chosen)
+  Cut { verdicts, treatments, extract: chosen, wanted, mentions: found }
 }

@@ -134,9 +134,7 @@ fn cut_branch(file: cli.FileOrDash, options: BranchOptions, out: Path?) {
   selection = find_selection(document, options)
   cut = Cut.of_selection(tree, selection, today())
   write_output(out, input_encoding.encode(output.write(document, cut)))
-  for message in report.describe(tree.records, cut, selection.left_out) {
-    io.print_error("branch: {message}")
-  }
+  for message in report.describe(tree.records, cut) { io.print_error("branch: {message}") }
 }
 
 fn run(command: Command) {

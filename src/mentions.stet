@@ -1,5 +1,39 @@
 // Finds people's names in text, such as an obituary's list of survivors.
+import ./extract { Extract }
 import ./gedcom { Record, RecordId }
+import ./living { Verdict }
+
+// `at` is the position in its record of the line where the text begins.
+pub data Mention { at: Size, person: RecordId }
+
+// Each record that has any mentions, with those in line order.
+pub type Mentions = Map<RecordId, List<Mention>>
+
+// Finds the text in an extract that seems to name someone who's withheld or left out.
+pub fn find_all(
+  records: [Record],
+  verdicts: [Verdict],
+  left_out: Set<RecordId>,
+  extract: Extract,
+) -> Mentions {
+  // These are kept apart, so that a namesake in one can't hide someone in the other.
+  var withheld_names = Names.new(), left_out_names = Names.new()
+  for id, record in records {
+    if record.kind == :person and verdicts[id].is_withheld() {
+      withheld_names.add(id, record)
+    } else if left_out.has(id) {
+      left_out_names.add(id, record)
+    }
+  }
+
+  var mentions = Mentions()
+  for id, sent in extract {
+    found = withheld_names.find_in(records[id], sent) + left_out_names.find_in(records[id], sent)
+    if not found.is_empty() { mentions[id] = found.sorted_by(mention => mention.at) }
+  }
+
+  mentions
+}
 
 // The first and last words of a name, in lower case.
 type Ends = (List<u8>, List<u8>)
@@ -10,11 +44,11 @@ data Name { ends: Ends, reach: Size }
 data Bearer { person: RecordId, reach: Size }
 
 // `reaches` has the longest reach from each first word.
-pub type Names { bearers: Map<Ends, Bearer>, reaches: Map<List<u8>, Size> }
+type Names { bearers: Map<Ends, Bearer>, reaches: Map<List<u8>, Size> }
 
-pub fn Names.new() -> Names { Names { bearers: Map(), reaches: Map() } }
+fn Names.new() -> Names { Names { bearers: Map(), reaches: Map() } }
 
-pub fn Names.add(edit self, id: RecordId, person: Record) {
+fn Names.add(edit self, id: RecordId, person: Record) {
   for name in names_of(person) {
     bearer = Bearer { person: id, reach: name.reach }
     edit known = @bearers.get_or_insert(name.ends, bearer)
@@ -24,19 +58,16 @@ pub fn Names.add(edit self, id: RecordId, person: Record) {
   }
 }
 
-// `line_number` is where the text begins.
-pub data Mention { line_number: Size, person: RecordId }
-
 // Looks in the lines that are sent. A person's own name doesn't count in the lines that give it,
 // even if a namesake is living.
-pub fn Names.find_in(self, record: Record, sent: [Bool]) -> List<Mention> {
+fn Names.find_in(self, record: Record, sent: [Bool]) -> List<Mention> {
   if @bearers.is_empty() { return [] }
   own_names = Set.of(names_of(record).map(name => name.ends))
   gives_name = name_lines(record)
   var mentions = List<Mention>()
   for at, text in whole_texts(record, sent) {
     for person in @people_in(words_in(text), ends => gives_name[at] and own_names.has(ends)) {
-      mentions.push(Mention { line_number: record.lines[at].number, person })
+      mentions.push(Mention { at, person })
     }
   }
 

@@ -1,33 +1,20 @@
 // What the user is told about a cut, so that they can check it before they send it.
 import ./cut { Cut }
-import ./gedcom { Record, RecordId }
+import ./gedcom { Record }
 import ./listing { printable }
-import ./mentions { Names }
 import ./tags { Kind }
 
 // Returns any warnings, and then a summary.
-pub fn describe(records: [Record], cut: Cut, left_out: Set<RecordId>) -> List<Text> {
-  // These are kept apart, so that a namesake in one can't hide someone in the other.
-  var withheld_names = Names.new(), left_out_names = Names.new()
-  for id, record in records {
-    if record.kind == :person and cut.verdicts[id].is_withheld() {
-      withheld_names.add(id, record)
-    } else if left_out.has(id) {
-      left_out_names.add(id, record)
-    }
-  }
-
+pub fn describe(records: [Record], cut: Cut) -> List<Text> {
   var messages = List<Text>()
   for id in cut.wanted.sorted() {
     messages.append(broken_pointers(records[id]))
-    sent = cut.extract.get(id) else continue
-    found = withheld_names.find_in(records[id], sent) + left_out_names.find_in(records[id], sent)
-    for mention in found.sorted_by(mention => mention.line_number) {
+    found = cut.mentions.get(id) else continue
+    for mention in found {
+      number = records[id].lines[mention.at].number
       name = name_or_id(records[mention.person])
       status = if cut.verdicts[mention.person].is_withheld() { "withheld" } else { "left out" }
-      messages.push(
-        "line {mention.line_number}: this text was kept, but seems to name {name}, who is {status}"
-      )
+      messages.push("line {number}: this text was kept, but seems to name {name}, who is {status}")
     }
   }
 

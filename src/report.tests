@@ -10,8 +10,8 @@ fn warnings(lines: Str, except: Str = "") -> List<Text> {
   tree = Tree.new(document.records)
   left_out =
     Set.of(except.words().map(id => document.person_with_id(id) else panic("the test has them")))
-  cut = Cut.new(tree, branch.members_of(tree, Selection { descendants: [1], left_out }), test_day)
-  describe(tree.records, cut, left_out).filter(message => message.starts_with("line"))
+  cut = Cut.of_selection(tree, Selection { descendants: [1], left_out }, test_day)
+  describe(tree.records, cut).filter(message => message.starts_with("line"))
 }
 
 test "kept text that names a withheld person is pointed out" {
