@@ -12,19 +12,26 @@ import ./mentions { Mentions }
 import ./privacy { Treatment, is_private }
 import ./tree { Tree }
 
-// `wanted` has the records that would be sent if every note could keep its first line.
+// `wanted` has the records that would be sent if every note could keep its first line. It and
+// `mentions` are from before any text is dropped, so that the warnings are the same either way.
 pub data Cut {
   verdicts: List<Verdict>,
   treatments: List<Treatment>,
   extract: Extract,
   wanted: List<RecordId>,
   mentions: Mentions,
+  drops_mentions: Bool,
 }
 
-pub fn Cut.of_selection(tree: Tree, selection: Selection, today: Day) -> Cut {
+pub fn Cut.of_selection(
+  tree: Tree,
+  selection: Selection,
+  today: Day,
+  drops_mentions: Bool = false,
+) -> Cut {
   claim identical(
     result,
-    Cut.new(tree, branch.members_of(tree, selection), today, selection.left_out),
+    Cut.new(tree, branch.members_of(tree, selection), today, selection.left_out, drops_mentions),
   )
 
   // Someone who's left out has no record, and no line that's sent points to them.
@@ -45,7 +52,7 @@ pub fn Cut.of_selection(tree: Tree, selection: Selection, today: Day) -> Cut {
     }
   }
 
-  Cut.new(tree, branch.members_of(tree, selection), today, selection.left_out)
+  Cut.new(tree, branch.members_of(tree, selection), today, selection.left_out, drops_mentions)
 }
 
 // Everyone is judged on the whole tree, since a relative outside the branch may have a date.
@@ -55,6 +62,7 @@ pub fn Cut.new(
   members: Set<RecordId>,
   today: Day,
   left_out: Set<RecordId> = Set(),
+  drops_mentions: Bool = false,
 ) -> Cut {
   claim has_whole_pointers(tree.records, result.extract)
   claim extract.can_rename_placeholders(tree.records, result.treatments, result.extract)
@@ -124,5 +132,11 @@ pub fn Cut.new(
   }
 
   found = mentions.find_all(tree.records, verdicts, left_out, chosen)
-  Cut { verdicts, treatments, extract: chosen, wanted, mentions: found }
+  var cut = Cut { verdicts, treatments, extract: chosen, wanted, mentions: found, drops_mentions }
+  if drops_mentions {
+    cut.extract =
+      extract.gather(tree, cut.treatments, members.keys(), mentions.lines_of(cut.mentions))
+  }
+
+  cut
 }

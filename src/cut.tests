@@ -4,10 +4,10 @@ import ./samples { file_of, test_day }
 
 // Cuts @P@'s descendants, and returns the lines that are taken from the input. If a record's first
 // line isn't one of them, it's shown as its id in brackets.
-fn sent(records: Str) -> Text {
+fn sent(records: Str, drops_mentions: Bool = false) -> Text {
   input = file_of("0 @P@ INDI|{records}")
   tree = Tree.new(gedcom.parse(input).records)
-  cut = Cut.new(tree, branch.members_of(tree, Selection { descendants: [1] }), test_day)
+  cut = Cut.of_selection(tree, Selection { descendants: [1] }, test_day, drops_mentions)
   var lines = List<Text>()
   for id, record in tree.records {
     is_sent = cut.extract.get(id) else continue
@@ -142,4 +142,43 @@ test "a shared source loses what's under its title and its repository, but for a
 test "a dead person's own copy of their marriage to a living one is left out" {
   expect sent("1 DEAT Y|1 MARR|2 DATE 1990|0 @F@ FAM|1 HUSB @P@|1 WIFE @W@|0 @W@ INDI")
     == "1 DEAT Y|[F]|1 HUSB @P@|1 WIFE @W@|[W]"
+}
+
+// Ann Lee may be living, and is outside the branch.
+fn sent_without_mentions(records: Str) -> Text {
+  sent("{records}|0 @A@ INDI|1 NAME Ann /Lee/", drops_mentions: true)
+}
+
+test "a note is dropped whole, even if the warning numbers a CONT in the middle of it" {
+  note = each("1 NOTE a", "1 NOTE @N@")
+  expect sent_without_mentions("{note}|2 CONT b|3 CONT Ann Lee|2 CONC c|1 DEAT Y|0 @N@ NOTE d")
+    == "1 DEAT Y"
+}
+
+test "a note keeps its text if only some other line under it is dropped" {
+  expect sent_without_mentions("1 DEAT Y|1 NOTE a|2 CONT b|3 _BY Ann Lee|2 _BY Ann Lee|2 CONT c")
+    == "1 DEAT Y|1 NOTE a|2 CONT b|2 CONT c"
+}
+
+const dead_couple = "0 @W@ INDI|1 DEAT Y|0 @F@ FAM|1 HUSB @P@|1 WIFE @W@"
+
+test "a family link stays when the text that continues it is dropped" {
+  text = each("2 CONT Ann Lee", "2 CONT a|3 CONT Ann Lee")
+  expect sent_without_mentions("1 DEAT Y|1 FAMS @F@|{text}|2 NOTE b|3 CONT c|{dead_couple}")
+    == "1 DEAT Y|1 FAMS @F@|{dead_couple}"
+}
+
+test "a person or a family whose first line is dropped keeps just its links" {
+  text = each(" of Ann Lee", "|1 CONT Ann Lee", "|1 CONT a|2 CONT Ann Lee")
+  expect sent_without_mentions(
+    "1 DEAT Y|1 ASSO @W@|0 @W@ INDI{text}|1 DEAT Y|1 FAMS @F@|2 NOTE a|1 SOUR @S@"
+      + "|0 @F@ FAM{text}|1 HUSB @P@|1 WIFE @W@|1 MARR|0 @S@ SOUR"
+  ) == "1 DEAT Y|1 ASSO @W@|[W]|1 FAMS @F@|[F]|1 HUSB @P@|1 WIFE @W@"
+}
+
+test "a dropped line still ties a source or a note to the living" {
+  expect sent_without_mentions(
+    "1 DEAT Y|1 SOUR @S@|1 NOTE @N@|0 @S@ SOUR|1 TITL Ann Lee's Bible|2 NOTE @N@|2 _OWNER @A@"
+      + "|1 AUTH Tom|1 TEXT Births|0 @N@ NOTE Hers"
+  ) == "1 DEAT Y|1 SOUR @S@|[S]|1 AUTH Tom"
 }

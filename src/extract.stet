@@ -6,6 +6,9 @@ import ./tree { Tree, is_private_link }
 // For each record that's sent, this says whether each of its lines is.
 pub type Extract = Map<RecordId, List<Bool>>
 
+// The positions of lines that have to go, though their record's treatment allows them.
+pub type Unwanted = Map<RecordId, List<Size>>
+
 // Every pointer that's sent leads to a record that's sent.
 pub spec fn has_whole_pointers(records: [Record], extract: Extract) -> Bool {
   every id, sent in extract {
@@ -185,7 +188,12 @@ spec fn is_watched(
 }
 
 // Takes the branch's people and families, and then whatever their remaining lines point to.
-pub fn gather(tree: Tree, treatments: [Treatment], members: [RecordId]) -> Extract {
+pub fn gather(
+  tree: Tree,
+  treatments: [Treatment],
+  members: [RecordId],
+  unwanted: Unwanted = Map(),
+) -> Extract {
   claim has_whole_pointers(tree.records, result)
   claim can_rename_placeholders(tree.records, treatments, result)
   claim every id in members { result.has(id) }
@@ -225,7 +233,7 @@ pub fn gather(tree: Tree, treatments: [Treatment], members: [RecordId]) -> Extra
     }
 
     if extract.has(id) { continue }
-    sent = lines_to_send(tree, id, treatments)
+    sent = lines_to_send(tree, id, treatments, unwanted.get(id) else [])
     pending.append(targets_of(records[id].lines, sent))
     extract[id] = sent
   }
@@ -250,7 +258,12 @@ fn targets_of(lines: [Line], sent: [Bool]) -> List<RecordId> {
   targets
 }
 
-fn lines_to_send(tree: Tree, id: RecordId, treatments: [Treatment]) -> List<Bool> {
+fn lines_to_send(
+  tree: Tree,
+  id: RecordId,
+  treatments: [Treatment],
+  unwanted: [Size],
+) -> List<Bool> {
   claim id < tree.records.size and id < treatments.size
   claim keeps_text_whole(tree.records[id].lines, result)
   claim sends_no_orphans(tree.records[id].lines, result)
@@ -266,6 +279,7 @@ fn lines_to_send(tree: Tree, id: RecordId, treatments: [Treatment]) -> List<Bool
   record = tree.records[id]
   treatment = treatments[id]
   restricted = record.marked_lines()
+  dropped = record.starts_of(unwanted)
 
   var sent = List<Bool>()
   for at, line in record.lines {
@@ -284,7 +298,13 @@ fn lines_to_send(tree: Tree, id: RecordId, treatments: [Treatment]) -> List<Bool
       or (sent[line.parent] and not leads_to_placeholder(record.lines[line.parent], treatments))
     continues_text = line.tag.is_continuation() and record.lines[line.parent].payload == :text
     is_allowed = (at > 0 and continues_text) or (not restricted.has(at) and treatment.allows(line))
-    sent.push(is_in_view and is_allowed and can_follow(tree, id, line, treatments))
+
+    // The branch wouldn't be whole without its family links, so only what's under them is dropped.
+    is_dropped =
+      (dropped.has(0) or dropped.has(at) or dropped.has(line.parent)) and not line.is_family_link()
+    sent.push(
+      is_in_view and is_allowed and not is_dropped and can_follow(tree, id, line, treatments)
+    )
   }
 
   sent

@@ -253,10 +253,14 @@ spec fn start_of_text(lines: [Line], at: Size) -> Size {
 pub fn Record.marked_lines(self) -> Set<Size> {
   claim every at: Size { result.has(at) == is_marked(@lines, at) }
 
-  marks = @lines.filter(line => line.is_restriction())
-  if marks.is_empty() { return Set() }
+  @starts_of(@lines.filter(line => line.is_restriction()).map(mark => mark.parent))
+}
+
+// Returns these positions, with each CONC or CONT replaced by the line where its text begins.
+pub fn Record.starts_of(self, positions: [Size]) -> Set<Size> {
+  if positions.is_empty() { return Set() }
   starts = @text_starts()
-  Set.of(marks.map(mark => starts[mark.parent]))
+  Set.of(positions.map(at => starts[at]))
 }
 
 // Returns, for each line, the position of the line that it continues, or else its own.

@@ -19,7 +19,7 @@ type Command =
   // print each person's id, name and birth, and if they're withheld
   | list(file: cli.FileOrDash, OptionalBranch)
   // write a branch as a GEDCOM file of its own
-  | cut(file: cli.FileOrDash, RequiredBranch, OutOption)
+  | cut(file: cli.FileOrDash, RequiredBranch, OutputOptions)
 
 data BranchOptions {
   ancestors: List<Text>,      // take this person and their ancestors
@@ -40,8 +40,9 @@ type OptionalBranch = BranchOptions
 type RequiredBranch = BranchOptions
   where it.has_start(), "give --ancestors, --descendants or --relatives"
 
-data OutOption {
-  out: cli.File?,  // write to FILE instead of standard output
+data OutputOptions {
+  drop_mentions: Bool,  // drop text that seems to name someone who's withheld or left out
+  out: cli.File?,       // write to FILE instead of standard output
 }
 
 type Generations = Int where it >= 0, "can't be negative"
@@ -56,7 +57,7 @@ BranchOptions is cli.Cli {
   generations as "-g --generations N"
 }
 
-OutOption is cli.Cli { out as "-o --out FILE" }
+OutputOptions is cli.Cli { out as "-o --out FILE" }
 
 // The ways that a run can fail. Each one holds the message for the user.
 type Failure = bad_tree(Text) | cannot_start(Text) | write_failed(Text)
@@ -127,12 +128,12 @@ fn list_people(file: cli.FileOrDash, options: BranchOptions) {
   write_output(none, listing.list_people(tree, living.judge_all(tree, today()), people))
 }
 
-fn cut_branch(file: cli.FileOrDash, options: BranchOptions, out: Path?) {
+fn cut_branch(file: cli.FileOrDash, options: BranchOptions, drops_mentions: Bool, out: Path?) {
   (input_encoding, input) = read_input(file, out)
   document = parse(input)
   tree = Tree.new(document.records)
   selection = find_selection(document, options)
-  cut = Cut.of_selection(tree, selection, today())
+  cut = Cut.of_selection(tree, selection, today(), drops_mentions)
   write_output(out, input_encoding.encode(output.write(document, cut)))
   for message in report.describe(tree.records, cut) { io.print_error("branch: {message}") }
 }
@@ -140,7 +141,8 @@ fn cut_branch(file: cli.FileOrDash, options: BranchOptions, out: Path?) {
 fn run(command: Command) {
   match command {
     :list(file, options) => list_people(file, options)
-    :cut(file, options, saving) => cut_branch(file, options, saving.out?.path())
+    :cut(file, options, writing) =>
+      cut_branch(file, options, writing.drop_mentions, writing.out?.path())
   }
 }
 

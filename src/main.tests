@@ -292,6 +292,125 @@ test "a note whose first line is a broken pointer is left out, with a warning" w
   )
 }
 
+// Runs `cut` on a tree whose header has a CHAR line, as the ticket's did, and checks all it prints.
+fn expect_report(records: Str, options: Str, expected: Str, messages: [Str]) {
+  with_tree("1 CHAR UTF-8|{records}", () => {
+    expect run_command("cut tree.ged {options}") == CommandResult {
+      stdout: output_of(expected).replace("0 HEAD\n", "0 HEAD\n1 CHAR UTF-8\n"),
+      stderr: messages.map(message => "branch: {message}\n").join(""),
+    }
+  })
+}
+
+const ann_lee = "0 @I1@ INDI|1 NAME Ann /Lee/|1 BIRT|2 DATE 1985"
+const tom_and_ann = "1 FAMS @F1@|0 @F1@ FAM|1 HUSB @I2@|1 CHIL @I1@"
+const dropped_for_ann = "this text was dropped, since it seems to name Ann /Lee/, who is withheld"
+
+test "an obituary that names the living is dropped, but only on request" with scenarios {
+  tom = "1 FAMC @F1@|0 @I2@ INDI|1 NAME Tom /Lee/|1 DEAT|2 DATE 9 MAR 2011|1 OCCU Miller"
+  obituary = "1 NOTE Obituary: he leaves a daughter, Ann Lee."
+  rest = "1 NOTE He kept bees.|{tom_and_ann}"
+  (option, expected, warning) = each(
+    ("--drop-mentions", "{tom}|{rest}", "{dropped_for_ann}"),
+    (
+      "",
+      "{tom}|{obituary}|{rest}",
+      "this text was kept, but seems to name Ann /Lee/, who is withheld",
+    ),
+  )
+  expect_report("{ann_lee}|{tom}|{obituary}|{rest}", "-a I1 {option}", "0 @I1@ INDI|{expected}", [
+    "line 13: {warning}",
+    "wrote 2 people (1 withheld), 1 family and 0 sources",
+  ])
+}
+
+test "what's under a dropped line goes too, with the records that only it led to" with scenarios {
+  tom = "1 FAMC @F1@|0 @I2@ INDI|1 NAME Tom /Lee/|1 DEAT|2 DATE 2011"
+  burial = "2 SOUR @S2@|3 PAGE Entry 7|1 BURI"
+  register = "0 @S2@ SOUR|1 TITL Register of deaths"
+  expect_report(
+    "{ann_lee}|{tom}|2 NOTE He died at home.|3 CONT With him was Ann L|3 CONC ee.|3 CONT He was 80."
+      + "|3 SOUR @S1@|3 SOUR @S2@|{burial}|2 NOTE The plot belongs to Ann M. Lee.|{tom_and_ann}"
+      + "|0 @S1@ SOUR|1 TITL The Gazette|1 NOTE @N1@|{register}|0 @N1@ NOTE Printed weekly.",
+    "--drop-mentions -d I2",
+    "0 @I1@ INDI|{tom}|{burial}|{tom_and_ann}|{register}",
+    [
+      "line 12: {dropped_for_ann}",
+      "line 21: {dropped_for_ann}",
+      "wrote 2 people (1 withheld), 1 family and 1 source",
+    ],
+  )
+}
+
+test "text that names someone who's left out is dropped" with scenarios {
+  tom = "0 @I1@ INDI|1 NAME Tom /Lee/|1 DEAT Y"
+  fond = "1 NOTE He was fond of May Lee.|1 FAMC @F1@"
+  may = "0 @I3@ INDI|1 NAME May /Lee/|1 DEAT Y|1 FAMC @F1@|0 @F1@ FAM|1 CHIL @I1@"
+  expect_report(
+    "{tom}|1 NOTE He never forgave Hugh Lee.|{fond}"
+      + "|0 @I2@ INDI|1 NAME Hugh /Lee/|1 DEAT Y|1 FAMC @F1@|{may}|1 CHIL @I2@|1 CHIL @I3@",
+    "-r I1 -x I2 --drop-mentions",
+    "{tom}|{fond}|{may}|1 CHIL @I3@",
+    [
+      "line 6: this text was dropped, since it seems to name Hugh /Lee/, who is left out",
+      "wrote 2 people (0 withheld), 1 family and 0 sources",
+    ],
+  )
+}
+
+test "a dead namesake keeps his own name, and a given name alone isn't dropped" with scenarios {
+  tom = "0 @I1@ INDI|1 NAME Tom /Lee/|2 GIVN Tom|2 SURN Lee|1 DEAT Y"
+  grandson = "1 NOTE It passed to his grandson Tom."
+  expect_report(
+    "{tom}|1 NOTE Tom Lee built the mill.|{grandson}|0 @I2@ INDI|1 NAME Tom /Lee/|1 BIRT|2 DATE 2001",
+    "-a I1 --drop-mentions",
+    "{tom}|{grandson}",
+    [
+      "line 8: this text was dropped, since it seems to name Tom /Lee/, who is withheld",
+      "wrote 1 person (0 withheld), 0 families and 0 sources",
+    ],
+  )
+}
+
+test "mentions are dropped from a citation, a source and a repository" with scenarios {
+  tom = "0 @I2@ INDI|1 NAME Tom /Lee/|1 DEAT Y|1 SOUR @S1@"
+  bible = "2 QUAY 2|0 @S1@ SOUR|1 TITL Family Bible"
+  repository = "1 REPO @R1@|0 @R1@ REPO|1 NAME Private collection"
+  expect_report(
+    "{ann_lee}|{tom}|2 PAGE As told by Ann Lee|{bible}|1 TEXT Births|2 CONT Ann Lee, 4 June 1985"
+      + "|{repository}|1 ADDR c/o Ann Lee|2 CONT 12 Elm Street|2 CITY York",
+    "-a I2 --drop-mentions",
+    "{tom}|{bible}|{repository}",
+    [
+      "line 11: {dropped_for_ann}",
+      "line 15: {dropped_for_ann}",
+      "line 20: {dropped_for_ann}",
+      "wrote 1 person (0 withheld), 0 families and 1 source",
+    ],
+  )
+}
+
+test "a dropped line still shows that someone has died" with scenarios {
+  tom = "1 FAMC @F1@|0 @I2@ INDI|1 NAME Tom /Lee/|1 BIRT|2 DATE 1931"
+  expect_report(
+    "{ann_lee}|{tom}|1 PROB Granted to Ann Lee|2 DATE 5 MAY 2012|{tom_and_ann}",
+    "-a I1 --drop-mentions",
+    "0 @I1@ INDI|{tom}|{tom_and_ann}",
+    ["line 12: {dropped_for_ann}", "wrote 2 people (1 withheld), 1 family and 0 sources"],
+  )
+}
+
+test "only cut takes --drop-mentions, and with no value" with scenarios {
+  (command, message) = each(
+    ("list tree.ged -a I1 --drop-mentions", "unknown option --drop-mentions"),
+    ("cut tree.ged -a I1 --drop-mentions=yes", "--drop-mentions doesn't take a value"),
+  )
+  with_tree(three_generations, () => {
+    expect run_command(command)
+      == CommandResult { exit_code: 2, stderr: "branch: {message} (see --help)\n" }
+  })
+}
+
 test "any branches of a generated tree give exactly the model's file" (
   sample: Sample,
   request: Request,

@@ -1,5 +1,5 @@
 // Finds people's names in text, such as an obituary's list of survivors.
-import ./extract { Extract }
+import ./extract { Extract, Unwanted }
 import ./gedcom { Record, RecordId }
 import ./living { Verdict }
 
@@ -33,6 +33,12 @@ pub fn find_all(
   }
 
   mentions
+}
+
+pub fn lines_of(mentions: Mentions) -> Unwanted {
+  var lines = Unwanted()
+  for id, found in mentions { lines[id] = found.map(mention => mention.at) }
+  lines
 }
 
 // The first and last words of a name, in lower case.

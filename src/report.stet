@@ -6,6 +6,7 @@ import ./tags { Kind }
 
 // Returns any warnings, and then a summary.
 pub fn describe(records: [Record], cut: Cut) -> List<Text> {
+  outcome = if cut.drops_mentions { "was dropped, since it seems" } else { "was kept, but seems" }
   var messages = List<Text>()
   for id in cut.wanted.sorted() {
     messages.append(broken_pointers(records[id]))
@@ -14,7 +15,7 @@ pub fn describe(records: [Record], cut: Cut) -> List<Text> {
       number = records[id].lines[mention.at].number
       name = name_or_id(records[mention.person])
       status = if cut.verdicts[mention.person].is_withheld() { "withheld" } else { "left out" }
-      messages.push("line {number}: this text was kept, but seems to name {name}, who is {status}")
+      messages.push("line {number}: this text {outcome} to name {name}, who is {status}")
     }
   }
 

@@ -4,13 +4,13 @@ import ./samples { file_of, test_day }
 import ./tree { Tree }
 
 // The branch is one dead person, whose record has these lines from line 4 on. Ann is outside it.
-fn warnings(lines: Str, except: Str = "") -> List<Text> {
+fn warnings(lines: Str, except: Str = "", drops_mentions: Bool = false) -> List<Text> {
   input = file_of("0 @P@ INDI|1 DEAT Y|{lines}|0 @A@ INDI|1 NAME Ann Marie /Lee/|1 NAME Ann Roy")
   document = gedcom.parse(input)
   tree = Tree.new(document.records)
   left_out =
     Set.of(except.words().map(id => document.person_with_id(id) else panic("the test has them")))
-  cut = Cut.of_selection(tree, Selection { descendants: [1], left_out }, test_day)
+  cut = Cut.of_selection(tree, Selection { descendants: [1], left_out }, test_day, drops_mentions)
   describe(tree.records, cut).filter(message => message.starts_with("line"))
 }
 
@@ -109,4 +109,18 @@ test "a name that's shared by someone withheld and someone left out gets both wa
 test "a broken pointer in the branch is pointed out" {
   expect warnings("1 SOUR @S9@|1 SOUR @VOID@|0 @O@ INDI|1 FAMC @F9@")
     == ["line 4: left out a broken pointer, 1 SOUR @S9@"]
+}
+
+test "there are still warnings about what goes with a dropped line" {
+  dropped = "this text was dropped, since it seems to name Ann Marie /Lee/, who is withheld"
+  expect warnings(
+    "1 EVEN Ann Lee|2 NOTE Ann Lee|2 SOUR @S@|0 @S@ SOUR|1 TITL Ann Lee|1 REPO @R9@",
+    drops_mentions: true,
+  )
+    == [
+      "line 4: {dropped}",
+      "line 5: {dropped}",
+      "line 9: left out a broken pointer, 1 REPO @R9@",
+      "line 8: {dropped}",
+    ]
 }
