@@ -132,11 +132,15 @@ pub fn Cut.new(
   }
 
   found = mentions.find_all(tree.records, verdicts, left_out, chosen)
-  var cut = Cut { verdicts, treatments, extract: chosen, wanted, mentions: found, drops_mentions }
-  if drops_mentions {
-    cut.extract =
-      extract.gather(tree, cut.treatments, members.keys(), mentions.lines_of(cut.mentions))
+  if not drops_mentions {
+    return Cut { verdicts, treatments, extract: chosen, wanted, mentions: found, drops_mentions }
   }
 
-  cut
+  unwanted = mentions.lines_of(found)
+  stricter = extract.without_textless_notes(
+    tree,
+    extract.without_unwanted_records(tree.records, allowed, unwanted),
+  )
+  rest = extract.gather(tree, stricter, members.keys(), unwanted)
+  Cut { verdicts, treatments: stricter, extract: rest, wanted, mentions: found, drops_mentions }
 }

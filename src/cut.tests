@@ -182,3 +182,18 @@ test "a dropped line still ties a source or a note to the living" {
       + "|1 AUTH Tom|1 TEXT Births|0 @N@ NOTE Hers"
   ) == "1 DEAT Y|1 SOUR @S@|[S]|1 AUTH Tom"
 }
+
+test "any other record whose first line is dropped is left out, and so are pointers to it" {
+  tag = each("NOTE", "SNOTE", "SOUR", "REPO", "OBJE", "_OWN")
+  text = each("Ann Lee", "Ann|1 CONT Lee", "a|1 CONT b|2 CONT Ann Lee", "@K@|1 CONT Ann Lee")
+  expect sent_without_mentions(
+    "1 DEAT Y|2 _SEE @R@|3 PAGE 4|2 NOTE @K@|0 @R@ {tag} {text}|1 TITL a|1 SOUR @S@|0 @S@ SOUR"
+      + "|0 @K@ NOTE Kept"
+  ) == "1 DEAT Y|2 NOTE @K@|0 @K@ NOTE Kept"
+}
+
+test "a note that begins with a pointer to a dropped one is left out" {
+  expect sent_without_mentions(
+    "1 DEAT Y|1 NOTE @N1@|0 @N1@ NOTE @N2@|1 CONT a|0 @N2@ NOTE @N3@|0 @N3@ NOTE Ann Lee"
+  ) == "1 DEAT Y"
+}

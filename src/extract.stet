@@ -120,6 +120,21 @@ spec fn can_begin(tree: Tree, id: RecordId, treatments: [Treatment]) -> Bool {
     }
 }
 
+// Leaves out each record whose first line is unwanted, unless it's a person or a family.
+pub fn without_unwanted_records(
+  records: [Record],
+  take treatments: List<Treatment>,
+  unwanted: Unwanted,
+) -> List<Treatment> {
+  for id, positions in unwanted {
+    if records[id].kind is not :person | :family and records[id].starts_of(positions).has(0) {
+      treatments[id] = :left_out
+    }
+  }
+
+  treatments
+}
+
 // Leaves out each note whose first line is a pointer that can't be followed, since its text would
 // go with that line. It may be a pointer to another such note.
 pub fn without_textless_notes(tree: Tree, take treatments: List<Treatment>) -> List<Treatment> {
