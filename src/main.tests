@@ -2,6 +2,7 @@
 import server/scenarios {
   CommandResult, check_all_or_nothing, read_file, read_file_bytes, run_command,
 }
+import ./memoir { Memoir }
 import ./model { Request, Sample }
 import ./notebook { Notebook }
 import ./samples { file_of, lines_of }
@@ -440,6 +441,29 @@ test "generated notes are sent with exactly their text, or not at all" (notebook
     expect outcome.stdout == notebook.output()
     reported = outcome.stderr.lines().filter_map(line => line.cut_text("broken pointer, ").1)
     expect reported.join("|") == notebook.broken_lines().join("|")
+  })
+}
+
+fn warnings_in(outcome: CommandResult) -> List<Text> {
+  outcome.stderr.lines()
+    .filter_map(line => line.strip_prefix("branch: line ").map(rest => "{rest}"))
+}
+
+test "just the generated text that gets a warning is dropped, with the same warnings" (
+  memoir: Memoir,
+) with scenarios {
+  with_tree("", () => {
+    warnings = warnings_in(run_command("cut - -d R0", input: memoir.input()))
+    warned = warnings.map(warning => warning.cut(':').0.to_int() else panic("it has a number"))
+    outcome = run_command("cut - -d R0 --drop-mentions", input: memoir.input())
+    expect outcome.stdout == memoir.output(warned)
+    expect warnings_in(outcome)
+      == warnings.map(warning => warning.replace("was kept, but", "was dropped, since it"))
+
+    // Nothing that's left would get a warning.
+    with_ann = outcome.stdout.replace("0 TRLR", "0 @R6@ INDI\n1 NAME Ann /Lee/\n0 TRLR")
+    again = run_command("cut - -d R0", input: with_ann)
+    expect again.exit_code == 0 and warnings_in(again).is_empty()
   })
 }
 

@@ -91,3 +91,16 @@ options=$(awk -v size="$size" 'BEGIN { for (i = 1; i <= 1000; i++) print "-r I" 
 check_cut "$((size - 1000)) people (0 withheld) $((families - 999)) families and 0 sources" $options < in
 "$PROGRAM" list in $options | cut -f 1 > listed
 awk '$3 == "INDI" { print $2 }' out | tr -d @ | cmp - listed
+
+# Very many mentions: in one person's notes, at each of very many levels, in sources of their own, and
+# at the end of a chain of notes.
+awk -v size="$size" 'BEGIN {
+  print "0 HEAD\n0 @I2@ INDI\n1 NAME Secret /Lee/\n0 @I1@ INDI\n1 DEAT Y\n1 NOTE @N1@\n1 NOTE Secret"
+  for (i = 2; i <= size + 1; i++) print i " CONT Secret Lee"
+  for (i = 1; i <= size; i++) print "1 NOTE Secret Lee\n1 SOUR @S" i "@"
+  for (i = 1; i <= size; i++) print "0 @S" i "@ SOUR Secret Lee"
+  for (i = 1; i < size; i++) print "0 @N" i "@ NOTE @N" i + 1 "@\n1 CONT Secret"
+  print "0 @N" size "@ NOTE Secret Lee\n0 TRLR"
+}' | "$PROGRAM" cut - -a I1 --drop-mentions 2> err | tail -n +5 > out
+printf '0 @I1@ INDI\n1 DEAT Y\n0 TRLR\n' | cmp - out
+[ "$(grep -c 'was dropped' err)" = $((3 * size + 1)) ] || { echo "warnings are missing"; exit 1; }
