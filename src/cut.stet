@@ -2,8 +2,8 @@
 import ./branch { Selection }
 import ./dates { Day }
 import ./extract {
-  Extract, has_whole_pointers, heeds_restrictions, hides_private_links, keeps_text_whole,
-  sends_no_orphans, sends_only_an_outline, sends_only_family_links,
+  Extract, drops_text_at, has_whole_pointers, heeds_restrictions, hides_private_links,
+  keeps_text_whole, sends_no_orphans, sends_only_an_outline, sends_only_family_links,
 }
 import ./gedcom { RecordId, is_marked }
 import ./listing
@@ -53,6 +53,16 @@ pub fn Cut.of_selection(
   }
 
   Cut.new(tree, branch.members_of(tree, selection), today, selection.left_out, drops_mentions)
+}
+
+// Dropping mentions changes neither who's withheld nor what gets a warning.
+pub proof fn warnings_are_the_same(tree: Tree, selection: Selection, today: Day) {
+  claim if Cut.of_selection(tree, selection, today, false) returns kept
+      and Cut.of_selection(tree, selection, today, true) returns dropped {
+    dropped.verdicts == kept.verdicts
+      and dropped.wanted == kept.wanted
+      and identical(dropped.mentions, kept.mentions)
+  }
 }
 
 // Everyone is judged on the whole tree, since a relative outside the branch may have a date.
@@ -120,6 +130,14 @@ pub fn Cut.new(
 
   // No line at any level joins a person and a family if either marks their link as private.
   claim every id, sent in result.extract { hides_private_links(tree.records, id, sent) }
+
+  // Text that gets a warning is dropped, if that's asked for and the warning says so.
+  claim result.drops_mentions == drops_mentions
+  claim every id, found in result.mentions {
+    if drops_mentions and result.extract.get(id) is some(sent) {
+      every mention in found { drops_text_at(tree.records[id].lines, sent, mention.at) }
+    }
+  }
 
   verdicts = living.judge_all(tree, today)
   allowed = privacy.treatments(tree, members, verdicts)

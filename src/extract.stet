@@ -1,5 +1,5 @@
 // Chooses the records and the lines that are sent.
-import ./gedcom { Line, Record, RecordId, is_marked }
+import ./gedcom { Line, Record, RecordId, is_marked, start_of_text }
 import ./privacy { Treatment }
 import ./tree { Tree, is_private_link }
 
@@ -98,6 +98,23 @@ pub spec fn keeps_text_whole(lines: [Line], sent: [Bool]) -> Bool {
   }
 }
 
+// Family links aside, nothing is sent of the text that the line at `unwanted` is part of, or from
+// directly under the line where that begins. If that's the first line, nothing else is either.
+pub spec fn drops_text_at(lines: [Line], sent: [Bool], unwanted: Size) -> Bool {
+  start = start_of_text(lines, unwanted)
+  sent.size == lines.size and every at, line in lines {
+    if sent[at] and not line.is_family_link() {
+      start != 0 and start_of_text(lines, at) != start and (at == 0 or line.parent != start)
+    }
+  }
+}
+
+spec fn drops_first_line(records: [Record], id: RecordId, unwanted: Unwanted) -> Bool {
+  records.get(id) is some(record)
+    and unwanted.get(id) is some(positions)
+    and any at in positions { start_of_text(record.lines, at) == 0 }
+}
+
 spec fn suits(treatment: Treatment, lines: [Line], sent: [Bool]) -> Bool {
   keeps_text_whole(lines, sent)
     and heeds_restrictions(lines, sent)
@@ -109,7 +126,7 @@ spec fn suits(treatment: Treatment, lines: [Line], sent: [Bool]) -> Bool {
     }
 }
 
-// Nothing but a private mark can keep this record from being sent with its first line.
+// This record is sent with its first line, unless that's marked as private or is unwanted.
 spec fn can_begin(tree: Tree, id: RecordId, treatments: [Treatment]) -> Bool {
   treatments.get(id) == :whole
     and tree.records.get(id)?.lines.first() is some(first)
@@ -123,16 +140,24 @@ spec fn can_begin(tree: Tree, id: RecordId, treatments: [Treatment]) -> Bool {
 // Leaves out each record whose first line is unwanted, unless it's a person or a family.
 pub fn without_unwanted_records(
   records: [Record],
-  take treatments: List<Treatment>,
+  treatments: [Treatment],
   unwanted: Unwanted,
 ) -> List<Treatment> {
-  for id, positions in unwanted {
-    if records[id].kind is not :person | :family and records[id].starts_of(positions).has(0) {
-      treatments[id] = :left_out
-    }
+  require treatments.size == records.size
+  claim result.size == records.size
+  claim every id, record in records {
+    is_left_out = record.kind is not :person | :family and drops_first_line(records, id, unwanted)
+    result[id] == if is_left_out { :left_out } else { treatments[id] }
   }
 
-  treatments
+  List.filled_by(records.size, id => {
+    is_dropped = records[id].starts_of(unwanted.get(id) else []).has(0)
+    if is_dropped and records[id].kind is not :person | :family {
+      :left_out
+    } else {
+      treatments[id]
+    }
+  })
 }
 
 // Leaves out each note whose first line is a pointer that can't be followed, since its text would
@@ -216,7 +241,15 @@ pub fn gather(
   claim every id, sent in result { suits(treatments[id], tree.records[id].lines, sent) }
   claim every id, sent in result { hides_private_links(tree.records, id, sent) }
   claim every id, sent in result {
-    if can_begin(tree, id, treatments) { sent[0] or is_marked(tree.records[id].lines, 0) }
+    if can_begin(tree, id, treatments) {
+      sent[0]
+        or is_marked(tree.records[id].lines, 0)
+        or drops_first_line(tree.records, id, unwanted)
+    }
+  }
+
+  claim every id, sent in result {
+    every at in unwanted.get(id) else [] { drops_text_at(tree.records[id].lines, sent, at) }
   }
 
   records = tree.records
@@ -235,7 +268,13 @@ pub fn gather(
         and suits(treatments[done], records[done].lines, sent)
         and only_links_to_placeholders(records[done].lines, sent, treatments)
         and hides_private_links(records, done, sent)
-        and if can_begin(tree, done, treatments) { sent[0] or is_marked(records[done].lines, 0) }
+        and if can_begin(tree, done, treatments) {
+          sent[0] or is_marked(records[done].lines, 0) or drops_first_line(records, done, unwanted)
+        }
+    }
+
+    invariant every done, sent in extract {
+      every at in unwanted.get(done) else [] { drops_text_at(records[done].lines, sent, at) }
     }
 
     invariant every done, sent in extract {
@@ -289,7 +328,13 @@ fn lines_to_send(
 
   claim only_links_to_placeholders(tree.records[id].lines, result, treatments)
   claim hides_private_links(tree.records, id, result)
-  claim if can_begin(tree, id, treatments) { result[0] or is_marked(tree.records[id].lines, 0) }
+  claim if can_begin(tree, id, treatments) {
+    result[0]
+      or is_marked(tree.records[id].lines, 0)
+      or any at in unwanted { start_of_text(tree.records[id].lines, at) == 0 }
+  }
+
+  claim every at in unwanted { drops_text_at(tree.records[id].lines, result, at) }
 
   record = tree.records[id]
   treatment = treatments[id]
@@ -305,7 +350,17 @@ fn lines_to_send(
       }
     }
 
-    invariant if at > 0 and can_begin(tree, id, treatments) { sent[0] or restricted.has(0) }
+    invariant if at > 0 and can_begin(tree, id, treatments) {
+      sent[0] or restricted.has(0) or dropped.has(0)
+    }
+
+    invariant every done in 0..at {
+      if sent[done] and not record.lines[done].is_family_link() {
+        not dropped.has(0)
+          and not dropped.has(start_of_text(record.lines, done))
+          and (done == 0 or not dropped.has(record.lines[done].parent))
+      }
+    }
 
     // What's under a link to a placeholder, such as an adoption, is about the placeholder too.
     is_in_view = at == 0
@@ -315,8 +370,8 @@ fn lines_to_send(
     is_allowed = (at > 0 and continues_text) or (not restricted.has(at) and treatment.allows(line))
 
     // The branch wouldn't be whole without its family links, so only what's under them is dropped.
-    is_dropped =
-      (dropped.has(0) or dropped.has(at) or dropped.has(line.parent)) and not line.is_family_link()
+    is_dropped = not line.is_family_link()
+      and (dropped.has(0) or dropped.has(at) or (at > 0 and dropped.has(line.parent)))
     sent.push(
       is_in_view and is_allowed and not is_dropped and can_follow(tree, id, line, treatments)
     )

@@ -234,7 +234,7 @@ pub spec fn is_marked(lines: [Line], at: Int) -> Bool {
   }
 }
 
-spec fn start_of_text(lines: [Line], at: Size) -> Size {
+pub spec fn start_of_text(lines: [Line], at: Size) -> Size {
   claim if lines.get(result) is some(start) and start.tag is :conc | :cont {
     start.parent >= result
   }
@@ -258,6 +258,10 @@ pub fn Record.marked_lines(self) -> Set<Size> {
 
 // Returns these positions, with each CONC or CONT replaced by the line where its text begins.
 pub fn Record.starts_of(self, positions: [Size]) -> Set<Size> {
+  claim every start: Size {
+    result.has(start) == any at in positions { start_of_text(@lines, at) == start }
+  }
+
   if positions.is_empty() { return Set() }
   starts = @text_starts()
   Set.of(positions.map(at => starts[at]))

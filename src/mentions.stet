@@ -36,6 +36,10 @@ pub fn find_all(
 }
 
 pub fn lines_of(mentions: Mentions) -> Unwanted {
+  claim every id, found in mentions {
+    result.get(id) is some(positions) and every mention in found { positions.has(mention.at) }
+  }
+
   var lines = Unwanted()
   for id, found in mentions { lines[id] = found.map(mention => mention.at) }
   lines
