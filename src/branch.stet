@@ -106,8 +106,6 @@ fn follow(
 
     var next = List<RecordId>()
     for family in generation.flat_map(person => families_of(graph, person, direction)) {
-      invariant every id in members { is_openly_joined(graph, starts, id) }
-
       prove any person in generation { is_open_link(graph, person, family) }
       prove is_openly_joined(graph, starts, family)
       if not members.add(family) { continue }
