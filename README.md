@@ -10,7 +10,8 @@ people, families, sources and notes, and anyone who may be living is a blank pla
     tmp/branch cut examples/lee.ged --ancestors I4 --descendants I4 --generations 2
 
 `list` prints each person's id, name and birth, and whether they'd be withheld. `cut` takes these
-options. So does `list`, apart from `-o`, and it then prints just the people whom `cut` would send.
+options. So does `list`, apart from `-o` and `--drop-mentions`, and it then prints just the people whom
+`cut` would send.
 
 | Option | Meaning |
 |-|-|
@@ -20,6 +21,7 @@ options. So does `list`, apart from `-o`, and it then prints just the people who
 | `-x`, `--except ID` | Leave that person out, and follow no branch through them |
 | `-g`, `--generations N` | Go no more than N generations from each ID. For `-r`, it limits only the way up |
 | `-o`, `--out FILE` | Write to FILE, all or nothing, instead of standard output |
+| `--drop-mentions` | Drop the text that seems to name someone who's withheld or left out, instead of only warning of it |
 
 Repeat or mix `-a`, `-d` and `-r` to join branches. Each `-x` applies to all of them. A tree named `-`
 is standard input. The output keeps the input's encoding and line endings. The exit code is 1 for a
@@ -55,14 +57,30 @@ one for everybody with no known death, more of the long dead are withheld.
 
 **Read the warnings before you send the file.** A dead person's notes are kept exactly, and an
 obituary may name the living. `cut` warns when it finds a withheld person's given name and surname
-together, with the line's number in your tree. It can't spot "her grandson Tim". If a dead man has a
-living namesake, it also warns of text that means the dead one. Text that names someone whom you left
-out is kept too, and gets the same kind of warning.
+together, with the line's number in your tree. If a dead man has a living namesake, it also warns of text
+that means the dead one. Text that names someone whom you left out is kept too, and gets the same kind
+of warning. To send the branch without any of that text, add `--drop-mentions`:
+
+    tmp/branch cut examples/lee.ged -r I2 --drop-mentions --out tmp/side.ged
+
+You get the same warnings, but each line that they number is dropped, with all the lines under it. Here
+that's the whole of Tom's obituary. A source, a note or a picture that only those lines led to goes too,
+and so does one whose own first line is dropped. People and their family links always stay.
+
+**It only drops what gets a warning,** so still read the file. Neither can catch:
+- A given name or a surname alone, as in "her grandson Tim" or "Mrs Lee", or details with no name.
+- A name that isn't written as in one of that person's NAME lines, such as a nickname, a married name,
+  "A. Lee" or "Lee, Ann".
+- Anyone who has no record in your tree, or no given name and surname there.
+- A name in a record's id, in the few header lines that are kept, or inside a picture.
+
+A dead namesake also keeps his own NAME.
 
 ## What's proved
 **The file that's written**
 - It's exactly a header, the submitter, the chosen lines of each chosen record, and a trailer. Lines
-  are copied byte for byte, apart from family links and the bare first line of a withheld record.
+  are copied byte for byte, apart from family links and the bare first line of a record whose own is
+  withheld or dropped.
 - Every pointer in those records, as it's spelled after any renaming, is the id of a record in the
   file, and the same record that it meant in your tree.
 - No id is used twice, the submitter's included. A placeholder's has only digits after its first
@@ -88,6 +106,9 @@ pointer is a value that's just an `@id@`, and not one that's part of some text o
 - Text that continues over CONC and CONT lines is sent with all of them or with none, unless it isn't a
   note and its first line is a pointer. A note record that's sent always has its first line.
 - Everyone who was found to be in the branch is sent, and no other person or family is.
+- With `--drop-mentions`, each line where a name was found is left out, with all of its text and the lines
+  under it, apart from family links. The option doesn't change where names are found, or who's judged to
+  be possibly living. Finding the names, and printing the warnings, is only tested.
 
 **Who's taken for dead**
 - Nobody counts as having died unless their own record has a DEAT, BURI, CREM or PROB line.
@@ -115,12 +136,13 @@ And they don't cover these:
 - Withholding a note, a picture or a source that's tied to the living through another record, or that
   points to them. Dropping a dead person's own copy of a marriage to a living one.
 - Which of the header's lines are kept, encodings, the warnings and the text of `list`.
+- That `--drop-mentions` drops no more than it should, and that nothing is dropped without it.
 - That `-x` doesn't change what's withheld of everyone else.
 - That `--out` never overwrites your tree. Nothing stops the shell's `>` or `>>` from doing so. Saving is
   tested against crashes and a failing disk.
 
 Generated trees and options go through the whole command, and the output of `cut` and of `list` is
-compared with a plain model's. So do generated chains of notes. Made-up family histories, with missing
-and wrong dates, check that no living person is shown.
+compared with a plain model's. So do generated chains of notes, and records with mentions to drop. Made-up
+family histories, with missing and wrong dates, check that no living person is shown.
 
 The whole tree is held in memory. A million people took about 10 seconds and 3 GB.
