@@ -78,48 +78,52 @@ A dead namesake also keeps his own NAME.
 
 ## What's proved
 **The file that's written**
-- It's exactly a header, the submitter, the chosen lines of each chosen record, and a trailer. Lines
-  are copied byte for byte, apart from family links and the bare first line of a record whose own is
-  withheld or dropped.
-- Every pointer in those records, as it's spelled after any renaming, is the id of a record in the
-  file, and the same record that it meant in your tree.
-- No id is used twice, the submitter's included. A placeholder's has only digits after its first
-  character, and other records keep theirs.
+- It has a header, the submitter, the chosen lines of each chosen record, a trailer, and nothing else.
+  Lines are copied byte for byte, apart from family links. If a record's first line is withheld or dropped,
+  a bare one takes its place.
+- Every pointer leads to a record in the file, and to the one that it meant in your tree, even if its id
+  was changed.
+- No id is used twice. A placeholder's has only digits after its first character, and other records keep
+  theirs.
 
-These stop at the text, before it's put back into UTF-16 or given its byte order mark, and saved. A
-pointer is a value that's just an `@id@`, and not one that's part of some text or on a CONC or CONT line.
+A pointer here is a value that's just an `@id@`, and not one that's part of some text or on a CONC or CONT
+line. Putting the text back into your tree's encoding, and saving it, are only tested.
 
-**What's chosen**
-- Someone who's judged to be possibly living, or is marked as private, keeps no line but family
-  links. Nor does a family that's marked as private, or in which they're a partner.
-- A note or a picture that their record points to isn't sent. Such a source keeps only its title,
-  author, publication, short title, repository and call number.
-- No other record or line that's marked as private is sent. A mark under a CONC or a CONT counts as a
+**Who's in the file**
+- Each person that the branch starts from is in it. Everyone else is joined to one of them by links that
+  aren't private, and that pass through nobody whom you left out.
+- Everyone who was found to be in the branch is sent, and no other person or family is.
+- Someone whom you left out has no record, and no pointer leads to them.
+- With the same options, `list` picks exactly the people whom `cut` sends, in the tree's order.
+
+**What's held back**
+
+These are about your records. They don't cover the few header lines that are kept, where a private mark is
+ignored and a CONC or CONT is dropped.
+- Someone who may be living, or is marked as private, keeps nothing but family links. The same goes for a
+  family in which they're a partner, and for one that's marked as private.
+- If such a person or family points to a note or a picture, it isn't sent. If they point to a source, it
+  keeps only its title, author, publication, short title, repository and call number.
+- Any other record or line that's marked as private isn't sent. A mark under a CONC or a CONT counts as a
   mark on the line that it continues.
 - If a person or a family marks their link as private, neither keeps a line that points to the other.
-- The branch has each person that it starts from. Everyone else in it is joined to one of them by links
-  that aren't private, and that pass through nobody who's left out.
-- Someone who's left out has no record, and no pointer that's sent leads to them.
-- For the same choice of people, those whom `list` picks are exactly those whom `cut` sends, and are in
-  the tree's order. Printing their lines is only tested.
 - When a line inside a record is left out, so is everything under it.
-- Text that continues over CONC and CONT lines is sent with all of them or with none, unless it isn't a
-  note and its first line is a pointer. A note record that's sent always has its first line.
-- Everyone who was found to be in the branch is sent, and no other person or family is.
-- With `--drop-mentions`, each line where a name was found is left out, with all of its text and the lines
-  under it, apart from family links. The option doesn't change where names are found, or who's judged to
-  be possibly living. Finding the names, and printing the warnings, is only tested.
+- A note is sent with all of its text or with none, however it's split over CONC and CONT lines. So is any
+  other text, unless it begins with a pointer.
+- With `--drop-mentions`, text in which a name was found is left out, with the lines under it, apart from
+  family links. The option doesn't change where names are found, or who may be living. Finding the names is
+  only tested, and some are missed.
 
 **Who's taken for dead**
 - Nobody counts as having died unless their own record has a DEAT, BURI, CREM or PROB line.
-- Unless they count as having died, a person is a placeholder if a date in their own record is read as
-  beginning in the last 120 years for a birth, or the last 20 for another event, whatever the rest of
-  the tree says.
+- Anyone else is a placeholder if their own record has a birth in the last 120 years, or another event in
+  the last 20, whatever the rest of the tree says. This goes by the earliest year that the date allows, so it
+  doesn't cover a BEF date. The DATE has to be at level 2, directly under its event.
 - Anyone with an undated `1 DEAT N` or `1 NO DEAT` is a placeholder, whatever else the tree says.
-- Whoever is shown for their age really would be over 120, even if they have no dates. That's so long
-  as the latest years of birth and death that were worked out from each record are true, and relatives
-  are within the gaps in NOTES.md. A wrong early date can still show someone, if no close relative's
-  date contradicts it.
+- If the whole tree is right, whoever is shown for their age really would be over 120, even if they have no
+  dates. That means that nobody was born or died later than their dates were taken to say, and that all
+  relatives are within the age gaps in NOTES.md. With one such mistake anywhere in the tree, this rule is
+  only tested. A year that's typed too early can show the living, if no close relative's date contradicts it.
 
 ## What's only tested
 The proofs take these as given:
@@ -131,15 +135,16 @@ The proofs take these as given:
   relatives `-r` takes, and joining branches.
 
 And they don't cover these:
+- That nothing is held back without a reason: that everyone keeps their family links, and that the long
+  dead are shown, with their details, notes and sources.
 - That a wrong date is found out, and then shows nobody. What an undated `DEAT N` means for relatives.
-- That the long dead are shown, and keep their details and sources.
 - Withholding a note, a picture or a source that's tied to the living through another record, or that
   points to them. Dropping a dead person's own copy of a marriage to a living one.
 - Which of the header's lines are kept, encodings, the warnings and the text of `list`.
 - That `--drop-mentions` drops no more than it should, and that nothing is dropped without it.
 - That `-x` doesn't change what's withheld of everyone else.
-- That `--out` never overwrites your tree. Nothing stops the shell's `>` or `>>` from doing so. Saving is
-  tested against crashes and a failing disk.
+- That `--out` refuses to overwrite your tree. It can't tell if the tree comes through a pipe, as from
+  `cat`, and nothing stops the shell's `>` or `>>`. Saving is tested against crashes and a failing disk.
 
 Generated trees and options go through the whole command, and the output of `cut` and of `list` is
 compared with a plain model's. So do generated chains of notes, and records with mentions to drop. Made-up
