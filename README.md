@@ -116,9 +116,9 @@ ignored and a CONC or CONT is dropped.
 
 **Who's taken for dead**
 - Nobody counts as having died unless their own record has a DEAT, BURI, CREM or PROB line.
-- Anyone else is a placeholder if their own record has a birth in the last 120 years, or another event in
-  the last 20, whatever the rest of the tree says. This goes by the earliest year that the date allows, so it
-  doesn't cover a BEF date. The DATE has to be at level 2, directly under its event.
+- Unless they count as having died, a person is a placeholder if their own record has a birth in the last
+  120 years, or another event in the last 20, whatever the rest of the tree says. This goes by the earliest
+  year that the date allows, so it doesn't cover a BEF date. The DATE has to be at level 2, under its event.
 - Anyone with an undated `1 DEAT N` or `1 NO DEAT` is a placeholder, whatever else the tree says.
 - If the whole tree is right, whoever is shown for their age really would be over 120, even if they have no
   dates. That means that nobody was born or died later than their dates were taken to say, and that all
