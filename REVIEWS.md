@@ -106,3 +106,101 @@ These gaps are named in README.md or NOTES.md, or follow from their rules. Each 
 - `1 SOUR @S1@ p. 4` is sent without S1, and with no warning.
 - A dead child loses `PEDI adopted` if a parent is withheld, and so looks like a child by birth.
 - A name on a person's first line costs them every line but their links. That's NOTES.md's open question.
+
+## 2027-01-07, second review, of 12012ed
+The code is the same as above, so bugs 1 to 7 are still open, and the numbers go on from there.
+
+**Tried** on the built program: dates that contradict each other, the same content entered twice, odd
+forms of NAME, odd options and output paths, and one tree inside another. These held:
+- In 20,000 made-up families, no true birth, wedding or death showed anyone living. With one date made 90
+  to 200 years too early, the order of the records never mattered, and a date that a close relative
+  contradicted by the rules in NOTES.md showed nobody else for their age.
+- In 4,000 trees with notes split at random, in UTF-8 and UTF-16 and with all four line endings, the notes
+  came out byte for byte, and the warnings numbered the right lines.
+- Nine lopsided trees, such as one person in 100,000 families or a 64 MB picture, each took under 2 seconds.
+
+### Bugs, worst first
+**8. A death that's plainly contradicted is believed, if its date isn't in GEDCOM's form.** Run
+`cut - -a I1` on:
+
+    0 @I1@ INDI|1 NAME Ann /Lee/|1 BIRT|2 DATE 1960|1 DEAT Y|2 DATE 1990-05-03|1 RESI|2 DATE 2026|2 ADDR 12 Elm St
+
+- Right: a placeholder, as with `3 MAY 1990`. In NOTES.md a death in a year before another of the person's
+  events is canceled, and a year in a date that can't be read can raise doubt.
+- Seen: her whole record is sent, with her address, and `list` says "shown: has died". `list` says the same
+  for `3/5/1990`, `MAY 3, 1990`, `3 MAI 1990` and `(1990)`, and if what contradicts it is a child born in 2015.
+
+**9. A picture that the dead share with the living is sent, if it's written out in each record.** Run
+`cut - -a I1 --drop-mentions` on:
+
+    0 @I1@ INDI|1 DEAT Y|1 OBJE|2 FILE baby.jpg|2 TITL Christening, 4 June 1985|0 @I2@ INDI|1 BIRT|2 DATE 1985|1 OBJE|2 FILE baby.jpg|2 TITL Christening, 4 June 1985
+
+- Right: the picture is left out, as it is if both point to one OBJE record. NOTES.md says that a note or a
+  picture that the dead share with the living is left out, and GEDCOM 5.5 allows both forms.
+- Seen: the FILE and the title are sent, with no warning. So is a file that has two OBJE records, one for
+  each person, and a `1 NOTE Lives at 12 Elm St` that's in both people's records.
+
+**10. More full names get no warning, and aren't dropped.** Use bug 1's tree and command. Each note has
+the person's given name and surname together, as spelled in their NAME, and each was sent.
+
+| NAME | Note | Why it should be found |
+|-|-|-|
+| `José /Lee/`, with U+00E9 | `José Lee`, with `e` and U+0301 | It's the same text, in Unicode's other form |
+| `Tom Lee Jr`, `Ann /Lee Jr./` | `Tom Lee`, `Ann Lee` | It's found for `Tom /Lee/ Jr` |
+| `Ann Lee //`, `/Ann Lee/` | `Ann Lee` | It's her whole NAME, and is found if that has no slashes |
+| `"Annie" Ann /Lee/`, `Ann/Annie /Lee/` | `Ann Lee`, `Annie Lee` | It's the end of her NAME, word for word |
+
+**11. A warning names the wrong person.** Run `cut - -a I1` on:
+
+    0 @I1@ INDI|1 DEAT Y|1 NOTE He leaves Ann Beth Lee|0 @I2@ INDI|1 NAME Ann Marie /Lee/|0 @I3@ INDI|1 NAME Ann Beth /Lee/|1 BIRT|2 DATE 1985
+
+- Right: the warning names Ann Beth /Lee/, whose name the note gives in full.
+- Seen: only "seems to name Ann Marie /Lee/", even if the note names both. An owner who knows that the
+  undated Ann Marie is long dead would ignore it, and send the note.
+
+**12. Her parents' wedding raises no doubt about a child if neither parent has a record.** Run `list -` on:
+
+    0 @I1@ INDI|1 NAME Ann /Lee/|1 BIRT|2 DATE 1885|0 @F1@ FAM|1 CHIL @I1@|1 MARR|2 DATE 1980
+
+- Right: withheld, since she can't have been born 95 years before their wedding. She is withheld once
+  the family has a WIFE, even one with an empty record.
+- Seen: "shown: born by 1885". `cut - -a I1` sends her whole record, and yet holds back the wedding.
+
+**13. Small ones.**
+- `0 @I1@ INDI|1 DEAT Y|1 ASSO @F1@|2 TYPE FAM|2 RELA Witness|1 FAMC @F1@|0 @F1@ FAM`, cut with `-a I1`,
+  loses the ASSO as "a broken pointer". GEDCOM 5.5 allows it, and F1 is sent.
+- An `--out` whose name is too long, or is a link to itself, exits 2. README.md gives 3 for an output that
+  can't be written, and a missing folder does exit 3.
+
+### For the owner to decide
+These follow from README.md or NOTES.md, and aren't in the list above. Each was tried, and could hurt.
+
+**Someone living can be shown**
+- A child christened in 2003, with no BIRT, is "shown: born by 1905" if her undated father's death is typed
+  as 1904 for 2004. Her own date is right, but the rules allow any age under 100 at a christening. A birth
+  typed as 1895 with a `CHR` in 1985 is shown too. Should a christening count as a birth in raising doubt?
+- A BEF date never raises doubt. A birth in 1885 with a wedding `BEF 2010` is shown. So is a birth
+  `BEF 1990`, if a parent's death is typed as 1895.
+- A death in 1895 is believed of a woman whose husband or brother was born in 1980.
+- `1 RESN private` isn't a private mark, and gets no warning. A mark under `1 FAMC @F1@ x` doesn't make the
+  link private, so the parents are sent if the family has the CHIL. That warns only of a broken pointer.
+
+**Details of the living get through**
+- A placeholder keeps an id that's all digits, such as the personal number `@198506041234@`.
+- A dead man whose wife is living loses his MARR, but keeps `1 EVEN|2 TYPE Marriage` and `1 _SEPR`, with
+  their dates.
+- If a living person cites `1 SOUR @S1@ p. 4`, S1 doesn't count as shared, and its TEXT is sent.
+- The submitter doesn't count as living. Her name isn't looked for, and a note or a picture that she shares
+  with the dead is sent.
+- `1 NOTE leaves|2 CONC Ann Lee`, with no space at the split, gets no warning. Nor does "Ann M. O'Brien" for
+  `Ann /O'Brien/`, though "Ann M. Lee" does for `Ann /Lee/`.
+
+**The tree can be lost**
+- `cut - -a I2 -o tree.ged <> tree.ged` replaces the tree and exits 0, as it does through a pipe.
+
+**The cousin gets less**
+- A reburial in 2015, of a man who died in 1485, withholds his wife and son, born in 1456 and 1473. A memorial
+  `EVEN` in 2010, after an undated `DEAT Y`, withholds a son born in 1830.
+- If the owner is in her own tree, and keeps her pictures in `C:\Users\Ann Lee\`, `--drop-mentions` drops
+  each one's FILE and the title under it, and sends an empty OBJE record.
+- A withheld `A. /Lee/` makes `--drop-mentions` drop "From a Lee family bible".
