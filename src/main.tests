@@ -51,6 +51,30 @@ test "someone who's called alive with no date is withheld" with scenarios {
   })
 }
 
+test "a death whose date can't be read is canceled by a later year" with scenarios {
+  born = "1 BIRT|2 DATE 1960"
+  records = """
+    0 @I1@ INDI|1 NAME Ann /Lee/|{born}|1 DEAT Y|2 DATE 1990-05-03|1 RESI|2 DATE 2026
+    0 @I2@ INDI|1 NAME Bob /Hay/|{born}|1 DEAT Y|2 DATE 1990-05-03|1 RESI|2 DATE 1990
+    0 @I3@ INDI|1 NAME Cy /Fox/|{born}|1 DEAT Y|2 DATE 3 MAI 1990|1 FAMS @F1@
+    0 @I4@ INDI|1 NAME Di /Fox/|1 BIRT|2 DATE 2015|1 FAMC @F1@
+    0 @I5@ INDI|1 NAME Ed /Cole/|{born}|1 DEAT Y|2 DATE (1990 or 1996)|1 RESI|2 DATE 1995
+    0 @I6@ INDI|1 NAME Flo /Marsh/|{born}|1 DEAT Y|2 DATE unknown|1 RESI|2 DATE 1995
+    0 @I7@ INDI|1 NAME Gus /Webb/|{born}|1 DEAT|2 DATE 1990-05-03
+    0 @F1@ FAM|1 HUSB @I3@|1 CHIL @I4@
+    """
+  with_tree(records, () => {
+    expect run_command("list tree.ged") == CommandResult {
+      stdout: lines_of(
+        "I1\tAnn /Lee/\t1960\twithheld: may be living|I2\tBob /Hay/\t1960\tshown: has died"
+          + "|I3\tCy /Fox/\t1960\twithheld: may be living|I4\tDi /Fox/\t2015\twithheld: may be living"
+          + "|I5\tEd /Cole/\t1960\tshown: has died|I6\tFlo /Marsh/\t1960\tshown: has died"
+          + "|I7\tGus /Webb/\t1960\twithheld: may be living"
+      ),
+    }
+  })
+}
+
 const both_sides = """
   0 @I1@ INDI|1 NAME Ann /Lee/|1 BIRT|2 DATE 1985|1 FAMC @F1@
   0 @I2@ INDI|1 NAME Tom /Lee/|1 DEAT Y|1 FAMC @F2@|1 FAMS @F1@
