@@ -10,6 +10,7 @@ pub table Accuracy | slack: Int {
   exact            | 0
   approximate      | 10
   estimated        | 20
+  unreadable       | 0
 }
 
 // An end that's none is open.
@@ -49,7 +50,7 @@ const first_likely_year = 1000
 pub fn parse(value: [u8]) -> Span {
   text = value.upper_ascii().utf8_lossy().replace("@#DFRENCH R@", "FRENCH_R")
   words = text.words().map(word => word.trim_suffix("."))
-  parse_phrase(words) else Span { first_year: latest_year_in(text) }
+  parse_phrase(words) else Span { first_year: latest_year_in(text), accuracy: :unreadable }
 }
 
 fn latest_year_in(text: Str) -> Int? {

@@ -82,6 +82,25 @@ pub spec fn event_dated_by(record: Record, line: Line) -> Event? {
   }
 }
 
+// The line dates a death, and this year is after it. A date that can't be read goes by its year.
+spec fn dates_death_before(person: Record, line: Line, year: Int) -> Bool {
+  death = dates.parse(line.value)
+  event_dated_by(person, line) == :death
+    and (
+      (death.latest_year() is some(died) and died < year)
+        or (death.accuracy == :unreadable and death.first_year is some(written) and written < year)
+    )
+}
+
+// The record has a birth, a wedding or another event in life that's in a year after a death.
+pub spec fn outlives_a_death(person: Record) -> Bool {
+  any later in person.lines {
+    event_dated_by(person, later) is some(:birth | :in_life | :marriage)
+      and dates.parse(later.value).first_year is some(year)
+      and any line in person.lines { dates_death_before(person, line, year) }
+  }
+}
+
 fn dated_events(record: Record) -> List<Dated> {
   claim every dated in result {
     if dated.event == :death { mentions_death(record) }
@@ -128,6 +147,8 @@ pub fn about_all(tree: Tree, today: Day) -> List<Evidence> {
 
 fn about_person(tree: Tree, person: RecordId, lived_until: Int?, today: Day) -> Evidence {
   claim if result.has_died { mentions_death(tree.records[person]) }
+
+  claim if outlives_a_death(tree.records[person]) { not result.has_died }
 
   claim if is_called_alive(tree.records[person]) {
     not result.has_died and result.born.earliest is some(born) and today.year - born <= 100

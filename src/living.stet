@@ -1,6 +1,6 @@
 // Decides who may still be alive.
 import ./dates { Day }
-import ./evidence { Evidence, event_dated_by, is_called_alive, mentions_death }
+import ./evidence { Evidence, event_dated_by, is_called_alive, mentions_death, outlives_a_death }
 import ./gedcom { Record, is_marked }
 import ./history { is_possible }
 import ./relatives
@@ -67,6 +67,11 @@ pub fn judge_all(tree: Tree, today: Day) -> List<Verdict> {
 
   claim every id, record in tree.records {
     if result[id] == :died { mentions_death(record) }
+  }
+
+  // A death that the person's own record contradicts never counts, even if its date can't be read.
+  claim every id, record in tree.records {
+    if outlives_a_death(record) { result[id] != :died }
   }
 
   claim every verdict in result {

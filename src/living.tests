@@ -179,6 +179,38 @@ test "a parent who was born long after a death casts doubt on it" {
   expect verdict("1 DEAT|2 DATE 1890|{father}|1 BIRT|2 DATE 1960") == :may_be_living
 }
 
+// Each of these has its year where the * is.
+fn each_unreadable_date() -> Str {
+  each("*-05-03", "3/5/*", "MAY 3, *", "3 MAI *", "(*)", "(1850 or *)", "BET * AND 1850", "AFT *?")
+}
+
+test "a death whose date can't be read is canceled just when one in its year is" {
+  death = "1 DEAT Y|1 {each("DEAT", "BURI", "CREM", "PROB")}|2 DATE"
+  date = each_unreadable_date()
+  other = each(
+    "1 BIRT",
+    "1 RESI",
+    "1 EVEN",
+    "1 BURI",
+    "0 @F@ FAM|1 HUSB @P@|1 MARR",
+    "{father}|1 BIRT",
+    "{daughter}|1 BIRT",
+  )
+  for year in [1989, 1990, 1991, 2001, 2002, 2027, 2028] {
+    expect verdict("{death} {date.replace("*", "{year}")}|{other}|2 DATE 1990")
+      == verdict("{death} {year}|{other}|2 DATE 1990")
+  }
+}
+
+test "a death whose date can't be read shows neither the person nor their child" {
+  death = "1 DEAT|2 DATE {each_unreadable_date().replace("*", "1860")}"
+  expect verdict(each("{death}", "{father}|{death}")) == :may_be_living
+}
+
+test "a death that's after some year isn't canceled by a later one" {
+  expect verdict("1 DEAT Y|2 DATE AFT 1990|1 RESI|2 DATE 2000") == :died
+}
+
 test "a memorial to someone long dead doesn't revive their children" {
   expect verdict("{father}|1 DEAT|2 DATE 1850|1 EVEN Plaque|2 DATE 2010") == :too_old(1851)
 }
@@ -462,6 +494,8 @@ test "a death is believed just if it's no earlier than the births around it allo
     year = history.last_known_year(n) else continue
     expect history.verdicts("0 @I{n}@ INDI", "1 DEAT|2 DATE {year}")[n] == :died
     expect history.verdicts("0 @I{n}@ INDI", "1 DEAT|2 DATE {year - 1}")[n] != :died
+    expect history.verdicts("0 @I{n}@ INDI", "1 DEAT Y|2 DATE {year}-05-03")[n] == :died
+    expect history.verdicts("0 @I{n}@ INDI", "1 DEAT Y|2 DATE {year - 1}-05-03")[n] != :died
   }
 }
 
