@@ -19,6 +19,7 @@
    into it.
 10. With the same options, `list` names exactly the people whom `cut` sends.
 11. With `--drop-mentions`, the file has none of the text that I'd have been warned about.
+12. A death that its year would cancel never counts, even if its date can't be read.
 
 ## Other rules
 **Deaths**
@@ -27,6 +28,8 @@
 - `DEAT N` cancels that. So does a death in a future year, or in a year before another of the
   person's events, or before a parent was 12, or more than a year before their child's birth. Its
   dates can still raise doubt.
+- If the date of a death, burial, cremation or probate can't be read, it's canceled as one in its latest
+  year would be. A year there is a number from 1000 to 9999, so `3 MAY 90` and `19900503` have none.
 - Anyone with a `1 DEAT N` or a `1 NO DEAT` that has no DATE, or a blank one, may be living, whatever
   other dates or death they have. For their relatives it counts as a `DEAT N` dated this year. A private
   mark still wins in `list`. A DATE that can't be read, such as `unknown`, still counts as a date here.

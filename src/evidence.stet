@@ -82,14 +82,12 @@ pub spec fn event_dated_by(record: Record, line: Line) -> Event? {
   }
 }
 
-// The line dates a death, and this year is after it. A date that can't be read goes by its year.
-spec fn dates_death_before(person: Record, line: Line, year: Int) -> Bool {
-  death = dates.parse(line.value)
-  event_dated_by(person, line) == :death
-    and (
-      (death.latest_year() is some(died) and died < year)
-        or (death.accuracy == :unreadable and death.first_year is some(written) and written < year)
-    )
+// A date that can't be read goes by its year.
+spec fn is_before(death: Span, year: Int) -> Bool {
+  match death.accuracy {
+    :unreadable => death.first_year is some(written) and written < year
+    else => death.latest_year() is some(died) and died < year
+  }
 }
 
 // The record has a birth, a wedding or another event in life that's in a year after a death.
@@ -97,7 +95,9 @@ pub spec fn outlives_a_death(person: Record) -> Bool {
   any later in person.lines {
     event_dated_by(person, later) is some(:birth | :in_life | :marriage)
       and dates.parse(later.value).first_year is some(year)
-      and any line in person.lines { dates_death_before(person, line, year) }
+      and any line in person.lines {
+        event_dated_by(person, line) == :death and is_before(dates.parse(line.value), year)
+      }
   }
 }
 
@@ -165,17 +165,8 @@ fn about_person(tree: Tree, person: RecordId, lived_until: Int?, today: Day) -> 
 
   record = tree.records[person]
   events = dated_events(record) + events_with_partners(tree, person)
-
-  deaths = events.filter(dated => dated.event == :death).map(dated => dated.span)
-
-  years_alive = events
-    .filter(dated => dated.event is not :death | :general)
-    .filter_map(dated => dated.span.first_year)
-  last_seen = latest_of([years_alive.max(), lived_until])
   is_alive = has_undated_denial(record)
-  if is_alive
-      or death_says(record, "N")
-      or deaths.any(span => is_impossible_death(span, last_seen, today)) {
+  if is_alive or death_says(record, "N") or has_impossible_death(events, lived_until, today) {
     var doubted =
       events.map(dated => if dated.event == :death { dated.without_end() } else { dated })
     if is_alive {
@@ -185,6 +176,7 @@ fn about_person(tree: Tree, person: RecordId, lived_until: Int?, today: Day) -> 
     return Evidence { born: birth_from(doubted) }
   }
 
+  deaths = events.filter(dated => dated.event == :death).map(dated => dated.span)
   has_died = death_says(record, "Y") or deaths.any(span => is_surely_past(span, today))
   died_by = deaths.filter_map(span => span.latest_year()).max()
   in_lifetime = events.filter(dated => not (has_died and dated.is_posthumous(died_by)))
@@ -239,9 +231,30 @@ fn has_undated_denial(person: Record) -> Bool {
   false
 }
 
+fn has_impossible_death(events: [Dated], lived_until: Int?, today: Day) -> Bool {
+  claim every death in events {
+    every later in events {
+      if death.event == :death
+          and later.event is :birth | :in_life | :marriage
+          and later.span.first_year is some(year)
+          and is_before(death.span, year) {
+        result
+      }
+    }
+  }
+
+  years_alive = events
+    .filter(dated => dated.event is not :death | :general)
+    .filter_map(dated => dated.span.first_year)
+  last_seen = latest_of([years_alive.max(), lived_until])
+  events.any(dated => dated.event == :death and is_impossible_death(dated.span, last_seen, today))
+}
+
+// A date that can't be read has no end, but its year is enough to cancel a death.
 fn is_impossible_death(death: Span, last_seen: Int?, today: Day) -> Bool {
   if death.first_year is some(year) and year > today.year { return true }
-  death.latest_year() is some(died) and last_seen is some(seen) and died < seen
+  latest = if death.accuracy == :unreadable { death.first_year } else { death.latest_year() }
+  latest is some(died) and last_seen is some(seen) and died < seen
 }
 
 // An estimated death is only someone's guess at a life's length.
