@@ -425,6 +425,48 @@ test "a dropped line still shows that someone has died" with scenarios {
   )
 }
 
+const dead_tom = "0 @I1@ INDI|1 NAME Tom /Lee/|1 DEAT Y"
+const living_ann = "0 @I2@ INDI|1 NAME Ann /Lee/|1 BIRT|2 DATE 1985"
+const wrote_one_person = "wrote 1 person (0 withheld), 0 families and 0 sources"
+
+test "a name is found beside punctuation and spaces that aren't ASCII" with scenarios {
+  warnings = List.filled_by(4, n => "line {n + 6}: {dropped_for_ann}")
+  others = "1 NOTE He knew Ann Leeß and Éann Lee."
+  expect_report(
+    "{dead_tom}|1 NOTE He leaves Ann Lee… of 12 Elm St|1 NOTE «Ann Lee»|1 NOTE Ann Lee¹"
+      + "|1 NOTE Told by Ann\u{a0}Lee.|{others}|{living_ann}",
+    "-a I1 --drop-mentions",
+    "{dead_tom}|{others}",
+    warnings + ["{wrote_one_person}"],
+  )
+}
+
+test "a name is found in another case, or with its accents apart" with scenarios {
+  friend = "1 NOTE «Jose\u{301} Díaz» was his friend."
+  dropped = "this text was dropped, since it seems to name"
+  expect_report(
+    "{dead_tom}|1 NOTE ROSA DÍAZ|1 NOTE Rosa Di\u{301}az|1 NOTE Иван Петров|{friend}"
+      + "|0 @I2@ INDI|1 NAME Rosa /Díaz/|0 @I3@ INDI|1 NAME Иван /ПЕТРОВ/",
+    "-a I1 --drop-mentions",
+    "{dead_tom}|{friend}",
+    [
+      "line 6: {dropped} Rosa /Díaz/, who is withheld",
+      "line 7: {dropped} Rosa /Díaz/, who is withheld",
+      "line 8: {dropped} Иван /ПЕТРОВ/, who is withheld",
+      wrote_one_person,
+    ],
+  )
+}
+
+test "a name is found beside Windows-1252's apostrophe" with scenarios {
+  input = file_of("1 CHAR ANSI|{dead_tom}|1 NOTE Ann Lee~s house|{living_ann}")
+  with_tree("", () => {
+    outcome = run_command("cut - -a I1 --drop-mentions", input: input.bytes.replace("~", [0x92]))
+    expect warnings_in(outcome) == ["6: {dropped_for_ann}"]
+    expect not outcome.stdout.contains("Ann")
+  })
+}
+
 test "only cut takes --drop-mentions, and with no value" with scenarios {
   (command, message) = each(
     ("list tree.ged -a I1 --drop-mentions", "unknown option --drop-mentions"),
