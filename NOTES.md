@@ -116,6 +116,12 @@
 **Warnings**
 - A dead person's note that mentions the living is kept, with nothing blacked out. It gets a warning if
   a name is found, and only then does `--drop-mentions` drop it.
+- In UTF-8 and UTF-16, anything but a letter or its accents ends a word. Case doesn't matter, nor whether
+  an accent is a character of its own. Accents do, apart from Greek ones, which capitals leave off. The
+  Turkish ı and İ count as i.
+- A tree counts as Unicode if its CHAR says so or is missing, or if all its text is valid as that. A stray
+  byte in it is read as Windows-1252. So is a tree in ANSI, ASCII or Latin-1, by the same rules for words.
+  In any other, such as ANSEL, accented letters have to match byte for byte.
 - A living namesake gets a warning even in a dead person's own record, where the text may mean the dead
   one. Only a person's NAME lines, and what's under those apart from notes and citations, may have their
   own name without one. A repository's NAME isn't excused.
@@ -149,5 +155,5 @@
 - `1 SOUR @S1@ p. 4` isn't a pointer. It's copied as text, and S1 isn't sent for it.
 - A file is refused if it has a line that isn't GEDCOM, a skipped level, a repeated id or an id below
   level 0, or doesn't run from HEAD to TRLR. Indentation and blank lines are dropped.
-- `list` and the warnings assume UTF-8 or UTF-16, so an accent in ANSEL shows as �. A cut's bytes
+- `list` and the warnings print names as UTF-8 or UTF-16, so an accent in ANSEL shows as �. A cut's bytes
   are unaffected.

@@ -67,10 +67,17 @@ You get the same warnings, but each line that they number is dropped, with all t
 that's the whole of Tom's obituary. A source, a note or a picture that only those lines led to goes too,
 and so does one whose own first line is dropped. People and their family links always stay.
 
-**It only drops what gets a warning,** so still read the file. Neither can catch:
+**It only drops what gets a warning,** so still read the file. What's looked for is two words of each
+NAME: the first of the given names, and then the last of the surname. The rest of the name, or one other
+word, may come between them. GIVN and SURN are used the same way. With no slashes, it's the NAME's first
+and last words, and a name such as `/Wang/ Wei` is looked for in both orders. Case and punctuation don't
+matter, but accents do. So neither the warnings nor the option can catch:
+- "Ann Lee" for `Dr. Ann /Lee/`, `Ann /Lee Jr./`, `Ann Lee Jr`, `"Annie" Ann /Lee/` or `Mary Ann /Lee/`,
+  where another word is first or last, or for `Ann Lee //` or `/Ann Lee/`, which have only one part.
+- A name that's written without spaces, such as "AnnLee.jpg", or "王伟" for `/王/伟`.
 - A given name or a surname alone, as in "her grandson Tim" or "Mrs Lee", or details with no name.
 - A name that isn't written as in one of that person's NAME lines, such as a nickname, a married name,
-  "A. Lee" or "Lee, Ann".
+  "A. Lee", "Lee, Ann" or "Diaz" for "Díaz". In ANSEL, even "DÍAZ" is missed.
 - Anyone who has no record in your tree, or no given name and surname there.
 - A name in a record's id, in the few header lines that are kept, or inside a picture.
 

@@ -47,6 +47,16 @@ pub fn decode(take file: List<u8>) -> (Encoding, List<u8>) {
 
 fn low_bits(unit: u16) -> u8 { 0x80 | u8(unit & 0x3f) }
 
+// Returns the character at this offset in what `decode` returned, and its size, if the bytes there
+// are UTF-8 or both halves of a UTF-16 pair.
+pub fn char_at(text: [u8], at: Size) -> (Char, Size)? {
+  [0xed, a, b, 0xed, c, d, ..] = text[at..] else return text.decode_char(at)
+  if not (a is 0xa0..=0xaf and c is 0xb0..=0xbf) { return text.decode_char(at) }
+  (Char(0x10000 + 0x400 * half_of_pair(a, b) + half_of_pair(c, d)), 6)
+}
+
+fn half_of_pair(high: u8, low: u8) -> u32 { 0x40 * u32(high & 0x0f) + u32(low & 0x3f) }
+
 // Undoes `decode`. `text` is made of ASCII and of whole lines or values that `decode` returned.
 pub fn Encoding.encode(self, text: [u8]) -> List<u8> {
   if @units == :bytes { return concat([@mark, text]) }

@@ -2,6 +2,7 @@
 import ./extract { Extract, Unwanted }
 import ./gedcom { Record, RecordId }
 import ./living { Verdict }
+import ./words { Charset, Word }
 
 // `at` is the position in its record of the line where the text begins.
 pub data Mention { at: Size, person: RecordId }
@@ -16,8 +17,10 @@ pub fn find_all(
   left_out: Set<RecordId>,
   extract: Extract,
 ) -> Mentions {
+  charset = Charset.of(records)
+
   // These are kept apart, so that a namesake in one can't hide someone in the other.
-  var withheld_names = Names.new(), left_out_names = Names.new()
+  var withheld_names = Names.new(charset), left_out_names = Names.new(charset)
   for id, record in records {
     if record.kind == :person and verdicts[id].is_withheld() {
       withheld_names.add(id, record)
@@ -45,8 +48,8 @@ pub fn lines_of(mentions: Mentions) -> Unwanted {
   lines
 }
 
-// The first and last words of a name, in lower case.
-type Ends = (List<u8>, List<u8>)
+// The first and last words of a name.
+type Ends = (Word, Word)
 
 // `reach` is how many words after the first the last one may come.
 data Name { ends: Ends, reach: Size }
@@ -54,12 +57,12 @@ data Name { ends: Ends, reach: Size }
 data Bearer { person: RecordId, reach: Size }
 
 // `reaches` has the longest reach from each first word.
-type Names { bearers: Map<Ends, Bearer>, reaches: Map<List<u8>, Size> }
+type Names { charset: Charset, bearers: Map<Ends, Bearer>, reaches: Map<Word, Size> }
 
-fn Names.new() -> Names { Names { bearers: Map(), reaches: Map() } }
+fn Names.new(charset: Charset) -> Names { Names { charset, bearers: Map(), reaches: Map() } }
 
 fn Names.add(edit self, id: RecordId, person: Record) {
-  for name in names_of(person) {
+  for name in names_of(person, @charset) {
     bearer = Bearer { person: id, reach: name.reach }
     edit known = @bearers.get_or_insert(name.ends, bearer)
     if known.reach < name.reach { known = bearer }
@@ -72,11 +75,14 @@ fn Names.add(edit self, id: RecordId, person: Record) {
 // even if a namesake is living.
 fn Names.find_in(self, record: Record, sent: [Bool]) -> List<Mention> {
   if @bearers.is_empty() { return [] }
-  own_names = Set.of(names_of(record).map(name => name.ends))
+  own_names = Set.of(names_of(record, @charset).map(name => name.ends))
   gives_name = name_lines(record)
   var mentions = List<Mention>()
   for at, text in whole_texts(record, sent) {
-    for person in @people_in(words_in(text), ends => gives_name[at] and own_names.has(ends)) {
+    for person in @people_in(
+      @charset.words_in(text),
+      ends => gives_name[at] and own_names.has(ends),
+    ) {
       mentions.push(Mention { at, person })
     }
   }
@@ -84,7 +90,7 @@ fn Names.find_in(self, record: Record, sent: [Bool]) -> List<Mention> {
   mentions
 }
 
-fn Names.people_in(self, words: [List<u8>], is_ignored: fn(Ends) -> Bool) -> Set<RecordId> {
+fn Names.people_in(self, words: [Word], is_ignored: fn(Ends) -> Bool) -> Set<RecordId> {
   var people = Set<RecordId>()
   for at, first in words {
     reach = @reaches.get(first) else continue
@@ -113,14 +119,15 @@ fn name_lines(record: Record) -> List<Bool> {
   gives_name
 }
 
-fn names_of(person: Record) -> List<Name> {
+fn names_of(person: Record, charset: Charset) -> List<Name> {
   var names = List<Name>()
   for at, line in person.lines {
     if line.level != 1 or line.tag != :name { continue }
-    names.append(names_in(line.value))
+    names.append(names_in(line.value, charset))
     parts = person.lines_under(at)
-    given = parts.filter(part => part.tag == :givn).flat_map(part => words_in(part.value))
-    surnames = parts.filter(part => part.tag == :surn).flat_map(part => words_in(part.value))
+    given = parts.filter(part => part.tag == :givn).flat_map(part => charset.words_in(part.value))
+    surnames =
+      parts.filter(part => part.tag == :surn).flat_map(part => charset.words_in(part.value))
     if Name.of(given, surnames) is some(name) { names.push(name) }
   }
 
@@ -129,24 +136,24 @@ fn names_of(person: Record) -> List<Name> {
 
 // Reads "Ann Marie /Lee/ Jr", or "/Wang/ Wei", which may be written in either order. If there are
 // no slashes, the surname is the last word.
-fn names_in(value: [u8]) -> List<Name> {
+fn names_in(value: [u8], charset: Charset) -> List<Name> {
   (before, some(rest)) = value.cut('/') else {
-    words = words_in(value)
+    words = charset.words_in(value)
     split = min(1, words.size)
     return [Name.of(words[..split], words[split..])].filter_map(name => name)
   }
 
   (between, after) = rest.cut('/')
-  given = words_in(before)
-  surnames = words_in(between)
+  given = charset.words_in(before)
+  surnames = charset.words_in(between)
   if Name.of(given, surnames) is some(name) { return [name] }
 
-  later = words_in(after else [])
+  later = charset.words_in(after else [])
   [Name.of(surnames, later), Name.of(later, surnames)].filter_map(name => name)
 }
 
 // Allows for all of the name's words, or for one middle name or initial that isn't recorded.
-fn Name.of(start: [List<u8>], end: [List<u8>]) -> Name? {
+fn Name.of(start: [Word], end: [Word]) -> Name? {
   Name { ends: (try start.first(), try end.last()), reach: max(2, start.size + end.size - 1) }
 }
 
@@ -161,17 +168,4 @@ fn whole_texts(record: Record, sent: [Bool]) -> List<List<u8>> {
   }
 
   texts
-}
-
-// Any byte outside ASCII counts as a letter, apart from UTF-8's dashes and curly quotes.
-fn words_in(text: [u8]) -> List<List<u8>> {
-  var plain = text.lower_ascii()
-  if not plain.is_ascii() {
-    for mark in ["‘", "’", "“", "”", "–", "—"] { plain = plain.replace(mark, " ") }
-  }
-
-  plain
-    .split_where(byte => byte < 0x80 and not byte.is_letter())
-    .filter(word => not word.is_empty())
-    .map(word => copy word)
 }
