@@ -467,6 +467,20 @@ test "a name is found beside Windows-1252's apostrophe" with scenarios {
   })
 }
 
+test "a picture that the living have too isn't sent, whether written out or not" with scenarios {
+  baby = "1 OBJE|2 FILE baby.jpg|2 TITL Christening, 1985"
+  mill = "1 OBJE|2 FILE mill.jpg"
+  note = "1 NOTE From the old album"
+  expect_report(
+    "{dead_tom}|{baby}|{mill}|1 OBJE @O1@|1 BURI|2 OBJE|3 FILE grave.jpg|{note}"
+      + "|{living_ann}|{baby}|1 OBJE|2 FILE picnic.jpg|1 OBJE @O2@|{note}"
+      + "|0 @O1@ OBJE|1 FILE picnic.jpg|0 @O2@ OBJE|1 FILE grave.jpg",
+    "-a I1",
+    "{dead_tom}|{mill}|1 BURI|{note}",
+    [wrote_one_person],
+  )
+}
+
 test "only cut takes --drop-mentions, and with no value" with scenarios {
   (command, message) = each(
     ("list tree.ged -a I1 --drop-mentions", "unknown option --drop-mentions"),
