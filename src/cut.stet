@@ -9,6 +9,7 @@ import ./gedcom { RecordId, is_marked }
 import ./listing
 import ./living { Verdict }
 import ./mentions { Mentions }
+import ./pictures { has_picture }
 import ./privacy { Treatment, is_private }
 import ./tree { Tree }
 
@@ -124,6 +125,19 @@ pub fn Cut.new(
           and if tree.records[target].kind == :source {
             sends_only_an_outline(tree.records[target].lines, sent)
           }
+      }
+    }
+  }
+
+  // No picture that a withheld person or family has is sent, from any record.
+  claim every owner, record in tree.records {
+    if record.kind is :person | :family and is_private(tree, result.verdicts, owner) {
+      every id, sent in result.extract {
+        every file in pictures.files_in(tree.records[id]) {
+          if has_picture(tree.records, owner, file.text) {
+            drops_text_at(tree.records[id].lines, sent, file.picture)
+          }
+        }
       }
     }
   }

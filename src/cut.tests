@@ -121,6 +121,47 @@ test "a note or a picture that's shared with a living person is left out" {
   expect sent("1 DEAT Y|1 _SEE @N@|{shared}") == "1 DEAT Y"
 }
 
+// Each of these is a picture of a.jpg, with these lines at its level 1. Any record comes last.
+fn each_picture(lines: Str = "") -> Text {
+  written_out = "1 OBJE|2 FILE a.jpg|{lines.replace("2 ", "3 ").replace("1 ", "2 ")}"
+  each(written_out, "1 OBJE @O@|0 @O@ OBJE|1 FILE a.jpg|{lines}")
+}
+
+test "a picture is left out if its FILE is tied to the living through another record" {
+  tie = each(
+    "0 @L@ INDI|1 SOUR @S@|0 @S@ SOUR|1 OBJE|2 FILE a.jpg",
+    "0 @L@ INDI|1 SOUR @S@|0 @S@ SOUR|1 OBJE @T@|0 @T@ OBJE|1 FILE a.jpg",
+    "0 @L@ INDI|0 @T@ OBJE|1 FILE a.jpg|1 _FACE @L@",
+    "0 @L@ INDI|1 DEAT Y|1 RESN privacy|1 OBJE|2 FILE a.jpg",
+  )
+  expect sent("1 DEAT Y|{each_picture()}|{tie}") == "1 DEAT Y"
+}
+
+test "what a shared picture leads to is shared too" {
+  picture = each_picture("1 NOTE @N@|1 SOUR @S@|1 SOUR Album|2 OBJE @B@")
+  expect sent(
+    "1 DEAT Y|1 NOTE @N@|1 SOUR @S@|1 OBJE|2 FILE b.jpg|{picture}|0 @N@ NOTE Her christening"
+      + "|0 @S@ SOUR|1 TEXT 1985|0 @B@ OBJE|1 FILE b.jpg|0 @L@ INDI|1 OBJE|2 FILE a.jpg"
+  ) == "1 DEAT Y|1 SOUR @S@|[S]"
+}
+
+test "a picture that's written out inside a shared one is shared too" {
+  expect sent(
+    "1 DEAT Y|1 OBJE|2 FILE b.jpg|1 OBJE|2 SOUR Album|3 OBJE|4 FILE b.jpg|2 FILE a.jpg"
+      + "|0 @L@ INDI|1 OBJE|2 FILE a.jpg"
+  ) == "1 DEAT Y"
+}
+
+test "a private mark on one copy of a picture removes only that copy" {
+  kept = "1 DEAT Y|1 OBJE|2 FILE a.jpg"
+  expect sent("{kept}|{each_picture("1 RESN privacy")}") == kept
+}
+
+test "a FILE that isn't a picture's is only text" {
+  kept = "1 DEAT Y|1 _DOC|2 FILE a.jpg|1 OBJE|2 FILE b.jpg"
+  expect sent("{kept}|0 @L@ INDI|1 OBJE|2 FILE a.jpg|1 _DOC|2 FILE b.jpg") == kept
+}
+
 test "a note that's shared only with the dead is kept" {
   needed = "1 DEAT Y|1 NOTE @N@|0 @N@ NOTE Twins"
   expect sent("{needed}|0 @T@ INDI|1 DEAT Y|1 NOTE @N@") == needed

@@ -268,7 +268,7 @@ pub fn Record.starts_of(self, positions: [Size]) -> Set<Size> {
 }
 
 // Returns, for each line, the position of the line that it continues, or else its own.
-fn Record.text_starts(self) -> List<Size> {
+pub fn Record.text_starts(self) -> List<Size> {
   claim result.size == @lines.size
   claim every at, start in result { start == start_of_text(@lines, at) }
 

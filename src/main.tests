@@ -2,6 +2,7 @@
 import server/scenarios {
   CommandResult, check_all_or_nothing, read_file, read_file_bytes, run_command,
 }
+import ./album { Album }
 import ./memoir { Memoir }
 import ./model { Request, Sample }
 import ./notebook { Notebook }
@@ -521,6 +522,13 @@ test "generated notes are sent with exactly their text, or not at all" (notebook
     expect outcome.stdout == notebook.output()
     reported = outcome.stderr.lines().filter_map(line => line.cut_text("broken pointer, ").1)
     expect reported.join("|") == notebook.broken_lines().join("|")
+  })
+}
+
+test "generated pictures are sent unless the living have them too" (album: Album) with scenarios {
+  option = each("", "--drop-mentions")
+  with_tree("", () => {
+    expect run_command("cut - -a I1 {option}", input: album.input()).stdout == album.output()
   })
 }
 

@@ -81,6 +81,7 @@ pub type Tag =
   // Details
   | date
   | resn
+  | file
   // What identifies a source
   | titl
   | auth
