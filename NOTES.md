@@ -20,6 +20,7 @@
 10. With the same options, `list` names exactly the people whom `cut` sends.
 11. With `--drop-mentions`, the file has none of the text that I'd have been warned about.
 12. A death that its year would cancel never counts, even if its date can't be read.
+13. No picture that a withheld person or family has is sent.
 
 ## Other rules
 **Deaths**
@@ -70,6 +71,9 @@
   title, author, publication, short title and repository, with its call number. Notes under those go, and
   so does text on the source's own first line, even if it has no other title. That holds even if the
   living person is outside the branch.
+- Pictures with exactly the same FILE text, if it isn't blank, are one picture, whether they're written out
+  or are records. One with several FILE lines joins them all. If it's shared with the living, each copy goes,
+  with the lines under it and pointers to it, and what those lines point to counts as shared too.
 - A family keeps only its links if a partner is withheld, or has no record and may be living. A dead
   partner's own record then loses its marriage events too.
 - A pointer that leads outside the branch or to nothing goes, with the lines under it. So does any

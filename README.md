@@ -55,6 +55,10 @@ Anyone with a `1 DEAT N` or a `1 NO DEAT` that has no date is withheld too, howe
 born and even if a death is recorded. Their close relatives may be as well. So if your program writes
 one for everybody with no known death, more of the long dead are withheld.
 
+A picture that a withheld person or family has, even outside the branch, is left out everywhere. Pictures
+with exactly the same FILE text count as one, whether they're written out or are records. A note is only
+left out if they point to it. Notes that merely have the same text stay.
+
 **Read the warnings before you send the file.** A dead person's notes are kept exactly, and an
 obituary may name the living. `cut` warns when it finds a withheld person's given name and surname
 together, with the line's number in your tree. If a dead man has a living namesake, it also warns of text

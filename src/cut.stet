@@ -154,13 +154,19 @@ pub fn Cut.new(
   }
 
   verdicts = living.judge_all(tree, today)
-  allowed = privacy.treatments(tree, members, verdicts)
+  shared = privacy.shared_through_pictures(tree, verdicts)
+  hidden = pictures.lines_of(tree.records, shared)
+  allowed = extract.without_unwanted_records(
+    tree.records,
+    privacy.treatments(tree, members, verdicts, shared),
+    hidden,
+  )
   treatments = extract.without_textless_notes(tree, allowed)
-  chosen = extract.gather(tree, treatments, members.keys())
+  chosen = extract.gather(tree, treatments, members.keys(), hidden)
   wanted = if treatments == allowed {
     chosen.keys()
   } else {
-    extract.gather(tree, allowed, members.keys()).keys()
+    extract.gather(tree, allowed, members.keys(), hidden).keys()
   }
 
   found = mentions.find_all(tree.records, verdicts, left_out, chosen)
@@ -168,7 +174,7 @@ pub fn Cut.new(
     return Cut { verdicts, treatments, extract: chosen, wanted, mentions: found, drops_mentions }
   }
 
-  unwanted = mentions.lines_of(found)
+  unwanted = extract.all_unwanted(hidden, mentions.lines_of(found))
   stricter = extract.without_textless_notes(
     tree,
     extract.without_unwanted_records(tree.records, allowed, unwanted),

@@ -9,6 +9,19 @@ pub type Extract = Map<RecordId, List<Bool>>
 // The positions of lines that have to go, though their record's treatment allows them.
 pub type Unwanted = Map<RecordId, List<Size>>
 
+pub fn all_unwanted(take first: Unwanted, second: Unwanted) -> Unwanted {
+  claim has_all(result, old first) and has_all(result, second)
+
+  for id, positions in second { first.get_or_insert(id, []).extend(positions) }
+  first
+}
+
+spec fn has_all(unwanted: Unwanted, some_of: Unwanted) -> Bool {
+  every id, positions in some_of {
+    unwanted.get(id) is some(more) and every at in positions { more.has(at) }
+  }
+}
+
 // Every pointer that's sent leads to a record that's sent.
 pub spec fn has_whole_pointers(records: [Record], extract: Extract) -> Bool {
   every id, sent in extract {
@@ -232,7 +245,7 @@ pub fn gather(
   tree: Tree,
   treatments: [Treatment],
   members: [RecordId],
-  unwanted: Unwanted = Map(),
+  unwanted: Unwanted,
 ) -> Extract {
   claim has_whole_pointers(tree.records, result)
   claim can_rename_placeholders(tree.records, treatments, result)

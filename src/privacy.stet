@@ -1,6 +1,7 @@
 // Decides how much of each record may be sent.
 import ./gedcom { Line, Record, RecordId }
 import ./living { Verdict }
+import ./pictures { Item, Ties, has_picture }
 import ./tree { Tree }
 
 pub type Treatment =
@@ -36,7 +37,12 @@ pub spec fn is_private(tree: Tree, verdicts: [Verdict], id: RecordId) -> Bool {
 
 // Returns a treatment for each record. `members` is the branch's people and families. A source or
 // an attachment that may be sent still isn't, unless something that's sent points to it.
-pub fn treatments(tree: Tree, members: Set<RecordId>, verdicts: [Verdict]) -> List<Treatment> {
+pub fn treatments(
+  tree: Tree,
+  members: Set<RecordId>,
+  verdicts: [Verdict],
+  also_shared: Set<Item>,
+) -> List<Treatment> {
   require verdicts.size == tree.records.size
   claim result.size == tree.records.size
   claim every id, record in tree.records {
@@ -79,15 +85,15 @@ pub fn treatments(tree: Tree, members: Set<RecordId>, verdicts: [Verdict]) -> Li
   }
 
   withheld = List.filled_by(tree.records.size, id => is_withheld(tree, id, verdicts))
-  shared = shared_with(withheld, tree.records)
+  shared = shared_with(withheld, tree.records, Ties()).union(also_shared)
   List.filled_by(tree.records.size, id => match tree.records[id].kind {
     :person | :family if not members.has(id) => :left_out
     :person | :family if withheld[id] => :placeholder
     :person if tree.links[id].as_partner.any(family => withheld[family]) => :without_marriages
     :person | :family => :whole
     :source | :repository | :attachment if withheld[id] => :left_out
-    :source if shared.has(id) => :outline
-    :attachment if shared.has(id) => :left_out
+    :source if shared.has(:record(id)) => :outline
+    :attachment if shared.has(:record(id)) => :left_out
     :source | :repository | :attachment => :whole
     :about_the_file => :left_out
   })
@@ -107,49 +113,88 @@ fn is_withheld(tree: Tree, id: RecordId, verdicts: [Verdict]) -> Bool {
   }
 }
 
-// Returns the sources and attachments that may describe someone who's withheld, in the branch or
-// not. They're those that point to a withheld record, or that one leads to.
-fn shared_with(withheld: [Bool], records: [Record]) -> Set<RecordId> {
-  claim every id, record in records {
-    every line in record.lines {
-      if withheld[id]
-          and line.payload is :pointer(target)
-          and target < records.size
-          and records[target].kind is :source | :attachment {
-        result.has(target)
+// Returns what's shared with a withheld person or family, if pictures with the same file are one.
+// Any other record that's marked as private only holds back what it's tied to by pointers.
+pub fn shared_through_pictures(tree: Tree, verdicts: [Verdict]) -> Set<Item> {
+  claim every id, record in tree.records {
+    if record.kind is :person | :family and is_private(tree, verdicts, id) {
+      every text: List<u8> {
+        if has_picture(tree.records, id, text) { result.has(:file(text)) }
       }
     }
   }
 
-  var shared = Set<RecordId>(), pending = List<RecordId>()
+  ties = pictures.ties_in(tree.records)
+  if ties.is_empty() { return Set() }
+  withheld = List.filled_by(
+    tree.records.size,
+    id => tree.records[id].kind is :person | :family and is_withheld(tree, id, verdicts),
+  )
+  shared_with(withheld, tree.records, ties)
+}
+
+// Returns the sources, attachments and files that may describe someone who's withheld, in the
+// branch or not. They're those that point to a withheld record, or that one leads to.
+fn shared_with(withheld: [Bool], records: [Record], ties: Ties) -> Set<Item> {
+  claim every id, _ in records {
+    if withheld[id] { is_followed(:record(id), records, ties, result, []) }
+  }
+
+  claim every item in result { is_followed(item, records, ties, result, []) }
+
+  var shared = Set<Item>(), pending = List<Item>()
   for id, record in records {
     invariant id <= withheld.size
     invariant every done in 0..id {
-      every line in records[done].lines {
-        if withheld[done] and line.payload is :pointer(target) { pending.has(target) }
-      }
+      if withheld[done] { is_followed(:record(done), records, ties, shared, pending) }
     }
 
-    if withheld[id] { pending.extend(record.targets()) }
-    if record.targets().any(target => withheld[target]) { pending.push(id) }
+    if withheld[id] { pending.append(reached_from(:record(id), records, ties)) }
+    if record.targets().any(target => withheld[target]) { pending.push(:record(id)) }
   }
 
-  while pending.pop() is some(id) {
-    invariant every from, record in records {
-      every line in record.lines {
-        if withheld[from]
-            and line.payload is :pointer(target)
-            and target < records.size
-            and records[target].kind is :source | :attachment {
-          shared.has(target) or pending.has(target)
-        }
-      }
+  while pending.pop() is some(item) {
+    invariant every id, _ in records {
+      if withheld[id] { is_followed(:record(id), records, ties, shared, pending) }
     }
 
-    if records[id].kind is :source | :attachment and shared.add(id) {
-      pending.extend(records[id].targets())
-    }
+    invariant every done in shared { is_followed(done, records, ties, shared, pending) }
+
+    if item is :record(id) and records[id].kind is not :source | :attachment { continue }
+    if shared.add(item) { pending.append(reached_from(item, records, ties)) }
   }
 
   shared
+}
+
+fn reached_from(item: Item, records: [Record], ties: Ties) -> List<Item> {
+  claim is_followed(item, records, ties, Set(), result)
+
+  var items = copy (ties.get(item) else [])
+  if item is :record(id) {
+    items.append(records[id].targets().map(target => :record(target)))
+  }
+
+  items
+}
+
+// The sources and attachments that a record points to, and its files, are shared or are pending.
+spec fn is_followed(
+  item: Item,
+  records: [Record],
+  ties: Ties,
+  shared: Set<Item>,
+  pending: [Item],
+) -> Bool {
+  :record(id) = item else return true
+  record = records.get(id) else return true
+  (every line in record.lines {
+    if line.payload is :pointer(target)
+        and records.get(target)?.kind is some(:source | :attachment) {
+      shared.has(:record(target)) or pending.has(:record(target))
+    }
+  })
+    and every next in ties.get(item) else [] {
+      if next is :file(_) { shared.has(next) or pending.has(next) }
+    }
 }
