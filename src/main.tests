@@ -482,6 +482,21 @@ test "a picture that the living have too isn't sent, whether written out or not"
   )
 }
 
+test "a repository or a picture that's named for the living is dropped whole" with scenarios {
+  bible = "0 @S1@ SOUR|1 TITL Family Bible"
+  mill = "0 @O2@ OBJE|1 FILE mill.jpg"
+  warnings = [11, 21, 25, 28].map(number => "line {number}: {dropped_for_ann}")
+  expect_report(
+    "{dead_tom}|1 SOUR @S1@|1 OBJE @O1@|1 OBJE @O2@|1 OBJE|2 FILE p/17.jpg|2 TITL With Ann Lee"
+      + "|{living_ann}|{bible}|1 REPO @R1@|2 CALN Top shelf"
+      + "|0 @R1@ REPO|1 NAME Ann Lee|1 ADDR 4 High St|1 PHON 555|0 @O1@ OBJE|1 FILE Ann_Lee.jpg"
+      + "|{mill}|1 NOTE Scanned by Ann Lee",
+    "-a I1 --drop-mentions",
+    "{dead_tom}|1 SOUR @S1@|1 OBJE @O2@|{bible}|{mill}",
+    warnings + ["wrote 1 person (0 withheld), 0 families and 1 source"],
+  )
+}
+
 test "only cut takes --drop-mentions, and with no value" with scenarios {
   (command, message) = each(
     ("list tree.ged -a I1 --drop-mentions", "unknown option --drop-mentions"),
