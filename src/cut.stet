@@ -5,10 +5,10 @@ import ./extract {
   Extract, drops_text_at, has_whole_pointers, heeds_restrictions, hides_private_links,
   keeps_text_whole, sends_no_orphans, sends_only_an_outline, sends_only_family_links,
 }
-import ./gedcom { RecordId, is_marked }
+import ./gedcom { RecordId, is_marked, start_of_text }
 import ./listing
 import ./living { Verdict }
-import ./mentions { Mentions }
+import ./mentions { Mentions, identifies }
 import ./pictures { has_picture }
 import ./privacy { Treatment, is_private }
 import ./tree { Tree }
@@ -150,6 +150,20 @@ pub fn Cut.new(
   claim every id, found in result.mentions {
     if drops_mentions and result.extract.get(id) is some(sent) {
       every mention in found { drops_text_at(tree.records[id].lines, sent, mention.at) }
+    }
+  }
+
+  // If that text says which repository or picture this is, all the rest of it goes too.
+  claim every id, found in result.mentions {
+    if drops_mentions and result.extract.get(id) is some(sent) {
+      lines = tree.records[id].lines
+      every mention in found {
+        every whole: Size {
+          if identifies(lines, start_of_text(lines, mention.at), whole) {
+            drops_text_at(lines, sent, whole) and (whole > 0 or members.has(id))
+          }
+        }
+      }
     }
   }
 

@@ -233,6 +233,41 @@ test "any other record whose first line is dropped is left out, and so are point
   ) == "1 DEAT Y|2 NOTE @K@|0 @K@ NOTE Kept"
 }
 
+// Each of these follows a tag at this level, and names Ann.
+fn each_mention(level: Int) -> Text {
+  each("Ann Lee", "Ann|{level + 1} CONC  Lee", "a|{level + 1} CONT b|{level + 2} CONT Ann Lee")
+}
+
+test "a picture goes whole just if its FILE or its TITL is dropped" {
+  (start, level) = each(("1 OBJE", 2), ("1 BURI|2 OBJE", 3), ("1 OBJE @O@|0 @O@ OBJE", 1))
+  picture = "1 DEAT Y|{start}|{level} FILE a.jpg"
+  (tag, depth, is_whole) = each(
+    ("FILE", 0, true),
+    ("TITL", 0, true),
+    ("TITL", 1, true),
+    ("NAME", 0, false),
+    ("NOTE", 0, false),
+    ("NOTE", 1, false),
+  )
+  rest = if level == 3 { "1 DEAT Y|1 BURI" } else { "1 DEAT Y" }
+  expect sent_without_mentions("{picture}|{level + depth} {tag} {each_mention(level + depth)}")
+    == if is_whole { rest } else { picture }
+}
+
+test "a repository goes whole just if its NAME is dropped" {
+  source = "1 DEAT Y|1 SOUR @S@|0 @S@ SOUR"
+  (start, level) = each(("1 REPO", 2), ("1 REPO @R@|0 @R@ REPO", 1))
+  repository = "{source}|{start}|{level} PHON 555"
+  tag = each("NAME", "TITL", "ADDR")
+  expect sent_without_mentions("{repository}|{level} {tag} {each_mention(level)}")
+    == if tag == "NAME" { source } else { repository }
+}
+
+test "a title on a pointer to a picture takes just that pointer with it" {
+  kept = "1 DEAT Y|2 OBJE @O@|0 @O@ OBJE|1 FILE a.jpg"
+  expect sent_without_mentions("1 OBJE @O@|2 TITL Ann Lee|{kept}") == kept
+}
+
 test "a note that begins with a pointer to a dropped one is left out" {
   expect sent_without_mentions(
     "1 DEAT Y|1 NOTE @N1@|0 @N1@ NOTE @N2@|1 CONT a|0 @N2@ NOTE @N3@|0 @N3@ NOTE Ann Lee"

@@ -2,10 +2,10 @@
 // them with --drop-mentions. It's written from NOTES.md, and calls none of the program.
 import ./samples { file_of }
 
-// He's R0, and these are the tags of R0 to R4. R5 is his dead wife, and R6 is Ann.
-const tags: List<Text> = ["INDI", "SOUR", "NOTE", "NOTE", "OBJE"]
+// He's R0, and these are the tags of R0 to R5. W is his dead wife, and R6 is Ann.
+const tags: List<Text> = ["INDI", "SOUR", "NOTE", "NOTE", "OBJE", "REPO"]
 
-type Cited = Int where 1 <= it <= 4
+type Cited = Int where 1 <= it <= 5
 type Level = Int where 1 <= it <= 4
 
 table Words | text: Str {
@@ -16,17 +16,31 @@ table Words | text: Str {
   full      | "Ann Lee"
 }
 
-type Entry = event(Words) | note(Words) | cont(Words) | conc(Words) | pointer(Cited) | family
+type Entry =
+  | event(Words)
+  | note(Words)
+  | cont(Words)
+  | conc(Words)
+  | pointer(Cited)
+  | family
+  | picture
+  | file(Words)
+  | title(Words)
+  | name(Words)
 
 // A level is lowered if it would skip one. Only a note may begin with a pointer.
 data Page { first: Words, begins_with: Cited?, entries: [(Level, Entry)?; 6] }
 
-pub type Memoir { pages: [Page; 5] }
+pub type Memoir { pages: [Page; 6] }
 
 // `parent` is a position among all of the rows. A record's first row is its own parent.
 data Row { record: Int, level: Int, parent: Int, text: Text, target: Int? = none }
 
 fn Row.is_link(self) -> Bool { @text == "FAMS @F@" and @level == 1 }
+
+fn Row.tag(self) -> Str {
+  if @level == 0 { tags[@record] } else { @text[..4] }
+}
 
 fn Memoir.rows(self) -> List<Row> {
   var rows = List<Row>()
@@ -36,7 +50,10 @@ fn Memoir.rows(self) -> List<Row> {
     text = "@R{record}@ {tags[record]} {value}"
     rows.push(Row { record, level: 0, parent: rows.size, text, target: first })
     var entries = page.entries.filter_map(entry => entry)
-    if record == 0 { entries.push((1, :pointer(1))) }
+    if record == 0 {
+      entries.extend([(1, :pointer(1)), (1, :pointer(4)), (1, :pointer(5))])
+    }
+
     for (wish, entry) in entries {
       level = min(wish, rows[rows.size - 1].level + 1)
       parent = rows.find_last_where(row => row.level < level) else panic("there's a first row")
@@ -59,12 +76,16 @@ fn row_of(entry: Entry, record: Int, level: Int, parent: Int) -> Row {
     :conc(words) => "CONC {words.text}"
     :pointer(n) => "{tags[n]} @R{n}@"
     :family => "FAMS @F@"
+    :picture => "OBJE"
+    :file(words) => "FILE {words.text}"
+    :title(words) => "TITL {words.text}"
+    :name(words) => "NAME {words.text}"
   }
 
   Row { record, level, parent, text, target: if entry is :pointer(n) { n } else { none } }
 }
 
-const his_family = "0 @R5@ INDI|1 DEAT Y|0 @F@ FAM|1 HUSB @R0@|1 WIFE @R5@"
+const his_family = "0 @W@ INDI|1 DEAT Y|0 @F@ FAM|1 HUSB @R0@|1 WIFE @W@"
 
 pub fn Memoir.input(self) -> Text {
   lines = @rows().map(row => "{row.level} {row.text}")
@@ -78,6 +99,14 @@ fn gone_rows(rows: [Row], warned: [Int]) -> Set<Int> {
     var at = number - 2
     while rows[at].text.starts_with("CON") { at = rows[at].parent }
     gone.add(at)
+
+    above = rows[at].parent
+    further = rows[above].parent
+    match "{rows[further].tag()} {rows[above].tag()} {rows[at].tag()}".words().list() {
+      [_, "REPO", "NAME"] | [_, "OBJE", "FILE" | "TITL"] => _ = gone.add(above)
+      ["OBJE", "FILE", "TITL"] => _ = gone.add(further)
+      else => {}
+    }
   }
 
   for _ in 0..tags.size {

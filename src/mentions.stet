@@ -1,6 +1,6 @@
 // Finds people's names in text, such as an obituary's list of survivors.
 import ./extract { Extract, Unwanted }
-import ./gedcom { Record, RecordId }
+import ./gedcom { Line, Record, RecordId }
 import ./living { Verdict }
 import ./words { Charset, Word }
 
@@ -36,6 +36,18 @@ pub fn find_all(
   }
 
   mentions
+}
+
+// The line at this position is the NAME of the repository that begins at `whole`, or the FILE or
+// TITL of the picture that does. GEDCOM 5.5.1 puts the TITL under the FILE.
+pub spec fn identifies(lines: [Line], at: Size, whole: Size) -> Bool {
+  line = lines.get(at) else return false
+  above = lines.get(line.parent) else return false
+  match (above.tag, line.tag) {
+    (:repo, :name) | (:obje, :file | :titl) => whole == line.parent
+    (:file, :titl) => whole == above.parent and lines.get(whole)?.tag == :obje
+    else => false
+  }
 }
 
 pub fn lines_of(mentions: Mentions) -> Unwanted {
