@@ -140,6 +140,9 @@
   instead, so that no text is sent in part.
 - If it's the first line of a note, a source, a picture or the like, that record is left out. So are
   pointers to it, with the lines under them, and any note that begins with such a pointer.
+- If it's a repository's NAME, or a picture's FILE or TITL, that whole repository or picture goes, as if its
+  first line were dropped, even if it's written out. The TITL may be under the FILE. One under a pointer to
+  a picture takes just that pointer with it.
 - If it's the first line of a person or a family, they keep a bare one, their id and their family links.
   That doesn't count as withheld. A family link is never dropped, only what's under it.
 - A record that only dropped lines led to isn't sent, and the summary doesn't count it.

@@ -69,7 +69,8 @@ of warning. To send the branch without any of that text, add `--drop-mentions`:
 
 You get the same warnings, but each line that they number is dropped, with all the lines under it. Here
 that's the whole of Tom's obituary. A source, a note or a picture that only those lines led to goes too,
-and so does one whose own first line is dropped. People and their family links always stay.
+and so does one whose own first line is dropped. A repository goes whole if its NAME is dropped, and a
+picture if its FILE or TITL is. People and their family links always stay.
 
 **It only drops what gets a warning,** so still read the file. What's looked for is two words of each
 NAME: the first of the given names, and then the last of the surname. The rest of the name, or one other

@@ -188,11 +188,22 @@ pub fn Cut.new(
     return Cut { verdicts, treatments, extract: chosen, wanted, mentions: found, drops_mentions }
   }
 
-  unwanted = extract.all_unwanted(hidden, mentions.lines_of(found))
+  unwanted = extract.all_unwanted(hidden, mentions.lines_of(tree.records, found))
   stricter = extract.without_textless_notes(
     tree,
     extract.without_unwanted_records(tree.records, allowed, unwanted),
   )
   rest = extract.gather(tree, stricter, members.keys(), unwanted)
+  prove every id, in_record in found {
+    unwanted.get(id) is some(positions)
+      and mentions.covers(positions, tree.records[id].lines, in_record)
+  }
+
+  prove every id, sent in rest {
+    every at in unwanted.get(id) else [] {
+      drops_text_at(tree.records[id].lines, sent, at) and (at > 0 or members.has(id))
+    }
+  }
+
   Cut { verdicts, treatments: stricter, extract: rest, wanted, mentions: found, drops_mentions }
 }

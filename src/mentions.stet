@@ -1,6 +1,6 @@
 // Finds people's names in text, such as an obituary's list of survivors.
 import ./extract { Extract, Unwanted }
-import ./gedcom { Line, Record, RecordId }
+import ./gedcom { Line, Record, RecordId, start_of_text }
 import ./living { Verdict }
 import ./words { Charset, Word }
 
@@ -50,14 +50,43 @@ pub spec fn identifies(lines: [Line], at: Size, whole: Size) -> Bool {
   }
 }
 
-pub fn lines_of(mentions: Mentions) -> Unwanted {
+// Returns the lines to drop: each with a mention, and the first of whatever that line identifies.
+pub fn lines_of(records: [Record], mentions: Mentions) -> Unwanted {
   claim every id, found in mentions {
-    result.get(id) is some(positions) and every mention in found { positions.has(mention.at) }
+    id < records.size
+      and result.get(id) is some(positions)
+      and covers(positions, records[id].lines, found)
   }
 
   var lines = Unwanted()
-  for id, found in mentions { lines[id] = found.map(mention => mention.at) }
+  for id, found in mentions { lines[id] = lines_in(records[id], found) }
   lines
+}
+
+pub spec fn covers(positions: [Size], lines: [Line], found: [Mention]) -> Bool {
+  every mention in found {
+    positions.has(mention.at) and every whole: Size {
+      if identifies(lines, start_of_text(lines, mention.at), whole) { positions.has(whole) }
+    }
+  }
+}
+
+fn lines_in(record: Record, found: [Mention]) -> List<Size> {
+  claim covers(result, record.lines, found)
+
+  starts = record.text_starts()
+  found.map(mention => mention.at)
+    + found.filter_map(mention => identified_by(record.lines, starts[mention.at]))
+}
+
+fn identified_by(lines: [Line], at: Size) -> Size? {
+  parent = lines[at].parent
+  grandparent = lines[parent].parent
+  match (lines[grandparent].tag, lines[parent].tag, lines[at].tag) {
+    (_, :repo, :name) | (_, :obje, :file | :titl) => parent
+    (:obje, :file, :titl) => grandparent
+    else => none
+  }
 }
 
 // The first and last words of a name.
