@@ -497,6 +497,16 @@ test "a repository or a picture that's named for the living is dropped whole" wi
   )
 }
 
+test "a record with a made-up tag is left out if it can't keep its first line" with scenarios {
+  mill = "0 @Z2@ _STORY|1 TITL The mill"
+  expect_report(
+    "{dead_tom}|1 _SEE @Z1@|1 _SEE @Z2@|0 @Z1@ _STORY @gone@|1 TITL The flood|{mill}",
+    "-a I1 {each("", "--drop-mentions")}",
+    "{dead_tom}|1 _SEE @Z2@|{mill}",
+    ["line 8: left out a broken pointer, 0 @Z1@ _STORY @gone@", wrote_one_person],
+  )
+}
+
 test "only cut takes --drop-mentions, and with no value" with scenarios {
   (command, message) = each(
     ("list tree.ged -a I1 --drop-mentions", "unknown option --drop-mentions"),
