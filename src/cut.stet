@@ -80,9 +80,13 @@ pub fn Cut.new(
   claim every id, sent in result.extract { keeps_text_whole(tree.records[id].lines, sent) }
   claim every id, sent in result.extract { sends_no_orphans(tree.records[id].lines, sent) }
 
-  // A note that's sent has its first line, and so all of its text.
+  // A note that's sent has its first line, and so all of its text. So does a record with a made-up
+  // tag, which a bare first line couldn't spell.
   claim every id, sent in result.extract {
-    if tree.records[id].is_note() and not members.has(id) { sent[0] }
+    record = tree.records[id]
+    if record.kind == :attachment and not members.has(id) {
+      sent[0] or record.lines[0].tag == :obje
+    }
   }
 
   // All of the branch is sent, and nobody else.

@@ -13,7 +13,15 @@ type FirstLine =
   | to_submitter
   | to_private_picture
 
-data Note { first_line: FirstLine, is_snote: Bool, is_cited: Bool, see_also: NoteNumber? }
+// A record with a made-up tag is treated as a note is, whether the program knows the tag or not.
+table NoteTag | spelling: Str {
+  note        | "NOTE"
+  snote       | "SNOTE"
+  story       | "_STORY"
+  todo        | "_TODO"
+}
+
+data Note { first_line: FirstLine, tag: NoteTag, is_cited: Bool, see_also: NoteNumber? }
 
 pub type Notebook { notes: [Note; 5] }
 
@@ -28,7 +36,7 @@ fn Notebook.first_line(self, n: Int) -> Text {
     :to_private_picture => "@O@"
   }
 
-  "0 @N{n}@ {if @notes[n].is_snote { "SNOTE" } else { "NOTE" }} {value}"
+  "0 @N{n}@ {@notes[n].tag.spelling} {value}"
 }
 
 // Writes the owner and the `kept` notes, with just the pointers to those.
