@@ -82,9 +82,9 @@
   placeholder with its links. A mark on an event, or on a pointer inside one, removes only that.
 - A mark directly under a CONC or a CONT counts as a mark on the line that it continues. If that's a
   record's first line, the record is marked.
-- A NOTE or SNOTE record that can't keep its first line is left out whole, and so are pointers to it.
-  That's one that begins with a pointer to nothing, to a placeholder, or to something that's left out.
-  A broken pointer still gets its warning.
+- A NOTE or SNOTE record, or one with a made-up tag, is left out whole if it can't keep its first line, and
+  so are pointers to it. That's one that begins with a pointer to nothing, to a placeholder, or to something
+  that's left out. A broken pointer still gets its warning.
 - The header keeps only what describes the format and the program that wrote it. The submitter is
   replaced by one named "Withheld".
 - Ids are kept, apart from a placeholder's that's more than one character followed by digits. It could

@@ -84,8 +84,8 @@ pub fn Cut.new(
   // tag, which a bare first line couldn't spell.
   claim every id, sent in result.extract {
     record = tree.records[id]
-    if record.kind == :attachment and not members.has(id) {
-      sent[0] or record.lines[0].tag == :obje
+    if record.kind == :attachment and not members.has(id) and record.lines.first() is some(first) {
+      sent[0] or first.tag == :obje
     }
   }
 

@@ -174,29 +174,30 @@ pub fn without_unwanted_records(
 }
 
 // Leaves out each note whose first line is a pointer that can't be followed, since its text would
-// go with that line. It may be a pointer to another such note.
+// go with that line. It may be a pointer to another such note. A record with a made-up tag counts
+// as a note here.
 pub fn without_textless_notes(tree: Tree, take treatments: List<Treatment>) -> List<Treatment> {
   claim result.size == (old treatments).size
   claim every id, record in tree.records {
     if id < result.size and result[id] != (old treatments)[id] {
-      record.is_note() and result[id] == :left_out
+      record.is_like_a_note() and result[id] == :left_out
     }
   }
 
   claim every id, record in tree.records {
-    if record.is_note() and result.get(id) == :whole { can_begin(tree, id, result) }
+    if record.is_like_a_note() and result.get(id) == :whole { can_begin(tree, id, result) }
   }
 
   var pending = List<RecordId>(), beginning_with = Map<RecordId, List<RecordId>>()
   for id, record in tree.records {
     invariant every _, notes in beginning_with { are_notes(tree.records, notes) }
     invariant every done in 0..id {
-      if tree.records[done].is_note() {
+      if tree.records[done].is_like_a_note() {
         is_watched(tree, done, treatments, pending, beginning_with)
       }
     }
 
-    if not record.is_note() { continue }
+    if not record.is_like_a_note() { continue }
     first = record.lines[0]
     if not can_follow(tree, id, first, treatments) { pending.push(id) }
     if first.payload is :pointer(target) { beginning_with.get_or_insert(target, []).push(id) }
@@ -206,12 +207,12 @@ pub fn without_textless_notes(tree: Tree, take treatments: List<Treatment>) -> L
     invariant are_notes(tree.records, pending)
     invariant every at, record in tree.records {
       if at < treatments.size and treatments[at] != (old treatments)[at] {
-        record.is_note() and treatments[at] == :left_out
+        record.is_like_a_note() and treatments[at] == :left_out
       }
     }
 
     invariant every at, record in tree.records {
-      if record.is_note() { is_watched(tree, at, treatments, pending, beginning_with) }
+      if record.is_like_a_note() { is_watched(tree, at, treatments, pending, beginning_with) }
     }
 
     if treatments[id] == :left_out { continue }
@@ -223,7 +224,7 @@ pub fn without_textless_notes(tree: Tree, take treatments: List<Treatment>) -> L
 }
 
 spec fn are_notes(records: [Record], ids: [RecordId]) -> Bool {
-  every id in ids { id < records.size and records[id].is_note() }
+  every id in ids { id < records.size and records[id].is_like_a_note() }
 }
 
 // If the note can't keep its first line it's pending, and it will be if that line's target goes.

@@ -286,8 +286,9 @@ pub fn Record.is_restricted(self) -> Bool {
   @marked_lines().has(0)
 }
 
-pub fn Record.is_note(self) -> Bool {
-  @kind == :attachment and @lines.first() is some(first) and first.tag.is_note()
+// Returns true for a note, or a record with a made-up tag. Neither can do without its first line.
+pub fn Record.is_like_a_note(self) -> Bool {
+  @kind == :attachment and @lines.first() is some(first) and first.tag != :obje
 }
 
 // Returns the records that this one points to.
