@@ -507,6 +507,29 @@ test "a record with a made-up tag is left out if it can't keep its first line" w
   )
 }
 
+test "an ancestor keeps a name that has a living person's inside it" with scenarios {
+  mary = "0 @I1@ INDI|1 NAME Mary Ann /Lee/|2 SOUR @S1@"
+  death = "1 DEAT|2 DATE 1890"
+  register = "0 @S1@ SOUR|1 TITL Register"
+  expect_report(
+    "{mary}|2 NOTE Ann Lee found this spelling.|{death}|{living_ann}|{register}",
+    "-a I1 --drop-mentions",
+    "{mary}|{death}|{register}",
+    ["line 6: {dropped_for_ann}", "wrote 1 person (0 withheld), 0 families and 1 source"],
+  )
+}
+
+test "other text in a NAME is still a mention" with scenarios {
+  maria = "0 @I1@ INDI|1 NAME Maria /Garcia Lopez/"
+  expect_report(
+    "{maria}|1 NAME Mia /Garcia/ mother of Ann Lee|1 DEAT Y|{living_ann}"
+      + "|0 @I3@ INDI|1 NAME Maria /Garcia/",
+    "-a I1 --drop-mentions",
+    "{maria}|1 DEAT Y",
+    ["line 5: {dropped_for_ann}", wrote_one_person],
+  )
+}
+
 test "only cut takes --drop-mentions, and with no value" with scenarios {
   (command, message) = each(
     ("list tree.ged -a I1 --drop-mentions", "unknown option --drop-mentions"),
