@@ -71,6 +71,65 @@ test "a person's own name is only excused in their NAME lines, outside notes and
     == ["{warning} Bo /Hay/, who is withheld"]
 }
 
+// There are so few of these that generated names often overlap.
+type NameWord = ann | lee | mary | rose
+
+type Form = usual | with_suffix | surname_first | no_slashes | split | in_parts
+
+data FullName {
+  given: (NameWord, NameWord?, NameWord?),
+  surname: (NameWord, NameWord?),
+  form: Form,
+}
+
+fn spelled(words: [NameWord?]) -> Text { words.filter_map(word => word?.name).join(" ") }
+
+fn FullName.lines(self) -> Text {
+  given = spelled([@given.0, @given.1, @given.2])
+  surname = spelled([@surname.0, @surname.1])
+  match @form {
+    :usual => "1 NAME {given} /{surname}/"
+    :with_suffix => "1 NAME {given} /{surname}/ Jr"
+    :surname_first => "1 NAME /{surname}/ {given}"
+    :no_slashes => "1 NAME {given} {surname} Jr"
+    :split => "1 NAME {given} /{surname[..1]}|2 CONC {surname[1..]}/"
+    :in_parts => "1 NAME|2 GIVN {given}|2 SURN {surname}|2 _AKA {given} {surname}"
+  }
+}
+
+test "no part of a person's own name is a mention, whoever is living or left out" (
+  own: [FullName; 2],
+  others: [FullName; 4],
+) {
+  names = own.map(name => name.lines()).join("|")
+  living = others[1..].map(name => "0 INDI|{name.lines()}").join("|")
+  expect warnings("{names}|{living}|0 @H@ INDI|1 DEAT Y|{others[0].lines()}", except: "H")
+    .is_empty()
+}
+
+test "someone else's name is a mention after any form of a person's own" (own: FullName) {
+  if own.form is :split | :in_parts { return }
+  text = each(" father of Bo Hay", "|2 CONC , Wife Of Bo Hay", "|2 CONT Bo Hay")
+  expect warnings("{own.lines()}{text}|0 @B@ INDI|1 NAME Bo /Hay/")
+    == ["line 4: this text was kept, but seems to name Bo /Hay/, who is withheld"]
+}
+
+test "part of a person's own name is a mention in other text, but not as another form of it" {
+  (text, is_excused) = each(
+    ("|2 _AKA Mrs Ann Lee", true),
+    (" (Ann Lee)", true),
+    (" mother of Ann Lee", false),
+    ("|2 _AKA Ann Marie Lee", false),
+    ("|2 NOTE Ann Lee", false),
+    ("|1 EVEN Ann Lee", false),
+  )
+  expect warnings("1 NAME Mary Ann /Lee/{text}").is_empty() == is_excused
+}
+
+test "text in the place of the given names counts as a person's own name" {
+  expect warnings("1 NAME Baby of Ann /Lee/").is_empty()
+}
+
 test "a record that isn't a person has no name of its own to excuse" {
   expect warnings("1 SOUR @S@|0 @S@ SOUR|1 REPO @R@|0 @R@ REPO|1 NAME Ann Lee")
     == ["line 8: this text was kept, but seems to name Ann Marie /Lee/, who is withheld"]
