@@ -21,6 +21,7 @@
 11. With `--drop-mentions`, the file has none of the text that I'd have been warned about.
 12. A death that its year would cancel never counts, even if its date can't be read.
 13. No picture that a withheld person or family has is sent.
+14. A person who's shown never loses a NAME that holds only their own name, but see the open questions.
 
 ## Other rules
 **Deaths**
@@ -129,6 +130,11 @@
 - A living namesake gets a warning even in a dead person's own record, where the text may mean the dead
   one. Only a person's NAME lines, and what's under those apart from notes and citations, may have their
   own name without one. A repository's NAME isn't excused.
+- Their own name is all the given names and surnames in their NAME, GIVN and SURN lines, and any part of
+  those. In a NAME it ends with the slash after the surname. If there's none, or the surname comes first,
+  it ends at the word "of" or with the line.
+- Text after that gets a warning, as in `Mary Ann /Lee/ mother of Ann Lee`. It doesn't if it has only
+  words of their own name, or for a namesake, as in `Tom /Lee/ father of Tom Lee`.
 - Kept text that names someone who's left out by `-x` gets a warning by the same rules, ending "who is
   left out", even if the branch would never have reached them. If they're withheld too, it gets only the
   warning for that. A name that they share with someone else who's withheld gets both.

@@ -86,7 +86,9 @@ matter, but accents do. So neither the warnings nor the option can catch:
 - Anyone who has no record in your tree, or no given name and surname there.
 - A name in a record's id, in the few header lines that are kept, or inside a picture.
 
-A dead namesake also keeps his own NAME.
+A dead person keeps their own NAME, even if a living person's is inside it, as Ann Lee is in
+`Mary Ann /Lee/`. So whatever stands in the place of the given names gets through, such as
+`Baby of Ann /Lee/`. Other text is still checked, such as "father of Ann Lee" after the surname.
 
 ## What's proved
 **The file that's written**

@@ -116,34 +116,78 @@ fn Names.add(edit self, id: RecordId, person: Record) {
 // even if a namesake is living.
 fn Names.find_in(self, record: Record, sent: [Bool]) -> List<Mention> {
   if @bearers.is_empty() { return [] }
-  own_names = Set.of(names_of(record, @charset).map(name => name.ends))
+  texts = whole_texts(record, sent)
   gives_name = name_lines(record)
+  own = OwnName.of(record, texts, gives_name, @charset)
   var mentions = List<Mention>()
-  for at, text in whole_texts(record, sent) {
-    for person in @people_in(
-      @charset.words_in(text),
-      ends => gives_name[at] and own_names.has(ends),
-    ) {
-      mentions.push(Mention { at, person })
+  for at, text in texts {
+    people = if not gives_name[at] {
+      @people_in(@charset.words_in(text), _ => false)
+    } else if record.lines[at].level > 1 {
+      @people_in(@charset.words_in(text), found => own.has_ends(found) or own.has_all(found))
+    } else {
+      // Part of her own name is still a mention in "Mary Ann /Lee/ mother of Ann Lee".
+      (_, rest) = split_name(text, @charset)
+      if own.has_all(rest) { continue }
+      @people_in(rest, found => own.has_ends(found))
     }
+
+    for person in people { mentions.push(Mention { at, person }) }
   }
 
   mentions
 }
 
-fn Names.people_in(self, words: [Word], is_ignored: fn(Ends) -> Bool) -> Set<RecordId> {
+// `is_ignored` is given the words of each name that's found.
+fn Names.people_in(self, words: [Word], is_ignored: fn([Word]) -> Bool) -> Set<RecordId> {
   var people = Set<RecordId>()
   for at, first in words {
     reach = @reaches.get(first) else continue
     for between, last in words[at + 1..].first_items(reach) {
-      ends: Ends = (first, last)
-      if @bearers.get(ends) is some(bearer) and between < bearer.reach and not is_ignored(ends) {
+      bearer = @bearers.get((first, last)) else continue
+      if between < bearer.reach and not is_ignored(words[at..at + between + 2]) {
         people.add(bearer.person)
       }
     }
   }
 
   people
+}
+
+// The ends of each of a person's names, and the words of all their given names and surnames.
+type OwnName { ends: Set<Ends>, words: Set<Word> }
+
+fn OwnName.of(record: Record, texts: [List<u8>], gives_name: [Bool], charset: Charset) -> OwnName {
+  var words = Set<Word>()
+  for at, line in record.lines {
+    if gives_name[at] and (line.level, line.tag) is (1, :name) | (2, :givn | :surn) {
+      words.extend(split_name(texts[at], charset).0)
+    }
+  }
+
+  OwnName { ends: Set.of(names_of(record, charset).map(name => name.ends)), words }
+}
+
+fn OwnName.has_ends(self, name: [Word]) -> Bool { @ends.has((name[0], name[name.size - 1])) }
+
+fn OwnName.has_all(self, words: [Word]) -> Bool { words.all(word => @words.has(word)) }
+
+// Returns the words of the given names and the surname, and then those of any other text. The
+// slash after the surname parts them, unless there's none or the surname comes first. Then the name
+// runs to the end of the line, or to an "of", as in "/Lee/ father of Ann Lee".
+fn split_name(text: [u8], charset: Charset) -> (List<Word>, List<Word>) {
+  var name = List<Word>(), rest = text
+  if text.cut('/') is (before, some(later)) and later.cut('/') is (surname, some(after)) {
+    given = charset.words_in(before)
+    name = given + charset.words_in(surname)
+    if not given.is_empty() { return (name, charset.words_in(after)) }
+    rest = after
+  }
+
+  (line, later_lines) = rest.cut('\n')
+  words = charset.words_in(line)
+  end = words.find_where(word => word == "of".bytes) else words.size
+  (name + words[..end], words[end..] + charset.words_in(later_lines else []))
 }
 
 // Returns whether each line is a person's NAME, or is under one and in no note or citation.
