@@ -104,3 +104,15 @@ awk -v size="$size" 'BEGIN {
 }' | "$PROGRAM" cut - -a I1 --drop-mentions 2> err | tail -n +5 > out
 printf '0 @I1@ INDI\n1 DEAT Y\n0 TRLR\n' | cmp - out
 [ "$(grep -c 'was dropped' err)" = $((3 * size + 1)) ] || { echo "warnings are missing"; exit 1; }
+
+# A chain of pictures, each of which has a file in common with the next, and very deep ones that are
+# written out inside each other. A living person has the last file. The dead man has very many names.
+awk -v size="$size" 'BEGIN {
+  print "0 HEAD\n0 @I1@ INDI\n1 DEAT Y"
+  for (i = 1; i <= size; i++) print "1 NAME Mary Zoë /Díaz/"
+  for (i = 1; i <= size; i++) print "1 OBJE\n2 FILE Secret" i "\n2 FILE Secret" i + 1 "\n1 OBJE @O" i "@"
+  for (i = 1; i <= size; i++) print i " OBJE\n" i + 1 " FILE Secret-" i - 1
+  for (i = 1; i <= size; i++) print "0 @O" i "@ OBJE\n1 FILE Secret-" i - 1
+  print "0 @I2@ INDI\n1 NAME Zoë /Díaz/\n1 OBJE\n2 FILE Secret-0\n2 FILE Secret" size + 1 "\n0 TRLR"
+}' | check_cut "1 person (0 withheld) 0 families and 0 sources" -a I1 --drop-mentions
+[ "$(grep -c Mary out)" = "$size" ] || { echo "names are missing"; exit 1; }
