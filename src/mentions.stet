@@ -117,12 +117,16 @@ fn Names.add(edit self, id: RecordId, person: Record) {
 fn Names.find_in(self, record: Record, sent: [Bool]) -> List<Mention> {
   if @bearers.is_empty() { return [] }
   texts = whole_texts(record, sent)
+
+  // Most records name nobody, so there's nothing in them to excuse.
+  if texts.all(text => text.is_empty() or @people_in_text(text).is_empty()) { return [] }
+
   gives_name = name_lines(record)
   own = OwnName.of(record, texts, gives_name, @charset)
   var mentions = List<Mention>()
   for at, text in texts {
     people = if not gives_name[at] {
-      @people_in(@charset.words_in(text), _ => false)
+      @people_in_text(text)
     } else if record.lines[at].level > 1 {
       @people_in(@charset.words_in(text), found => own.has_ends(found) or own.has_all(found))
     } else {
@@ -136,6 +140,10 @@ fn Names.find_in(self, record: Record, sent: [Bool]) -> List<Mention> {
   }
 
   mentions
+}
+
+fn Names.people_in_text(self, text: [u8]) -> Set<RecordId> {
+  @people_in(@charset.words_in(text), _ => false)
 }
 
 // `is_ignored` is given the words of each name that's found.

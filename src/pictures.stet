@@ -113,6 +113,7 @@ pub fn lines_of(records: [Record], shared: Set<Item>) -> Unwanted {
   }
 
   var lines = Unwanted()
+  if shared.is_empty() { return lines }
   for id, record in records {
     files = files_in(record).filter(file => shared.has(:file(file.text)))
     if not files.is_empty() { lines[id] = files.map(file => file.picture) }

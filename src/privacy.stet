@@ -85,7 +85,8 @@ pub fn treatments(
   }
 
   withheld = List.filled_by(tree.records.size, id => is_withheld(tree, id, verdicts))
-  shared = shared_with(withheld, tree.records, Ties()).union(also_shared)
+  var shared = shared_with(withheld, tree.records, Ties())
+  shared.add_all(also_shared)
   List.filled_by(tree.records.size, id => match tree.records[id].kind {
     :person | :family if not members.has(id) => :left_out
     :person | :family if withheld[id] => :placeholder
