@@ -1,10 +1,11 @@
 # Notes
 
 ## Open questions
-1. `--drop-mentions` drops the line that a warning numbers, and all under it. What if that's the first
-   line of a person or a family, as in `0 @I2@ INDI father of Ann Lee`, or a family link with a CONT
-   under it? Dropping those would break rules 5 and 10. So for now the record and its family links stay,
-   and the rest goes. Would you rather such a person kept their other lines too?
+1. With `--drop-mentions`, a person whose own first line names the living, as in `0 @I2@ INDI father of
+   Ann Lee`, keeps only their family links, as you settled. So they lose their NAME too, which is the one
+   exception to rule 14, besides a private mark. Should they keep it?
+2. If one copy of a picture is marked as private, or goes because its TITL is dropped, other copies with
+   the same FILE are still sent. Only sharing with the living takes them all. Should these do so too?
 
 ## What must always hold
 1. Every pointer in the file that I send leads to a record in that file.
@@ -150,7 +151,8 @@
   first line were dropped, even if it's written out. The TITL may be under the FILE. One under a pointer to
   a picture takes just that pointer with it.
 - If it's the first line of a person or a family, they keep a bare one, their id and their family links.
-  That doesn't count as withheld. A family link is never dropped, only what's under it.
+  All else goes. That doesn't count as withheld. A family link is never dropped, only what's
+  under it.
 - A record that only dropped lines led to isn't sent, and the summary doesn't count it.
 - The warnings are those of the same run without the option, in the same order, even for lines that go
   with another. Only "was kept, but seems" changes, to "was dropped, since it seems".

@@ -83,12 +83,42 @@ matter, but accents do. So neither the warnings nor the option can catch:
 - A given name or a surname alone, as in "her grandson Tim" or "Mrs Lee", or details with no name.
 - A name that isn't written as in one of that person's NAME lines, such as a nickname, a married name,
   "A. Lee", "Lee, Ann" or "Diaz" for "Díaz". In ANSEL, even "DÍAZ" is missed.
-- Anyone who has no record in your tree, or no given name and surname there.
+- A name that's broken up by markup, run into the word before it by a CONC, or split by a CONC under a
+  CONC. Or an added initial in a name of three words or more, as in "Ann M. O'Brien" for `Ann /O'Brien/`.
+- Anyone who has no record in your tree, or no given name and surname there. That includes the submitter.
 - A name in a record's id, in the few header lines that are kept, or inside a picture.
 
 A dead person keeps their own NAME, even if a living person's is inside it, as Ann Lee is in
 `Mary Ann /Lee/`. So whatever stands in the place of the given names gets through, such as
 `Baby of Ann /Lee/`. Other text is still checked, such as "father of Ann Lee" after the surname.
+
+## Known gaps
+[REVIEWS.md](REVIEWS.md) has examples of these.
+
+**You can lose your tree** if `--out` names it while it comes through a pipe or the shell's `<>`, or if you
+send the output to it with `>` or `>>`.
+
+**Someone living can be shown,** so check `list` for people whom you know:
+- A year that's typed too early, such as 1895 for 1995, can show that person and their undated relatives.
+  A christening under 100 years later doesn't give it away. Nor does a BEF date, a date below level 2 or in
+  a PHRASE, or the wedding of parents who have no records.
+- A wrong death isn't canceled by a dated `NO DEAT`, a later EVEN, or a partner's or a sibling's birth. One
+  dated `3 MAY 90` has no year to cancel it by.
+- A dated burial counts as a death, even for a plot that was bought in advance. So does a `DEAT Y` that's
+  dated later this year.
+- A `DEAT N` dated `unknown` doesn't outweigh an old birth. `INT 1885 (or 1985)` and `1985 BC` are believed.
+- `_PRIV`, `_LIVING` and `RESN private` are ignored, with no warning.
+
+**Details of the living can get through,** even with `--drop-mentions`:
+- A source that they share with the dead keeps its title. It keeps its text too, if they cite it as
+  `1 SOUR @S1@ p. 4`.
+- A dead partner keeps a wedding or a separation that's written as an EVEN or under a made-up tag.
+- A placeholder keeps an id that's all digits, such as a personal number.
+- The submitter doesn't count as living, so notes and pictures that they share with the dead are sent. The
+  header's SOUR keeps its NAME, even under a private mark.
+- A private mark doesn't make a link private if it's under an ADOP event's FAMC, or if text follows the
+  link's pointer.
+- If two people have the same first name and surname, a warning names only one, who may be the wrong one.
 
 ## What's proved
 **The file that's written**
@@ -118,18 +148,25 @@ ignored and a CONC or CONT is dropped.
   family in which they're a partner, and for one that's marked as private.
 - If such a person or family points to a note or a picture, it isn't sent. If they point to a source, it
   keeps only its title, author, publication, short title, repository and call number.
+- No picture is sent, written out or as a record, if such a person or family has one with the same FILE text.
+  Theirs may be written out, or be a record that they point to, or be written out in a source that they cite.
+  Reading the FILE lines is only tested.
 - Any other record or line that's marked as private isn't sent. A mark under a CONC or a CONT counts as a
   mark on the line that it continues.
 - If a person or a family marks their link as private, neither keeps a line that points to the other.
 - When a line inside a record is left out, so is everything under it.
 - A note is sent with all of its text or with none, however it's split over CONC and CONT lines. So is any
-  other text, unless it begins with a pointer.
+  other text, unless it begins with a pointer. A record with a made-up tag isn't sent without its first line.
 - With `--drop-mentions`, text in which a name was found is left out, with the lines under it, apart from
-  family links. The option doesn't change where names are found, or who may be living. Finding the names is
-  only tested, and some are missed.
+  family links. If that's a repository's NAME, or a picture's FILE or TITL, so is the whole repository or
+  picture. The option doesn't change where names are found, or who may be living. Finding the names is only
+  tested, and some are missed.
 
 **Who's taken for dead**
 - Nobody counts as having died unless their own record has a DEAT, BURI, CREM or PROB line.
+- Nor do they if the last year that its date allows is before a birth, a wedding or another event of their
+  life in that record. A date that can't be read goes by its year. That relatives' dates, or a wedding in a
+  family's record, cancel a death is only tested.
 - Unless they count as having died, a person is a placeholder if their own record has a birth in the last
   120 years, or another event in the last 20, whatever the rest of the tree says. This goes by the earliest
   year that the date allows, so it doesn't cover a BEF date. The DATE has to be at level 2, under its event.
@@ -143,17 +180,17 @@ ignored and a CONC or CONT is dropped.
 The proofs take these as given:
 - Splitting a file into lines, levels, ids and tags, and recognizing a pointer or a private mark.
 - Reading dates, which tags are events, the latest birth that an event allows, and whether a recorded
-  death is believed.
+  death is believed, beyond what's said above.
 - Turning the options and their ids into a choice of people, and refusing a wrong one.
 - Working out who's in which family, following a branch in the right direction and to its end, which
   relatives `-r` takes, and joining branches.
 
 And they don't cover these:
 - That nothing is held back without a reason: that everyone keeps their family links, and that the long
-  dead are shown, with their details, notes and sources.
+  dead are shown, with their own names, details, notes and sources.
 - That a wrong date is found out, and then shows nobody. What an undated `DEAT N` means for relatives.
-- Withholding a note, a picture or a source that's tied to the living through another record, or that
-  points to them. Dropping a dead person's own copy of a marriage to a living one.
+- Withholding a note, a picture or a source that's tied to the living through another record or a second
+  FILE, or that points to them. Dropping a dead person's own copy of a marriage to a living one.
 - Which of the header's lines are kept, encodings, the warnings and the text of `list`.
 - That `--drop-mentions` drops no more than it should, and that nothing is dropped without it.
 - That `-x` doesn't change what's withheld of everyone else.
@@ -161,7 +198,8 @@ And they don't cover these:
   `cat`, and nothing stops the shell's `>` or `>>`. Saving is tested against crashes and a failing disk.
 
 Generated trees and options go through the whole command, and the output of `cut` and of `list` is
-compared with a plain model's. So do generated chains of notes, and records with mentions to drop. Made-up
-family histories, with missing and wrong dates, check that no living person is shown.
+compared with a plain model's. So do generated chains of notes, shared pictures, and records with mentions
+to drop. Made-up family histories, with missing and wrong dates, check that no living person is shown.
+Generated names that overlap check that nobody's own name gets a warning.
 
 The whole tree is held in memory. A million people took about 10 seconds and 3 GB.
