@@ -530,6 +530,115 @@ test "other text in a NAME is still a mention" with scenarios {
   )
 }
 
+test "the header and the ids of placeholders say nothing about the living" with scenarios {
+  format = "1 GEDC|2 VERS 5.5.1|1 CHAR UTF-8"
+  tom = "0 @Tom@ INDI|1 NAME Tom /Lee/|1 DEAT Y"
+  records = """
+    1 SOUR Trees|2 VERS 9|2 CORP Ann Lee|1 FILE ann.ged|1 SUBM @U1@|{format}|1 NOTE Ann's own tree
+    0 @U1@ SUBM|1 NAME Ann Lee|1 ADDR 12 Elm Street
+    {tom}|1 FAMS @TomAndRosa@
+    0 @Rosa@ INDI|1 NAME Rosa /Diaz/|1 FAMS @TomAndRosa@
+    0 @X2@ INDI|1 NAME Ann /Lee/|1 FAMC @TomAndRosa@
+    0 @TomAndRosa@ FAM|1 HUSB @Tom@|1 WIFE @Rosa@|1 CHIL @X2@|1 MARR|2 DATE 1980
+    """
+  with_tree(records, () => {
+    expect run_command("cut tree.ged -d Tom") == CommandResult {
+      stdout: file_of(
+        "1 SOUR Trees|2 VERS 9|{format}|1 SUBM @X1@|0 @X1@ SUBM|1 NAME Withheld|{tom}|1 FAMS @X4@"
+          + "|0 @X3@ INDI|1 FAMS @X4@|0 @X2@ INDI|1 FAMC @X4@"
+          + "|0 @X4@ FAM|1 HUSB @Tom@|1 WIFE @X3@|1 CHIL @X2@"
+      ),
+      stderr: "branch: wrote 3 people (2 withheld), 1 family and 0 sources\n",
+    }
+  })
+}
+
+test "line endings and a note's spaces are kept, but not indentation or blank lines"
+    with scenarios {
+  note = "1 NOTE  He sold the hon|2 CONC ey  at |2 CONC the market.|2 CONT"
+    + "|2 CONT   Write to mill@@farm"
+  input = file_of("1 CHAR UTF-8||0 @I1@ INDI|  1 NAME Tom /Lee/|\t1 DEAT Y|{note}")
+  expected = output_of("{dead_tom}|{note}").replace("0 HEAD\n", "0 HEAD\n1 CHAR UTF-8\n")
+  with_tree("", () => {
+    expect run_command("cut - -a I1", input: input.replace("\n", "\r\n")) == CommandResult {
+      stdout: expected.replace("\n", "\r\n"),
+      stderr: "branch: {wrote_one_person}\n",
+    }
+  })
+}
+
+test "a source that the living cite too keeps only what identifies it" with scenarios {
+  tom = "{dead_tom}|1 SOUR @S1@|2 PAGE Flyleaf"
+  title = "1 TITL Family|2 CONC  Bible"
+  library = "0 @R1@ REPO|1 NAME York Library"
+  expect_report(
+    "{tom}|{living_ann}|2 SOUR @S1@|0 @S1@ SOUR Ann, born 4 June 1985|{title}|2 NOTE Kept by Ann"
+      + "|1 AUTH Edith Marsh|1 TEXT Births|2 CONT Ann, 1985|1 REPO @R1@|2 CALN Top shelf"
+      + "|2 NOTE Ring first|1 NOTE @N1@|{library}|0 @N1@ NOTE Lent in 2020",
+    "-a I1",
+    "{tom}|0 @S1@ SOUR|{title}|1 AUTH Edith Marsh|1 REPO @R1@|2 CALN Top shelf|{library}",
+    ["wrote 1 person (0 withheld), 0 families and 1 source"],
+  )
+}
+
+test "list gives the latest birth that each kind of date allows" with scenarios {
+  (date, verdict) = each(
+    ("ABT 1850", "shown: born by 1860"),
+    ("EST 1850", "shown: born by 1870"),
+    ("2 FEB 1749/50", "shown: born by 1750"),
+    ("@#DFRENCH R@ 18 BRUM 8", "shown: born by 1800"),
+    ("@#DHEBREW@ 1 TSH 5600", "shown: born by 1840"),
+    ("BEF 1850", "shown: born by 1850"),
+    ("AFT 1700", "withheld: may be living"),
+    ("BET 1850 AND 1990", "withheld: may be living"),
+    ("12 MAR 85", "withheld: may be living"),
+    ("1850-03-04", "withheld: may be living"),
+  )
+  with_tree("0 @I1@ INDI|1 NAME Jo /Lee/|1 BIRT|2 DATE {date}", () => {
+    expect run_command("list tree.ged")
+      == CommandResult { stdout: "I1\tJo /Lee/\t{date}\t{verdict}\n" }
+  })
+}
+
+test "sharing takes every copy of a picture's files, and a mark only its own copy" with scenarios {
+  mill = "1 OBJE|2 FILE mill.jpg"
+  expect_report(
+    "{dead_tom}|1 OBJE @O1@|{mill}|1 OBJE|2 FILE ba|3 CONC by|4 CONC .jpg|2 FILE picnic.jpg"
+      + "|2 NOTE @N1@|1 OBJE @O2@|1 NOTE @N1@|{living_ann}|1 OBJE|2 FILE baby.jpg"
+      + "|0 @O1@ OBJE|1 FILE mill.jpg|1 RESN privacy|0 @O2@ OBJE|1 FILE picnic.jpg"
+      + "|0 @N1@ NOTE Taken at her christening",
+    "-a I1",
+    "{dead_tom}|{mill}",
+    [wrote_one_person],
+  )
+}
+
+test "a dropped title takes one copy of a picture, and a first line takes a NAME" with scenarios {
+  mill = "1 OBJE|2 FILE 17.jpg|2 TITL The mill|1 FAMS @F1@"
+  family = "1 FAMS @F1@|0 @F1@ FAM|1 HUSB @I1@|1 WIFE @I3@|1 MARR|2 DATE 1980"
+  expect_report(
+    "{dead_tom}|1 OBJE|2 FILE 17.jpg|2 TITL With Ann Lee|{mill}|{living_ann}"
+      + "|0 @I3@ INDI mother of Ann Lee|1 NAME Rosa /Diaz/|1 DEAT Y|{family}",
+    "-d I1 --drop-mentions",
+    "{dead_tom}|{mill}|0 @I3@ INDI|{family}",
+    [
+      "line 8: {dropped_for_ann}",
+      "line 17: {dropped_for_ann}",
+      "wrote 2 people (0 withheld), 1 family and 0 sources",
+    ],
+  )
+}
+
+test "a tree that's cut short isn't cut" with scenarios {
+  with_tree("", () => {
+    expect run_command("cut - -a I1", input: lines_of("0 HEAD|1 CHAR UTF-8|{dead_tom}"))
+      == CommandResult {
+        exit_code: 1,
+        stderr: "branch: line 5: the file ends without 0 TRLR, so it may have been cut short\n",
+      }
+  })
+}
+
 test "only cut takes --drop-mentions, and with no value" with scenarios {
   (command, message) = each(
     ("list tree.ged -a I1 --drop-mentions", "unknown option --drop-mentions"),
