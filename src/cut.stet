@@ -10,16 +10,17 @@ import ./listing
 import ./living { Verdict }
 import ./mentions { Mentions, identifies }
 import ./pictures { has_picture }
+import ./plan { Pass, Plan }
 import ./privacy { Treatment, is_private }
 import ./tree { Tree }
 
-// `wanted` has the records that would be sent if every note could keep its first line. It and
-// `mentions` are from before any text is dropped, so that the warnings are the same either way.
+// `warnings_cover` has the records that may get warnings. It and `mentions` are from before any
+// text is dropped, so that the warnings are the same either way.
 pub data Cut {
   verdicts: List<Verdict>,
   treatments: List<Treatment>,
   extract: Extract,
-  wanted: List<RecordId>,
+  warnings_cover: List<RecordId>,
   mentions: Mentions,
   drops_mentions: Bool,
 }
@@ -61,7 +62,7 @@ pub proof fn warnings_are_the_same(tree: Tree, selection: Selection, today: Day)
   claim if Cut.of_selection(tree, selection, today, false) returns kept
       and Cut.of_selection(tree, selection, today, true) returns dropped {
     dropped.verdicts == kept.verdicts
-      and dropped.wanted == kept.wanted
+      and dropped.warnings_cover == kept.warnings_cover
       and identical(dropped.mentions, kept.mentions)
   }
 }
@@ -173,41 +174,23 @@ pub fn Cut.new(
 
   verdicts = living.judge_all(tree, today)
   shared = privacy.shared_through_pictures(tree, verdicts)
-  hidden = pictures.lines_of(tree.records, shared)
-  allowed = extract.without_unwanted_records(
+  plan = Plan.new(
     tree.records,
     privacy.treatments(tree, members, verdicts, shared),
-    hidden,
+    pictures.lines_of(tree.records, shared),
   )
-  treatments = extract.without_textless_notes(tree, allowed)
-  chosen = extract.gather(tree, treatments, members.keys(), hidden)
-  wanted = if treatments == allowed {
-    chosen.keys()
+
+  // Only text that would be sent gets a warning, so it takes a draft to find the mentions.
+  draft = plan.carry_out(tree, members)
+  warnings_cover = plan.records_reached(tree, members, draft)
+  found = mentions.find_all(tree.records, verdicts, left_out, draft.extract)
+
+  // A dropped line may have been the only way to a record, so dropping takes a second pass.
+  Pass { treatments, extract: chosen } = if drops_mentions {
+    plan.dropping(tree.records, mentions.lines_of(tree.records, found)).carry_out(tree, members)
   } else {
-    extract.gather(tree, allowed, members.keys(), hidden).keys()
+    draft
   }
 
-  found = mentions.find_all(tree.records, verdicts, left_out, chosen)
-  if not drops_mentions {
-    return Cut { verdicts, treatments, extract: chosen, wanted, mentions: found, drops_mentions }
-  }
-
-  unwanted = extract.all_unwanted(hidden, mentions.lines_of(tree.records, found))
-  stricter = extract.without_textless_notes(
-    tree,
-    extract.without_unwanted_records(tree.records, allowed, unwanted),
-  )
-  rest = extract.gather(tree, stricter, members.keys(), unwanted)
-  prove every id, in_record in found {
-    unwanted.get(id) is some(positions)
-      and mentions.covers(positions, tree.records[id].lines, in_record)
-  }
-
-  prove every id, sent in rest {
-    every at in unwanted.get(id) else [] {
-      drops_text_at(tree.records[id].lines, sent, at) and (at > 0 or members.has(id))
-    }
-  }
-
-  Cut { verdicts, treatments: stricter, extract: rest, wanted, mentions: found, drops_mentions }
+  Cut { verdicts, treatments, extract: chosen, warnings_cover, mentions: found, drops_mentions }
 }

@@ -173,61 +173,60 @@ pub fn without_unwanted_records(
   })
 }
 
-// Leaves out each note whose first line is a pointer that can't be followed, since its text would
-// go with that line. It may be a pointer to another such note. A record with a made-up tag counts
-// as a note here.
-pub fn without_textless_notes(tree: Tree, take treatments: List<Treatment>) -> List<Treatment> {
+// Leaves out each record that needs its first line and can't keep it, since that's a pointer that
+// can't be followed. It may be a pointer to another such record.
+pub fn without_headless_records(tree: Tree, take treatments: List<Treatment>) -> List<Treatment> {
   claim result.size == (old treatments).size
   claim every id, record in tree.records {
     if id < result.size and result[id] != (old treatments)[id] {
-      record.is_like_a_note() and result[id] == :left_out
+      record.needs_its_first_line() and result[id] == :left_out
     }
   }
 
   claim every id, record in tree.records {
-    if record.is_like_a_note() and result.get(id) == :whole { can_begin(tree, id, result) }
+    if record.needs_its_first_line() and result.get(id) == :whole { can_begin(tree, id, result) }
   }
 
   var pending = List<RecordId>(), beginning_with = Map<RecordId, List<RecordId>>()
   for id, record in tree.records {
-    invariant every _, notes in beginning_with { are_notes(tree.records, notes) }
+    invariant every _, ids in beginning_with { need_first_lines(tree.records, ids) }
     invariant every done in 0..id {
-      if tree.records[done].is_like_a_note() {
+      if tree.records[done].needs_its_first_line() {
         is_watched(tree, done, treatments, pending, beginning_with)
       }
     }
 
-    if not record.is_like_a_note() { continue }
+    if not record.needs_its_first_line() { continue }
     first = record.lines[0]
     if not can_follow(tree, id, first, treatments) { pending.push(id) }
     if first.payload is :pointer(target) { beginning_with.get_or_insert(target, []).push(id) }
   }
 
   while pending.pop() is some(id) {
-    invariant are_notes(tree.records, pending)
+    invariant need_first_lines(tree.records, pending)
     invariant every at, record in tree.records {
       if at < treatments.size and treatments[at] != (old treatments)[at] {
-        record.is_like_a_note() and treatments[at] == :left_out
+        record.needs_its_first_line() and treatments[at] == :left_out
       }
     }
 
     invariant every at, record in tree.records {
-      if record.is_like_a_note() { is_watched(tree, at, treatments, pending, beginning_with) }
+      if record.needs_its_first_line() { is_watched(tree, at, treatments, pending, beginning_with) }
     }
 
     if treatments[id] == :left_out { continue }
     treatments[id] = :left_out
-    if beginning_with.get(id) is some(notes) { pending.extend(notes) }
+    if beginning_with.get(id) is some(ids) { pending.extend(ids) }
   }
 
   treatments
 }
 
-spec fn are_notes(records: [Record], ids: [RecordId]) -> Bool {
-  every id in ids { id < records.size and records[id].is_like_a_note() }
+spec fn need_first_lines(records: [Record], ids: [RecordId]) -> Bool {
+  every id in ids { id < records.size and records[id].needs_its_first_line() }
 }
 
-// If the note can't keep its first line it's pending, and it will be if that line's target goes.
+// If the record can't keep its first line it's pending, and it will be if that line's target goes.
 spec fn is_watched(
   tree: Tree,
   id: RecordId,
@@ -237,7 +236,7 @@ spec fn is_watched(
 ) -> Bool {
   (treatments.get(id) != :whole or can_begin(tree, id, treatments) or pending.has(id))
     and if tree.records.get(id)?.lines.first()?.payload is some(:pointer(target)) {
-      beginning_with.get(target) is some(notes) and notes.has(id)
+      beginning_with.get(target) is some(ids) and ids.has(id)
     }
 }
 

@@ -286,8 +286,9 @@ pub fn Record.is_restricted(self) -> Bool {
   @marked_lines().has(0)
 }
 
-// Returns true for a note, or a record with a made-up tag. Neither can do without its first line.
-pub fn Record.is_like_a_note(self) -> Bool {
+// Returns true for a note, whose text begins on that line, and for a record with a made-up tag,
+// which a bare first line couldn't spell.
+pub fn Record.needs_its_first_line(self) -> Bool {
   @kind == :attachment and @lines.first() is some(first) and first.tag != :obje
 }
 

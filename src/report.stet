@@ -8,7 +8,7 @@ import ./tags { Kind }
 pub fn describe(records: [Record], cut: Cut) -> List<Text> {
   outcome = if cut.drops_mentions { "was dropped, since it seems" } else { "was kept, but seems" }
   var messages = List<Text>()
-  for id in cut.wanted.sorted() {
+  for id in cut.warnings_cover.sorted() {
     messages.append(broken_pointers(records[id]))
     found = cut.mentions.get(id) else continue
     for mention in found {
