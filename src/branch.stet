@@ -1,6 +1,6 @@
 // Finds the people and families in a branch.
 import ./gedcom { RecordId }
-import ./tree { Tree, is_private_link }
+import ./tree { Tree, is_marked_link }
 
 // Whose ancestors, descendants and relatives to take, and whom to leave out. There's no limit if
 // `generations` is none.
@@ -19,7 +19,7 @@ type Direction = ancestors | descendants
 // What a branch is followed through: the tree, without the people who are left out.
 data Graph { tree: read Tree, left_out: read Set<RecordId> }
 
-// A chain of links that aren't private leads from one of `starts` to this record, without going to
+// A chain of links that aren't marked leads from one of `starts` to this record, without going to
 // anyone who's left out. That is, it's on their side of any divide that no other link crosses.
 spec fn is_openly_joined(graph: Graph, starts: [RecordId], id: RecordId) -> Bool {
   every side: Set<RecordId> {
@@ -37,7 +37,7 @@ spec fn is_cut_off(graph: Graph, side: Set<RecordId>) -> Bool {
 
 spec fn is_open_link(graph: Graph, from: RecordId, to: RecordId) -> Bool {
   links = graph.tree.links.get(from) else return false
-  not is_private_link(graph.tree.records, from, to)
+  not is_marked_link(graph.tree.records, from, to)
     and not graph.left_out.has(to)
     and (links.as_child.has(to)
       or links.as_partner.has(to)
@@ -87,7 +87,7 @@ fn relatives_of(graph: Graph, starts: [RecordId], generations: Int?) -> Set<Reco
 
 // Returns the people and families that are reached from any of `starts`. Each family is visited
 // once, however many of them lead to it. It comes with its partners, but their other families
-// don't. Nothing is reached through a private link, or through anyone who's left out.
+// don't. Nothing is reached through a marked link, or through anyone who's left out.
 fn follow(
   graph: Graph,
   starts: [RecordId],
@@ -144,5 +144,5 @@ fn next_generation_in(graph: Graph, family: RecordId, direction: Direction) -> L
 }
 
 fn openly_linked(graph: Graph, from: RecordId, linked: [RecordId]) -> List<RecordId> {
-  linked.filter(to => not graph.tree.has_private_link(from, to) and not graph.left_out.has(to))
+  linked.filter(to => not graph.tree.has_marked_link(from, to) and not graph.left_out.has(to))
 }

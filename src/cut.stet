@@ -2,8 +2,8 @@
 import ./branch { Selection }
 import ./dates { Day }
 import ./extract {
-  Extract, drops_text_at, has_whole_pointers, heeds_restrictions, hides_private_links,
-  keeps_text_whole, sends_no_orphans, sends_only_an_outline, sends_only_family_links,
+  Extract, drops_text_at, has_whole_pointers, heeds_marks, hides_marked_links, keeps_text_whole,
+  sends_no_orphans, sends_only_an_outline, sends_only_family_links,
 }
 import ./gedcom { RecordId, is_marked, start_of_text }
 import ./listing
@@ -11,7 +11,7 @@ import ./living { Verdict }
 import ./mentions { Mentions, identifies }
 import ./pictures { has_picture }
 import ./plan { Pass, Plan }
-import ./privacy { Treatment, is_private }
+import ./privacy { Treatment, must_be_withheld }
 import ./tree { Tree }
 
 // `warnings_cover` has the records that may get warnings. It and `mentions` are from before any
@@ -99,7 +99,7 @@ pub fn Cut.new(
   // marriages.
   claim result.verdicts == living.judge_all(tree, today)
   claim every id, sent in result.extract {
-    if tree.records[id].kind is :person | :family and is_private(tree, result.verdicts, id) {
+    if tree.records[id].kind is :person | :family and must_be_withheld(tree, result.verdicts, id) {
       sends_only_family_links(tree.records[id].lines, sent)
     }
   }
@@ -116,13 +116,13 @@ pub fn Cut.new(
   // Whatever else is marked as private isn't sent at all.
   claim every id, sent in result.extract {
     record = tree.records[id]
-    heeds_restrictions(record.lines, sent) and (members.has(id) or not is_marked(record.lines, 0))
+    heeds_marks(record.lines, sent) and (members.has(id) or not is_marked(record.lines, 0))
   }
 
-  // Nor is a note or a picture that a private record points to, or the text of such a source.
+  // Nor is a note or a picture that a withheld record points to, or the text of such a source.
   claim every id, record in tree.records {
     every line in record.lines {
-      if is_private(tree, result.verdicts, id)
+      if must_be_withheld(tree, result.verdicts, id)
           and line.payload is :pointer(target)
           and result.extract.get(target) is some(sent)
           and not members.has(target) {
@@ -136,7 +136,7 @@ pub fn Cut.new(
 
   // No picture that a withheld person or family has is sent, from any record.
   claim every owner, record in tree.records {
-    if record.kind is :person | :family and is_private(tree, result.verdicts, owner) {
+    if record.kind is :person | :family and must_be_withheld(tree, result.verdicts, owner) {
       every id, sent in result.extract {
         every file in pictures.files_in(tree.records[id]) {
           if has_picture(tree.records, owner, file.text) {
@@ -148,7 +148,7 @@ pub fn Cut.new(
   }
 
   // No line at any level joins a person and a family if either marks their link as private.
-  claim every id, sent in result.extract { hides_private_links(tree.records, id, sent) }
+  claim every id, sent in result.extract { hides_marked_links(tree.records, id, sent) }
 
   // Text that gets a warning is dropped, if that's asked for and the warning says so.
   claim result.drops_mentions == drops_mentions

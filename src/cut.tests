@@ -69,7 +69,7 @@ test "a link that's marked as private is left out, even of a placeholder" {
   expect sent(link) == "[P]"
 }
 
-test "a mark on an event, on a pointer in one or on a link's note doesn't make the link private" {
+test "a mark on an event, on a pointer in one or on a link's note doesn't mark the link" {
   marked = each(
     "1 FAMC @F@|1 ADOP|2 FAMC @F@|2 RESN privacy",
     "1 FAMC @F@|1 ADOP|2 FAMC @F@|3 RESN privacy",

@@ -1,7 +1,7 @@
 // Chooses the records and the lines that are sent.
 import ./gedcom { Line, Record, RecordId, is_marked, start_of_text }
 import ./privacy { Treatment }
-import ./tree { Tree, is_private_link }
+import ./tree { Tree, is_marked_link }
 
 // For each record that's sent, this says whether each of its lines is.
 pub type Extract = Map<RecordId, List<Bool>>
@@ -76,21 +76,21 @@ pub spec fn sends_only_an_outline(lines: [Line], sent: [Bool]) -> Bool {
   }
 }
 
-pub spec fn heeds_restrictions(lines: [Line], sent: [Bool]) -> Bool {
+pub spec fn heeds_marks(lines: [Line], sent: [Bool]) -> Bool {
   sent.size == lines.size and every at, is_sent in sent {
     if is_marked(lines, at) { not is_sent }
   }
 }
 
-pub spec fn hides_private_links(records: [Record], id: RecordId, sent: [Bool]) -> Bool {
+pub spec fn hides_marked_links(records: [Record], id: RecordId, sent: [Bool]) -> Bool {
   id < records.size
     and sent.size == records[id].lines.size
     and every at, line in records[id].lines {
-      if sent[at] and line.payload is :pointer(target) { not is_private_link(records, id, target) }
+      if sent[at] and line.payload is :pointer(target) { not is_marked_link(records, id, target) }
     }
 }
 
-// What's under a line that's left out goes too, such as the date of a private event. A record's
+// What's under a line that's left out goes too, such as the date of a marked event. A record's
 // first line doesn't count, since a bare one takes its place.
 pub spec fn sends_no_orphans(lines: [Line], sent: [Bool]) -> Bool {
   sent.size == lines.size and every at, line in lines {
@@ -130,7 +130,7 @@ spec fn drops_first_line(records: [Record], id: RecordId, unwanted: Unwanted) ->
 
 spec fn suits(treatment: Treatment, lines: [Line], sent: [Bool]) -> Bool {
   keeps_text_whole(lines, sent)
-    and heeds_restrictions(lines, sent)
+    and heeds_marks(lines, sent)
     and sends_no_orphans(lines, sent)
     and match treatment {
       :placeholder => sends_only_family_links(lines, sent)
@@ -145,7 +145,7 @@ spec fn can_begin(tree: Tree, id: RecordId, treatments: [Treatment]) -> Bool {
     and tree.records.get(id)?.lines.first() is some(first)
     and leads_somewhere(first, treatments)
     and if first.payload is :pointer(target) {
-      not is_private_link(tree.records, id, target)
+      not is_marked_link(tree.records, id, target)
         and (treatments[target] != :placeholder or first.is_family_link())
     }
 }
@@ -252,7 +252,7 @@ pub fn gather(
   claim every id in members { result.has(id) }
   claim every id, _ in result { members.has(id) or treatments[id] != :left_out }
   claim every id, sent in result { suits(treatments[id], tree.records[id].lines, sent) }
-  claim every id, sent in result { hides_private_links(tree.records, id, sent) }
+  claim every id, sent in result { hides_marked_links(tree.records, id, sent) }
   claim every id, sent in result {
     if can_begin(tree, id, treatments) {
       sent[0]
@@ -280,7 +280,7 @@ pub fn gather(
         and (members.has(done) or treatments[done] != :left_out)
         and suits(treatments[done], records[done].lines, sent)
         and only_links_to_placeholders(records[done].lines, sent, treatments)
-        and hides_private_links(records, done, sent)
+        and hides_marked_links(records, done, sent)
         and if can_begin(tree, done, treatments) {
           sent[0] or is_marked(records[done].lines, 0) or drops_first_line(records, done, unwanted)
         }
@@ -340,7 +340,7 @@ fn lines_to_send(
   }
 
   claim only_links_to_placeholders(tree.records[id].lines, result, treatments)
-  claim hides_private_links(tree.records, id, result)
+  claim hides_marked_links(tree.records, id, result)
   claim if can_begin(tree, id, treatments) {
     result[0]
       or is_marked(tree.records[id].lines, 0)
@@ -351,20 +351,20 @@ fn lines_to_send(
 
   record = tree.records[id]
   treatment = treatments[id]
-  restricted = record.marked_lines()
+  marked = record.marked_lines()
   dropped = record.starts_of(unwanted)
 
   var sent = List<Bool>()
   for at, line in record.lines {
     invariant every done in 0..at {
       if sent[done] {
-        not restricted.has(done)
+        not marked.has(done)
           and (record.lines[done].tag is :conc | :cont or treatment.allows(record.lines[done]))
       }
     }
 
     invariant if at > 0 and can_begin(tree, id, treatments) {
-      sent[0] or restricted.has(0) or dropped.has(0)
+      sent[0] or marked.has(0) or dropped.has(0)
     }
 
     invariant every done in 0..at {
@@ -380,7 +380,7 @@ fn lines_to_send(
       or (line.level == 1 and not line.tag.is_continuation())
       or (sent[line.parent] and not leads_to_placeholder(record.lines[line.parent], treatments))
     continues_text = line.tag.is_continuation() and record.lines[line.parent].payload == :text
-    is_allowed = (at > 0 and continues_text) or (not restricted.has(at) and treatment.allows(line))
+    is_allowed = (at > 0 and continues_text) or (not marked.has(at) and treatment.allows(line))
 
     // The branch wouldn't be whole without its family links, so only what's under them is dropped.
     is_dropped = not line.is_family_link()
@@ -401,12 +401,12 @@ spec fn leads_somewhere(line: Line, treatments: [Treatment]) -> Bool {
 }
 
 // Only a family link may lead to a placeholder. Any other pointer would say something about them,
-// such as that they were a witness. No pointer at all may cross a private link.
+// such as that they were a witness. No pointer at all may cross a marked link.
 fn can_follow(tree: Tree, from: RecordId, line: Line, treatments: [Treatment]) -> Bool {
   match line.payload {
     :text => true
     :broken => false
-    :pointer(target) if tree.has_private_link(from, target) => false
+    :pointer(target) if tree.has_marked_link(from, target) => false
     :pointer(target) => match treatments[target] {
       :left_out => false
       :placeholder => line.is_family_link()

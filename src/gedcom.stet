@@ -221,7 +221,7 @@ pub fn Line.is_family_link(self) -> Bool {
 }
 
 // Returns true if the line marks what it's under as not to be shared.
-pub fn Line.is_restriction(self) -> Bool {
+pub fn Line.is_private_mark(self) -> Bool {
   @tag == :resn
     and @value.lower_ascii().split(',').any(word => word.trim() is "confidential" | "privacy")
 }
@@ -230,7 +230,7 @@ pub fn Line.is_restriction(self) -> Bool {
 // continues it.
 pub spec fn is_marked(lines: [Line], at: Int) -> Bool {
   any mark in lines {
-    mark.is_restriction() and start_of_text(lines, mark.parent) == at
+    mark.is_private_mark() and start_of_text(lines, mark.parent) == at
   }
 }
 
@@ -253,7 +253,7 @@ pub spec fn start_of_text(lines: [Line], at: Size) -> Size {
 pub fn Record.marked_lines(self) -> Set<Size> {
   claim every at: Size { result.has(at) == is_marked(@lines, at) }
 
-  @starts_of(@lines.filter(line => line.is_restriction()).map(mark => mark.parent))
+  @starts_of(@lines.filter(line => line.is_private_mark()).map(mark => mark.parent))
 }
 
 // Returns these positions, with each CONC or CONT replaced by the line where its text begins.
@@ -280,7 +280,7 @@ pub fn Record.text_starts(self) -> List<Size> {
   starts
 }
 
-pub fn Record.is_restricted(self) -> Bool {
+pub fn Record.is_marked(self) -> Bool {
   claim result == is_marked(@lines, 0)
 
   @marked_lines().has(0)

@@ -43,7 +43,7 @@ fn describe(verdict: Verdict) -> Text {
     :died => "shown: has died"
     :too_old(year) => "shown: born by {year}"
     :may_be_living => "withheld: may be living"
-    :restricted => "withheld: marked as private"
+    :marked => "withheld: marked as private"
   }
 }
 

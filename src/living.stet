@@ -10,9 +10,9 @@ import ./years { Years }
 const longest_life = 120
 
 // The year is the latest in which the person could have been born.
-pub type Verdict = died | too_old(Int) | may_be_living | restricted
+pub type Verdict = died | too_old(Int) | may_be_living | marked
 
-pub fn Verdict.is_withheld(self) -> Bool { self is :may_be_living | :restricted }
+pub fn Verdict.is_withheld(self) -> Bool { self is :may_be_living | :marked }
 
 fn judge(has_died: Bool, born: Years, this_year: Int) -> Verdict {
   if has_died { return :died }
@@ -56,9 +56,7 @@ spec fn has_recent_date(person: Record, today: Day) -> Bool {
 // Returns a verdict for each record. A family's is for a partner in it who has no record.
 pub fn judge_all(tree: Tree, today: Day) -> List<Verdict> {
   claim result.size == tree.records.size
-  claim every id, record in tree.records {
-    (result[id] == :restricted) == is_marked(record.lines, 0)
-  }
+  claim every id, record in tree.records { (result[id] == :marked) == is_marked(record.lines, 0) }
 
   claim every id, record in tree.records {
     (result[id] == :died)
@@ -100,7 +98,7 @@ pub fn judge_all(tree: Tree, today: Day) -> List<Verdict> {
 
   var verdicts = judge_by_dates(tree.links, evidence.about_all(tree, today), today.year)
   for id, record in tree.records {
-    if record.is_restricted() { verdicts[id] = :restricted }
+    if record.is_marked() { verdicts[id] = :marked }
   }
 
   verdicts

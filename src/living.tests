@@ -145,7 +145,7 @@ test "research and ordinances aren't events" {
 }
 
 test "a record that's marked as private is withheld, even after a death" {
-  expect verdict("1 DEAT Y|1 RESN {each("privacy", "LOCKED, CONFIDENTIAL")}") == :restricted
+  expect verdict("1 DEAT Y|1 RESN {each("privacy", "LOCKED, CONFIDENTIAL")}") == :marked
   expect verdict("1 DEAT Y|1 RESN locked") == :died
 }
 

@@ -189,13 +189,13 @@ fn expect_cut(records: Str, options: Str, expected: Str) {
   })
 }
 
-test "a secret parent isn't sent" with scenarios {
+test "a parent whose link is marked isn't sent" with scenarios {
   ann = "0 @I1@ INDI|1 NAME Ann /Lee/|1 DEAT Y"
   bob = "0 @I2@ INDI|1 NAME Bob /Hay/|1 DEAT Y|1 FAMS @F1@|0 @F1@ FAM|1 HUSB @I2@|1 CHIL @I1@"
   expect_cut("{ann}|1 FAMC @F1@|2 RESN confidential|{bob}", "-a I1", ann)
 }
 
-test "records that are sent anyway don't point to each other across a private link" with scenarios {
+test "records that are sent anyway don't point to each other across a marked link" with scenarios {
   ann = "0 @I1@ INDI|1 NAME Ann /Lee/|1 BIRT|2 DATE 1950"
   bob_and_cy = "0 @I2@ INDI|1 NAME Bob /Hay/|1 DEAT Y|1 FAMS @F1@"
     + "|0 @I3@ INDI|1 NAME Cy /Hay/|1 DEAT Y|1 FAMC @F1@"
@@ -208,7 +208,7 @@ test "records that are sent anyway don't point to each other across a private li
   )
 }
 
-test "a secret partner doesn't come along, but dates still count across the link" with scenarios {
+test "no partner comes through a marked link, but dates still count across it" with scenarios {
   ann = "0 @I1@ INDI|1 NAME Ann /Lee/|1 BIRT|2 DATE 1850|1 FAMC @F1@"
   bob = "0 @I2@ INDI|1 NAME Bob /Hay/"
   may = "0 @I3@ INDI|1 NAME May /Lee/|1 FAMS @F1@"
@@ -219,7 +219,7 @@ test "a secret partner doesn't come along, but dates still count across the link
   expect_cut(records, "-d {start}", expected)
 }
 
-test "relatives aren't found through a private link, going up or coming down" with scenarios {
+test "relatives aren't found through a marked link, going up or coming down" with scenarios {
   ann = "0 @I1@ INDI|1 NAME Ann /Lee/|1 DEAT Y|1 FAMC @F1@"
   may_and_cy = "0 @I3@ INDI|1 NAME May /Lee/|1 DEAT Y|1 FAMS @F1@"
     + "|0 @I4@ INDI|1 NAME Cy /Lee/|1 DEAT Y|1 FAMC @F1@"

@@ -15,7 +15,7 @@ table Life | lines: Str                | is_shown: Bool {
   young    | "1 BIRT|2 DATE 2010"      | false
   undated  | "1 SEX F"                 | false
   alive    | "1 DEAT Y|1 NO DEAT"      | false
-  private  | "1 DEAT Y|1 RESN privacy" | false
+  marked   | "1 DEAT Y|1 RESN privacy" | false
 }
 
 type IdStyle = numbered | name_like | like_a_new_id
@@ -83,7 +83,7 @@ fn Sample.marks_link(self, n: Int, other: Int) -> Bool {
   })
 }
 
-fn Sample.is_secret(self, a: Int, b: Int) -> Bool { @marks_link(a, b) or @marks_link(b, a) }
+fn Sample.is_marked_link(self, a: Int, b: Int) -> Bool { @marks_link(a, b) or @marks_link(b, a) }
 
 fn Sample.id(self, n: Int) -> Text {
   match @id_styles[n] {
@@ -157,7 +157,8 @@ pub fn Sample.options(self, request: Request) -> Text {
 
 fn Sample.open_links(self, request: Request) -> List<Link> {
   @links().filter(
-    link => not @is_secret(link.person, link.family) and not request.left_out().has(link.person)
+    link => not @is_marked_link(link.person, link.family)
+      and not request.left_out().has(link.person)
   )
 }
 
@@ -242,7 +243,7 @@ pub fn Sample.output(self, request: Request) -> Text {
     lines.push("0 @{ids[n]}@ {tag_of(n)}{if @is_whole(n) { @details(n) } else { "" }}")
     if n == source and not @is_whole(n) { lines.push("1 TITL Bible") }
     for (tag, target) in @links_in(n) {
-      is_linked = sent.has(target) and not @is_secret(n, target)
+      is_linked = sent.has(target) and not @is_marked_link(n, target)
       has_details = is_linked and @is_whole(n) and @is_whole(target)
       if is_linked { lines.push("1 {tag} @{ids[target]}@") }
       if has_details { lines.push("2 NOTE On the link") }

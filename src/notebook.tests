@@ -11,7 +11,7 @@ type FirstLine =
   | to_owner
   | to_outsider
   | to_submitter
-  | to_private_picture
+  | to_marked_picture
 
 // A record with a made-up tag is treated as a note is, whether the program knows the tag or not.
 table NoteTag | spelling: Str {
@@ -33,7 +33,7 @@ fn Notebook.first_line(self, n: Int) -> Text {
     :to_owner => "@I1@"
     :to_outsider => "@I2@"
     :to_submitter => "@U@"
-    :to_private_picture => "@O@"
+    :to_marked_picture => "@O@"
   }
 
   "0 @N{n}@ {@notes[n].tag.spelling} {value}"
@@ -74,10 +74,10 @@ fn Notebook.reached(self, starts: [Int], allowed: [Int]) -> List<Int> {
   found
 }
 
-// A note that points to a private record is withheld, and so are those that it leads to.
+// A note that points to a marked record is withheld, and so are those that it leads to.
 fn Notebook.not_withheld(self) -> List<Int> {
   all: List<Int> = [0, 1, 2, 3, 4]
-  withheld = @reached(all.filter(n => @notes[n].first_line == :to_private_picture), all)
+  withheld = @reached(all.filter(n => @notes[n].first_line == :to_marked_picture), all)
   all.filter(n => not withheld.has(n))
 }
 

@@ -1,4 +1,8 @@
 // Decides how much of each record may be sent.
+//
+// A record, a line or a link is *marked* if it has a private mark. *Withheld* is wider: it covers
+// marked records, people who may be living, and the families in which a withheld person is a
+// partner.
 import ./gedcom { Line, Record, RecordId }
 import ./living { Verdict }
 import ./pictures { Item, Ties, has_picture }
@@ -23,14 +27,14 @@ pub fn Treatment.allows(self, line: Line) -> Bool {
   }
 }
 
-// The record is marked as private, or is a withheld person, or is a family with a withheld partner.
-pub spec fn is_private(tree: Tree, verdicts: [Verdict], id: RecordId) -> Bool {
+// What `is_withheld` has to find. A family's own verdict is for a partner who has no record.
+pub spec fn must_be_withheld(tree: Tree, verdicts: [Verdict], id: RecordId) -> Bool {
   record = tree.records.get(id) else return false
   partners = tree.links[id].partners
-  verdicts.get(id) == :restricted or match record.kind {
+  verdicts.get(id) == :marked or match record.kind {
     :person => verdicts.get(id) == :may_be_living
     :family => (partners.size < 2 and verdicts.get(id) == :may_be_living)
-      or any person in partners { verdicts.get(person) is some(:may_be_living | :restricted) }
+      or any person in partners { verdicts.get(person) is some(:may_be_living | :marked) }
     else => false
   }
 }
@@ -51,12 +55,12 @@ pub fn treatments(
 
   claim every id, record in tree.records {
     if record.kind == :person and members.has(id) {
-      (result[id] == :placeholder) == (verdicts[id] is :may_be_living | :restricted)
+      (result[id] == :placeholder) == (verdicts[id] is :may_be_living | :marked)
     }
   }
 
   claim every id, record in tree.records {
-    if is_private(tree, verdicts, id) {
+    if must_be_withheld(tree, verdicts, id) {
       result[id]
         == if record.kind is :person | :family and members.has(id) {
           :placeholder
@@ -68,7 +72,7 @@ pub fn treatments(
 
   claim every id, record in tree.records {
     every line in record.lines {
-      if is_private(tree, verdicts, id)
+      if must_be_withheld(tree, verdicts, id)
           and line.payload is :pointer(target)
           and target < result.size {
         match tree.records[target].kind {
@@ -101,9 +105,9 @@ pub fn treatments(
 }
 
 fn is_withheld(tree: Tree, id: RecordId, verdicts: [Verdict]) -> Bool {
-  claim if id < tree.records.size { result == is_private(tree, verdicts, id) }
+  claim if id < tree.records.size { result == must_be_withheld(tree, verdicts, id) }
 
-  if verdicts[id] == :restricted { return true }
+  if verdicts[id] == :marked { return true }
   partners = tree.links[id].partners
   match tree.records[id].kind {
     :person => verdicts[id].is_withheld()
@@ -118,7 +122,7 @@ fn is_withheld(tree: Tree, id: RecordId, verdicts: [Verdict]) -> Bool {
 // Any other record that's marked as private only holds back what it's tied to by pointers.
 pub fn shared_through_pictures(tree: Tree, verdicts: [Verdict]) -> Set<Item> {
   claim every id, record in tree.records {
-    if record.kind is :person | :family and is_private(tree, verdicts, id) {
+    if record.kind is :person | :family and must_be_withheld(tree, verdicts, id) {
       every text: List<u8> {
         if has_picture(tree.records, id, text) { result.has(:file(text)) }
       }

@@ -20,7 +20,7 @@ pub fn Links.children_by_birth(self) -> List<RecordId> {
 }
 
 // One of these records is a person and the other a family, and either marks their link as private.
-pub spec fn is_private_link(records: [Record], a: RecordId, b: RecordId) -> Bool {
+pub spec fn is_marked_link(records: [Record], a: RecordId, b: RecordId) -> Bool {
   marks_link_to(records, a, b) or marks_link_to(records, b, a)
 }
 
@@ -34,7 +34,7 @@ spec fn marks_link_to(records: [Record], id: RecordId, target: RecordId) -> Bool
   }
 }
 
-// `links` includes the private ones, since dates count across them. `marked_links` has the record
+// `links` includes the marked ones, since dates count across them. `marked_links` has the record
 // that each of their marks is in, and then the one at the other end.
 pub type Tree {
   pub readonly records: [Record],
@@ -53,8 +53,8 @@ spec fn are_marked_links(marked: Set<(RecordId, RecordId)>, records: [Record]) -
 }
 
 // The person and the family may be given in either order.
-pub fn Tree.has_private_link(self, a: RecordId, b: RecordId) -> Bool {
-  claim result == is_private_link(@records, a, b)
+pub fn Tree.has_marked_link(self, a: RecordId, b: RecordId) -> Bool {
+  claim result == is_marked_link(@records, a, b)
 
   @marked_links.has((a, b)) or @marked_links.has((b, a))
 }
