@@ -12,6 +12,7 @@ import ./mentions { Mentions, identifies }
 import ./pictures { has_picture }
 import ./plan { Pass, Plan }
 import ./privacy { Treatment, must_be_withheld }
+import ./sharing { Shared }
 import ./tree { Tree }
 
 // `warnings_cover` has the records that may get warnings. It and `mentions` are from before any
@@ -173,11 +174,12 @@ pub fn Cut.new(
   }
 
   verdicts = living.judge_all(tree, today)
-  shared = privacy.shared_through_pictures(tree, verdicts)
+  withheld = privacy.withheld_records(tree, verdicts)
+  shared = Shared.new(tree.records, withheld)
   plan = Plan.new(
     tree.records,
-    privacy.treatments(tree, members, verdicts, shared),
-    pictures.lines_of(tree.records, shared),
+    privacy.treatments(tree, members, withheld, shared),
+    shared.picture_lines(tree.records),
   )
 
   // Only text that would be sent gets a warning, so it takes a draft to find the mentions.

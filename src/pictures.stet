@@ -1,6 +1,5 @@
 // Finds the pictures in records. One that's written out begins with an OBJE line, just as a record
 // of its own does. Pictures with the same FILE text are one picture.
-import ./extract { Unwanted }
 import ./gedcom { Record, RecordId }
 
 // `at` is the position of a FILE line in its record, and `picture` that of the OBJE line above it.
@@ -47,77 +46,4 @@ pub spec fn has_picture(records: [Record], id: RecordId, text: [u8]) -> Bool {
 
 spec fn has_file(record: Record, text: [u8]) -> Bool {
   any file in files_in(record) { file.text == text }
-}
-
-// What may be shared with the living. A file stands for every picture that has that text.
-pub type Item = record(RecordId) | file(List<u8>)
-
-// For each item, the others that are shared if it is, apart from those that a record points to.
-pub type Ties = Map<Item, List<Item>>
-
-pub fn ties_in(records: [Record]) -> Ties {
-  claim every id, record in records {
-    every file in files_in(record) {
-      result.get(:record(id)) is some(items) and items.has(:file(file.text))
-    }
-  }
-
-  var ties = Ties()
-  for id, record in records {
-    files = files_in(record)
-    if files.is_empty() { continue }
-    ties[:record(id)] = files.map(file => :file(file.text))
-    for (text, item) in ties_from_files(record, files) {
-      ties.get_or_insert(:file(text), []).push(item)
-    }
-  }
-
-  ties
-}
-
-// A picture's first file is tied both ways to its others. It also leads to what the picture's lines
-// point to, and to any picture that's written out under it.
-fn ties_from_files(record: Record, files: [File]) -> List<(List<u8>, Item)> {
-  var first_files = Map<Size, List<u8>>(), ties = List<(List<u8>, Item)>()
-  for file in files {
-    first = first_files.get_or_insert(file.picture, file.text)
-    if first != file.text {
-      ties.extend([(first, :file(file.text)), (file.text, :file(first))])
-    }
-  }
-
-  var pictures = List<Size?>()  // the innermost picture with a file that each line is part of
-  for at, line in record.lines {
-    outer = if at == 0 { none } else { pictures[line.parent] }
-    pictures.push(if first_files.has(at) { at } else { outer })
-    if pictures[at] is some(picture) and line.payload is :pointer(target) {
-      ties.push((first_files[picture], :record(target)))
-    }
-
-    if outer is some(picture) and first_files.get(at) is some(inner) {
-      ties.push((first_files[picture], :file(inner)))
-    }
-  }
-
-  ties
-}
-
-// Returns the OBJE line of each picture that has one of these files.
-pub fn lines_of(records: [Record], shared: Set<Item>) -> Unwanted {
-  claim every id, record in records {
-    every file in files_in(record) {
-      if shared.has(:file(file.text)) {
-        result.get(id) is some(positions) and positions.has(file.picture)
-      }
-    }
-  }
-
-  var lines = Unwanted()
-  if shared.is_empty() { return lines }
-  for id, record in records {
-    files = files_in(record).filter(file => shared.has(:file(file.text)))
-    if not files.is_empty() { lines[id] = files.map(file => file.picture) }
-  }
-
-  lines
 }

@@ -3,9 +3,9 @@
 // A record, a line or a link is *marked* if it has a private mark. *Withheld* is wider: it covers
 // marked records, people who may be living, and the families in which a withheld person is a
 // partner.
-import ./gedcom { Line, Record, RecordId }
+import ./gedcom { Line, RecordId }
 import ./living { Verdict }
-import ./pictures { Item, Ties, has_picture }
+import ./sharing { Shared }
 import ./tree { Tree }
 
 pub type Treatment =
@@ -27,7 +27,8 @@ pub fn Treatment.allows(self, line: Line) -> Bool {
   }
 }
 
-// What `is_withheld` has to find. A family's own verdict is for a partner who has no record.
+// The record is marked, or is a person who may be living, or is a family with a withheld partner. A
+// family's own verdict is for a partner who has no record.
 pub spec fn must_be_withheld(tree: Tree, verdicts: [Verdict], id: RecordId) -> Bool {
   record = tree.records.get(id) else return false
   partners = tree.links[id].partners
@@ -44,23 +45,21 @@ pub spec fn must_be_withheld(tree: Tree, verdicts: [Verdict], id: RecordId) -> B
 pub fn treatments(
   tree: Tree,
   members: Set<RecordId>,
-  verdicts: [Verdict],
-  also_shared: Set<Item>,
+  withheld: [Bool],
+  shared: Shared,
 ) -> List<Treatment> {
-  require verdicts.size == tree.records.size
+  require withheld.size == tree.records.size
   claim result.size == tree.records.size
   claim every id, record in tree.records {
     if record.kind is :person | :family { (result[id] == :left_out) == not members.has(id) }
   }
 
   claim every id, record in tree.records {
-    if record.kind == :person and members.has(id) {
-      (result[id] == :placeholder) == (verdicts[id] is :may_be_living | :marked)
-    }
+    if record.kind == :person and members.has(id) { (result[id] == :placeholder) == withheld[id] }
   }
 
   claim every id, record in tree.records {
-    if must_be_withheld(tree, verdicts, id) {
+    if withheld[id] {
       result[id]
         == if record.kind is :person | :family and members.has(id) {
           :placeholder
@@ -71,15 +70,11 @@ pub fn treatments(
   }
 
   claim every id, record in tree.records {
-    every line in record.lines {
-      if must_be_withheld(tree, verdicts, id)
-          and line.payload is :pointer(target)
-          and target < result.size {
-        match tree.records[target].kind {
-          :attachment => result[target] == :left_out
-          :source => result[target] is :outline | :left_out
-          else => true
-        }
+    if shared.has_record(id) {
+      match record.kind {
+        :attachment => result[id] == :left_out
+        :source => result[id] is :outline | :left_out
+        else => true
       }
     }
   }
@@ -88,20 +83,29 @@ pub fn treatments(
     if record.kind == :attachment { result[id] is :whole | :left_out }
   }
 
-  withheld = List.filled_by(tree.records.size, id => is_withheld(tree, id, verdicts))
-  var shared = shared_with(withheld, tree.records, Ties())
-  shared.add_all(also_shared)
   List.filled_by(tree.records.size, id => match tree.records[id].kind {
     :person | :family if not members.has(id) => :left_out
     :person | :family if withheld[id] => :placeholder
     :person if tree.links[id].as_partner.any(family => withheld[family]) => :without_marriages
     :person | :family => :whole
     :source | :repository | :attachment if withheld[id] => :left_out
-    :source if shared.has(:record(id)) => :outline
-    :attachment if shared.has(:record(id)) => :left_out
+    :source if shared.has_record(id) => :outline
+    :attachment if shared.has_record(id) => :left_out
     :source | :repository | :attachment => :whole
     :about_the_file => :left_out
   })
+}
+
+// Returns whether each record is withheld, in the branch or not.
+pub fn withheld_records(tree: Tree, verdicts: [Verdict]) -> List<Bool> {
+  require verdicts.size == tree.records.size
+  claim result.size == tree.records.size
+  claim every id, _ in tree.records { result[id] == must_be_withheld(tree, verdicts, id) }
+  claim every id, record in tree.records {
+    if record.kind == :person { result[id] == (verdicts[id] is :may_be_living | :marked) }
+  }
+
+  List.filled_by(tree.records.size, id => is_withheld(tree, id, verdicts))
 }
 
 fn is_withheld(tree: Tree, id: RecordId, verdicts: [Verdict]) -> Bool {
@@ -116,90 +120,4 @@ fn is_withheld(tree: Tree, id: RecordId, verdicts: [Verdict]) -> Bool {
       or (partners.size < 2 and verdicts[id].is_withheld())
     else => false
   }
-}
-
-// Returns what's shared with a withheld person or family, if pictures with the same file are one.
-// Any other record that's marked as private only holds back what it's tied to by pointers.
-pub fn shared_through_pictures(tree: Tree, verdicts: [Verdict]) -> Set<Item> {
-  claim every id, record in tree.records {
-    if record.kind is :person | :family and must_be_withheld(tree, verdicts, id) {
-      every text: List<u8> {
-        if has_picture(tree.records, id, text) { result.has(:file(text)) }
-      }
-    }
-  }
-
-  ties = pictures.ties_in(tree.records)
-  if ties.is_empty() { return Set() }
-  withheld = List.filled_by(
-    tree.records.size,
-    id => tree.records[id].kind is :person | :family and is_withheld(tree, id, verdicts),
-  )
-  shared_with(withheld, tree.records, ties)
-}
-
-// Returns the sources, attachments and files that may describe someone who's withheld, in the
-// branch or not. They're those that point to a withheld record, or that one leads to.
-fn shared_with(withheld: [Bool], records: [Record], ties: Ties) -> Set<Item> {
-  claim every id, _ in records {
-    if withheld[id] { is_followed(:record(id), records, ties, result, []) }
-  }
-
-  claim every item in result { is_followed(item, records, ties, result, []) }
-
-  var shared = Set<Item>(), pending = List<Item>()
-  for id, record in records {
-    invariant id <= withheld.size
-    invariant every done in 0..id {
-      if withheld[done] { is_followed(:record(done), records, ties, shared, pending) }
-    }
-
-    if withheld[id] { pending.append(reached_from(:record(id), records, ties)) }
-    if record.targets().any(target => withheld[target]) { pending.push(:record(id)) }
-  }
-
-  while pending.pop() is some(item) {
-    invariant every id, _ in records {
-      if withheld[id] { is_followed(:record(id), records, ties, shared, pending) }
-    }
-
-    invariant every done in shared { is_followed(done, records, ties, shared, pending) }
-
-    if item is :record(id) and records[id].kind is not :source | :attachment { continue }
-    if shared.add(item) { pending.append(reached_from(item, records, ties)) }
-  }
-
-  shared
-}
-
-fn reached_from(item: Item, records: [Record], ties: Ties) -> List<Item> {
-  claim is_followed(item, records, ties, Set(), result)
-
-  var items = copy (ties.get(item) else [])
-  if item is :record(id) {
-    items.append(records[id].targets().map(target => :record(target)))
-  }
-
-  items
-}
-
-// The sources and attachments that a record points to, and its files, are shared or are pending.
-spec fn is_followed(
-  item: Item,
-  records: [Record],
-  ties: Ties,
-  shared: Set<Item>,
-  pending: [Item],
-) -> Bool {
-  :record(id) = item else return true
-  record = records.get(id) else return true
-  (every line in record.lines {
-    if line.payload is :pointer(target)
-        and records.get(target)?.kind is some(:source | :attachment) {
-      shared.has(:record(target)) or pending.has(:record(target))
-    }
-  })
-    and every next in ties.get(item) else [] {
-      if next is :file(_) { shared.has(next) or pending.has(next) }
-    }
 }
