@@ -1,6 +1,7 @@
 // Puts the steps of cutting a branch together.
 import ./branch { Selection }
 import ./dates { Day }
+import ./dropping { identifies }
 import ./extract {
   Extract, drops_text_at, has_whole_pointers, heeds_marks, hides_marked_links, keeps_text_whole,
   sends_no_orphans, sends_only_an_outline, sends_only_family_links,
@@ -8,7 +9,7 @@ import ./extract {
 import ./gedcom { RecordId, is_marked, start_of_text }
 import ./listing
 import ./living { Verdict }
-import ./mentions { Mentions, identifies }
+import ./mentions { Mentions }
 import ./pictures { has_picture }
 import ./plan { Pass, Plan }
 import ./privacy { Treatment, must_be_withheld }
@@ -189,7 +190,8 @@ pub fn Cut.new(
 
   // A dropped line may have been the only way to a record, so dropping takes a second pass.
   Pass { treatments, extract: chosen } = if drops_mentions {
-    plan.dropping(tree.records, mentions.lines_of(tree.records, found)).carry_out(tree, members)
+    dropped = dropping.lines_to_drop(tree.records, found)
+    plan.without_lines(tree.records, dropped).carry_out(tree, members)
   } else {
     draft
   }

@@ -15,7 +15,7 @@ pub fn Plan.new(records: [Record], treatments: [Treatment], take unwanted: Unwan
 }
 
 // Returns the plan in which these lines have to go as well.
-pub fn Plan.dropping(take self, records: [Record], lines: Unwanted) -> Plan {
+pub fn Plan.without_lines(take self, records: [Record], lines: Unwanted) -> Plan {
   Plan.new(records, @treatments, extract.all_unwanted(take @unwanted, lines))
 }
 
