@@ -3,6 +3,7 @@ import ./extract { Extract }
 import ./gedcom { Record, RecordId }
 import ./living { Verdict }
 import ./names { Ends, NameLine, OwnName }
+import ./texts
 import ./words { Charset, Word }
 
 // `at` is the position in its record of the line where the text begins.
@@ -62,15 +63,15 @@ fn NameIndex.add(edit self, id: RecordId, person: Record) {
 // even if a namesake is living.
 fn NameIndex.find_in(self, record: Record, sent: [Bool]) -> List<Mention> {
   if @bearers.is_empty() { return [] }
-  texts = whole_texts(record, sent)
+  sent_texts = texts.sent_one_level_deep(record, sent)
 
   // Most records name nobody, so there's nothing in them to excuse.
-  if texts.all(text => text.is_empty() or @people_in_text(text).is_empty()) { return [] }
+  if sent_texts.all(text => text.is_empty() or @people_in_text(text).is_empty()) { return [] }
 
   places = names.places_in(record)
-  own = OwnName.of(record, texts, places, @charset)
+  own = OwnName.of(record, sent_texts, places, @charset)
   var mentions = List<Mention>()
-  for at, text in texts {
+  for at, text in sent_texts {
     people = match places[at] {
       :name_line => @people_in_name_line(text, own)
       :under_name => @people_under_name(text, own)
@@ -118,17 +119,4 @@ fn NameIndex.people_in(self, words: [Word], is_excused: fn([Word]) -> Bool) -> S
   }
 
   people
-}
-
-// Returns the value of each line that's sent, joined to its continuations. Other items are empty.
-fn whole_texts(record: Record, sent: [Bool]) -> List<List<u8>> {
-  var texts = List.filled(record.lines.size, List<u8>())
-  for at, line in record.lines {
-    if line.payload != :text or not sent[at] { continue }
-    edit text = texts[if line.tag.is_continuation() { line.parent } else { at }]
-    if line.tag == :cont { text.push('\n') }
-    text.extend(line.value)
-  }
-
-  texts
 }

@@ -1,6 +1,7 @@
 // Finds the pictures in records. One that's written out begins with an OBJE line, just as a record
 // of its own does. Pictures with the same FILE text are one picture.
 import ./gedcom { Record, RecordId }
+import ./texts
 
 // `at` is the position of a FILE line in its record, and `picture` that of the OBJE line above it.
 pub data File { at: Size, picture: Size, text: List<u8> }
@@ -11,18 +12,15 @@ pub fn files_in(record: Record) -> List<File> {
 
   lines = record.lines
   if not lines.any(line => line.tag == :file) { return [] }
-  starts = record.text_starts()
-  var texts = Map<Size, List<u8>>()
-  for at, line in lines {
-    if lines[starts[at]].tag != :file { continue }
-    edit text = texts.get_or_insert(starts[at], [])
-    if line.tag == :cont { text.push('\n') }
-    text.extend(line.value)
+  var files = List<File>()
+  for at, text in take texts.tagged_at_any_depth(record, :file) {
+    picture = lines[at].parent
+    if lines[picture].tag == :obje and not text.trim().is_empty() {
+      files.push(File { at, picture, text })
+    }
   }
 
-  texts
-    .map((at, text) => File { at, picture: lines[at].parent, text })
-    .filter(file => lines[file.picture].tag == :obje and not file.text.trim().is_empty())
+  files
 }
 
 spec fn is_under_picture(record: Record, file: File) -> Bool {
