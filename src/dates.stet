@@ -10,7 +10,6 @@ pub table Accuracy | slack: Int {
   exact            | 0
   approximate      | 10
   estimated        | 20
-  unreadable       | 0
 }
 
 // An end that's none is open.
@@ -24,6 +23,29 @@ pub fn Span.latest_year(self) -> Int? { (try @last_day).year + @accuracy.slack }
 pub fn Span.written_year(self) -> Int? {
   last = (try @last_day).year
   if @first_year == last - 1 { last - 1 } else { last }
+}
+
+// All that's known of a date that can't be read is the latest year in its text, if it has one.
+pub type Date = within(Span) | unreadable(latest_year: Int?)
+
+// A date that can't be read has no end, so it can never show that someone is dead. Its year counts
+// as its start, so it can raise doubt.
+pub fn Date.span(self) -> Span {
+  match self {
+    :within(span) => span
+    :unreadable(latest_year) => Span { first_year: latest_year }
+  }
+}
+
+pub fn Date.first_year(self) -> Int? { @span().first_year }
+
+// Returns the latest year that the date seems to allow, even if it can't be read. That's enough to
+// doubt a death, but never to show one.
+pub fn Date.apparent_latest_year(self) -> Int? {
+  match self {
+    :within(span) => span.latest_year()
+    :unreadable(latest_year) => latest_year
+  }
 }
 
 type Calendar = gregorian | julian | french | hebrew
@@ -45,12 +67,10 @@ const hebrew_months: [Str; 13] = [
 // An earlier year is more often a slip, or 1985 written as 85, than a date in antiquity.
 const first_likely_year = 1000
 
-// A date that can't be read has no last day, so it can never show that someone is dead. A year in
-// it still counts as its start, so it can raise doubt.
-pub fn parse(value: [u8]) -> Span {
+pub fn parse(value: [u8]) -> Date {
   text = value.upper_ascii().utf8_lossy().replace("@#DFRENCH R@", "FRENCH_R")
   words = text.words().map(word => word.trim_suffix("."))
-  parse_phrase(words) else Span { first_year: latest_year_in(text), accuracy: :unreadable }
+  if parse_phrase(words) is some(span) { :within(span) } else { :unreadable(latest_year_in(text)) }
 }
 
 fn latest_year_in(text: Str) -> Int? {

@@ -1,13 +1,13 @@
 fn years(value: Str) -> (Int?, Int?) {
-  span = parse(value)
+  span = parse(value).span()
   (span.first_year, span.latest_year())
 }
 
 test "a plain date ends on the last day that it could mean" {
   expect parse(each("3 FEB 1850", " 03  february 1850 ", "@#DGREGORIAN@ 3 Feb. 1850"))
-    == Span { first_year: 1850, last_day: Day { year: 1850, month: 2, day: 3 } }
-  expect parse("SEP 1850").last_day == Day { year: 1850, month: 9, day: 31 }
-  expect parse("1850").last_day == Day { year: 1850, month: 12, day: 31 }
+    == :within(Span { first_year: 1850, last_day: Day { year: 1850, month: 2, day: 3 } })
+  expect parse("SEP 1850").span().last_day == Day { year: 1850, month: 9, day: 31 }
+  expect parse("1850").span().last_day == Day { year: 1850, month: 12, day: 31 }
 }
 
 test "a rough date is widened" {
@@ -49,7 +49,7 @@ test "no wording puts 1985 in an earlier year" {
   for first in words {
     for second in words {
       for third in words {
-        if parse("{first} {second} {third} 1985").latest_year() is some(year) {
+        if parse("{first} {second} {third} 1985").span().latest_year() is some(year) {
           expect year >= 1985
         }
       }
@@ -73,7 +73,7 @@ test "in every calendar, a date has an end only if all of its words belong there
     for month in words {
       start = "{day} {month}".trim()
       is_date = start == "" or start == own_month or start == "12 {own_month}"
-      expect (parse(form.replace("*", "{start} {year}")).last_day is not none) == is_date
+      expect (parse(form.replace("*", "{start} {year}")).span().last_day is not none) == is_date
     }
   }
 }
@@ -81,6 +81,6 @@ test "in every calendar, a date has an end only if all of its words belong there
 test "in every calendar, only B.C. puts a date before the year 1000" {
   calendar = each("", "JULIAN", "FRENCH_R", "HEBREW")
   for year in 0..=9999 {
-    if parse("{calendar} {year}").latest_year() is some(latest) { expect latest >= 1000 }
+    if parse("{calendar} {year}").span().latest_year() is some(latest) { expect latest >= 1000 }
   }
 }

@@ -1,5 +1,5 @@
 // What a person's own events say about when they were born, and whether they have died.
-import ./dates { Day, Span }
+import ./dates { Date, Day, Span }
 import ./gedcom { Line, Record, RecordId }
 import ./tags { Event }
 import ./tree { Tree }
@@ -24,16 +24,16 @@ table ages_at(event: Event) -> (Int, Int) {
   :in_life or :death or :general => (0, 100)
 }
 
-data Dated { event: Event, span: Span }
+data Dated { event: Event, date: Date }
 
 // A date with no end can make someone count as younger, but never as older.
 fn Dated.without_end(self) -> Dated {
-  Dated { ..self, span: Span { first_year: @span.first_year } }
+  Dated { ..self, date: :within(Span { first_year: @date.first_year() }) }
 }
 
 // This goes by the year as it's written, since a rough date's slack would hide a wrong century.
 fn Dated.is_a_century_before(self, year: Int?) -> Bool {
-  year is some(later) and @span.written_year() is some(written) and later - written >= 100
+  year is some(later) and @date.span().written_year() is some(written) and later - written >= 100
 }
 
 fn Dated.birth_clue(self) -> Years {
@@ -41,18 +41,18 @@ fn Dated.birth_clue(self) -> Years {
   claim if @event == :general { result.latest is none }
 
   (youngest, oldest) = ages_at(@event)
-  latest = if @event == :general { none } else { @span.latest_year() }
-  Years { earliest: @span.first_year, latest }.shifted(-oldest, -youngest)
+  latest = if @event == :general { none } else { @date.span().latest_year() }
+  Years { earliest: @date.first_year(), latest }.shifted(-oldest, -youngest)
 }
 
 fn birth_from(events: [Dated]) -> Years {
   claim every dated in events {
-    if dated.span.first_year is some(year) {
+    if dated.date.first_year() is some(year) {
       result.earliest is some(born) and year - born <= if dated.event == :birth { 0 } else { 100 }
     }
   }
 
-  newest = events.filter_map(dated => dated.span.first_year).max()
+  newest = events.filter_map(dated => dated.date.first_year()).max()
   settle(events.map(dated => {
     believed = if dated.is_a_century_before(newest) { dated.without_end() } else { dated }
     believed.birth_clue()
@@ -83,10 +83,10 @@ pub spec fn event_dated_by(record: Record, line: Line) -> Event? {
 }
 
 // A date that can't be read goes by its year.
-spec fn is_before(death: Span, year: Int) -> Bool {
-  match death.accuracy {
-    :unreadable => death.first_year is some(written) and written < year
-    else => death.latest_year() is some(died) and died < year
+spec fn is_before(death: Date, year: Int) -> Bool {
+  match death {
+    :unreadable(latest_year) => latest_year is some(written) and written < year
+    :within(span) => span.latest_year() is some(died) and died < year
   }
 }
 
@@ -94,7 +94,7 @@ spec fn is_before(death: Span, year: Int) -> Bool {
 pub spec fn outlives_a_death(person: Record) -> Bool {
   any later in person.lines {
     event_dated_by(person, later) is some(:birth | :in_life | :marriage)
-      and dates.parse(later.value).first_year is some(year)
+      and dates.parse(later.value).first_year() is some(year)
       and any line in person.lines {
         event_dated_by(person, line) == :death and is_before(dates.parse(line.value), year)
       }
@@ -108,13 +108,13 @@ fn dated_events(record: Record) -> List<Dated> {
 
   claim every line in record.lines {
     if event_dated_by(record, line) is some(event) {
-      result.has(Dated { event, span: dates.parse(line.value) })
+      result.has(Dated { event, date: dates.parse(line.value) })
     }
   }
 
   record.lines.filter_map(line => {
     if line.level != 2 or line.tag != :date { return none }
-    Dated { event: try record.lines[line.parent].event(), span: dates.parse(line.value) }
+    Dated { event: try record.lines[line.parent].event(), date: dates.parse(line.value) }
   })
 }
 
@@ -158,34 +158,43 @@ fn about_person(tree: Tree, person: RecordId, lived_until: Int?, today: Day) -> 
   claim every line in tree.records[person].lines {
     if not result.has_died
         and event_dated_by(tree.records[person], line) is some(event)
-        and dates.parse(line.value).first_year is some(year) {
+        and dates.parse(line.value).first_year() is some(year) {
       result.born.earliest is some(born) and year - born <= if event == :birth { 0 } else { 100 }
     }
   }
 
   record = tree.records[person]
   events = dated_events(record) + events_with_partners(tree, person)
-  is_alive = has_undated_denial(record)
-  if is_alive or death_says(record, "N") or has_impossible_death(events, lived_until, today) {
-    var doubted =
-      events.map(dated => if dated.event == :death { dated.without_end() } else { dated })
-    if is_alive {
-      doubted.push(Dated { event: :death, span: Span { first_year: today.year } })
-    }
-
-    return Evidence { born: birth_from(doubted) }
+  if has_undated_denial(record) {
+    return with_death_canceled(events + [Dated.still_alive(today)])
   }
 
-  deaths = events.filter(dated => dated.event == :death).map(dated => dated.span)
+  if death_says(record, "N") or has_impossible_death(events, lived_until, today) {
+    return with_death_canceled(events)
+  }
+
+  deaths = events.filter(dated => dated.event == :death).map(dated => dated.date.span())
   has_died = death_says(record, "Y") or deaths.any(span => is_surely_past(span, today))
   died_by = deaths.filter_map(span => span.latest_year()).max()
   in_lifetime = events.filter(dated => not (has_died and dated.is_posthumous(died_by)))
   Evidence { born: birth_from(in_lifetime), has_died, died_by }
 }
 
+// Being called alive counts as an event in this year of the person's life. Like any recent event,
+// that casts doubt on an old birth, which then shows neither them nor their relatives.
+fn Dated.still_alive(today: Day) -> Dated {
+  Dated { event: :in_life, date: :within(Span { first_year: today.year }) }
+}
+
+// The dates of a canceled death show nobody, but they can still raise doubt about the birth.
+fn with_death_canceled(events: [Dated]) -> Evidence {
+  doubted = events.map(dated => if dated.event == :death { dated.without_end() } else { dated })
+  Evidence { born: birth_from(doubted) }
+}
+
 // A memorial says nothing about when someone was born.
 fn Dated.is_posthumous(self, died_by: Int?) -> Bool {
-  @event == :general and died_by is some(died) and @span.first_year is some(year) and died < year
+  @event == :general and died_by is some(died) and @date.first_year() is some(year) and died < year
 }
 
 // Returns the earliest year in which each person can have died, going by their relatives' births.
@@ -208,7 +217,7 @@ fn years_lived_until(tree: Tree) -> List<Int?> {
 
 fn stated_birth(person: Record) -> Int? {
   births = dated_events(person).filter(dated => dated.event == :birth)
-  latest_of(births.map(dated => dated.span.first_year))
+  latest_of(births.map(dated => dated.date.first_year()))
 }
 
 fn latest_of(years: [Int?]) -> Int? { years.filter_map(year => year).max() }
@@ -236,8 +245,8 @@ fn has_impossible_death(events: [Dated], lived_until: Int?, today: Day) -> Bool 
     every later in events {
       if death.event == :death
           and later.event is :birth | :in_life | :marriage
-          and later.span.first_year is some(year)
-          and is_before(death.span, year) {
+          and later.date.first_year() is some(year)
+          and is_before(death.date, year) {
         result
       }
     }
@@ -245,16 +254,14 @@ fn has_impossible_death(events: [Dated], lived_until: Int?, today: Day) -> Bool 
 
   years_alive = events
     .filter(dated => dated.event is not :death | :general)
-    .filter_map(dated => dated.span.first_year)
+    .filter_map(dated => dated.date.first_year())
   last_seen = latest_of([years_alive.max(), lived_until])
-  events.any(dated => dated.event == :death and is_impossible_death(dated.span, last_seen, today))
+  events.any(dated => dated.event == :death and is_impossible_death(dated.date, last_seen, today))
 }
 
-// A date that can't be read has no end, but its year is enough to cancel a death.
-fn is_impossible_death(death: Span, last_seen: Int?, today: Day) -> Bool {
-  if death.first_year is some(year) and year > today.year { return true }
-  latest = if death.accuracy == :unreadable { death.first_year } else { death.latest_year() }
-  latest is some(died) and last_seen is some(seen) and died < seen
+fn is_impossible_death(death: Date, last_seen: Int?, today: Day) -> Bool {
+  if death.first_year() is some(year) and year > today.year { return true }
+  death.apparent_latest_year() is some(died) and last_seen is some(seen) and died < seen
 }
 
 // An estimated death is only someone's guess at a life's length.

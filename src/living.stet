@@ -48,7 +48,7 @@ pub spec fn looks_alive(person: Record, today: Day) -> Bool {
 spec fn has_recent_date(person: Record, today: Day) -> Bool {
   any line in person.lines {
     event_dated_by(person, line) is some(event)
-      and dates.parse(line.value).first_year is some(year)
+      and dates.parse(line.value).first_year() is some(year)
       and today.year - year <= if event == :birth { 120 } else { 20 }
   }
 }
