@@ -191,7 +191,28 @@ pub fn Cut.new(
   // A dropped line may have been the only way to a record, so dropping takes a second pass.
   Pass { treatments, extract: chosen } = if drops_mentions {
     dropped = dropping.lines_to_drop(tree.records, found)
-    plan.without_lines(tree.records, dropped).carry_out(tree, members)
+    stricter_plan = plan.without_lines(tree.records, dropped)
+    prove every id, in_record in found {
+      stricter_plan.unwanted.get(id) is some(positions)
+        and dropping.covers(positions, tree.records[id].lines, in_record)
+    }
+
+    prove every id, record in tree.records {
+      every file in pictures.files_in(record) {
+        if shared.has_file(file.text) {
+          stricter_plan.unwanted.get(id) is some(positions) and positions.has(file.picture)
+        }
+      }
+    }
+
+    last_pass = stricter_plan.carry_out(tree, members)
+    prove every id, sent in last_pass.extract {
+      every at in stricter_plan.unwanted.get(id) else [] {
+        drops_text_at(tree.records[id].lines, sent, at) and (at > 0 or members.has(id))
+      }
+    }
+
+    last_pass
   } else {
     draft
   }

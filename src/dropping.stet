@@ -16,7 +16,7 @@ pub fn lines_to_drop(records: [Record], mentions: Mentions) -> Unwanted {
   lines
 }
 
-spec fn covers(positions: [Size], lines: [Line], found: [Mention]) -> Bool {
+pub spec fn covers(positions: [Size], lines: [Line], found: [Mention]) -> Bool {
   every mention in found {
     positions.has(mention.at) and every whole: Size {
       if identifies(lines, start_of_text(lines, mention.at), whole) { positions.has(whole) }

@@ -45,7 +45,7 @@ pub fn Shared.has_record(self, id: RecordId) -> Bool {
   @through_pointers.has(:record(id)) or @through_pictures.has(:record(id))
 }
 
-fn Shared.has_file(self, text: List<u8>) -> Bool { @through_pictures.has(:file(text)) }
+pub fn Shared.has_file(self, text: List<u8>) -> Bool { @through_pictures.has(:file(text)) }
 
 // Returns the OBJE line of each picture that has a shared file.
 pub fn Shared.picture_lines(self, records: [Record]) -> Unwanted {
