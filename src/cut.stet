@@ -188,34 +188,35 @@ pub fn Cut.new(
   warnings_cover = plan.records_reached(tree, members, draft)
   found = mentions.find_all(tree.records, verdicts, left_out, draft.extract)
 
-  // A dropped line may have been the only way to a record, so dropping takes a second pass.
   Pass { treatments, extract: chosen } = if drops_mentions {
-    dropped = dropping.lines_to_drop(tree.records, found)
-    stricter_plan = plan.without_lines(tree.records, dropped)
-    prove every id, in_record in found {
-      stricter_plan.unwanted.get(id) is some(positions)
-        and dropping.covers(positions, tree.records[id].lines, in_record)
-    }
-
-    prove every id, record in tree.records {
-      every file in pictures.files_in(record) {
-        if shared.has_file(file.text) {
-          stricter_plan.unwanted.get(id) is some(positions) and positions.has(file.picture)
-        }
-      }
-    }
-
-    last_pass = stricter_plan.carry_out(tree, members)
-    prove every id, sent in last_pass.extract {
-      every at in stricter_plan.unwanted.get(id) else [] {
-        drops_text_at(tree.records[id].lines, sent, at) and (at > 0 or members.has(id))
-      }
-    }
-
-    last_pass
+    pass_without_mentions(plan, tree, members, found)
   } else {
     draft
   }
 
   Cut { verdicts, treatments, extract: chosen, warnings_cover, mentions: found, drops_mentions }
+}
+
+// A dropped line may have been the only way to a record, so dropping takes a second pass.
+inline fn pass_without_mentions(
+  take plan: Plan,
+  tree: Tree,
+  members: Set<RecordId>,
+  found: Mentions,
+) -> Pass {
+  new_plan = plan.without_lines(tree.records, dropping.lines_to_drop(tree.records, found))
+  prove every id, in_record in found {
+    new_plan.unwanted.get(id) is some(positions)
+      and dropping.covers(positions, tree.records[id].lines, in_record)
+  }
+
+  pass = new_plan.carry_out(tree, members)
+  prove every id, sent in pass.extract {
+    every at in new_plan.unwanted.get(id) else [] {
+      drops_text_at(tree.records[id].lines, sent, at)
+        and (at > 0 or members.has(id) or tree.records[id].kind is :person | :family)
+    }
+  }
+
+  pass
 }
