@@ -204,6 +204,13 @@ inline fn pass_without_mentions(
   members: Set<RecordId>,
   found: Mentions,
 ) -> Pass {
+  // What the plan already held back stays that way.
+  claim every id, sent in result.extract {
+    every at in (old plan).unwanted.get(id) else [] {
+      drops_text_at(tree.records[id].lines, sent, at)
+    }
+  }
+
   new_plan = plan.without_lines(tree.records, dropping.lines_to_drop(tree.records, found))
   prove every id, in_record in found {
     new_plan.unwanted.get(id) is some(positions)
