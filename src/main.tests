@@ -2,10 +2,10 @@
 import server/scenarios {
   CommandResult, check_all_or_nothing, read_file, read_file_bytes, run_command,
 }
-import ./album { Album }
-import ./memoir { Memoir }
-import ./model { Request, Sample }
-import ./notebook { Notebook }
+import ./pictures_model { PicturesModel }
+import ./dropping_model { DroppingModel }
+import ./branch_model { Request, BranchModel }
+import ./notes_model { NotesModel }
 import ./samples { file_of, lines_of }
 
 // Runs a test's commands on a machine that has these records in tree.ged.
@@ -651,41 +651,42 @@ test "only cut takes --drop-mentions, and with no value" with scenarios {
 }
 
 test "any branches of a generated tree give exactly the model's file" (
-  sample: Sample,
+  model: BranchModel,
   request: Request,
 ) with scenarios {
   with_tree("", () => {
-    outcome = run_command("cut - {sample.options(request)}", input: sample.input())
+    outcome = run_command("cut - {model.options(request)}", input: model.input())
     expect outcome.exit_code == 0
-    expect outcome.stdout == sample.output(request)
+    expect outcome.stdout == model.output(request)
   })
 }
 
 test "list names just the people in the model's file, as the full list does" (
-  sample: Sample,
+  model: BranchModel,
   request: Request,
 ) with scenarios {
   with_tree("", () => {
-    full_list = run_command("list -", input: sample.input()).stdout
-    expect run_command("list - {sample.options(request)}", input: sample.input())
-      == CommandResult { stdout: sample.listing(request, full_list) }
+    full_list = run_command("list -", input: model.input()).stdout
+    expect run_command("list - {model.options(request)}", input: model.input())
+      == CommandResult { stdout: model.listing(request, full_list) }
   })
 }
 
-test "generated notes are sent with exactly their text, or not at all" (notebook: Notebook)
+test "generated notes are sent with exactly their text, or not at all" (model: NotesModel)
     with scenarios {
   with_tree("", () => {
-    outcome = run_command("cut - -a I1", input: notebook.input())
-    expect outcome.stdout == notebook.output()
+    outcome = run_command("cut - -a I1", input: model.input())
+    expect outcome.stdout == model.output()
     reported = outcome.stderr.lines().filter_map(line => line.cut_text("broken pointer, ").1)
-    expect reported.join("|") == notebook.broken_lines().join("|")
+    expect reported.join("|") == model.broken_lines().join("|")
   })
 }
 
-test "generated pictures are sent unless the living have them too" (album: Album) with scenarios {
+test "generated pictures are sent unless the living have them too" (model: PicturesModel)
+    with scenarios {
   option = each("", "--drop-mentions")
   with_tree("", () => {
-    expect run_command("cut - -a I1 {option}", input: album.input()).stdout == album.output()
+    expect run_command("cut - -a I1 {option}", input: model.input()).stdout == model.output()
   })
 }
 
@@ -695,13 +696,13 @@ fn warnings_in(outcome: CommandResult) -> List<Text> {
 }
 
 test "just the generated text that gets a warning is dropped, with the same warnings" (
-  memoir: Memoir,
+  model: DroppingModel,
 ) with scenarios {
   with_tree("", () => {
-    warnings = warnings_in(run_command("cut - -d R0", input: memoir.input()))
+    warnings = warnings_in(run_command("cut - -d R0", input: model.input()))
     warned = warnings.map(warning => warning.cut(':').0.to_int() else panic("it has a number"))
-    outcome = run_command("cut - -d R0 --drop-mentions", input: memoir.input())
-    expect outcome.stdout == memoir.output(warned)
+    outcome = run_command("cut - -d R0 --drop-mentions", input: model.input())
+    expect outcome.stdout == model.output(warned)
     expect warnings_in(outcome)
       == warnings.map(warning => warning.replace("was kept, but", "was dropped, since it"))
 

@@ -31,7 +31,7 @@ type Entry =
 // A level is lowered if it would skip one. Only a note may begin with a pointer.
 data Page { first: Words, begins_with: Cited?, entries: [(Level, Entry)?; 6] }
 
-pub type Memoir { pages: [Page; 6] }
+pub type DroppingModel { pages: [Page; 6] }
 
 // `parent` is a position among all of the rows. A record's first row is its own parent.
 data Row { record: Int, level: Int, parent: Int, text: Text, target: Int? = none }
@@ -42,7 +42,7 @@ fn Row.tag(self) -> Str {
   if @level == 0 { tags[@record] } else { @text[..4] }
 }
 
-fn Memoir.rows(self) -> List<Row> {
+fn DroppingModel.rows(self) -> List<Row> {
   var rows = List<Row>()
   for record, page in @pages {
     first: Int? = if tags[record] == "NOTE" { page.begins_with } else { none }
@@ -87,7 +87,7 @@ fn row_of(entry: Entry, record: Int, level: Int, parent: Int) -> Row {
 
 const his_family = "0 @W@ INDI|1 DEAT Y|0 @F@ FAM|1 HUSB @R0@|1 WIFE @W@"
 
-pub fn Memoir.input(self) -> Text {
+pub fn DroppingModel.input(self) -> Text {
   lines = @rows().map(row => "{row.level} {row.text}")
   file_of("{lines.join("|")}|{his_family}|0 @R6@ INDI|1 NAME Ann /Lee/")
 }
@@ -119,7 +119,7 @@ fn gone_rows(rows: [Row], warned: [Int]) -> Set<Int> {
   gone
 }
 
-pub fn Memoir.output(self, warned: [Int]) -> Text {
+pub fn DroppingModel.output(self, warned: [Int]) -> Text {
   rows = @rows()
   gone = gone_rows(rows, warned)
   var kept = List<Row>()

@@ -23,9 +23,9 @@ table NoteTag | spelling: Str {
 
 data Note { first_line: FirstLine, tag: NoteTag, is_cited: Bool, see_also: NoteNumber? }
 
-pub type Notebook { notes: [Note; 5] }
+pub type NotesModel { notes: [Note; 5] }
 
-fn Notebook.first_line(self, n: Int) -> Text {
+fn NotesModel.first_line(self, n: Int) -> Text {
   value = match @notes[n].first_line {
     :text => "@@tom@@"
     :nowhere => "@tom@"
@@ -40,7 +40,7 @@ fn Notebook.first_line(self, n: Int) -> Text {
 }
 
 // Writes the owner and the `kept` notes, with just the pointers to those.
-fn Notebook.records(self, kept: [Int]) -> Text {
+fn NotesModel.records(self, kept: [Int]) -> Text {
   var lines: List<Text> = ["0 @I1@ INDI|1 DEAT Y"]
   for n in kept {
     if @notes[n].is_cited { lines.push("1 NOTE @N{n}@|2 CONT on {n}") }
@@ -54,18 +54,18 @@ fn Notebook.records(self, kept: [Int]) -> Text {
   lines.join("|")
 }
 
-pub fn Notebook.input(self) -> Text {
+pub fn NotesModel.input(self) -> Text {
   others = "0 @I2@ INDI|1 DEAT Y|0 @U@ SUBM|0 @O@ OBJE|1 RESN privacy"
   file_of("{@records([0, 1, 2, 3, 4])}|{others}")
 }
 
-fn Notebook.targets(self, n: Int) -> List<Int> {
+fn NotesModel.targets(self, n: Int) -> List<Int> {
   first: Int? = if @notes[n].first_line is :to_note(other) { other } else { none }
   [first, @notes[n].see_also].filter_map(target => target)
 }
 
 // Returns the notes that can be reached from `starts` without leaving those that are `allowed`.
-fn Notebook.reached(self, starts: [Int], allowed: [Int]) -> List<Int> {
+fn NotesModel.reached(self, starts: [Int], allowed: [Int]) -> List<Int> {
   var found = starts.filter(n => allowed.has(n))
   for _ in 0..5 {
     found = allowed.filter(n => found.has(n) or found.any(from => @targets(from).has(n)))
@@ -75,15 +75,15 @@ fn Notebook.reached(self, starts: [Int], allowed: [Int]) -> List<Int> {
 }
 
 // A note that points to a marked record is withheld, and so are those that it leads to.
-fn Notebook.not_withheld(self) -> List<Int> {
+fn NotesModel.not_withheld(self) -> List<Int> {
   all: List<Int> = [0, 1, 2, 3, 4]
   withheld = @reached(all.filter(n => @notes[n].first_line == :to_marked_picture), all)
   all.filter(n => not withheld.has(n))
 }
 
-fn Notebook.cited(self) -> List<Int> { [0, 1, 2, 3, 4].filter(n => @notes[n].is_cited) }
+fn NotesModel.cited(self) -> List<Int> { [0, 1, 2, 3, 4].filter(n => @notes[n].is_cited) }
 
-pub fn Notebook.output(self) -> Text {
+pub fn NotesModel.output(self) -> Text {
   var whole = @not_withheld()
   for _ in 0..5 {
     whole = whole.filter(n => match @notes[n].first_line {
@@ -97,7 +97,7 @@ pub fn Notebook.output(self) -> Text {
 }
 
 // Returns the lines that should be reported as broken pointers.
-pub fn Notebook.broken_lines(self) -> List<Text> {
+pub fn NotesModel.broken_lines(self) -> List<Text> {
   @reached(@cited(), @not_withheld())
     .filter(n => @notes[n].first_line == :nowhere)
     .map(n => @first_line(n))

@@ -27,7 +27,7 @@ data Link { person: Person, family: Family, is_child: Bool, stated_by: StatedBy 
 data Mark { link: u8, is_in_person: Bool }  // a private mark on one side of a link
 data Details { life: Life, cites_source: Bool, cites_note: Bool }
 
-pub type Sample {
+pub type BranchModel {
   people: [Details; 6],
   has_lineage: Bool,  // whether each of persons 0 to 3 is a parent of the next
   more_links: List<Link>,
@@ -58,7 +58,7 @@ fn Request.left_out(self) -> List<Person> {
 }
 
 // Links that are drawn freely seldom go deep, so they may be added to a line of descent.
-fn Sample.links(self) -> List<Link> {
+fn BranchModel.links(self) -> List<Link> {
   var links = copy @more_links
   if not @has_lineage { return links }
   for n in 0..4 {
@@ -70,7 +70,7 @@ fn Sample.links(self) -> List<Link> {
 }
 
 // Returns true if this record states its link to the other one, and marks it as private.
-fn Sample.marks_link(self, n: Int, other: Int) -> Bool {
+fn BranchModel.marks_link(self, n: Int, other: Int) -> Bool {
   links = @links()
   @marks.filter_map(mark => mark).any(mark => {
     if links.is_empty() { return false }
@@ -83,9 +83,11 @@ fn Sample.marks_link(self, n: Int, other: Int) -> Bool {
   })
 }
 
-fn Sample.is_marked_link(self, a: Int, b: Int) -> Bool { @marks_link(a, b) or @marks_link(b, a) }
+fn BranchModel.is_marked_link(self, a: Int, b: Int) -> Bool {
+  @marks_link(a, b) or @marks_link(b, a)
+}
 
-fn Sample.id(self, n: Int) -> Text {
+fn BranchModel.id(self, n: Int) -> Text {
   match @id_styles[n] {
     :numbered => "R{n}"
     :name_like => "AnnLee{n}"
@@ -94,7 +96,7 @@ fn Sample.id(self, n: Int) -> Text {
 }
 
 // Returns the tag and the target of each family link in a record.
-fn Sample.links_in(self, n: Int) -> List<(Text, Int)> {
+fn BranchModel.links_in(self, n: Int) -> List<(Text, Int)> {
   var found = List<(Text, Int)>()
   for link in @links() {
     if link.person == n and link.stated_by != :family {
@@ -117,7 +119,7 @@ table tag_of(n: Int) -> Str {
 }
 
 // Returns what follows a record's tag, up to its pointers.
-fn Sample.details(self, n: Int) -> Text {
+fn BranchModel.details(self, n: Int) -> Text {
   match tag_of(n) {
     "INDI" => "|1 NAME Ann {n}|{@people[n].life.lines}"
     "FAM" => "|1 MARR|2 PLAC Chapel {n}"
@@ -126,11 +128,11 @@ fn Sample.details(self, n: Int) -> Text {
   }
 }
 
-fn Sample.cites(self, n: Int, target: Int) -> Bool {
+fn BranchModel.cites(self, n: Int, target: Int) -> Bool {
   n < 6 and if target == source { @people[n].cites_source } else { @people[n].cites_note }
 }
 
-pub fn Sample.input(self) -> Text {
+pub fn BranchModel.input(self) -> Text {
   var lines = List<Text>()
   for n in 0..record_count {
     lines.push("0 @{@id(n)}@ {tag_of(n)}{@details(n)}")
@@ -148,21 +150,21 @@ pub fn Sample.input(self) -> Text {
   file_of(lines.join("|"))
 }
 
-pub fn Sample.options(self, request: Request) -> Text {
+pub fn BranchModel.options(self, request: Request) -> Text {
   var options = request.starts().map(start => "{start.way.option} {@id(start.person)}")
   for at, person in request.left_out() { options.insert(at * 2, "-x {@id(person)}") }
   if request.generations is some(limit) { options.push("-g {limit}") }
   options.join(" ")
 }
 
-fn Sample.open_links(self, request: Request) -> List<Link> {
+fn BranchModel.open_links(self, request: Request) -> List<Link> {
   @links().filter(
     link => not @is_marked_link(link.person, link.family)
       and not request.left_out().has(link.person)
   )
 }
 
-fn Sample.branch(self, start: Start, request: Request) -> Set<Int> {
+fn BranchModel.branch(self, start: Start, request: Request) -> Set<Int> {
   links = @open_links(request)
   first = walk(links, start.person, start.way != :descendants, request.generations else 6)
   if start.way != :relatives { return first }
@@ -194,7 +196,7 @@ fn walk(links: [Link], start: Int, goes_up: Bool, generations: Int) -> Set<Int> 
 }
 
 // A burial in 2020 isn't believed of someone whose parent was born in 2010.
-fn Sample.is_shown(self, person: Int) -> Bool {
+fn BranchModel.is_shown(self, person: Int) -> Bool {
   links = @links()
   families = links.filter(link => link.person == person and link.is_child).map(link => link.family)
   has_young_parent = links.any(
@@ -204,7 +206,7 @@ fn Sample.is_shown(self, person: Int) -> Bool {
 }
 
 // No date here is early enough to rule out a living partner who has no record.
-fn Sample.is_whole(self, n: Int) -> Bool {
+fn BranchModel.is_whole(self, n: Int) -> Bool {
   match tag_of(n) {
     "INDI" => @is_shown(n)
     "FAM" => {
@@ -217,7 +219,7 @@ fn Sample.is_whole(self, n: Int) -> Bool {
   }
 }
 
-fn Sample.records_sent(self, request: Request) -> List<Int> {
+fn BranchModel.records_sent(self, request: Request) -> List<Int> {
   var sent = Set<Int>()
   for start in request.starts() { sent.add_all(@branch(start, request)) }
   if sent.any(n => @cites(n, source) and @is_whole(n)) { sent.add(source) }
@@ -226,12 +228,12 @@ fn Sample.records_sent(self, request: Request) -> List<Int> {
 }
 
 // Returns the lines of the full list that are about the people who are sent.
-pub fn Sample.listing(self, request: Request, full_list: Str) -> Text {
+pub fn BranchModel.listing(self, request: Request, full_list: Str) -> Text {
   lines = full_list.lines()
   @records_sent(request).filter(n => tag_of(n) == "INDI").map(n => "{lines[n]}\n").join("")
 }
 
-pub fn Sample.output(self, request: Request) -> Text {
+pub fn BranchModel.output(self, request: Request) -> Text {
   sent = @records_sent(request)
   var ids = List.filled_by(record_count, n => @id(n))
   free = List.filled_by(record_count + 1, n => "X{n + 1}").filter(id => not ids.has(id))

@@ -23,7 +23,7 @@ table Path  | text: Str {
 data File { path: Path, is_split: Bool }
 data Picture { owner: Owner, files: [File?; 2], is_record: Bool, is_under_event: Bool }
 
-pub type Album { pictures: [Picture; 6] }
+pub type PicturesModel { pictures: [Picture; 6] }
 
 fn Picture.paths(self) -> List<Path> {
   @files.filter_map(file => file?.path).filter(path => path != :blank)
@@ -40,7 +40,7 @@ fn Picture.details(self, n: Int, level: Int) -> Text {
 }
 
 // Writes the records of these owners, with just the pictures that aren't `gone`.
-fn Album.records(self, owners: [Owner], gone: Set<Int>) -> Text {
+fn PicturesModel.records(self, owners: [Owner], gone: Set<Int>) -> Text {
   var text = "", records = ""
   for owner in owners {
     text.add("|{owner.start}")
@@ -61,9 +61,9 @@ fn Album.records(self, owners: [Owner], gone: Set<Int>) -> Text {
   text + records
 }
 
-pub fn Album.input(self) -> Text { file_of(@records(Owner.all, Set())) }
+pub fn PicturesModel.input(self) -> Text { file_of(@records(Owner.all, Set())) }
 
-pub fn Album.output(self) -> Text {
+pub fn PicturesModel.output(self) -> Text {
   var gone = Set<Int>(), paths = Set<Path>()
   for _ in 0..@pictures.size {
     for n, picture in @pictures {
