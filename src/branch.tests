@@ -1,12 +1,9 @@
-import ./gedcom { Document }
+import ./cuts { records_named }
+import ./gedcom
 import ./samples { file_of }
 import ./tree { Tree }
 
 type Way = ancestors | descendants | relatives
-
-fn find_all(document: Document, ids: Str) -> List<RecordId> {
-  ids.words().map(id => document.by_id.get(id.bytes) else panic("the test has that record"))
-}
 
 // Returns the ids in the branch, in the file's order. All ids have spaces between them.
 fn ids_in(
@@ -18,8 +15,8 @@ fn ids_in(
 ) -> Text {
   input = file_of(records)
   document = gedcom.parse(input)
-  people = find_all(document, starts)
-  left_out = Set.of(find_all(document, except))
+  people = records_named(document, starts)
+  left_out = Set.of(records_named(document, except))
   selection = match way {
     :ancestors => Selection { ancestors: people, left_out, generations }
     :descendants => Selection { descendants: people, left_out, generations }

@@ -1,6 +1,6 @@
 // Generated trees, and a plain model of the exact file that cutting one should give. It's written
 // from README.md and NOTES.md, and calls none of the program.
-import ./samples { file_of }
+import ./samples { file_of, submitter }
 
 // Records are numbered in the file's order: the people, the families, a source and a note.
 type Person = Int where 0 <= it < 6
@@ -240,7 +240,7 @@ pub fn BranchModel.output(self, request: Request) -> Text {
   renamed = sent.filter(n => n < source and not @is_whole(n) and @id_styles[n] == :name_like)
   for at, n in renamed { ids[n] = free[at + 1] }
 
-  var lines: List<Text> = ["1 SUBM @{free[0]}@|0 @{free[0]}@ SUBM|1 NAME Withheld"]
+  var lines: List<Text> = [submitter(free[0])]
   for n in sent {
     lines.push("0 @{ids[n]}@ {tag_of(n)}{if @is_whole(n) { @details(n) } else { "" }}")
     if n == source and not @is_whole(n) { lines.push("1 TITL Bible") }

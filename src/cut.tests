@@ -1,15 +1,15 @@
-import ./branch { Selection }
+import ./cuts { cut_of }
 import ./gedcom
-import ./samples { file_of, test_day }
+import ./samples { file_of }
 
 // Cuts @P@'s descendants, and returns the lines that are taken from the input. If a record's first
 // line isn't one of them, it's shown as its id in brackets.
 fn sent(records: Str, drops_mentions: Bool = false) -> Text {
   input = file_of("0 @P@ INDI|{records}")
-  tree = Tree.new(gedcom.parse(input).records)
-  cut = Cut.of_selection(tree, Selection { descendants: [1] }, test_day, drops_mentions)
+  document = gedcom.parse(input)
+  cut = cut_of(document, drops_mentions: drops_mentions)
   var lines = List<Text>()
-  for id, record in tree.records {
+  for id, record in document.records {
     is_sent = cut.extract.get(id) else continue
     if not is_sent[0] { lines.push("[{(record.id else []).utf8_lossy()}]") }
     for at, line in record.lines {

@@ -1,6 +1,6 @@
 // A dead man's generated records, whose text may name Ann Lee, and a plain model of what's left of
 // them with --drop-mentions. It's written from NOTES.md, and calls none of the program.
-import ./samples { file_of }
+import ./samples { file_of, output_of }
 
 // He's R0, and these are the tags of R0 to R5. W is his dead wife, and R6 is Ann.
 const tags: List<Text> = ["INDI", "SOUR", "NOTE", "NOTE", "OBJE", "REPO"]
@@ -134,5 +134,5 @@ pub fn DroppingModel.output(self, warned: [Int]) -> Text {
   }
 
   lines = kept.filter(row => reached.has(row.record)).map(row => "{row.level} {row.text}")
-  file_of("1 SUBM @X1@|0 @X1@ SUBM|1 NAME Withheld|{lines.join("|")}|{his_family}")
+  output_of("{lines.join("|")}|{his_family}")
 }

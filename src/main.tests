@@ -6,7 +6,7 @@ import ./pictures_model { PicturesModel }
 import ./dropping_model { DroppingModel }
 import ./branch_model { Request, BranchModel }
 import ./notes_model { NotesModel }
-import ./samples { file_of, lines_of }
+import ./samples { file_of, output_of, submitter, text_of, utf16_of }
 
 // Runs a test's commands on a machine that has these records in tree.ged.
 fn with_tree(records: Str, scene: fn()) {
@@ -29,7 +29,7 @@ test "list prints each person, from a file or standard input" with scenarios {
 test "list judges by this year, and says why" with scenarios {
   records = "0 @I1@ INDI|1 BIRT|2 DATE 1906|0 @I2@ INDI|1 BIRT|2 DATE 1907|0 @I3@ INDI|1 DEAT Y|1 RESN privacy"
   with_tree(records, () => {
-    expect run_command("list tree.ged").stdout == lines_of(
+    expect run_command("list tree.ged").stdout == text_of(
       "I1\t\t1906\tshown: born by 1906|I2\t\t1907\twithheld: may be living"
         + "|I3\t\t\twithheld: marked as private"
     )
@@ -43,7 +43,7 @@ test "someone who's called alive with no date is withheld" with scenarios {
     + "|0 @I5@ INDI|1 NAME Ed /Hay/|1 DEAT N|1 RESN privacy|0 @F1@ FAM|1 HUSB @I2@|1 CHIL @I1@"
   with_tree(records, () => {
     expect run_command("list tree.ged") == CommandResult {
-      stdout: lines_of(
+      stdout: text_of(
         "I1\tAnn /Lee/\t1885\twithheld: may be living|I2\tBob /Lee/\t\twithheld: may be living"
           + "|I3\tCy /Hay/\t\twithheld: may be living|I4\tDi /Hay/\t1850\tshown: born by 1850"
           + "|I5\tEd /Hay/\t\twithheld: marked as private"
@@ -66,7 +66,7 @@ test "a death whose date can't be read is canceled by a later year" with scenari
     """
   with_tree(records, () => {
     expect run_command("list tree.ged") == CommandResult {
-      stdout: lines_of(
+      stdout: text_of(
         "I1\tAnn /Lee/\t1960\twithheld: may be living|I2\tBob /Hay/\t1960\tshown: has died"
           + "|I3\tCy /Fox/\t1960\twithheld: may be living|I4\tDi /Fox/\t2015\twithheld: may be living"
           + "|I5\tEd /Cole/\t1960\tshown: has died|I6\tFlo /Marsh/\t1960\tshown: has died"
@@ -108,11 +108,11 @@ test "list shows who's on one side of the family" with scenarios {
     + "|I10\tNed /Lee/\t\tshown: has died"
   with_tree(both_sides, () => {
     expect run_command("list tree.ged -r I2") == CommandResult {
-      stdout: lines_of("{ann_and_tom}|{rosa}|{lees}|I12\tOlive /Lee/\t\tshown: has died"),
+      stdout: text_of("{ann_and_tom}|{rosa}|{lees}|I12\tOlive /Lee/\t\tshown: has died"),
     }
 
     expect run_command("list tree.ged --except I3 --relatives I1 -g 2 -d I11") == CommandResult {
-      stdout: lines_of("{ann_and_tom}|{lees}|I11\tLuis /Diaz/\t\tshown: has died"),
+      stdout: text_of("{ann_and_tom}|{lees}|I11\tLuis /Diaz/\t\tshown: has died"),
     }
   })
 }
@@ -137,7 +137,7 @@ test "a partner who's also a relative is listed with their other family" with sc
     + "|I6\tKit /Lee/|I8\tUna /Fox/"
   with_tree(records, () => {
     expect run_command("list tree.ged -r I4 -x I7")
-      == CommandResult { stdout: lines_of(people).replace("\n", "\t\tshown: has died\n") }
+      == CommandResult { stdout: text_of(people).replace("\n", "\t\tshown: has died\n") }
   })
 }
 
@@ -160,9 +160,6 @@ const three_generations = """
   0 @F1@ FAM|1 WIFE @I1@|1 CHIL @I2@
   0 @F2@ FAM|1 HUSB @I2@|1 CHIL @I3@
   """
-
-// Puts the header that the program writes, and a trailer, around these records.
-fn output_of(records: Str) -> Text { file_of("1 SUBM @X1@|0 @X1@ SUBM|1 NAME Withheld|{records}") }
 
 test "cut writes the chosen branches" with scenarios {
   first_two = output_of(
@@ -254,7 +251,7 @@ test "an estranged line is dropped, with a warning where it's still named" with 
         "0 @I1@ INDI|1 FAMC @F1@|{tom}|1 FAMC @F2@|1 FAMS @F1@|{walter}|{others}|1 CHIL @I7@"
           + "|{register}"
       ),
-      stderr: lines_of(
+      stderr: text_of(
         "branch: line 10: this text was kept, but seems to name Hugh /Lee/, who is left out"
           + "|branch: wrote 5 people (1 withheld), 2 families and 1 source"
       ),
@@ -293,7 +290,7 @@ test "a dead man's note that names his living namesake gets a warning" with scen
   with_tree("{tom}|0 @I2@ INDI|1 NAME Tom /Lee/ Jr|1 BIRT|2 DATE 1970|{family}", () => {
     expect run_command("cut tree.ged -d I1") == CommandResult {
       stdout: output_of("{tom}|0 @I2@ INDI|{family}"),
-      stderr: lines_of(
+      stderr: text_of(
         "branch: line 5: this text was kept, but seems to name Tom /Lee/ Jr, who is withheld"
           + "|branch: wrote 2 people (1 withheld), 1 family and 0 sources"
       ),
@@ -309,7 +306,7 @@ test "a note whose first line is a broken pointer is left out, with a warning" w
     () => {
       expect run_command("cut tree.ged -a I1") == CommandResult {
         stdout: output_of("{tom}|1 NOTE @N2@|{escaped}"),
-        stderr: lines_of(
+        stderr: text_of(
           "branch: line 7: left out a broken pointer, 0 @N1@ NOTE @tom@"
             + "|branch: wrote 1 person (0 withheld), 0 families and 0 sources"
         ),
@@ -544,7 +541,7 @@ test "the header and the ids of placeholders say nothing about the living" with 
   with_tree(records, () => {
     expect run_command("cut tree.ged -d Tom") == CommandResult {
       stdout: file_of(
-        "1 SOUR Trees|2 VERS 9|{format}|1 SUBM @X1@|0 @X1@ SUBM|1 NAME Withheld|{tom}|1 FAMS @X4@"
+        "1 SOUR Trees|2 VERS 9|{format}|{submitter()}|{tom}|1 FAMS @X4@"
           + "|0 @X3@ INDI|1 FAMS @X4@|0 @X2@ INDI|1 FAMC @X4@"
           + "|0 @X4@ FAM|1 HUSB @Tom@|1 WIFE @X3@|1 CHIL @X2@"
       ),
@@ -631,7 +628,7 @@ test "a dropped title takes one copy of a picture, and a first line takes a NAME
 
 test "a tree that's cut short isn't cut" with scenarios {
   with_tree("", () => {
-    expect run_command("cut - -a I1", input: lines_of("0 HEAD|1 CHAR UTF-8|{dead_tom}"))
+    expect run_command("cut - -a I1", input: text_of("0 HEAD|1 CHAR UTF-8|{dead_tom}"))
       == CommandResult {
         exit_code: 1,
         stderr: "branch: line 5: the file ends without 0 TRLR, so it may have been cut short\n",
@@ -778,27 +775,26 @@ test "whatever fails, the output is whole or isn't there" with scenarios {
   with_tree(three_generations, () => check_all_or_nothing("cut tree.ged -d I1 -o side.ged"))
 }
 
-// Each ~ becomes the next half of a character that takes two units.
-fn utf16_of(text: Str) -> List<u8> {
-  var file: List<u8> = [0xff, 0xfe], halves: List<u16> = [0xdf33, 0xd83c]
-  for byte in text.bytes {
-    file.put_le16(if byte == '~' { halves.pop() else panic("there are two") } else { u16(byte) })
-  }
-
-  file
+// Returns UTF-16 with a byte order mark, in which < and > become the two halves of one character.
+fn with_split_character(text: Str) -> List<u8> {
+  units = utf16_of("\u{feff}{text}")
+  units.replace(utf16_of("<"), [0x3c, 0xd8]).replace(utf16_of(">"), [0x33, 0xdf])
 }
 
 test "a file in UTF-16 is written in UTF-16" with scenarios {
-  records = "0 @I1@ INDI|1 DEAT Y|1 NOTE ~|2 CONC ~"
+  records = "0 @I1@ INDI|1 DEAT Y|1 NOTE <|2 CONC >"
   with_tree("", () => {
-    expect run_command("cut - -a I1 -o side.ged", input: utf16_of(file_of(records))).exit_code == 0
-    expect read_file_bytes("side.ged") == utf16_of(output_of(records))
+    expect run_command(
+      "cut - -a I1 -o side.ged",
+      input: with_split_character(file_of(records)),
+    ).exit_code == 0
+    expect read_file_bytes("side.ged") == with_split_character(output_of(records))
   })
 }
 
 test "a file that ends inside a UTF-16 character is refused" with scenarios {
   with_tree("", () => {
-    expect run_command("list -", input: utf16_of(file_of("")) + [0])
+    expect run_command("list -", input: utf16_of("\u{feff}{file_of("")}") + [0])
       == CommandResult { exit_code: 1, stderr: "branch: the file ends inside a UTF-16 character\n" }
   })
 }

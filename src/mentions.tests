@@ -1,11 +1,9 @@
 // Tries names beside every kind of character, in each encoding.
 import unicode
-import ./branch { Selection }
-import ./cut { Cut }
+import ./cuts { cut_of }
 import ./encoding
 import ./gedcom
-import ./samples { test_day }
-import ./tree { Tree }
+import ./samples { utf16_of }
 
 // Returns whether each of a dead man's notes is found to name one of the living.
 fn are_found(
@@ -22,24 +20,9 @@ fn are_found(
     "\n0 TRLR",
   ])
   (_, input) = encoding.decode(if is_utf16 { utf16_of(file.utf8_lossy()) } else { file })
-  tree = Tree.new(gedcom.parse(input).records)
-  mentions = Cut.of_selection(tree, Selection { descendants: [1] }, test_day).mentions
+  mentions = cut_of(gedcom.parse(input)).mentions
   found = Set.of((mentions.get(1) else []).map(mention => mention.at))
   List.filled_by(notes.size, n => found.has(n + 2))
-}
-
-fn utf16_of(text: Str) -> List<u8> {
-  var file = List<u8>()
-  for c in text.chars {
-    if Int(c) < 0x10000 {
-      file.put_le16(u16(Int(c)))
-    } else {
-      file.put_le16(u16(0xd7c0 + Int(c) / 0x400))
-      file.put_le16(u16(0xdc00 + Int(c) % 0x400))
-    }
-  }
-
-  file
 }
 
 // Each of these is what the header calls the encoding, rightly or not, and whether it's UTF-16.

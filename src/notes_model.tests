@@ -1,6 +1,6 @@
 // One dead person's generated notes, whose first lines may be pointers, and a plain model of what
 // cutting them should give. It's written from NOTES.md, and calls none of the program.
-import ./samples { file_of }
+import ./samples { file_of, output_of }
 
 type NoteNumber = Int where 0 <= it < 5
 
@@ -93,7 +93,7 @@ pub fn NotesModel.output(self) -> Text {
     })
   }
 
-  file_of("1 SUBM @X1@|0 @X1@ SUBM|1 NAME Withheld|{@records(@reached(@cited(), whole))}")
+  output_of(@records(@reached(@cited(), whole)))
 }
 
 // Returns the lines that should be reported as broken pointers.

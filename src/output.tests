@@ -1,16 +1,12 @@
-import ./branch { Selection }
+import ./cuts { cut_of }
 import ./gedcom
-import ./samples { file_of, lines_of, test_day }
+import ./samples { file_of, output_of, submitter, test_day, text_of }
 import ./tree { Tree }
 
-// Cuts the descendants of the first record after the header.
 fn written(input: [u8]) -> List<u8> {
   document = gedcom.parse(input)
-  tree = Tree.new(document.records)
-  write(document, Cut.new(tree, branch.members_of(tree, Selection { descendants: [1] }), test_day))
+  write(document, cut_of(document))
 }
-
-const submitter = "1 SUBM @X1@|0 @X1@ SUBM|1 NAME Withheld"
 
 test "the header keeps its format, and nothing about the owner" {
   input = file_of(
@@ -20,7 +16,7 @@ test "the header keeps its format, and nothing about the owner" {
   )
   expect written(input).utf8_lossy() == file_of(
     "1 SOUR Trees|2 VERS 9|1 GEDC|2 VERS 5.5.1"
-      + "|2 FORM LINEAGE-LINKED|1 CHAR ANSEL|{submitter}|0 @I1@ INDI"
+      + "|2 FORM LINEAGE-LINKED|1 CHAR ANSEL|{submitter()}|0 @I1@ INDI"
   )
 }
 
@@ -29,8 +25,8 @@ test "a placeholder's id is replaced if it could be a name" {
     "0 @Ada@ INDI|1 DEAT Y|1 FAMS @AdaAndBob@|0 @Bob@ INDI Bob Lee|0 @X2@ INDI"
       + "|0 @AdaAndBob@ FAM|1 husb @Bob@ |1 CHIL @X2@"
   )
-  expect written(input).utf8_lossy() == file_of(
-    "{submitter}|0 @Ada@ INDI|1 DEAT Y|1 FAMS @X4@"
+  expect written(input).utf8_lossy() == output_of(
+    "0 @Ada@ INDI|1 DEAT Y|1 FAMS @X4@"
       + "|0 @X3@ INDI|0 @X2@ INDI|0 @X4@ FAM|1 HUSB @X3@|1 CHIL @X2@"
   )
 }
@@ -38,17 +34,17 @@ test "a placeholder's id is replaced if it could be a name" {
 test "text on a source's first line is left out only if a living person cites it too" {
   ada = "0 @I1@ INDI|1 DEAT Y|1 SOUR @S1@"
   source = "0 @S1@ SOUR Tim born 1990|1 CONT at Leeds|1 TITL Bible|1 CONC , Yorkshire"
-  expect written(file_of("{ada}|{source}")).utf8_lossy() == file_of("{submitter}|{ada}|{source}")
+  expect written(file_of("{ada}|{source}")).utf8_lossy() == output_of("{ada}|{source}")
   expect written(file_of("{ada}|{source}|0 @I2@ INDI|1 NAME Tim|1 SOUR @S1@")).utf8_lossy()
-    == file_of("{submitter}|{ada}|0 @S1@ SOUR|1 TITL Bible")
+    == output_of("{ada}|0 @S1@ SOUR|1 TITL Bible")
 }
 
 test "a pointer on a record's first line is followed, or left out" {
   ada = "0 @I1@ INDI|1 DEAT Y|1 NOTE @N1@"
   notes = "0 @N1@ NOTE @N2@|0 @N2@ NOTE Kept bees"
-  expect written(file_of("{ada}|{notes}")).utf8_lossy() == file_of("{submitter}|{ada}|{notes}")
+  expect written(file_of("{ada}|{notes}")).utf8_lossy() == output_of("{ada}|{notes}")
   expect written(file_of("{ada}|0 @N1@ NOTE @gone@")).utf8_lossy()
-    == file_of("{submitter}|0 @I1@ INDI|1 DEAT Y")
+    == output_of("0 @I1@ INDI|1 DEAT Y")
 }
 
 test "a note keeps its spaces, its @ signs and a character that's split between lines" {
@@ -61,7 +57,7 @@ test "a note keeps its spaces, its @ signs and a character that's split between 
     "|2 CONT|2 CONT \t|2 CONT @I9@|2 CONT a@@b.example|1 NOTE @N1@|0 @N1@ NOTE |1 CONC 0 TRLR|0 TRLR|",
   ])
   expect written(concat(["0 HEAD|", records]).replace("|", ending))
-    == concat(["0 HEAD|{submitter}|", records]).replace("|", ending)
+    == concat(["0 HEAD|{submitter()}|", records]).replace("|", ending)
 }
 
 // The tests below generate small trees, with loops and one-sided links, and check the output's text
@@ -149,10 +145,10 @@ test "the output has the branch, whole pointers, exact notes and nothing on the 
     expect (record is not none) == people.has(n)
     if people.has(n) and life.is_dead {
       expect output.contains(
-        lines_of("0 @I{n}@ INDI|1 NAME about{n}|{life.lines}|1 NOTE @N{n}@|1 SOUR @S{n}@")
+        text_of("0 @I{n}@ INDI|1 NAME about{n}|{life.lines}|1 NOTE @N{n}@|1 SOUR @S{n}@")
       )
       expect output.contains(
-        lines_of("0 @N{n}@ NOTE about{n} |1 CONC  x|1 CONT|0 @S{n}@ SOUR|1 TITL about{n}")
+        text_of("0 @N{n}@ NOTE about{n} |1 CONC  x|1 CONT|0 @S{n}@ SOUR|1 TITL about{n}")
       )
     } else {
       expect not output.contains("about{n}")

@@ -1,6 +1,6 @@
 // Generated pictures, some written out and some in records, and a plain model of which of them a
 // dead man is sent with. It's written from NOTES.md, and calls none of the program.
-import ./samples { file_of }
+import ./samples { file_of, submitter }
 
 // Only Tom is in the branch. He cites the source.
 table Owner    | start: Str                        | is_withheld: Bool {
@@ -74,5 +74,5 @@ pub fn PicturesModel.output(self) -> Text {
     }
   }
 
-  file_of("1 SUBM @X1@|0 @X1@ SUBM|1 NAME Withheld{@records([:tom, :source], gone)}")
+  file_of("{submitter()}{@records([:tom, :source], gone)}")
 }

@@ -1,17 +1,13 @@
-import ./branch { Selection }
+import ./cuts { cut_of }
 import ./gedcom
-import ./samples { file_of, test_day }
-import ./tree { Tree }
+import ./samples { file_of }
 
 // The branch is one dead person, whose record has these lines from line 4 on. Ann is outside it.
 fn warnings(lines: Str, except: Str = "", drops_mentions: Bool = false) -> List<Text> {
   input = file_of("0 @P@ INDI|1 DEAT Y|{lines}|0 @A@ INDI|1 NAME Ann Marie /Lee/|1 NAME Ann Roy")
   document = gedcom.parse(input)
-  tree = Tree.new(document.records)
-  left_out =
-    Set.of(except.words().map(id => document.person_with_id(id) else panic("the test has them")))
-  cut = Cut.of_selection(tree, Selection { descendants: [1], left_out }, test_day, drops_mentions)
-  describe(tree.records, cut).filter(message => message.starts_with("line"))
+  describe(document.records, cut_of(document, except, drops_mentions))
+    .filter(message => message.starts_with("line"))
 }
 
 test "kept text that names a withheld person is pointed out" {
