@@ -6,12 +6,33 @@ import ./pictures_model { PicturesModel }
 import ./dropping_model { DroppingModel }
 import ./branch_model { Request, BranchModel }
 import ./notes_model { NotesModel }
-import ./samples { file_of, output_of, submitter, text_of, utf16_of }
+import ./samples {
+  dead_tom, dropped_for_ann, file_of, living_ann, output_of, submitter, text_of, utf16_of,
+  wrote_one_person,
+}
 
 // Runs a test's commands on a machine that has these records in tree.ged.
-fn with_tree(records: Str, scene: fn()) {
+pub fn with_tree(records: Str, scene: fn()) {
   scenarios.run(main, autostart: false, files: [("tree.ged", file_of(records))], scene)
 }
+
+// Runs `cut` on these records, which begin at line 3, and checks all that it prints.
+pub fn expect_cut(records: Str, options: Str, expected: Str, messages: [Str]) {
+  with_tree("1 CHAR UTF-8|{records}", () => {
+    expect run_command("cut tree.ged {options}") == CommandResult {
+      stdout: file_of("1 CHAR UTF-8|{submitter()}|{expected}"),
+      stderr: messages.map(message => "branch: {message}\n").join(""),
+    }
+  })
+}
+
+// Returns each warning from its line number on.
+pub fn warnings_in(outcome: CommandResult) -> List<Text> {
+  outcome.stderr.lines()
+    .filter_map(line => line.strip_prefix("branch: line ").map(rest => "{rest}"))
+}
+
+const tom_and_ann = "1 FAMS @F1@|0 @F1@ FAM|1 HUSB @I1@|1 CHIL @I2@"
 
 test "list prints each person, from a file or standard input" with scenarios {
   records = "0 @I1@ INDI|1 NAME Ann\t/Lee/|1 BIRT|2 DATE 1950|1 DEAT Y|0 @F1@ FAM|0 @I2@ INDI"
@@ -177,19 +198,10 @@ test "cut writes the chosen branches" with scenarios {
   })
 }
 
-// Runs `cut` on these records, and checks that it writes exactly the `expected` ones.
-fn expect_cut(records: Str, options: Str, expected: Str) {
-  with_tree(records, () => {
-    outcome = run_command("cut tree.ged {options}")
-    expect outcome.exit_code == 0
-    expect outcome.stdout == output_of(expected)
-  })
-}
-
 test "a parent whose link is marked isn't sent" with scenarios {
   ann = "0 @I1@ INDI|1 NAME Ann /Lee/|1 DEAT Y"
   bob = "0 @I2@ INDI|1 NAME Bob /Hay/|1 DEAT Y|1 FAMS @F1@|0 @F1@ FAM|1 HUSB @I2@|1 CHIL @I1@"
-  expect_cut("{ann}|1 FAMC @F1@|2 RESN confidential|{bob}", "-a I1", ann)
+  expect_cut("{ann}|1 FAMC @F1@|2 RESN confidential|{bob}", "-a I1", ann, [wrote_one_person])
 }
 
 test "records that are sent anyway don't point to each other across a marked link" with scenarios {
@@ -202,6 +214,7 @@ test "records that are sent anyway don't point to each other across a marked lin
       + "|0 @F1@ FAM|1 HUSB @I2@|1 CHIL @I1@|2 RESN privacy|1 CHIL @I3@|1 CHIL @I4@|2 RESN privacy",
     "-d I2 -a I1 -a I4",
     "{ann}|1 DEAT Y|{bob_and_cy}|0 @I4@ INDI|0 @F1@ FAM|1 HUSB @I2@|1 CHIL @I3@",
+    ["wrote 4 people (1 withheld), 1 family and 0 sources"],
   )
 }
 
@@ -211,9 +224,15 @@ test "no partner comes through a marked link, but dates still count across it" w
   may = "0 @I3@ INDI|1 NAME May /Lee/|1 FAMS @F1@"
   records = "{ann}|{bob}|1 FAMS @F1@|2 RESN confidential|{may}"
     + "|0 @F1@ FAM|1 HUSB @I2@|1 WIFE @I3@|1 CHIL @I1@"
-  (start, expected) =
-    each(("I3", "{ann}|{may}|0 @F1@ FAM|1 WIFE @I3@|1 CHIL @I1@"), ("I2", "{bob}"))
-  expect_cut(records, "-d {start}", expected)
+  (start, expected, summary) = each(
+    (
+      "I3",
+      "{ann}|{may}|0 @F1@ FAM|1 WIFE @I3@|1 CHIL @I1@",
+      "wrote 2 people (0 withheld), 1 family and 0 sources",
+    ),
+    ("I2", "{bob}", wrote_one_person),
+  )
+  expect_cut(records, "-d {start}", expected, [summary])
 }
 
 test "relatives aren't found through a marked link, going up or coming down" with scenarios {
@@ -229,6 +248,7 @@ test "relatives aren't found through a marked link, going up or coming down" wit
       + "|0 @F2@ FAM|1 HUSB @I2@|1 CHIL @I6@|0 @F3@ FAM|1 WIFE @I5@|1 CHIL @I7@",
     "-r I1",
     "{ann}|{may_and_cy}|0 @F1@ FAM|1 WIFE @I3@|1 CHIL @I1@|1 CHIL @I4@",
+    ["wrote 3 people (0 withheld), 1 family and 0 sources"],
   )
 }
 
@@ -260,17 +280,17 @@ test "an estranged line is dropped, with a warning where it's still named" with 
 }
 
 test "the dates and the notes of someone who's left out still count" with scenarios {
-  tom = "0 @I1@ INDI|1 NAME Tom /Lee/|1 DEAT Y"
   ann_and_bob = "0 @I3@ INDI|1 NAME Ann /Lee/|1 DEAT Y|1 FAMC @F1@"
     + "|0 @I4@ INDI|1 NAME Bob /Hay/|1 FAMS @F2@"
   expect_cut(
-    "{tom}|1 NOTE @N1@|1 FAMS @F1@"
+    "{dead_tom}|1 NOTE @N1@|1 FAMS @F1@"
       + "|0 @I2@ INDI|1 NAME Rosa /Diaz/|1 BIRT|2 DATE 1960|1 NOTE @N1@|1 FAMS @F1@|{ann_and_bob}"
       + "|0 @I5@ INDI|1 NAME Eve /Hay/|1 DEAT Y|1 BIRT|2 DATE 1850|1 FAMC @F2@"
       + "|0 @F1@ FAM|1 HUSB @I1@|1 WIFE @I2@|1 CHIL @I3@|1 MARR|2 DATE 1982"
       + "|0 @F2@ FAM|1 HUSB @I4@|1 CHIL @I5@|0 @N1@ NOTE They ran a shop",
     "-d I1 -d I4 -x I2 -x I5",
-    "{tom}|1 FAMS @F1@|{ann_and_bob}|0 @F1@ FAM|1 HUSB @I1@|1 CHIL @I3@|0 @F2@ FAM|1 HUSB @I4@",
+    "{dead_tom}|1 FAMS @F1@|{ann_and_bob}|0 @F1@ FAM|1 HUSB @I1@|1 CHIL @I3@|0 @F2@ FAM|1 HUSB @I4@",
+    ["wrote 3 people (0 withheld), 2 families and 0 sources"],
   )
 }
 
@@ -281,6 +301,7 @@ test "a note that's marked as private under a CONC or a CONT isn't sent" with sc
       + "|0 @N1@ NOTE e|1 CONC f|2 RESN privacy|1 CONT g",
     "-a I1",
     "{ann}|1 NOTE c|2 CONT d",
+    [wrote_one_person],
   )
 }
 
@@ -299,13 +320,12 @@ test "a dead man's note that names his living namesake gets a warning" with scen
 }
 
 test "a note whose first line is a broken pointer is left out, with a warning" with scenarios {
-  tom = "0 @I1@ INDI|1 NAME Tom /Lee/|1 DEAT Y"
   escaped = "0 @N2@ NOTE @@tom@@|1 CONT is his handle"
   with_tree(
-    "{tom}|1 NOTE @N1@|1 NOTE @N2@|0 @N1@ NOTE @tom@|1 CONT is his handle|{escaped}",
+    "{dead_tom}|1 NOTE @N1@|1 NOTE @N2@|0 @N1@ NOTE @tom@|1 CONT is his handle|{escaped}",
     () => {
       expect run_command("cut tree.ged -a I1") == CommandResult {
-        stdout: output_of("{tom}|1 NOTE @N2@|{escaped}"),
+        stdout: output_of("{dead_tom}|1 NOTE @N2@|{escaped}"),
         stderr: text_of(
           "branch: line 7: left out a broken pointer, 0 @N1@ NOTE @tom@"
             + "|branch: wrote 1 person (0 withheld), 0 families and 0 sources"
@@ -315,22 +335,8 @@ test "a note whose first line is a broken pointer is left out, with a warning" w
   )
 }
 
-// Runs `cut` on a tree whose header has a CHAR line, as the ticket's did, and checks all it prints.
-fn expect_report(records: Str, options: Str, expected: Str, messages: [Str]) {
-  with_tree("1 CHAR UTF-8|{records}", () => {
-    expect run_command("cut tree.ged {options}") == CommandResult {
-      stdout: output_of(expected).replace("0 HEAD\n", "0 HEAD\n1 CHAR UTF-8\n"),
-      stderr: messages.map(message => "branch: {message}\n").join(""),
-    }
-  })
-}
-
-const ann_lee = "0 @I1@ INDI|1 NAME Ann /Lee/|1 BIRT|2 DATE 1985"
-const tom_and_ann = "1 FAMS @F1@|0 @F1@ FAM|1 HUSB @I2@|1 CHIL @I1@"
-const dropped_for_ann = "this text was dropped, since it seems to name Ann /Lee/, who is withheld"
-
 test "an obituary that names the living is dropped, but only on request" with scenarios {
-  tom = "1 FAMC @F1@|0 @I2@ INDI|1 NAME Tom /Lee/|1 DEAT|2 DATE 9 MAR 2011|1 OCCU Miller"
+  tom = "1 FAMC @F1@|0 @I1@ INDI|1 NAME Tom /Lee/|1 DEAT|2 DATE 9 MAR 2011|1 OCCU Miller"
   obituary = "1 NOTE Obituary: he leaves a daughter, Ann Lee."
   rest = "1 NOTE He kept bees.|{tom_and_ann}"
   (option, expected, warning) = each(
@@ -341,22 +347,22 @@ test "an obituary that names the living is dropped, but only on request" with sc
       "this text was kept, but seems to name Ann /Lee/, who is withheld",
     ),
   )
-  expect_report("{ann_lee}|{tom}|{obituary}|{rest}", "-a I1 {option}", "0 @I1@ INDI|{expected}", [
+  expect_cut("{living_ann}|{tom}|{obituary}|{rest}", "-a I2 {option}", "0 @I2@ INDI|{expected}", [
     "line 13: {warning}",
     "wrote 2 people (1 withheld), 1 family and 0 sources",
   ])
 }
 
 test "what's under a dropped line goes too, with the records that only it led to" with scenarios {
-  tom = "1 FAMC @F1@|0 @I2@ INDI|1 NAME Tom /Lee/|1 DEAT|2 DATE 2011"
+  tom = "1 FAMC @F1@|0 @I1@ INDI|1 NAME Tom /Lee/|1 DEAT|2 DATE 2011"
   burial = "2 SOUR @S2@|3 PAGE Entry 7|1 BURI"
   register = "0 @S2@ SOUR|1 TITL Register of deaths"
-  expect_report(
-    "{ann_lee}|{tom}|2 NOTE He died at home.|3 CONT With him was Ann L|3 CONC ee.|3 CONT He was 80."
+  expect_cut(
+    "{living_ann}|{tom}|2 NOTE He died at home.|3 CONT With him was Ann L|3 CONC ee.|3 CONT He was 80."
       + "|3 SOUR @S1@|3 SOUR @S2@|{burial}|2 NOTE The plot belongs to Ann M. Lee.|{tom_and_ann}"
       + "|0 @S1@ SOUR|1 TITL The Gazette|1 NOTE @N1@|{register}|0 @N1@ NOTE Printed weekly.",
-    "--drop-mentions -d I2",
-    "0 @I1@ INDI|{tom}|{burial}|{tom_and_ann}|{register}",
+    "--drop-mentions -d I1",
+    "0 @I2@ INDI|{tom}|{burial}|{tom_and_ann}|{register}",
     [
       "line 12: {dropped_for_ann}",
       "line 21: {dropped_for_ann}",
@@ -366,14 +372,13 @@ test "what's under a dropped line goes too, with the records that only it led to
 }
 
 test "text that names someone who's left out is dropped" with scenarios {
-  tom = "0 @I1@ INDI|1 NAME Tom /Lee/|1 DEAT Y"
   fond = "1 NOTE He was fond of May Lee.|1 FAMC @F1@"
   may = "0 @I3@ INDI|1 NAME May /Lee/|1 DEAT Y|1 FAMC @F1@|0 @F1@ FAM|1 CHIL @I1@"
-  expect_report(
-    "{tom}|1 NOTE He never forgave Hugh Lee.|{fond}"
+  expect_cut(
+    "{dead_tom}|1 NOTE He never forgave Hugh Lee.|{fond}"
       + "|0 @I2@ INDI|1 NAME Hugh /Lee/|1 DEAT Y|1 FAMC @F1@|{may}|1 CHIL @I2@|1 CHIL @I3@",
     "-r I1 -x I2 --drop-mentions",
-    "{tom}|{fond}|{may}|1 CHIL @I3@",
+    "{dead_tom}|{fond}|{may}|1 CHIL @I3@",
     [
       "line 6: this text was dropped, since it seems to name Hugh /Lee/, who is left out",
       "wrote 2 people (0 withheld), 1 family and 0 sources",
@@ -384,7 +389,7 @@ test "text that names someone who's left out is dropped" with scenarios {
 test "a dead namesake keeps his own name, and a given name alone isn't dropped" with scenarios {
   tom = "0 @I1@ INDI|1 NAME Tom /Lee/|2 GIVN Tom|2 SURN Lee|1 DEAT Y"
   grandson = "1 NOTE It passed to his grandson Tom."
-  expect_report(
+  expect_cut(
     "{tom}|1 NOTE Tom Lee built the mill.|{grandson}|0 @I2@ INDI|1 NAME Tom /Lee/|1 BIRT|2 DATE 2001",
     "-a I1 --drop-mentions",
     "{tom}|{grandson}",
@@ -396,13 +401,13 @@ test "a dead namesake keeps his own name, and a given name alone isn't dropped" 
 }
 
 test "mentions are dropped from a citation, a source and a repository" with scenarios {
-  tom = "0 @I2@ INDI|1 NAME Tom /Lee/|1 DEAT Y|1 SOUR @S1@"
+  tom = "{dead_tom}|1 SOUR @S1@"
   bible = "2 QUAY 2|0 @S1@ SOUR|1 TITL Family Bible"
   repository = "1 REPO @R1@|0 @R1@ REPO|1 NAME Private collection"
-  expect_report(
-    "{ann_lee}|{tom}|2 PAGE As told by Ann Lee|{bible}|1 TEXT Births|2 CONT Ann Lee, 4 June 1985"
+  expect_cut(
+    "{living_ann}|{tom}|2 PAGE As told by Ann Lee|{bible}|1 TEXT Births|2 CONT Ann Lee, 4 June 1985"
       + "|{repository}|1 ADDR c/o Ann Lee|2 CONT 12 Elm Street|2 CITY York",
-    "-a I2 --drop-mentions",
+    "-a I1 --drop-mentions",
     "{tom}|{bible}|{repository}",
     [
       "line 11: {dropped_for_ann}",
@@ -414,23 +419,19 @@ test "mentions are dropped from a citation, a source and a repository" with scen
 }
 
 test "a dropped line still shows that someone has died" with scenarios {
-  tom = "1 FAMC @F1@|0 @I2@ INDI|1 NAME Tom /Lee/|1 BIRT|2 DATE 1931"
-  expect_report(
-    "{ann_lee}|{tom}|1 PROB Granted to Ann Lee|2 DATE 5 MAY 2012|{tom_and_ann}",
-    "-a I1 --drop-mentions",
-    "0 @I1@ INDI|{tom}|{tom_and_ann}",
+  tom = "1 FAMC @F1@|0 @I1@ INDI|1 NAME Tom /Lee/|1 BIRT|2 DATE 1931"
+  expect_cut(
+    "{living_ann}|{tom}|1 PROB Granted to Ann Lee|2 DATE 5 MAY 2012|{tom_and_ann}",
+    "-a I2 --drop-mentions",
+    "0 @I2@ INDI|{tom}|{tom_and_ann}",
     ["line 12: {dropped_for_ann}", "wrote 2 people (1 withheld), 1 family and 0 sources"],
   )
 }
 
-const dead_tom = "0 @I1@ INDI|1 NAME Tom /Lee/|1 DEAT Y"
-const living_ann = "0 @I2@ INDI|1 NAME Ann /Lee/|1 BIRT|2 DATE 1985"
-const wrote_one_person = "wrote 1 person (0 withheld), 0 families and 0 sources"
-
 test "a name is found beside punctuation and spaces that aren't ASCII" with scenarios {
   warnings = List.filled_by(4, n => "line {n + 6}: {dropped_for_ann}")
   others = "1 NOTE He knew Ann Leeß and Éann Lee."
-  expect_report(
+  expect_cut(
     "{dead_tom}|1 NOTE He leaves Ann Lee… of 12 Elm St|1 NOTE «Ann Lee»|1 NOTE Ann Lee¹"
       + "|1 NOTE Told by Ann\u{a0}Lee.|{others}|{living_ann}",
     "-a I1 --drop-mentions",
@@ -442,7 +443,7 @@ test "a name is found beside punctuation and spaces that aren't ASCII" with scen
 test "a name is found in another case, or with its accents apart" with scenarios {
   friend = "1 NOTE «Jose\u{301} Díaz» was his friend."
   dropped = "this text was dropped, since it seems to name"
-  expect_report(
+  expect_cut(
     "{dead_tom}|1 NOTE ROSA DÍAZ|1 NOTE Rosa Di\u{301}az|1 NOTE Иван Петров|{friend}"
       + "|0 @I2@ INDI|1 NAME Rosa /Díaz/|0 @I3@ INDI|1 NAME Иван /ПЕТРОВ/",
     "-a I1 --drop-mentions",
@@ -469,7 +470,7 @@ test "a picture that the living have too isn't sent, whether written out or not"
   baby = "1 OBJE|2 FILE baby.jpg|2 TITL Christening, 1985"
   mill = "1 OBJE|2 FILE mill.jpg"
   note = "1 NOTE From the old album"
-  expect_report(
+  expect_cut(
     "{dead_tom}|{baby}|{mill}|1 OBJE @O1@|1 BURI|2 OBJE|3 FILE grave.jpg|{note}"
       + "|{living_ann}|{baby}|1 OBJE|2 FILE picnic.jpg|1 OBJE @O2@|{note}"
       + "|0 @O1@ OBJE|1 FILE picnic.jpg|0 @O2@ OBJE|1 FILE grave.jpg",
@@ -483,7 +484,7 @@ test "a repository or a picture that's named for the living is dropped whole" wi
   bible = "0 @S1@ SOUR|1 TITL Family Bible"
   mill = "0 @O2@ OBJE|1 FILE mill.jpg"
   warnings = [11, 21, 25, 28].map(number => "line {number}: {dropped_for_ann}")
-  expect_report(
+  expect_cut(
     "{dead_tom}|1 SOUR @S1@|1 OBJE @O1@|1 OBJE @O2@|1 OBJE|2 FILE p/17.jpg|2 TITL With Ann Lee"
       + "|{living_ann}|{bible}|1 REPO @R1@|2 CALN Top shelf"
       + "|0 @R1@ REPO|1 NAME Ann Lee|1 ADDR 4 High St|1 PHON 555|0 @O1@ OBJE|1 FILE Ann_Lee.jpg"
@@ -496,7 +497,7 @@ test "a repository or a picture that's named for the living is dropped whole" wi
 
 test "a record with a made-up tag is left out if it can't keep its first line" with scenarios {
   mill = "0 @Z2@ _STORY|1 TITL The mill"
-  expect_report(
+  expect_cut(
     "{dead_tom}|1 _SEE @Z1@|1 _SEE @Z2@|0 @Z1@ _STORY @gone@|1 TITL The flood|{mill}",
     "-a I1 {each("", "--drop-mentions")}",
     "{dead_tom}|1 _SEE @Z2@|{mill}",
@@ -508,7 +509,7 @@ test "an ancestor keeps a name that has a living person's inside it" with scenar
   mary = "0 @I1@ INDI|1 NAME Mary Ann /Lee/|2 SOUR @S1@"
   death = "1 DEAT|2 DATE 1890"
   register = "0 @S1@ SOUR|1 TITL Register"
-  expect_report(
+  expect_cut(
     "{mary}|2 NOTE Ann Lee found this spelling.|{death}|{living_ann}|{register}",
     "-a I1 --drop-mentions",
     "{mary}|{death}|{register}",
@@ -518,7 +519,7 @@ test "an ancestor keeps a name that has a living person's inside it" with scenar
 
 test "other text in a NAME is still a mention" with scenarios {
   maria = "0 @I1@ INDI|1 NAME Maria /Garcia Lopez/"
-  expect_report(
+  expect_cut(
     "{maria}|1 NAME Mia /Garcia/ mother of Ann Lee|1 DEAT Y|{living_ann}"
       + "|0 @I3@ INDI|1 NAME Maria /Garcia/",
     "-a I1 --drop-mentions",
@@ -555,7 +556,7 @@ test "line endings and a note's spaces are kept, but not indentation or blank li
   note = "1 NOTE  He sold the hon|2 CONC ey  at |2 CONC the market.|2 CONT"
     + "|2 CONT   Write to mill@@farm"
   input = file_of("1 CHAR UTF-8||0 @I1@ INDI|  1 NAME Tom /Lee/|\t1 DEAT Y|{note}")
-  expected = output_of("{dead_tom}|{note}").replace("0 HEAD\n", "0 HEAD\n1 CHAR UTF-8\n")
+  expected = file_of("1 CHAR UTF-8|{submitter()}|{dead_tom}|{note}")
   with_tree("", () => {
     expect run_command("cut - -a I1", input: input.replace("\n", "\r\n")) == CommandResult {
       stdout: expected.replace("\n", "\r\n"),
@@ -568,7 +569,7 @@ test "a source that the living cite too keeps only what identifies it" with scen
   tom = "{dead_tom}|1 SOUR @S1@|2 PAGE Flyleaf"
   title = "1 TITL Family|2 CONC  Bible"
   library = "0 @R1@ REPO|1 NAME York Library"
-  expect_report(
+  expect_cut(
     "{tom}|{living_ann}|2 SOUR @S1@|0 @S1@ SOUR Ann, born 4 June 1985|{title}|2 NOTE Kept by Ann"
       + "|1 AUTH Edith Marsh|1 TEXT Births|2 CONT Ann, 1985|1 REPO @R1@|2 CALN Top shelf"
       + "|2 NOTE Ring first|1 NOTE @N1@|{library}|0 @N1@ NOTE Lent in 2020",
@@ -599,7 +600,7 @@ test "list gives the latest birth that each kind of date allows" with scenarios 
 
 test "sharing takes every copy of a picture's files, and a mark only its own copy" with scenarios {
   mill = "1 OBJE|2 FILE mill.jpg"
-  expect_report(
+  expect_cut(
     "{dead_tom}|1 OBJE @O1@|{mill}|1 OBJE|2 FILE ba|3 CONC by|4 CONC .jpg|2 FILE picnic.jpg"
       + "|2 NOTE @N1@|1 OBJE @O2@|1 NOTE @N1@|{living_ann}|1 OBJE|2 FILE baby.jpg"
       + "|0 @O1@ OBJE|1 FILE mill.jpg|1 RESN privacy|0 @O2@ OBJE|1 FILE picnic.jpg"
@@ -613,7 +614,7 @@ test "sharing takes every copy of a picture's files, and a mark only its own cop
 test "a dropped title takes one copy of a picture, and a first line takes a NAME" with scenarios {
   mill = "1 OBJE|2 FILE 17.jpg|2 TITL The mill|1 FAMS @F1@"
   family = "1 FAMS @F1@|0 @F1@ FAM|1 HUSB @I1@|1 WIFE @I3@|1 MARR|2 DATE 1980"
-  expect_report(
+  expect_cut(
     "{dead_tom}|1 OBJE|2 FILE 17.jpg|2 TITL With Ann Lee|{mill}|{living_ann}"
       + "|0 @I3@ INDI mother of Ann Lee|1 NAME Rosa /Diaz/|1 DEAT Y|{family}",
     "-d I1 --drop-mentions",
@@ -685,11 +686,6 @@ test "generated pictures are sent unless the living have them too" (model: Pictu
   with_tree("", () => {
     expect run_command("cut - -a I1 {option}", input: model.input()).stdout == model.output()
   })
-}
-
-fn warnings_in(outcome: CommandResult) -> List<Text> {
-  outcome.stderr.lines()
-    .filter_map(line => line.strip_prefix("branch: line ").map(rest => "{rest}"))
 }
 
 test "just the generated text that gets a warning is dropped, with the same warnings" (

@@ -4,6 +4,14 @@ import ./dates { Day }
 
 pub const test_day = Day { year: 2027, month: 1, day: 6 }
 
+pub const dead_tom = "0 @I1@ INDI|1 NAME Tom /Lee/|1 DEAT Y"
+pub const living_ann = "0 @I2@ INDI|1 NAME Ann /Lee/|1 BIRT|2 DATE 1985"
+
+pub const dropped_for_ann =
+  "this text was dropped, since it seems to name Ann /Lee/, who is withheld"
+
+pub const wrote_one_person = "wrote 1 person (0 withheld), 0 families and 0 sources"
+
 // Turns "0 @I1@ INDI|1 NAME Ann" into lines.
 pub fn text_of(compact: Str) -> Text { compact.replace("|", "\n") + "\n" }
 
