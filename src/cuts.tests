@@ -2,7 +2,8 @@
 import ./branch { Selection }
 import ./cut { Cut }
 import ./gedcom { Document, RecordId }
-import ./samples { test_day }
+import ./report
+import ./samples { file_of, test_day }
 import ./tree { Tree }
 
 // `ids` has spaces between them.
@@ -14,4 +15,13 @@ pub fn records_named(document: Document, ids: Str) -> List<RecordId> {
 pub fn cut_of(document: Document, except: Str = "", drops_mentions: Bool = false) -> Cut {
   selection = Selection { descendants: [1], left_out: Set.of(records_named(document, except)) }
   Cut.of_selection(Tree.new(document.records), selection, test_day, drops_mentions)
+}
+
+// Returns the warnings for a branch of one dead person, whose record has these lines from line 4
+// on. Ann, who may be living, is outside it.
+pub fn warnings_for(lines: Str, except: Str = "", drops_mentions: Bool = false) -> List<Text> {
+  input = file_of("0 @P@ INDI|1 DEAT Y|{lines}|0 @A@ INDI|1 NAME Ann Marie /Lee/|1 NAME Ann Roy")
+  document = gedcom.parse(input)
+  report.describe(document.records, cut_of(document, except, drops_mentions))
+    .filter(message => message.starts_with("line"))
 }

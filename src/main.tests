@@ -2,10 +2,10 @@
 import server/scenarios {
   CommandResult, check_all_or_nothing, read_file, read_file_bytes, run_command,
 }
-import ./pictures_model { PicturesModel }
+import ./branch_model { BranchModel, Request }
 import ./dropping_model { DroppingModel }
-import ./branch_model { Request, BranchModel }
 import ./notes_model { NotesModel }
+import ./pictures_model { PicturesModel }
 import ./samples {
   dead_tom, dropped_for_ann, file_of, living_ann, output_of, submitter, text_of, utf16_of,
   wrote_one_person,
@@ -305,20 +305,6 @@ test "a note that's marked as private under a CONC or a CONT isn't sent" with sc
   )
 }
 
-test "a dead man's note that names his living namesake gets a warning" with scenarios {
-  tom = "0 @I1@ INDI|1 NAME Tom /Lee/|1 DEAT Y|1 NOTE He leaves Tom Lee Jr of 4 Elm St|1 FAMS @F1@"
-  family = "1 FAMC @F1@|0 @F1@ FAM|1 HUSB @I1@|1 CHIL @I2@"
-  with_tree("{tom}|0 @I2@ INDI|1 NAME Tom /Lee/ Jr|1 BIRT|2 DATE 1970|{family}", () => {
-    expect run_command("cut tree.ged -d I1") == CommandResult {
-      stdout: output_of("{tom}|0 @I2@ INDI|{family}"),
-      stderr: text_of(
-        "branch: line 5: this text was kept, but seems to name Tom /Lee/ Jr, who is withheld"
-          + "|branch: wrote 2 people (1 withheld), 1 family and 0 sources"
-      ),
-    }
-  })
-}
-
 test "a note whose first line is a broken pointer is left out, with a warning" with scenarios {
   escaped = "0 @N2@ NOTE @@tom@@|1 CONT is his handle"
   with_tree(
@@ -428,44 +414,6 @@ test "a dropped line still shows that someone has died" with scenarios {
   )
 }
 
-test "a name is found beside punctuation and spaces that aren't ASCII" with scenarios {
-  warnings = List.filled_by(4, n => "line {n + 6}: {dropped_for_ann}")
-  others = "1 NOTE He knew Ann Leeß and Éann Lee."
-  expect_cut(
-    "{dead_tom}|1 NOTE He leaves Ann Lee… of 12 Elm St|1 NOTE «Ann Lee»|1 NOTE Ann Lee¹"
-      + "|1 NOTE Told by Ann\u{a0}Lee.|{others}|{living_ann}",
-    "-a I1 --drop-mentions",
-    "{dead_tom}|{others}",
-    warnings + ["{wrote_one_person}"],
-  )
-}
-
-test "a name is found in another case, or with its accents apart" with scenarios {
-  friend = "1 NOTE «Jose\u{301} Díaz» was his friend."
-  dropped = "this text was dropped, since it seems to name"
-  expect_cut(
-    "{dead_tom}|1 NOTE ROSA DÍAZ|1 NOTE Rosa Di\u{301}az|1 NOTE Иван Петров|{friend}"
-      + "|0 @I2@ INDI|1 NAME Rosa /Díaz/|0 @I3@ INDI|1 NAME Иван /ПЕТРОВ/",
-    "-a I1 --drop-mentions",
-    "{dead_tom}|{friend}",
-    [
-      "line 6: {dropped} Rosa /Díaz/, who is withheld",
-      "line 7: {dropped} Rosa /Díaz/, who is withheld",
-      "line 8: {dropped} Иван /ПЕТРОВ/, who is withheld",
-      wrote_one_person,
-    ],
-  )
-}
-
-test "a name is found beside Windows-1252's apostrophe" with scenarios {
-  input = file_of("1 CHAR ANSI|{dead_tom}|1 NOTE Ann Lee~s house|{living_ann}")
-  with_tree("", () => {
-    outcome = run_command("cut - -a I1 --drop-mentions", input: input.bytes.replace("~", [0x92]))
-    expect warnings_in(outcome) == ["6: {dropped_for_ann}"]
-    expect not outcome.stdout.contains("Ann")
-  })
-}
-
 test "a picture that the living have too isn't sent, whether written out or not" with scenarios {
   baby = "1 OBJE|2 FILE baby.jpg|2 TITL Christening, 1985"
   mill = "1 OBJE|2 FILE mill.jpg"
@@ -502,29 +450,6 @@ test "a record with a made-up tag is left out if it can't keep its first line" w
     "-a I1 {each("", "--drop-mentions")}",
     "{dead_tom}|1 _SEE @Z2@|{mill}",
     ["line 8: left out a broken pointer, 0 @Z1@ _STORY @gone@", wrote_one_person],
-  )
-}
-
-test "an ancestor keeps a name that has a living person's inside it" with scenarios {
-  mary = "0 @I1@ INDI|1 NAME Mary Ann /Lee/|2 SOUR @S1@"
-  death = "1 DEAT|2 DATE 1890"
-  register = "0 @S1@ SOUR|1 TITL Register"
-  expect_cut(
-    "{mary}|2 NOTE Ann Lee found this spelling.|{death}|{living_ann}|{register}",
-    "-a I1 --drop-mentions",
-    "{mary}|{death}|{register}",
-    ["line 6: {dropped_for_ann}", "wrote 1 person (0 withheld), 0 families and 1 source"],
-  )
-}
-
-test "other text in a NAME is still a mention" with scenarios {
-  maria = "0 @I1@ INDI|1 NAME Maria /Garcia Lopez/"
-  expect_cut(
-    "{maria}|1 NAME Mia /Garcia/ mother of Ann Lee|1 DEAT Y|{living_ann}"
-      + "|0 @I3@ INDI|1 NAME Maria /Garcia/",
-    "-a I1 --drop-mentions",
-    "{maria}|1 DEAT Y",
-    ["line 5: {dropped_for_ann}", wrote_one_person],
   )
 }
 
