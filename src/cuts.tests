@@ -25,3 +25,21 @@ pub fn warnings_for(lines: Str, except: Str = "", drops_mentions: Bool = false) 
   report.describe(document.records, cut_of(document, except, drops_mentions))
     .filter(message => message.starts_with("line"))
 }
+
+// Cuts @P@'s descendants, and returns the lines that are taken from the input. If a record's first
+// line isn't one of them, it's shown as its id in brackets.
+pub fn lines_sent(records: Str, drops_mentions: Bool = false) -> Text {
+  input = file_of("0 @P@ INDI|{records}")
+  document = gedcom.parse(input)
+  cut = cut_of(document, drops_mentions: drops_mentions)
+  var lines = List<Text>()
+  for id, record in document.records {
+    is_sent = cut.extract.get(id) else continue
+    if not is_sent[0] { lines.push("[{(record.id else []).utf8_lossy()}]") }
+    for at, line in record.lines {
+      if is_sent[at] { lines.push(line.raw.utf8_lossy()) }
+    }
+  }
+
+  lines.join("|").trim_prefix("0 @P@ INDI|")
+}

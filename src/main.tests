@@ -3,12 +3,10 @@ import server/scenarios {
   CommandResult, check_all_or_nothing, read_file, read_file_bytes, run_command,
 }
 import ./branch_model { BranchModel, Request }
-import ./dropping_model { DroppingModel }
 import ./notes_model { NotesModel }
 import ./pictures_model { PicturesModel }
 import ./samples {
-  dead_tom, dropped_for_ann, file_of, living_ann, output_of, submitter, text_of, utf16_of,
-  wrote_one_person,
+  dead_tom, file_of, living_ann, output_of, submitter, text_of, utf16_of, wrote_one_person,
 }
 
 // Runs a test's commands on a machine that has these records in tree.ged.
@@ -31,8 +29,6 @@ pub fn warnings_in(outcome: CommandResult) -> List<Text> {
   outcome.stderr.lines()
     .filter_map(line => line.strip_prefix("branch: line ").map(rest => "{rest}"))
 }
-
-const tom_and_ann = "1 FAMS @F1@|0 @F1@ FAM|1 HUSB @I1@|1 CHIL @I2@"
 
 test "list prints each person, from a file or standard input" with scenarios {
   records = "0 @I1@ INDI|1 NAME Ann\t/Lee/|1 BIRT|2 DATE 1950|1 DEAT Y|0 @F1@ FAM|0 @I2@ INDI"
@@ -321,99 +317,6 @@ test "a note whose first line is a broken pointer is left out, with a warning" w
   )
 }
 
-test "an obituary that names the living is dropped, but only on request" with scenarios {
-  tom = "1 FAMC @F1@|0 @I1@ INDI|1 NAME Tom /Lee/|1 DEAT|2 DATE 9 MAR 2011|1 OCCU Miller"
-  obituary = "1 NOTE Obituary: he leaves a daughter, Ann Lee."
-  rest = "1 NOTE He kept bees.|{tom_and_ann}"
-  (option, expected, warning) = each(
-    ("--drop-mentions", "{tom}|{rest}", "{dropped_for_ann}"),
-    (
-      "",
-      "{tom}|{obituary}|{rest}",
-      "this text was kept, but seems to name Ann /Lee/, who is withheld",
-    ),
-  )
-  expect_cut("{living_ann}|{tom}|{obituary}|{rest}", "-a I2 {option}", "0 @I2@ INDI|{expected}", [
-    "line 13: {warning}",
-    "wrote 2 people (1 withheld), 1 family and 0 sources",
-  ])
-}
-
-test "what's under a dropped line goes too, with the records that only it led to" with scenarios {
-  tom = "1 FAMC @F1@|0 @I1@ INDI|1 NAME Tom /Lee/|1 DEAT|2 DATE 2011"
-  burial = "2 SOUR @S2@|3 PAGE Entry 7|1 BURI"
-  register = "0 @S2@ SOUR|1 TITL Register of deaths"
-  expect_cut(
-    "{living_ann}|{tom}|2 NOTE He died at home.|3 CONT With him was Ann L|3 CONC ee.|3 CONT He was 80."
-      + "|3 SOUR @S1@|3 SOUR @S2@|{burial}|2 NOTE The plot belongs to Ann M. Lee.|{tom_and_ann}"
-      + "|0 @S1@ SOUR|1 TITL The Gazette|1 NOTE @N1@|{register}|0 @N1@ NOTE Printed weekly.",
-    "--drop-mentions -d I1",
-    "0 @I2@ INDI|{tom}|{burial}|{tom_and_ann}|{register}",
-    [
-      "line 12: {dropped_for_ann}",
-      "line 21: {dropped_for_ann}",
-      "wrote 2 people (1 withheld), 1 family and 1 source",
-    ],
-  )
-}
-
-test "text that names someone who's left out is dropped" with scenarios {
-  fond = "1 NOTE He was fond of May Lee.|1 FAMC @F1@"
-  may = "0 @I3@ INDI|1 NAME May /Lee/|1 DEAT Y|1 FAMC @F1@|0 @F1@ FAM|1 CHIL @I1@"
-  expect_cut(
-    "{dead_tom}|1 NOTE He never forgave Hugh Lee.|{fond}"
-      + "|0 @I2@ INDI|1 NAME Hugh /Lee/|1 DEAT Y|1 FAMC @F1@|{may}|1 CHIL @I2@|1 CHIL @I3@",
-    "-r I1 -x I2 --drop-mentions",
-    "{dead_tom}|{fond}|{may}|1 CHIL @I3@",
-    [
-      "line 6: this text was dropped, since it seems to name Hugh /Lee/, who is left out",
-      "wrote 2 people (0 withheld), 1 family and 0 sources",
-    ],
-  )
-}
-
-test "a dead namesake keeps his own name, and a given name alone isn't dropped" with scenarios {
-  tom = "0 @I1@ INDI|1 NAME Tom /Lee/|2 GIVN Tom|2 SURN Lee|1 DEAT Y"
-  grandson = "1 NOTE It passed to his grandson Tom."
-  expect_cut(
-    "{tom}|1 NOTE Tom Lee built the mill.|{grandson}|0 @I2@ INDI|1 NAME Tom /Lee/|1 BIRT|2 DATE 2001",
-    "-a I1 --drop-mentions",
-    "{tom}|{grandson}",
-    [
-      "line 8: this text was dropped, since it seems to name Tom /Lee/, who is withheld",
-      "wrote 1 person (0 withheld), 0 families and 0 sources",
-    ],
-  )
-}
-
-test "mentions are dropped from a citation, a source and a repository" with scenarios {
-  tom = "{dead_tom}|1 SOUR @S1@"
-  bible = "2 QUAY 2|0 @S1@ SOUR|1 TITL Family Bible"
-  repository = "1 REPO @R1@|0 @R1@ REPO|1 NAME Private collection"
-  expect_cut(
-    "{living_ann}|{tom}|2 PAGE As told by Ann Lee|{bible}|1 TEXT Births|2 CONT Ann Lee, 4 June 1985"
-      + "|{repository}|1 ADDR c/o Ann Lee|2 CONT 12 Elm Street|2 CITY York",
-    "-a I1 --drop-mentions",
-    "{tom}|{bible}|{repository}",
-    [
-      "line 11: {dropped_for_ann}",
-      "line 15: {dropped_for_ann}",
-      "line 20: {dropped_for_ann}",
-      "wrote 1 person (0 withheld), 0 families and 1 source",
-    ],
-  )
-}
-
-test "a dropped line still shows that someone has died" with scenarios {
-  tom = "1 FAMC @F1@|0 @I1@ INDI|1 NAME Tom /Lee/|1 BIRT|2 DATE 1931"
-  expect_cut(
-    "{living_ann}|{tom}|1 PROB Granted to Ann Lee|2 DATE 5 MAY 2012|{tom_and_ann}",
-    "-a I2 --drop-mentions",
-    "0 @I2@ INDI|{tom}|{tom_and_ann}",
-    ["line 12: {dropped_for_ann}", "wrote 2 people (1 withheld), 1 family and 0 sources"],
-  )
-}
-
 test "a picture that the living have too isn't sent, whether written out or not" with scenarios {
   baby = "1 OBJE|2 FILE baby.jpg|2 TITL Christening, 1985"
   mill = "1 OBJE|2 FILE mill.jpg"
@@ -425,21 +328,6 @@ test "a picture that the living have too isn't sent, whether written out or not"
     "-a I1",
     "{dead_tom}|{mill}|1 BURI|{note}",
     [wrote_one_person],
-  )
-}
-
-test "a repository or a picture that's named for the living is dropped whole" with scenarios {
-  bible = "0 @S1@ SOUR|1 TITL Family Bible"
-  mill = "0 @O2@ OBJE|1 FILE mill.jpg"
-  warnings = [11, 21, 25, 28].map(number => "line {number}: {dropped_for_ann}")
-  expect_cut(
-    "{dead_tom}|1 SOUR @S1@|1 OBJE @O1@|1 OBJE @O2@|1 OBJE|2 FILE p/17.jpg|2 TITL With Ann Lee"
-      + "|{living_ann}|{bible}|1 REPO @R1@|2 CALN Top shelf"
-      + "|0 @R1@ REPO|1 NAME Ann Lee|1 ADDR 4 High St|1 PHON 555|0 @O1@ OBJE|1 FILE Ann_Lee.jpg"
-      + "|{mill}|1 NOTE Scanned by Ann Lee",
-    "-a I1 --drop-mentions",
-    "{dead_tom}|1 SOUR @S1@|1 OBJE @O2@|{bible}|{mill}",
-    warnings + ["wrote 1 person (0 withheld), 0 families and 1 source"],
   )
 }
 
@@ -536,22 +424,6 @@ test "sharing takes every copy of a picture's files, and a mark only its own cop
   )
 }
 
-test "a dropped title takes one copy of a picture, and a first line takes a NAME" with scenarios {
-  mill = "1 OBJE|2 FILE 17.jpg|2 TITL The mill|1 FAMS @F1@"
-  family = "1 FAMS @F1@|0 @F1@ FAM|1 HUSB @I1@|1 WIFE @I3@|1 MARR|2 DATE 1980"
-  expect_cut(
-    "{dead_tom}|1 OBJE|2 FILE 17.jpg|2 TITL With Ann Lee|{mill}|{living_ann}"
-      + "|0 @I3@ INDI mother of Ann Lee|1 NAME Rosa /Diaz/|1 DEAT Y|{family}",
-    "-d I1 --drop-mentions",
-    "{dead_tom}|{mill}|0 @I3@ INDI|{family}",
-    [
-      "line 8: {dropped_for_ann}",
-      "line 17: {dropped_for_ann}",
-      "wrote 2 people (0 withheld), 1 family and 0 sources",
-    ],
-  )
-}
-
 test "a tree that's cut short isn't cut" with scenarios {
   with_tree("", () => {
     expect run_command("cut - -a I1", input: text_of("0 HEAD|1 CHAR UTF-8|{dead_tom}"))
@@ -610,24 +482,6 @@ test "generated pictures are sent unless the living have them too" (model: Pictu
   option = each("", "--drop-mentions")
   with_tree("", () => {
     expect run_command("cut - -a I1 {option}", input: model.input()).stdout == model.output()
-  })
-}
-
-test "just the generated text that gets a warning is dropped, with the same warnings" (
-  model: DroppingModel,
-) with scenarios {
-  with_tree("", () => {
-    warnings = warnings_in(run_command("cut - -d R0", input: model.input()))
-    warned = warnings.map(warning => warning.cut(':').0.to_int() else panic("it has a number"))
-    outcome = run_command("cut - -d R0 --drop-mentions", input: model.input())
-    expect outcome.stdout == model.output(warned)
-    expect warnings_in(outcome)
-      == warnings.map(warning => warning.replace("was kept, but", "was dropped, since it"))
-
-    // Nothing that's left would get a warning.
-    with_ann = outcome.stdout.replace("0 TRLR", "0 @R6@ INDI\n1 NAME Ann /Lee/\n0 TRLR")
-    again = run_command("cut - -d R0", input: with_ann)
-    expect again.exit_code == 0 and warnings_in(again).is_empty()
   })
 }
 
