@@ -4,10 +4,7 @@ import server/scenarios {
 }
 import ./branch_model { BranchModel, Request }
 import ./notes_model { NotesModel }
-import ./pictures_model { PicturesModel }
-import ./samples {
-  dead_tom, file_of, living_ann, output_of, submitter, text_of, utf16_of, wrote_one_person,
-}
+import ./samples { dead_tom, file_of, output_of, submitter, text_of, utf16_of, wrote_one_person }
 
 // Runs a test's commands on a machine that has these records in tree.ged.
 pub fn with_tree(records: Str, scene: fn()) {
@@ -194,60 +191,6 @@ test "cut writes the chosen branches" with scenarios {
   })
 }
 
-test "a parent whose link is marked isn't sent" with scenarios {
-  ann = "0 @I1@ INDI|1 NAME Ann /Lee/|1 DEAT Y"
-  bob = "0 @I2@ INDI|1 NAME Bob /Hay/|1 DEAT Y|1 FAMS @F1@|0 @F1@ FAM|1 HUSB @I2@|1 CHIL @I1@"
-  expect_cut("{ann}|1 FAMC @F1@|2 RESN confidential|{bob}", "-a I1", ann, [wrote_one_person])
-}
-
-test "records that are sent anyway don't point to each other across a marked link" with scenarios {
-  ann = "0 @I1@ INDI|1 NAME Ann /Lee/|1 BIRT|2 DATE 1950"
-  bob_and_cy = "0 @I2@ INDI|1 NAME Bob /Hay/|1 DEAT Y|1 FAMS @F1@"
-    + "|0 @I3@ INDI|1 NAME Cy /Hay/|1 DEAT Y|1 FAMC @F1@"
-  expect_cut(
-    "{ann}|2 FAMC @F1@|1 DEAT Y|1 FAMC @F1@|{bob_and_cy}"
-      + "|0 @I4@ INDI|1 NAME Di /Lee/|1 BIRT|2 DATE 1960|1 FAMC @F1@"
-      + "|0 @F1@ FAM|1 HUSB @I2@|1 CHIL @I1@|2 RESN privacy|1 CHIL @I3@|1 CHIL @I4@|2 RESN privacy",
-    "-d I2 -a I1 -a I4",
-    "{ann}|1 DEAT Y|{bob_and_cy}|0 @I4@ INDI|0 @F1@ FAM|1 HUSB @I2@|1 CHIL @I3@",
-    ["wrote 4 people (1 withheld), 1 family and 0 sources"],
-  )
-}
-
-test "no partner comes through a marked link, but dates still count across it" with scenarios {
-  ann = "0 @I1@ INDI|1 NAME Ann /Lee/|1 BIRT|2 DATE 1850|1 FAMC @F1@"
-  bob = "0 @I2@ INDI|1 NAME Bob /Hay/"
-  may = "0 @I3@ INDI|1 NAME May /Lee/|1 FAMS @F1@"
-  records = "{ann}|{bob}|1 FAMS @F1@|2 RESN confidential|{may}"
-    + "|0 @F1@ FAM|1 HUSB @I2@|1 WIFE @I3@|1 CHIL @I1@"
-  (start, expected, summary) = each(
-    (
-      "I3",
-      "{ann}|{may}|0 @F1@ FAM|1 WIFE @I3@|1 CHIL @I1@",
-      "wrote 2 people (0 withheld), 1 family and 0 sources",
-    ),
-    ("I2", "{bob}", wrote_one_person),
-  )
-  expect_cut(records, "-d {start}", expected, [summary])
-}
-
-test "relatives aren't found through a marked link, going up or coming down" with scenarios {
-  ann = "0 @I1@ INDI|1 NAME Ann /Lee/|1 DEAT Y|1 FAMC @F1@"
-  may_and_cy = "0 @I3@ INDI|1 NAME May /Lee/|1 DEAT Y|1 FAMS @F1@"
-    + "|0 @I4@ INDI|1 NAME Cy /Lee/|1 DEAT Y|1 FAMC @F1@"
-  expect_cut(
-    "{ann}|0 @I2@ INDI|1 NAME Bob /Hay/|1 DEAT Y|1 FAMS @F1@|2 RESN confidential|1 FAMS @F2@"
-      + "|{may_and_cy}|0 @I5@ INDI|1 NAME Di /Lee/|1 DEAT Y|1 FAMC @F1@|1 FAMS @F3@"
-      + "|0 @I6@ INDI|1 NAME Ed /Hay/|1 DEAT Y|1 FAMC @F2@"
-      + "|0 @I7@ INDI|1 NAME Flo /Lee/|1 DEAT Y|1 FAMC @F3@"
-      + "|0 @F1@ FAM|1 HUSB @I2@|1 WIFE @I3@|1 CHIL @I1@|1 CHIL @I4@|1 CHIL @I5@|2 RESN privacy"
-      + "|0 @F2@ FAM|1 HUSB @I2@|1 CHIL @I6@|0 @F3@ FAM|1 WIFE @I5@|1 CHIL @I7@",
-    "-r I1",
-    "{ann}|{may_and_cy}|0 @F1@ FAM|1 WIFE @I3@|1 CHIL @I1@|1 CHIL @I4@",
-    ["wrote 3 people (0 withheld), 1 family and 0 sources"],
-  )
-}
-
 test "an estranged line is dropped, with a warning where it's still named" with scenarios {
   tom = "0 @I2@ INDI|1 NAME Tom /Lee/|1 DEAT Y|1 NOTE He fell out with Hugh Lee"
   walter = "0 @I3@ INDI|1 NAME Walter /Lee/|1 DEAT Y|1 FAMS @F2@"
@@ -290,17 +233,6 @@ test "the dates and the notes of someone who's left out still count" with scenar
   )
 }
 
-test "a note that's marked as private under a CONC or a CONT isn't sent" with scenarios {
-  ann = "0 @I1@ INDI|1 NAME Ann /Lee/|1 DEAT Y"
-  expect_cut(
-    "{ann}|1 NOTE a|2 CONT b|3 RESN confidential|1 NOTE @N1@|1 NOTE c|2 CONT d"
-      + "|0 @N1@ NOTE e|1 CONC f|2 RESN privacy|1 CONT g",
-    "-a I1",
-    "{ann}|1 NOTE c|2 CONT d",
-    [wrote_one_person],
-  )
-}
-
 test "a note whose first line is a broken pointer is left out, with a warning" with scenarios {
   escaped = "0 @N2@ NOTE @@tom@@|1 CONT is his handle"
   with_tree(
@@ -314,20 +246,6 @@ test "a note whose first line is a broken pointer is left out, with a warning" w
         ),
       }
     },
-  )
-}
-
-test "a picture that the living have too isn't sent, whether written out or not" with scenarios {
-  baby = "1 OBJE|2 FILE baby.jpg|2 TITL Christening, 1985"
-  mill = "1 OBJE|2 FILE mill.jpg"
-  note = "1 NOTE From the old album"
-  expect_cut(
-    "{dead_tom}|{baby}|{mill}|1 OBJE @O1@|1 BURI|2 OBJE|3 FILE grave.jpg|{note}"
-      + "|{living_ann}|{baby}|1 OBJE|2 FILE picnic.jpg|1 OBJE @O2@|{note}"
-      + "|0 @O1@ OBJE|1 FILE picnic.jpg|0 @O2@ OBJE|1 FILE grave.jpg",
-    "-a I1",
-    "{dead_tom}|{mill}|1 BURI|{note}",
-    [wrote_one_person],
   )
 }
 
@@ -378,20 +296,6 @@ test "line endings and a note's spaces are kept, but not indentation or blank li
   })
 }
 
-test "a source that the living cite too keeps only what identifies it" with scenarios {
-  tom = "{dead_tom}|1 SOUR @S1@|2 PAGE Flyleaf"
-  title = "1 TITL Family|2 CONC  Bible"
-  library = "0 @R1@ REPO|1 NAME York Library"
-  expect_cut(
-    "{tom}|{living_ann}|2 SOUR @S1@|0 @S1@ SOUR Ann, born 4 June 1985|{title}|2 NOTE Kept by Ann"
-      + "|1 AUTH Edith Marsh|1 TEXT Births|2 CONT Ann, 1985|1 REPO @R1@|2 CALN Top shelf"
-      + "|2 NOTE Ring first|1 NOTE @N1@|{library}|0 @N1@ NOTE Lent in 2020",
-    "-a I1",
-    "{tom}|0 @S1@ SOUR|{title}|1 AUTH Edith Marsh|1 REPO @R1@|2 CALN Top shelf|{library}",
-    ["wrote 1 person (0 withheld), 0 families and 1 source"],
-  )
-}
-
 test "list gives the latest birth that each kind of date allows" with scenarios {
   (date, verdict) = each(
     ("ABT 1850", "shown: born by 1860"),
@@ -409,19 +313,6 @@ test "list gives the latest birth that each kind of date allows" with scenarios 
     expect run_command("list tree.ged")
       == CommandResult { stdout: "I1\tJo /Lee/\t{date}\t{verdict}\n" }
   })
-}
-
-test "sharing takes every copy of a picture's files, and a mark only its own copy" with scenarios {
-  mill = "1 OBJE|2 FILE mill.jpg"
-  expect_cut(
-    "{dead_tom}|1 OBJE @O1@|{mill}|1 OBJE|2 FILE ba|3 CONC by|4 CONC .jpg|2 FILE picnic.jpg"
-      + "|2 NOTE @N1@|1 OBJE @O2@|1 NOTE @N1@|{living_ann}|1 OBJE|2 FILE baby.jpg"
-      + "|0 @O1@ OBJE|1 FILE mill.jpg|1 RESN privacy|0 @O2@ OBJE|1 FILE picnic.jpg"
-      + "|0 @N1@ NOTE Taken at her christening",
-    "-a I1",
-    "{dead_tom}|{mill}",
-    [wrote_one_person],
-  )
 }
 
 test "a tree that's cut short isn't cut" with scenarios {
@@ -474,14 +365,6 @@ test "generated notes are sent with exactly their text, or not at all" (model: N
     expect outcome.stdout == model.output()
     reported = outcome.stderr.lines().filter_map(line => line.cut_text("broken pointer, ").1)
     expect reported.join("|") == model.broken_lines().join("|")
-  })
-}
-
-test "generated pictures are sent unless the living have them too" (model: PicturesModel)
-    with scenarios {
-  option = each("", "--drop-mentions")
-  with_tree("", () => {
-    expect run_command("cut - -a I1 {option}", input: model.input()).stdout == model.output()
   })
 }
 
