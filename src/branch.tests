@@ -1,6 +1,9 @@
+import server/scenarios { CommandResult, run_command }
+import ./branch_model { BranchModel, Request }
 import ./cuts { records_named }
 import ./gedcom
-import ./samples { file_of }
+import ./main { expect_cut, with_tree }
+import ./samples { dead_tom, file_of, output_of, text_of }
 import ./tree { Tree }
 
 type Way = ancestors | descendants | relatives
@@ -113,4 +116,57 @@ test "a way around someone who's left out counts its own generations" {
 
 test "a loop in the tree ends" {
   expect ids_in("0 @a@ INDI|1 FAMC @F@|1 FAMS @F@|0 @F@ FAM", "a", each(Way.all)) == "a F"
+}
+
+test "an estranged line is dropped, with a warning where it's still named" with scenarios {
+  tom = "0 @I2@ INDI|1 NAME Tom /Lee/|1 DEAT Y|1 NOTE He fell out with Hugh Lee"
+  walter = "0 @I3@ INDI|1 NAME Walter /Lee/|1 DEAT Y|1 FAMS @F2@"
+  others = "0 @I7@ INDI|1 NAME May /Lee/|1 DEAT Y|1 SOUR @S2@|1 FAMC @F2@|2 PEDI adopted"
+    + "|0 @I8@ INDI|1 NAME Edith /Marsh/|1 DEAT Y|1 FAMS @F2@|0 @F1@ FAM|1 HUSB @I2@|1 CHIL @I1@"
+    + "|0 @F2@ FAM|1 HUSB @I3@|1 WIFE @I8@|1 CHIL @I2@"
+  register = "0 @S2@ SOUR|1 TITL Parish register"
+  records = "0 @I1@ INDI|1 NAME Ann /Lee/|1 BIRT|2 DATE 1985|1 FAMC @F1@"
+    + "|{tom}|1 ASSO @I4@|2 RELA Witness|1 FAMC @F2@|1 FAMS @F1@|{walter}"
+    + "|0 @I4@ INDI|1 NAME Hugh /Lee/|1 DEAT Y|1 SOUR @S1@|1 FAMC @F2@|1 FAMS @F3@"
+    + "|0 @I5@ INDI|1 NAME Ivy /Cole/|1 DEAT Y|1 FAMS @F3@"
+    + "|0 @I6@ INDI|1 NAME Cy /Lee/|1 DEAT Y|1 FAMC @F3@|{others}|1 CHIL @I4@|1 CHIL @I7@"
+    + "|0 @F3@ FAM|1 HUSB @I4@|1 WIFE @I5@|1 CHIL @I6@|0 @S1@ SOUR|1 TITL Army roll|{register}"
+  with_tree(records, () => {
+    expect run_command("cut tree.ged -r I2 -x I4") == CommandResult {
+      stdout: output_of(
+        "0 @I1@ INDI|1 FAMC @F1@|{tom}|1 FAMC @F2@|1 FAMS @F1@|{walter}|{others}|1 CHIL @I7@"
+          + "|{register}"
+      ),
+      stderr: text_of(
+        "branch: line 10: this text was kept, but seems to name Hugh /Lee/, who is left out"
+          + "|branch: wrote 5 people (1 withheld), 2 families and 1 source"
+      ),
+    }
+  })
+}
+
+test "the dates and the notes of someone who's left out still count" with scenarios {
+  ann_and_bob = "0 @I3@ INDI|1 NAME Ann /Lee/|1 DEAT Y|1 FAMC @F1@"
+    + "|0 @I4@ INDI|1 NAME Bob /Hay/|1 FAMS @F2@"
+  expect_cut(
+    "{dead_tom}|1 NOTE @N1@|1 FAMS @F1@"
+      + "|0 @I2@ INDI|1 NAME Rosa /Diaz/|1 BIRT|2 DATE 1960|1 NOTE @N1@|1 FAMS @F1@|{ann_and_bob}"
+      + "|0 @I5@ INDI|1 NAME Eve /Hay/|1 DEAT Y|1 BIRT|2 DATE 1850|1 FAMC @F2@"
+      + "|0 @F1@ FAM|1 HUSB @I1@|1 WIFE @I2@|1 CHIL @I3@|1 MARR|2 DATE 1982"
+      + "|0 @F2@ FAM|1 HUSB @I4@|1 CHIL @I5@|0 @N1@ NOTE They ran a shop",
+    "-d I1 -d I4 -x I2 -x I5",
+    "{dead_tom}|1 FAMS @F1@|{ann_and_bob}|0 @F1@ FAM|1 HUSB @I1@|1 CHIL @I3@|0 @F2@ FAM|1 HUSB @I4@",
+    ["wrote 3 people (0 withheld), 2 families and 0 sources"],
+  )
+}
+
+test "any branches of a generated tree give exactly the model's file" (
+  model: BranchModel,
+  request: Request,
+) with scenarios {
+  with_tree("", () => {
+    outcome = run_command("cut - {model.options(request)}", input: model.input())
+    expect outcome.exit_code == 0
+    expect outcome.stdout == model.output(request)
+  })
 }

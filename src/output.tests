@@ -1,6 +1,10 @@
+import server/scenarios { CommandResult, read_file_bytes, run_command }
 import ./cuts { cut_of }
 import ./gedcom
-import ./samples { file_of, output_of, submitter, test_day, text_of }
+import ./main { with_tree }
+import ./samples {
+  dead_tom, file_of, output_of, submitter, test_day, text_of, utf16_of, wrote_one_person,
+}
 import ./tree { Tree }
 
 fn written(input: [u8]) -> List<u8> {
@@ -58,6 +62,60 @@ test "a note keeps its spaces, its @ signs and a character that's split between 
   ])
   expect written(concat(["0 HEAD|", records]).replace("|", ending))
     == concat(["0 HEAD|{submitter()}|", records]).replace("|", ending)
+}
+
+test "the header and the ids of placeholders say nothing about the living" with scenarios {
+  format = "1 GEDC|2 VERS 5.5.1|1 CHAR UTF-8"
+  tom = "0 @Tom@ INDI|1 NAME Tom /Lee/|1 DEAT Y"
+  records = """
+    1 SOUR Trees|2 VERS 9|2 CORP Ann Lee|1 FILE ann.ged|1 SUBM @U1@|{format}|1 NOTE Ann's own tree
+    0 @U1@ SUBM|1 NAME Ann Lee|1 ADDR 12 Elm Street
+    {tom}|1 FAMS @TomAndRosa@
+    0 @Rosa@ INDI|1 NAME Rosa /Diaz/|1 FAMS @TomAndRosa@
+    0 @X2@ INDI|1 NAME Ann /Lee/|1 FAMC @TomAndRosa@
+    0 @TomAndRosa@ FAM|1 HUSB @Tom@|1 WIFE @Rosa@|1 CHIL @X2@|1 MARR|2 DATE 1980
+    """
+  with_tree(records, () => {
+    expect run_command("cut tree.ged -d Tom") == CommandResult {
+      stdout: file_of(
+        "1 SOUR Trees|2 VERS 9|{format}|{submitter()}|{tom}|1 FAMS @X4@"
+          + "|0 @X3@ INDI|1 FAMS @X4@|0 @X2@ INDI|1 FAMC @X4@"
+          + "|0 @X4@ FAM|1 HUSB @Tom@|1 WIFE @X3@|1 CHIL @X2@"
+      ),
+      stderr: "branch: wrote 3 people (2 withheld), 1 family and 0 sources\n",
+    }
+  })
+}
+
+test "line endings and a note's spaces are kept, but not indentation or blank lines"
+    with scenarios {
+  note = "1 NOTE  He sold the hon|2 CONC ey  at |2 CONC the market.|2 CONT"
+    + "|2 CONT   Write to mill@@farm"
+  input = file_of("1 CHAR UTF-8||0 @I1@ INDI|  1 NAME Tom /Lee/|\t1 DEAT Y|{note}")
+  expected = file_of("1 CHAR UTF-8|{submitter()}|{dead_tom}|{note}")
+  with_tree("", () => {
+    expect run_command("cut - -a I1", input: input.replace("\n", "\r\n")) == CommandResult {
+      stdout: expected.replace("\n", "\r\n"),
+      stderr: "branch: {wrote_one_person}\n",
+    }
+  })
+}
+
+// Returns UTF-16 with a byte order mark, in which < and > become the two halves of one character.
+fn with_split_character(text: Str) -> List<u8> {
+  units = utf16_of("\u{feff}{text}")
+  units.replace(utf16_of("<"), [0x3c, 0xd8]).replace(utf16_of(">"), [0x33, 0xdf])
+}
+
+test "a file in UTF-16 is written in UTF-16" with scenarios {
+  records = "0 @I1@ INDI|1 DEAT Y|1 NOTE <|2 CONC >"
+  with_tree("", () => {
+    expect run_command(
+      "cut - -a I1 -o side.ged",
+      input: with_split_character(file_of(records)),
+    ).exit_code == 0
+    expect read_file_bytes("side.ged") == with_split_character(output_of(records))
+  })
 }
 
 // The tests below generate small trees, with loops and one-sided links, and check the output's text
