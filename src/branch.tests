@@ -1,6 +1,6 @@
 import server/scenarios { CommandResult, run_command }
 import ./branch_model { BranchModel, Request }
-import ./cuts { records_named }
+import ./cut_helpers { records_named }
 import ./gedcom
 import ./main { expect_cut, with_tree }
 import ./samples { dead_tom, file_of, output_of, text_of }

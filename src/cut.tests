@@ -1,6 +1,6 @@
 // What's sent of people and families, and of the records that they point to.
 import server/scenarios { CommandResult, run_command }
-import ./cuts { lines_sent }
+import ./cut_helpers { lines_sent }
 import ./main { expect_cut, with_tree }
 import ./notes_model { NotesModel }
 import ./samples { dead_tom, output_of, text_of, wrote_one_person }

@@ -1,6 +1,6 @@
 // What `--drop-mentions` drops, and what goes with it.
 import server/scenarios { run_command }
-import ./cuts { lines_sent }
+import ./cut_helpers { lines_sent }
 import ./dropping_model { DroppingModel }
 import ./main { expect_cut, warnings_in, with_tree }
 import ./samples { dead_tom, dropped_for_ann, living_ann }

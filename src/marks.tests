@@ -1,6 +1,6 @@
 // What a private mark holds back, on a line, a record or a link.
 import server/scenarios
-import ./cuts { lines_sent }
+import ./cut_helpers { lines_sent }
 import ./main { expect_cut }
 import ./samples { wrote_one_person }
 

@@ -1,6 +1,6 @@
 // Which text gets a warning for naming someone who's withheld or left out.
 import server/scenarios { CommandResult, run_command }
-import ./cuts { warnings_for }
+import ./cut_helpers { warnings_for }
 import ./main { with_tree }
 import ./samples { output_of, text_of }
 

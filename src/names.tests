@@ -1,6 +1,6 @@
 // Which forms of a NAME are looked for, and where a person's own name is excused.
 import server/scenarios
-import ./cuts { warnings_for }
+import ./cut_helpers { warnings_for }
 import ./main { expect_cut }
 import ./samples { dropped_for_ann, living_ann, wrote_one_person }
 

@@ -1,5 +1,5 @@
 import server/scenarios { CommandResult, read_file_bytes, run_command }
-import ./cuts { cut_of }
+import ./cut_helpers { cut_of }
 import ./gedcom
 import ./main { with_tree }
 import ./samples {

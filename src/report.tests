@@ -1,4 +1,4 @@
-import ./cuts { warnings_for }
+import ./cut_helpers { warnings_for }
 
 test "a broken pointer in the branch is pointed out" {
   expect warnings_for("1 SOUR @S9@|1 SOUR @VOID@|0 @O@ INDI|1 FAMC @F9@")

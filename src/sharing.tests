@@ -1,6 +1,6 @@
 // What's held back of the notes, sources and pictures that are shared with the living.
 import server/scenarios { run_command }
-import ./cuts { lines_sent }
+import ./cut_helpers { lines_sent }
 import ./main { expect_cut, with_tree }
 import ./pictures_model { PicturesModel }
 import ./samples { dead_tom, living_ann, wrote_one_person }

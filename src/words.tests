@@ -1,7 +1,7 @@
 // Tries names beside every kind of character, in each encoding.
 import unicode
 import server/scenarios { run_command }
-import ./cuts { cut_of }
+import ./cut_helpers { cut_of }
 import ./encoding
 import ./gedcom
 import ./main { expect_cut, warnings_in, with_tree }
