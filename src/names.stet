@@ -88,7 +88,8 @@ pub fn places_in(record: Record) -> List<Place> {
   for line in record.lines {
     places.push(match (line.level, line.tag) {
       (1, :name) if record.kind == :person => :name_line
-      (0 | 1, _) | (_, :note | :snote | :sour) => :elsewhere
+      (0 | 1, _) => :elsewhere
+      _ if line.tag.is_note() or line.tag == :sour => :elsewhere
       else => if places[line.parent] == :elsewhere { :elsewhere } else { :under_name }
     })
   }
