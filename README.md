@@ -1,104 +1,170 @@
 # branch
 
-Cuts one branch from a GEDCOM family tree, to send to a relative. The new file has the branch's
-people, families, sources and notes, and anyone who may be living is a blank placeholder.
+`branch` is for sending a relative one side of your family tree without giving away the living. It reads
+a GEDCOM file and writes a smaller one, with that branch's people, families, sources and notes. Anyone who
+may be living is withheld, which means that they're a blank placeholder with only their family links.
 
-    stet build -o tmp/branch
+It can miss things, so read [Before you send a file](#before-you-send-a-file).
 
-    tmp/branch list examples/lee.ged
-    tmp/branch cut examples/lee.ged --ancestors I2 --out tmp/side.ged
-    tmp/branch cut examples/lee.ged --ancestors I4 --descendants I4 --generations 2
+## Send a cousin one side
+Ann wants to send her father's side of examples/lee.ged. She builds the program with
+`stet build -o tmp/branch`, and lists the people to find his id.
 
-`list` prints each person's id, name and birth, and whether they'd be withheld. `cut` takes these
-options. So does `list`, apart from `-o` and `--drop-mentions`, and it then prints just the people whom
-`cut` would send.
+    $ tmp/branch list examples/lee.ged
+    I1	Ann /Lee/	4 JUN 1985	withheld: may be living
+    I2	Tom /Lee/	1931	shown: has died
+    I3	Rosa /Díaz/		withheld: may be living
+    I4	Walter /Lee/	ABT 1890	shown: born by 1900
+    I5	Edith /Marsh/		shown: born by 1902
+    I6	May /Lee/	1916	withheld: may be living
 
-| Option | Meaning |
+Her father is I2, so `-r I2` takes him and his relatives. Her mother comes too, as his partner. Ann is
+estranged from her aunt May, so she leaves her out with `-x I6`. Placeholders have no names in the file, so
+she checks first who will be in it.
+
+    $ tmp/branch list examples/lee.ged -r I2 -x I6
+    I1	Ann /Lee/	4 JUN 1985	withheld: may be living
+    I2	Tom /Lee/	1931	shown: has died
+    I3	Rosa /Díaz/		withheld: may be living
+    I4	Walter /Lee/	ABT 1890	shown: born by 1900
+    I5	Edith /Marsh/		shown: born by 1902
+
+Then she gives `cut` the same options.
+
+    $ tmp/branch cut examples/lee.ged -r I2 -x I6 --out tmp/side.ged
+    branch: line 24: this text was kept, but seems to name Ann /Lee/, who is withheld
+    branch: wrote 5 people (2 withheld), 2 families and 1 source
+
+Line 24 of her tree is Tom's obituary, which names her. She cuts again without it, and reads the file.
+
+    $ tmp/branch cut examples/lee.ged -r I2 -x I6 --drop-mentions --out tmp/side.ged
+    branch: line 24: this text was dropped, since it seems to name Ann /Lee/, who is withheld
+    branch: wrote 5 people (2 withheld), 2 families and 1 source
+    $ cat tmp/side.ged
+    0 HEAD
+    1 SOUR EXAMPLE
+    1 GEDC
+    2 VERS 5.5.1
+    2 FORM LINEAGE-LINKED
+    1 CHAR UTF-8
+    1 SUBM @X1@
+    0 @X1@ SUBM
+    1 NAME Withheld
+    0 @I1@ INDI
+    1 FAMC @F1@
+    0 @I2@ INDI
+    1 NAME Tom /Lee/
+    1 BIRT
+    2 DATE 1931
+    1 DEAT
+    2 DATE 9 MAR 2011
+    1 FAMC @F2@
+    1 FAMS @F1@
+    0 @I3@ INDI
+    1 FAMS @F1@
+    0 @I4@ INDI
+    1 NAME Walter /Lee/
+    1 BIRT
+    2 DATE ABT 1890
+    2 SOUR @S1@
+    3 PAGE Folio 12
+    1 NOTE @N1@
+    1 FAMS @F2@
+    0 @I5@ INDI
+    1 NAME Edith /Marsh/
+    1 FAMS @F2@
+    0 @F1@ FAM
+    1 HUSB @I2@
+    1 WIFE @I3@
+    1 CHIL @I1@
+    0 @F2@ FAM
+    1 HUSB @I4@
+    1 WIFE @I5@
+    1 CHIL @I2@
+    1 MARR
+    2 DATE 2 APR 1914
+    0 @N1@ NOTE Walter kept bees behind the mill, and sold the hon
+    1 CONC ey at the market.
+    1 CONT
+    1 CONT   He never learned to swim.
+    0 @S1@ SOUR
+    1 TITL Parish register of St Mary
+    0 TRLR
+
+Ann and her mother are the placeholders I1 and I3. Her parents' wedding, her birth certificate and her
+address are gone too.
+
+## Options
+`cut` takes all of these options. `list` takes all but `-o` and `--drop-mentions`.
+
+| Option | What it does |
 |-|-|
-| `-a`, `--ancestors ID` | That person and their ancestors, without brothers and sisters |
-| `-d`, `--descendants ID` | That person, their descendants, and everyone's partners. With `-g`, the last generation comes without theirs |
-| `-r`, `--relatives ID` | That person, their ancestors, and all who descend from those people or their families, with partners |
-| `-x`, `--except ID` | Leave that person out, and follow no branch through them |
-| `-g`, `--generations N` | Go no more than N generations from each ID. For `-r`, it limits only the way up |
-| `-o`, `--out FILE` | Write to FILE, all or nothing, instead of standard output |
-| `--drop-mentions` | Drop the text that seems to name someone who's withheld or left out, instead of only warning of it |
+| `-a`, `--ancestors ID` | It takes that person and their ancestors, without brothers and sisters. |
+| `-d`, `--descendants ID` | It takes that person, their descendants, and everyone's partners. |
+| `-r`, `--relatives ID` | It takes that person, their ancestors, and all who descend from them, with partners. |
+| `-x`, `--except ID` | It leaves that person out, without even a placeholder, and follows no branch through them. |
+| `-g`, `--generations N` | It goes no more than N generations from each ID. For `-r`, it limits only the way up. |
+| `-o`, `--out FILE` | It writes to FILE, all or nothing, instead of standard output. |
+| `--drop-mentions` | It drops text that seems to name someone who's withheld or left out, instead of only warning of it. |
 
 Repeat or mix `-a`, `-d` and `-r` to join branches. Each `-x` applies to all of them. A tree named `-`
 is standard input. The output keeps the input's encoding and line endings. The exit code is 1 for a
 damaged tree or an unknown id, 2 for a wrong option or a file that can't be read, and 3 if the output
 can't be written.
 
-## Send a cousin one side
-Ann wants to send her father's side. He's I2, so `-r I2` takes him and his ancestors, with her uncles,
-aunts and cousins. Her mother comes as his partner, but not her mother's parents. Placeholders have no
-names in the file, so check first who's in it:
-
-    tmp/branch list examples/lee.ged -r I2
-
-To drop an estranged line, leave out the person at its top, here her aunt May, and check again. Then
-give `cut` the same options:
-
-    tmp/branch list examples/lee.ged -r I2 -x I6
-    tmp/branch cut examples/lee.ged -r I2 -x I6 --out tmp/side.ged
-
-Someone who's left out gets no record, not even a placeholder. Whoever is reached another way is still
-sent, such as their child, if the other parent is a relative too. So is that family, with its wedding if
-both partners are dead. Add `-g 1` to go no higher than Ann's grandparents, I2's parents.
+The whole tree is held in memory. A million people took about 10 seconds and 3 GB.
 
 ## Who is withheld
-Everyone is, unless they have a recorded death, or dates show that they'd be over 120. Those may be
-their own or their relatives'. To withhold someone regardless, give them `1 RESN confidential`.
-To keep a relationship secret, put `2 RESN confidential` under either side of its link, such as the
-child's FAMC. The branch ends there. [NOTES.md](NOTES.md) has the details.
+Everyone is withheld unless they have a recorded death, or their own or their relatives' dates show that
+they'd be over 120. A note or a picture that the withheld share with the dead is left out, and a shared
+source keeps little more than its title.
+
+To withhold someone regardless, mark them as private with `1 RESN confidential`. To keep a relationship
+secret, put `2 RESN confidential` under either side of its link, such as the child's FAMC. The branch ends
+there.
 
 Anyone with a `1 DEAT N` or a `1 NO DEAT` that has no date is withheld too, however long ago they were
 born and even if a death is recorded. Their close relatives may be as well. So if your program writes
 one for everybody with no known death, more of the long dead are withheld.
 
-A picture that a withheld person or family has, even outside the branch, is left out everywhere. Pictures
-with exactly the same FILE text count as one, whether they're written out or are records. A note is only
-left out if they point to it. Notes that merely have the same text stay.
+[NOTES.md](NOTES.md) has the fine print of the rules.
 
-**Read the warnings before you send the file.** A dead person's notes are kept exactly, and an
-obituary may name the living. `cut` warns when it finds a withheld person's given name and surname
-together, with the line's number in your tree. If a dead man has a living namesake, it also warns of text
-that means the dead one. Text that names someone whom you left out is kept too, and gets the same kind
-of warning. To send the branch without any of that text, add `--drop-mentions`:
+## Before you send a file
+**Check `list` for people whom you know.** Whoever can be reached around a marked link, or around someone
+whom you left out, is still sent. That may be their child, through the other parent, and then the family
+comes too, with its wedding if both partners are dead.
 
-    tmp/branch cut examples/lee.ged -r I2 --drop-mentions --out tmp/side.ged
+**Read the warnings.** A dead person's notes are kept exactly, and an obituary may name the living. `cut`
+warns when it finds the given name and surname of someone who's withheld or left out, and gives the line's
+number in your tree. If a dead man has a living namesake, it also warns of text that means the dead one.
+With `--drop-mentions`, each of those lines is dropped, with all the lines under it.
 
-You get the same warnings, but each line that they number is dropped, with all the lines under it. Here
-that's the whole of Tom's obituary. A source, a note or a picture that only those lines led to goes too,
-and so does one whose own first line is dropped. A repository goes whole if its NAME is dropped, and a
-picture if its FILE or TITL is. People and their family links always stay.
+**Read the file too,** since only text that gets a warning is dropped. These names get none:
+- Only the first given name and the last word of the surname are looked for. So "Ann Lee" is missed for
+  `Dr. Ann /Lee/`, `Ann /Lee Jr./`, `Ann Lee Jr`, `"Annie" Ann /Lee/` and `Mary Ann /Lee/`. It's also missed
+  for `Ann Lee //` and `/Ann Lee/`, which have only one part.
+- A name is missed if it's written without spaces, such as "AnnLee.jpg", or "王伟" for `/王/伟`.
+- A given name or a surname alone is missed, as in "her grandson Tim" or "Mrs Lee", and so are details with
+  no name.
+- A name is missed if it isn't written as in one of that person's NAME lines, such as a nickname, a married
+  name, "A. Lee", "Lee, Ann" or "Diaz" for "Díaz". In ANSEL, even "DÍAZ" is missed.
+- A name is missed if it's broken up by markup, run into the word before it by a CONC, or split by a CONC
+  under a CONC. So is one of three words or more with an added initial, as in "Ann M. O'Brien" for
+  `Ann /O'Brien/`.
+- Nobody is looked for who has no record in your tree, or no given name and surname there. That includes the
+  submitter.
+- A record's id, the few header lines that are kept and the inside of a picture aren't searched.
+- A dead person keeps their own NAME, even if a living person's is inside it, as Ann Lee is in
+  `Mary Ann /Lee/`. So whatever stands in the place of the given names gets through, such as
+  `Baby of Ann /Lee/`.
 
-**It only drops what gets a warning,** so still read the file. What's looked for is two words of each
-NAME: the first of the given names, and then the last of the surname. The rest of the name, or one other
-word, may come between them. GIVN and SURN are used the same way. With no slashes, it's the NAME's first
-and last words, and a name such as `/Wang/ Wei` is looked for in both orders. Case and punctuation don't
-matter, but accents do. So neither the warnings nor the option can catch:
-- "Ann Lee" for `Dr. Ann /Lee/`, `Ann /Lee Jr./`, `Ann Lee Jr`, `"Annie" Ann /Lee/` or `Mary Ann /Lee/`,
-  where another word is first or last, or for `Ann Lee //` or `/Ann Lee/`, which have only one part.
-- A name that's written without spaces, such as "AnnLee.jpg", or "王伟" for `/王/伟`.
-- A given name or a surname alone, as in "her grandson Tim" or "Mrs Lee", or details with no name.
-- A name that isn't written as in one of that person's NAME lines, such as a nickname, a married name,
-  "A. Lee", "Lee, Ann" or "Diaz" for "Díaz". In ANSEL, even "DÍAZ" is missed.
-- A name that's broken up by markup, run into the word before it by a CONC, or split by a CONC under a
-  CONC. Or an added initial in a name of three words or more, as in "Ann M. O'Brien" for `Ann /O'Brien/`.
-- Anyone who has no record in your tree, or no given name and surname there. That includes the submitter.
-- A name in a record's id, in the few header lines that are kept, or inside a picture.
-
-A dead person keeps their own NAME, even if a living person's is inside it, as Ann Lee is in
-`Mary Ann /Lee/`. So whatever stands in the place of the given names gets through, such as
-`Baby of Ann /Lee/`. Other text is still checked, such as "father of Ann Lee" after the surname.
-
-## Known gaps
+### Known gaps
 [REVIEWS.md](REVIEWS.md) has examples of these.
 
 **You can lose your tree** if `--out` names it while it comes through a pipe or the shell's `<>`, or if you
 send the output to it with `>` or `>>`.
 
-**Someone living can be shown,** so check `list` for people whom you know:
+**Someone living can be shown:**
 - A year that's typed too early, such as 1895 for 1995, can show that person and their undated relatives.
   A christening under 100 years later doesn't give it away. Nor does a BEF date, a date below level 2 or in
   a PHRASE, or the wedding of parents who have no records.
@@ -112,11 +178,13 @@ send the output to it with `>` or `>>`.
 **Details of the living can get through,** even with `--drop-mentions`:
 - A source that they share with the dead keeps its title. It keeps its text too, if they cite it as
   `1 SOUR @S1@ p. 4`.
+- A note is only left out if they point to it, so one that merely has the same text as theirs is sent.
+- A private mark or a dropped TITL removes only that copy of a picture, and not others with the same FILE.
 - A dead partner keeps a wedding or a separation that's written as an EVEN or under a made-up tag.
 - A placeholder keeps an id that's all digits, such as a personal number.
 - The submitter doesn't count as living, so notes and pictures that they share with the dead are sent. The
   header's SOUR keeps its NAME, even under a private mark.
-- A private mark doesn't make a link private if it's under an ADOP event's FAMC, or if text follows the
+- A private mark doesn't cover a link if it's under an ADOP event's FAMC, or if text follows the
   link's pointer.
 - If two people have the same first name and surname, a warning names only one, who may be the wrong one.
 
@@ -135,7 +203,7 @@ line. Putting the text back into your tree's encoding, and saving it, are only t
 
 **Who's in the file**
 - Each person that the branch starts from is in it. Everyone else is joined to one of them by links that
-  aren't private, and that pass through nobody whom you left out.
+  aren't marked as private, and that pass through nobody whom you left out.
 - Everyone who was found to be in the branch is sent, and no other person or family is.
 - Someone whom you left out has no record, and no pointer leads to them.
 - With the same options, `list` picks exactly the people whom `cut` sends, in the tree's order.
@@ -177,29 +245,27 @@ ignored and a CONC or CONT is dropped.
   only tested. A year that's typed too early can show the living, if no close relative's date contradicts it.
 
 ## What's only tested
-The proofs take these as given:
-- Splitting a file into lines, levels, ids and tags, and recognizing a pointer or a private mark.
-- Reading dates, which tags are events, the latest birth that an event allows, and whether a recorded
-  death is believed, beyond what's said above.
-- Turning the options and their ids into a choice of people, and refusing a wrong one.
-- Working out who's in which family, following a branch in the right direction and to its end, which
-  relatives `-r` takes, and joining branches.
+The proofs take it as given that the program does these jobs correctly:
+- It splits a file into lines, levels, ids and tags, and recognizes a pointer or a private mark.
+- It reads dates, and decides which tags are events, the latest birth that an event allows, and whether a
+  recorded death is believed, beyond what's said above.
+- It turns the options and their ids into a choice of people, and refuses a wrong one.
+- It works out who's in which family, follows a branch in the right direction and to its end, chooses the
+  relatives for `-r`, and joins branches.
 
-And they don't cover these:
-- That nothing is held back without a reason: that everyone keeps their family links, and that the long
-  dead are shown, with their own names, details, notes and sources.
-- That a wrong date is found out, and then shows nobody. What an undated `DEAT N` means for relatives.
-- Withholding a note, a picture or a source that's tied to the living through another record or a second
-  FILE, or that points to them. Dropping a dead person's own copy of a marriage to a living one.
-- Which of the header's lines are kept, encodings, the warnings and the text of `list`.
-- That `--drop-mentions` drops no more than it should, and that nothing is dropped without it.
-- That `-x` doesn't change what's withheld of everyone else.
-- That `--out` refuses to overwrite your tree. It can't tell if the tree comes through a pipe, as from
-  `cat`, and nothing stops the shell's `>` or `>>`. Saving is tested against crashes and a failing disk.
+These rules have tests, but no proof:
+- Nothing is held back without a reason. Everyone keeps their family links, and the long dead are shown, with
+  their own names, details, notes and sources.
+- A wrong date is found out, and then shows nobody. An undated `DEAT N` raises doubt about relatives.
+- A note, a picture or a source is held back if it's tied to the living through another record or a second
+  FILE, or if it points to them. So is a dead person's own copy of a marriage to a living one.
+- The header keeps the right lines, encodings are kept, and the warnings and the text of `list` are right.
+- `--drop-mentions` drops no more than it should, and nothing is dropped without it.
+- `-x` doesn't change what's withheld of everyone else.
+- `--out` refuses to overwrite your tree, apart from the known gaps. Saving is tested against crashes and a
+  failing disk.
 
 Generated trees and options go through the whole command, and the output of `cut` and of `list` is
 compared with a plain model's. So do generated chains of notes, shared pictures, and records with mentions
 to drop. Made-up family histories, with missing and wrong dates, check that no living person is shown.
 Generated names that overlap check that nobody's own name gets a warning.
-
-The whole tree is held in memory. A million people took about 10 seconds and 3 GB.
