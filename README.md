@@ -142,7 +142,7 @@ With `--drop-mentions`, each of those lines is dropped, with all the lines under
 **Read the file too,** since only text that gets a warning is dropped. These names get none:
 - Only the first given name and the last word of the surname are looked for. So "Ann Lee" is missed for
   `Dr. Ann /Lee/`, `Ann /Lee Jr./`, `Ann Lee Jr`, `"Annie" Ann /Lee/` and `Mary Ann /Lee/`. It's also missed
-  for `Ann Lee //` and `/Ann Lee/`, which have only one part.
+  for `Ann Lee //` and `/Ann Lee/`, which have only one part, and for `Ann/Annie /Lee/`, with its third slash.
 - A name is missed if it's written without spaces, such as "AnnLee.jpg", or "王伟" for `/王/伟`.
 - A given name or a surname alone is missed, as in "her grandson Tim" or "Mrs Lee", and so are details with
   no name.
@@ -159,8 +159,6 @@ With `--drop-mentions`, each of those lines is dropped, with all the lines under
   `Baby of Ann /Lee/`.
 
 ### Known gaps
-[REVIEWS.md](REVIEWS.md) has examples of these.
-
 **You can lose your tree** if `--out` names it while it comes through a pipe or the shell's `<>`, or if you
 send the output to it with `>` or `>>`.
 
@@ -168,6 +166,7 @@ send the output to it with `>` or `>>`.
 - A year that's typed too early, such as 1895 for 1995, can show that person and their undated relatives.
   A christening under 100 years later doesn't give it away. Nor does a BEF date, a date below level 2 or in
   a PHRASE, or the wedding of parents who have no records.
+- A parent's death that's typed too early can show a child who has a recent christening but no birth.
 - A wrong death isn't canceled by a dated `NO DEAT`, a later EVEN, or a partner's or a sibling's birth. One
   dated `3 MAY 90` has no year to cancel it by.
 - A dated burial counts as a death, even for a plot that was bought in advance. So does a `DEAT Y` that's
@@ -187,6 +186,19 @@ send the output to it with `>` or `>>`.
 - A private mark doesn't cover a link if it's under an ADOP event's FAMC, or if text follows the
   link's pointer.
 - If two people have the same first name and surname, a warning names only one, who may be the wrong one.
+
+**Your cousin can get less than they should:**
+- A source or a note that points to a marked record is treated as shared with the living, with no warning.
+- An ASSO that points to a family is dropped as a broken pointer, though GEDCOM 5.5 allows it.
+- A citation that's written as `1 SOUR @VOID@` goes, with its PAGE, and gets no warning.
+- A recent reburial, or a recent memorial after an undated `DEAT Y`, can withhold relatives who are long dead.
+- If Ann Lee is withheld, `--drop-mentions` drops every picture in a folder such as `C:\Users\Ann Lee\`.
+- If `A. /Lee/` is withheld, `--drop-mentions` drops text such as "a Lee family bible".
+- A dead child loses `PEDI adopted` if a parent is withheld, and so looks like a child by birth.
+
+**Two smaller things are wrong:**
+- For a tree in UTF-16, `list` and the warnings print a character beyond U+FFFF, such as 𠮷, as �.
+- An `--out` whose name is too long, or that's a link to itself, exits 2 and not 3.
 
 ## What's proved
 **The file that's written**
